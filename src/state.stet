@@ -1,0 +1,29 @@
+// The stored data, and the rules that every change to it has to pass.
+import server/saved_state { Tx }
+import server/store
+import ./access
+import ./codes { Code }
+
+// A store of the chain. It's called a shop in the code, where `store` is the database.
+pub data Shop { region: Code }
+
+pub type State { pub shops: store.Table<Text, Shop> = store.Table() }
+
+pub State is store.Tables
+
+pub const database = saved_state.Database<State>.new()
+
+pub State is saved_state.Stored {
+  keeps_members = true
+
+  fn rules(before: State, after: State, edit tx: Tx) {
+    // A new table won't compile until it's listed here.
+    State { shops } = after
+
+    is_untouched = shops.all_changes(before.shops, (_, _, _) => false)
+    tx.guard_rule(
+      "only head office changes the chain's setup",
+      is_untouched or tx.role >= access.head_office_role,
+    )
+  }
+}

@@ -1,0 +1,18 @@
+// These tests break each rule in `State.rules` on purpose. The routes never do, so nothing else
+// would notice if a rule were weakened or removed.
+
+// Returns whether the rules let someone with this role make this edit.
+fn is_allowed(role: Int, make_edit: fn(edit State)) -> Bool {
+  before = State {}
+  var after = copy before, tx = saved_state.fake_tx("ann", Moment.epoch(), role: role)
+  make_edit(edit after)
+  saved_state.run_rules(before, after, edit tx)
+  tx.broken_rule is none
+}
+
+test "only head office changes the chain's setup" {
+  role = each(0, access.head_office_role)
+  is_head_office = role == access.head_office_role
+  expect is_allowed(role, state => state.shops.put("york", Shop { region: "north" }))
+    == is_head_office
+}

@@ -1,4 +1,6 @@
-// Logging in and out. Nobody signs up by themselves.
+// Logging in and out. Nobody signs up by themselves: head office adds people in people.stet.
+import json { Json }
+import server/account { Password }
 import server/http { Anyone, NoLimit, Request, Response, SignedIn }
 import server/members
 import server/verbs { Verbs }
@@ -8,7 +10,10 @@ pub fn add_routes(edit router: http.Router<Text>) {
   router.write("POST /logout", log_out)
 
   // These hash a password, so they get a longer time limit.
-  router.with(members.slow, group => { group.write("POST /login", log_in) })
+  router.with(members.slow, group => {
+    group.write("POST /login", log_in)
+    group.write("POST /password", change_password)
+  })
 }
 
 // server/members limits the rate of logins itself.
@@ -18,4 +23,13 @@ fn log_in(_: Anyone<NoLimit>, request: Request) -> Response {
 
 fn log_out(caller: SignedIn<Text>, request: Request) -> Response {
   members.log_out(request, caller, database)
+}
+
+data PasswordChange is Json { password: Password, new_password: Password }
+
+// This ends the caller's sessions, and replies with the token of a new one.
+fn change_password(caller: SignedIn<Text>, request: Request, form: PasswordChange) -> Response {
+  members.new_password(request, caller, form.password, form.new_password, database, (_, _) => {
+    http.json(200, json.object().finish())
+  })
 }

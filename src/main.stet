@@ -10,11 +10,13 @@ import server/members
 import server/saved_state
 import ./access
 import ./accounts
+import ./people
 import ./shops
 import ./state { database }
 
 fn add_routes(edit router: http.Router<Text>) {
   accounts.add_routes(edit router)
+  people.add_routes(edit router)
   shops.add_routes(edit router)
   router.health("/healthz", () => true)
 }

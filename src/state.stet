@@ -7,7 +7,14 @@ import ./codes { Code }
 // A store of the chain. It's called a shop in the code, where `store` is the database.
 pub data Shop { region: Code }
 
-pub type State { pub shops: store.Table<Text, Shop> = store.Table() }
+// A manager has the code of their store.
+pub type Role = head_office | buyer | manager(Code)
+
+pub type State {
+  pub shops: store.Table<Text, Shop> = store.Table(),
+  // By member. Head office has no rows here, since its role is the server library's.
+  pub roles: store.Table<Text, Role> = store.Table(),
+}
 
 pub State is store.Tables
 
@@ -18,9 +25,10 @@ pub State is saved_state.Stored {
 
   fn rules(before: State, after: State, edit tx: Tx) {
     // A new table won't compile until it's listed here.
-    State { shops } = after
+    State { shops, roles } = after
 
     is_untouched = shops.all_changes(before.shops, (_, _, _) => false)
+      and roles.all_changes(before.roles, (_, _, _) => false)
     tx.guard_rule(
       "only head office changes the chain's setup",
       is_untouched or tx.role >= access.head_office_role,

@@ -15,4 +15,6 @@ test "only head office changes the chain's setup" {
   is_head_office = role == access.head_office_role
   expect is_allowed(role, state => state.shops.put("york", Shop { region: "north" }))
     == is_head_office
+
+  expect is_allowed(role, state => state.roles.put("ann", :buyer)) == is_head_office
 }

@@ -11,12 +11,16 @@ import server/saved_state
 import ./access
 import ./accounts
 import ./people
+import ./registers
+import ./sales
 import ./shops
 import ./state { database }
 
 fn add_routes(edit router: http.Router<Text>) {
   accounts.add_routes(edit router)
   people.add_routes(edit router)
+  registers.add_routes(edit router)
+  sales.add_routes(edit router)
   shops.add_routes(edit router)
   router.health("/healthz", () => true)
 }

@@ -3,7 +3,7 @@ import json
 import tasks
 import server/access_test { Customer }
 import server/request_search
-import server/scenarios { TestClient, anonymous, as_user }
+import server/scenarios { TestClient, anonymous, as_user, wait }
 
 with scenarios
 
@@ -27,6 +27,33 @@ fn manager_of(store: Str) -> Text { `"role":"manager","store":"` + store + `"` }
 fn add_store(office: TestClient, store: Str, region: Str) {
   expect office.put("/stores/{store}", json.object().put("region", region).finish()).status() == 200
 }
+
+fn add_register(office: TestClient, store: Str) -> TestClient {
+  reply = office.post("/stores/{store}/registers", `{"label":"front"}`)
+  as_user("{store}-register").with_login(reply, token_at: "key")
+}
+
+// A store that's ready to trade. Returns its register.
+fn open_store(office: TestClient, store: Str, region: Str = "north") -> TestClient {
+  add_store(office, store, region)
+  add_register(office, store)
+}
+
+// Writes "kibble bowl:2" as the items of a receipt or a return: one kibble and two bowls.
+fn items(words: Str) -> Text {
+  lines = words.words().map(word => {
+    (product, quantity) = word.cut(':')
+    `{"product":"` + product + `","quantity":` + (quantity else "1") + "}"
+  })
+
+  "[{lines.join(",")}]"
+}
+
+fn receipt(id: Str, words: Str, date: Str = "2027-01-04") -> Text {
+  `{"id":"` + id + `","date":"` + date + `","items":` + items(words) + "}"
+}
+
+fn batch(receipts: [Text]) -> Text { `{"receipts":[` + receipts.join(",") + "]}" }
 
 test "head office puts a store in a region" {
   with_server(() => {
@@ -91,20 +118,121 @@ test "head office can't remove its last member, even when two remove each other"
   })
 }
 
+test "head office issues, lists and revokes a register's key" {
+  with_server(() => {
+    office = log_in("office")
+    for store in ["leeds", "york"] { add_store(office, store, "north") }
+    expect office.post("/stores/hull/registers", `{"label":"front"}`).status() == 404
+    expect add_register(office, "york").get("/stores").status() == 401  // It isn't a person.
+
+    id = office.get("/stores/york/registers").text_at("registers.0.id")
+    expect office.delete("/stores/leeds/registers/{id}").status() == 404
+    expect office.delete("/stores/york/registers/{id}").status() == 204
+    expect office.get("/stores/york/registers").int_at("registers.size") == 0
+
+    wait(1h)
+    expect office.post("/stores/york/registers", `{"label":"back"}`).status() == 403
+    with_password = `{"label":"back","password":"office password"}`
+    expect office.post("/stores/york/registers", with_password).status() == 201
+  })
+}
+
+test "a receipt is recorded once, and its id can't be used for another sale" {
+  with_server(() => {
+    office = log_in("office")
+    (york, leeds) = (open_store(office, "york"), open_store(office, "leeds"))
+    expect york.post("/receipts", receipt("1/7", "kibble bowl kibble:2")).status() == 201
+    expect york.post("/receipts", receipt("1/7", "bowl kibble:3")).status() == 200
+    expect york.post("/receipts", receipt("1/7", "bowl kibble")).status() == 409
+    expect york.post("/receipts", receipt("1/7", "bowl kibble:3", "2027-01-05")).status() == 409
+    expect leeds.post("/receipts", receipt("1/7", "hay")).status() == 201
+
+    saved = office.get("/stores/york/receipts/1%2F7")
+    expect saved.int_at("items.size") == 2 and saved.text_at("date") == "2027-01-04"
+    expect saved.text_at("items.0.product") == "kibble" and saved.int_at("items.0.bought") == 3
+  })
+}
+
+test "a receipt needs a register's key, a real date and positive quantities" {
+  with_server(() => {
+    office = log_in("office")
+    york = open_store(office, "york")
+    expect office.post("/receipts", receipt("1", "hay")).status() == 401
+    for bad in [
+      receipt("1", ""),
+      receipt("1", "hay:0"),
+      receipt("1", "hay:-1"),
+      receipt("", "hay"),
+      receipt("1", "hay", "2027-02-30"),
+    ] {
+      expect york.post("/receipts", bad).status() == 400
+    }
+
+    key_id = office.get("/stores/york/registers").text_at("registers.0.id")
+    expect office.delete("/stores/york/registers/{key_id}").status() == 204
+    expect york.post("/receipts", receipt("1", "hay")).status() == 401
+  })
+}
+
+test "a batch is saved whole or not at all" {
+  with_server(() => {
+    office = log_in("office")
+    york = open_store(office, "york")
+    first = york.post("/receipts/batch", batch([
+      receipt("1", "hay"),
+      receipt("1", "hay"),
+      receipt("2", "bowl"),
+    ]))
+    expect first.body == `{"recorded":2,"repeated":1}`
+
+    refused = york.post("/receipts/batch", batch([receipt("3", "hay"), receipt("2", "lead")]))
+    expect refused.status() == 409 and refused.text_at("field") == "receipts[1].id"
+    expect office.get("/stores/york/receipts/3").status() == 404
+  })
+}
+
+test "when registers send one receipt at the same time, just one of them records it" {
+  with_server(() => {
+    york = open_store(log_in("office"), "york")
+    statuses = simulate(
+      only: [],
+      () => tasks.map_index(3, _ => york.post("/receipts", receipt("1", "hay")).status()),
+    )
+    expect statuses.sorted() == [200, 200, 201]
+  })
+}
+
+// This runs many times, with a crash, a power loss or a failed write at each step in turn.
+test "whatever fails, an accepted receipt is kept, and the others can be sent again" {
+  with_server(() => {
+    office = log_in("office")
+    york = open_store(office, "york")
+    replies = simulate(() => tasks.map_index(3, i => york.post("/receipts", receipt("{i}", "hay"))))
+    for i, reply in replies {
+      again = york.post("/receipts", receipt("{i}", "hay")).status()
+      if reply.end is :status(201) { expect again == 200 }
+      expect office.get("/stores/york/receipts/{i}").int_at("items.0.bought") == 1
+    }
+  })
+}
+
 // To the next two tests a customer is one store, and head office and the buyers are staff. They
 // find each route by themselves. If one of them can't make a request work, send that route one
 // here.
 fn set_up_store(name: Str) -> Customer {
   office = log_in("office")
-  add_store(office, name, "north")
+  register = open_store(office, name)
+  _ = register.post("/receipts", receipt("{name}-1", "{name}-hay:2 {name}-bowl"))
   _ = add_person(office, name, manager_of(name))
   _ = add_person(office, "{name}-buyer", `"role":"buyer"`)
   leaver_id = add_person(office, "{name}-leaver", manager_of(name))
   buyer = log_in("{name}-buyer")
+  manager = log_in(name)
+  _ = manager.get("/stores/{name}/receipts/{name}-1")
   Customer {
-    people: [log_in(name)],
+    people: [manager, register],
     staff: [office, buyer],
-    staff_only: ["/people/*", "PUT /stores/:store"],
+    staff_only: ["/people/*", "PUT /stores/:store", "/stores/:store/registers/*"],
     refused: [(buyer, "POST PUT DELETE /* except /login /logout /password")],
     leavers: [(log_in("{name}-leaver"), office.new_request("DELETE", "/people/{leaver_id}", ""))],
   }

@@ -3,6 +3,7 @@ import server/saved_state { Tx }
 import server/store
 import ./access
 import ./codes { Code }
+import ./ledger { Ledger }
 
 // A store of the chain. It's called a shop in the code, where `store` is the database.
 pub data Shop { region: Code }
@@ -14,6 +15,7 @@ pub type State {
   pub shops: store.Table<Text, Shop> = store.Table(),
   // By member. Head office has no rows here, since its role is the server library's.
   pub roles: store.Table<Text, Role> = store.Table(),
+  pub ledger: Ledger = Ledger.new(),
 }
 
 pub State is store.Tables
@@ -25,7 +27,7 @@ pub State is saved_state.Stored {
 
   fn rules(before: State, after: State, edit tx: Tx) {
     // A new table won't compile until it's listed here.
-    State { shops, roles } = after
+    State { shops, roles, ledger } = after
 
     is_untouched = shops.all_changes(before.shops, (_, _, _) => false)
       and roles.all_changes(before.roles, (_, _, _) => false)
@@ -33,5 +35,7 @@ pub State is saved_state.Stored {
       "only head office changes the chain's setup",
       is_untouched or tx.role >= access.head_office_role,
     )
+
+    tx.guard_rule("a sale is never removed or rewritten", ledger.keeps_sales(before.ledger))
   }
 }

@@ -1,0 +1,46 @@
+// All that the registers have posted. The tables are private, so other modules can write to them
+// only for a store's register, and read them only for someone who may see that store.
+import error
+import server/store
+import ./access { AtRegister, ShopAccess }
+import ./receipt { Receipt }
+
+pub type Ledger {
+  // By store and receipt number.
+  receipts: store.Table<(Text, Text), Receipt> = store.Table(),
+}
+
+pub Ledger is store.Tables
+
+pub fn Ledger.new() -> Ledger { Ledger {} }
+
+// A register that gets no reply sends the same thing again, and that changes nothing.
+pub type Outcome = recorded | repeated
+
+pub fn Ledger.record_sale(
+  edit self,
+  register: AtRegister,
+  id: Str,
+  take receipt: Receipt,
+) -> Outcome {
+  if @receipts.get((register.shop, id)) is some(earlier) {
+    if earlier.is_same_sale(receipt) { return :repeated }
+    fail error.conflict("another receipt has this id", code: "id_reused")
+  }
+
+  @receipts.insert((register.shop, id), receipt)
+  :recorded
+}
+
+pub fn Ledger.receipt(self, permit: ShopAccess, id: Str) -> Receipt? {
+  @receipts.get((permit.shop, id))
+}
+
+// Whether every receipt of `before` is still here, with the sale that it first recorded.
+pub fn Ledger.keeps_sales(self, before: Ledger) -> Bool {
+  @receipts.all_changes(before.receipts, (_, earlier, later) => match (earlier, later) {
+    (none, _) => true
+    (some(_), none) => false
+    (some(first), some(now)) => first.is_same_sale(now)
+  })
+}

@@ -1,0 +1,81 @@
+// The routes for receipts.
+import error
+import json { Json }
+import time
+import server/http { Request, Response, SignedIn }
+import server/verbs { Verbs }
+import ./access
+import ./codes { Code }
+import ./ledger { Outcome }
+import ./receipt { Line, Receipt }
+import ./state { database }
+
+pub fn add_routes(edit router: http.Router<Text>) {
+  router.read("GET /stores/:store/receipts/:id*", show)
+
+  // Only a register's key opens these, and it says which store they're for.
+  router.with(http.Options { caller_kinds: ["team_key"], max_body: 2_000_000 }, group => {
+    group.write("POST /receipts", post_receipt)
+    group.write("POST /receipts/batch", post_batch)
+  })
+}
+
+type Lines = List<Line> where 1 <= it.size <= 500, "must have 1 to 500 lines"
+
+data ReceiptForm is Json { id: Code, date: time.Date, items: Lines }
+data Posted is Json { id: Text, outcome: Outcome }
+
+fn posted(id: Str, outcome: Outcome) -> Response {
+  http.json_of(if outcome is :recorded { 201 } else { 200 }, Posted { id, outcome })
+}
+
+fn post_receipt(caller: SignedIn<Text>, request: Request, form: ReceiptForm) -> Response {
+  database.write(request, caller, (state, tx) => {
+    register = access.register_for(tx, caller)
+    posted(form.id, state.ledger.record_sale(register, form.id, Receipt(form.date, form.items)))
+  })
+}
+
+type ReceiptForms = List<ReceiptForm> where it.size <= 1_000, "can have at most 1,000 receipts"
+
+data Batch is Json { receipts: ReceiptForms }
+data BatchPosted is Json { recorded: Int, repeated: Int }
+
+// For a register that was offline, or to load a store's history. If one receipt is refused, none
+// is saved.
+fn post_batch(caller: SignedIn<Text>, request: Request, batch: Batch) -> Response {
+  database.write(request, caller, (state, tx) => {
+    register = access.register_for(tx, caller)
+    var recorded = 0
+    for at, form in batch.receipts {
+      outcome = state.ledger.record_sale(
+        register,
+        form.id,
+        Receipt(form.date, form.items),
+      ) catch e {
+        fail error.with_field(e, "receipts[{at}].id")
+      }
+
+      if outcome is :recorded { recorded += 1 }
+    }
+
+    http.json_of(200, BatchPosted { recorded, repeated: batch.receipts.size - recorded })
+  })
+}
+
+data ItemReply { product: Text, bought: Int }
+data ReceiptReply is Json { id: Text, date: time.Date, items: List<ItemReply> }
+
+fn show(
+  caller: SignedIn<Text>,
+  request: Request,
+  store: Code,
+  id: http.WithSlashes,
+) -> ReceiptReply {
+  database.read(request, state => {
+    permit = access.viewer_for(state, caller).open_shop(state, store)
+    receipt = error.found(state.ledger.receipt(permit, id.text))
+    items = receipt.bought.map((product, bought) => ItemReply { product, bought })
+    ReceiptReply { id: id.text, date: receipt.day, items }
+  })
+}

@@ -3,11 +3,16 @@
 import error
 import server/store
 import ./access { AtRegister, ShopAccess }
-import ./receipt { Receipt }
+import ./receipt { Receipt, TooMany }
+
+// Units that came back, and the receipt that they were sold on, which may be another store's.
+pub data Return { sold_at: Text, receipt: Text, units: Map<Text, Int> }
 
 pub type Ledger {
   // By store and receipt number.
   receipts: store.Table<(Text, Text), Receipt> = store.Table(),
+  // By the store that took the return, and its number there.
+  returns: store.Table<(Text, Text), Return> = store.Table(),
 }
 
 pub Ledger is store.Tables
@@ -32,6 +37,29 @@ pub fn Ledger.record_sale(
   :recorded
 }
 
+pub fn Ledger.record_return(
+  edit self,
+  register: AtRegister,
+  id: Str,
+  take returned: Return,
+) -> Outcome {
+  if @returns.get((register.shop, id)) is some(earlier) {
+    if earlier == returned { return :repeated }
+    fail error.conflict("another return has this id", code: "id_reused")
+  }
+
+  key = (returned.sold_at, returned.receipt)
+  var receipt =
+    @receipts.get(key) else fail error.new(404, "no such receipt", code: "unknown_receipt")
+  receipt.take_back(returned.units) catch TooMany(_) {
+    fail error.conflict("that's more than is left on the receipt", code: "too_many_returned")
+  }
+
+  @receipts.put(key, receipt)
+  @returns.insert((register.shop, id), returned)
+  :recorded
+}
+
 pub fn Ledger.receipt(self, permit: ShopAccess, id: Str) -> Receipt? {
   @receipts.get((permit.shop, id))
 }
@@ -43,4 +71,9 @@ pub fn Ledger.keeps_sales(self, before: Ledger) -> Bool {
     (some(_), none) => false
     (some(first), some(now)) => first.is_same_sale(now)
   })
+}
+
+// Whether every return of `before` is still here, unchanged.
+pub fn Ledger.keeps_returns(self, before: Ledger) -> Bool {
+  @returns.all_old_rows(before.returns, _ => false)
 }

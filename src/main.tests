@@ -55,6 +55,10 @@ fn receipt(id: Str, words: Str, date: Str = "2027-01-04") -> Text {
 
 fn batch(receipts: [Text]) -> Text { `{"receipts":[` + receipts.join(",") + "]}" }
 
+fn return_of(id: Str, receipt_id: Str, words: Str) -> Text {
+  `{"id":"` + id + `","receipt":"` + receipt_id + `","items":` + items(words) + "}"
+}
+
 test "head office puts a store in a region" {
   with_server(() => {
     office = log_in("office")
@@ -216,6 +220,67 @@ test "whatever fails, an accepted receipt is kept, and the others can be sent ag
   })
 }
 
+test "a return is applied once, and only to what's left on its receipt" {
+  with_server(() => {
+    office = log_in("office")
+    york = open_store(office, "york")
+    expect york.post("/returns", return_of("r1", "1", "hay")).text_at("error") == "unknown_receipt"
+    _ = york.post("/receipts", receipt("1", "hay:3 bowl"))
+    expect york.post("/returns", return_of("r1", "1", "hay")).status() == 201
+    expect york.post("/returns", return_of("r1", "1", "hay")).status() == 200
+    expect york.post("/returns", return_of("r1", "1", "bowl")).text_at("error") == "id_reused"
+    for words in ["hay:3", "hay:2 hay", "hay lead"] {
+      expect york.post("/returns", return_of("r2", "1", words)).text_at("error")
+        == "too_many_returned"
+    }
+
+    // Sending the receipt again doesn't undo its return.
+    expect york.post("/receipts", receipt("1", "hay:3 bowl")).status() == 200
+    expect office.get("/stores/york/receipts/1").json_at("items")
+      == `[{"product":"hay","bought":3,"returned":1},{"product":"bowl","bought":1,"returned":0}]`
+  })
+}
+
+test "an item can go back to another store" {
+  with_server(() => {
+    office = log_in("office")
+    (york, leeds) = (open_store(office, "york"), open_store(office, "leeds"))
+    for register in [york, leeds] { _ = register.post("/receipts", receipt("1", "hay")) }
+    form = `{"id":"r1","receipt":"1","sold_at":"york","items":[{"product":"hay","quantity":1}]}`
+    expect leeds.post("/returns", form).status() == 201
+    expect office.get("/stores/york/receipts/1").int_at("items.0.returned") == 1
+    expect office.get("/stores/leeds/receipts/1").int_at("items.0.returned") == 0
+  })
+}
+
+test "when three registers take back two units at the same time, one is refused" {
+  with_server(() => {
+    york = open_store(log_in("office"), "york")
+    _ = york.post("/receipts", receipt("1", "hay:2"))
+    statuses = simulate(
+      only: [],
+      () => tasks.map_index(3, i => york.post("/returns", return_of("r{i}", "1", "hay")).status()),
+    )
+    expect statuses.sorted() == [201, 201, 409]
+  })
+}
+
+test "whatever fails, an accepted return is kept, and none is applied twice" {
+  with_server(() => {
+    office = log_in("office")
+    york = open_store(office, "york")
+    _ = york.post("/receipts", receipt("1", "hay:9"))
+    replies =
+      simulate(() => tasks.map_index(3, i => york.post("/returns", return_of("r{i}", "1", "hay"))))
+    for i, reply in replies {
+      again = york.post("/returns", return_of("r{i}", "1", "hay")).status()
+      if reply.end is :status(201) { expect again == 200 }
+    }
+
+    expect office.get("/stores/york/receipts/1").int_at("items.0.returned") == 3
+  })
+}
+
 // To the next two tests a customer is one store, and head office and the buyers are staff. They
 // find each route by themselves. If one of them can't make a request work, send that route one
 // here.
@@ -223,6 +288,7 @@ fn set_up_store(name: Str) -> Customer {
   office = log_in("office")
   register = open_store(office, name)
   _ = register.post("/receipts", receipt("{name}-1", "{name}-hay:2 {name}-bowl"))
+  _ = register.post("/returns", return_of("{name}-r1", "{name}-1", "{name}-hay"))
   _ = add_person(office, name, manager_of(name))
   _ = add_person(office, "{name}-buyer", `"role":"buyer"`)
   leaver_id = add_person(office, "{name}-leaver", manager_of(name))
@@ -240,7 +306,12 @@ fn set_up_store(name: Str) -> Customer {
 
 test "each route keeps stores apart" {
   set_time_limit(5m)
-  access_test.run(with_server, set_up_store)
+
+  // An item may go back to any store, so a return may name another store's receipt.
+  access_test.run(with_server, set_up_store, [
+    :shared_input("POST /returns", "sold_at"),
+    :shared_input("POST /returns", "receipt"),
+  ])
 }
 
 test "no sequence of requests breaks a rule" (seed: request_search.Seed) {

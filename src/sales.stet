@@ -1,4 +1,4 @@
-// The routes for receipts.
+// The routes for receipts and returns.
 import error
 import json { Json }
 import time
@@ -6,8 +6,8 @@ import server/http { Request, Response, SignedIn }
 import server/verbs { Verbs }
 import ./access
 import ./codes { Code }
-import ./ledger { Outcome }
-import ./receipt { Line, Receipt }
+import ./ledger { Outcome, Return }
+import ./receipt { Line, Receipt, units_by_product }
 import ./state { database }
 
 pub fn add_routes(edit router: http.Router<Text>) {
@@ -17,6 +17,7 @@ pub fn add_routes(edit router: http.Router<Text>) {
   router.with(http.Options { caller_kinds: ["team_key"], max_body: 2_000_000 }, group => {
     group.write("POST /receipts", post_receipt)
     group.write("POST /receipts/batch", post_batch)
+    group.write("POST /returns", post_return)
   })
 }
 
@@ -63,7 +64,23 @@ fn post_batch(caller: SignedIn<Text>, request: Request, batch: Batch) -> Respons
   })
 }
 
-data ItemReply { product: Text, bought: Int }
+// `sold_at` is only needed for an item that was bought at another store.
+data ReturnForm is Json { id: Code, receipt: Code, sold_at: Code?, items: Lines }
+
+fn post_return(caller: SignedIn<Text>, request: Request, form: ReturnForm) -> Response {
+  database.write(request, caller, (state, tx) => {
+    register = access.register_for(tx, caller)
+    returned = Return {
+      sold_at: form.sold_at else register.shop,
+      receipt: form.receipt,
+      units: units_by_product(form.items),
+    }
+
+    posted(form.id, state.ledger.record_return(register, form.id, returned))
+  })
+}
+
+data ItemReply { product: Text, bought: Int, returned: Int }
 data ReceiptReply is Json { id: Text, date: time.Date, items: List<ItemReply> }
 
 fn show(
@@ -75,7 +92,12 @@ fn show(
   database.read(request, state => {
     permit = access.viewer_for(state, caller).open_shop(state, store)
     receipt = error.found(state.ledger.receipt(permit, id.text))
-    items = receipt.bought.map((product, bought) => ItemReply { product, bought })
+    items = receipt.bought.map((product, bought) => ItemReply {
+      product,
+      bought,
+      returned: receipt.units_returned(product),
+    })
+
     ReceiptReply { id: id.text, date: receipt.day, items }
   })
 }

@@ -37,5 +37,6 @@ pub State is saved_state.Stored {
     )
 
     tx.guard_rule("a sale is never removed or rewritten", ledger.keeps_sales(before.ledger))
+    tx.guard_rule("a return is never removed or rewritten", ledger.keeps_returns(before.ledger))
   }
 }

@@ -10,6 +10,7 @@ import server/members
 import server/saved_state
 import ./access
 import ./accounts
+import ./families
 import ./people
 import ./registers
 import ./sales
@@ -18,6 +19,7 @@ import ./state { database }
 
 fn add_routes(edit router: http.Router<Text>) {
   accounts.add_routes(edit router)
+  families.add_routes(edit router)
   people.add_routes(edit router)
   registers.add_routes(edit router)
   sales.add_routes(edit router)

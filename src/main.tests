@@ -3,7 +3,7 @@ import json
 import tasks
 import server/access_test { Customer }
 import server/request_search
-import server/scenarios { TestClient, anonymous, as_user, wait }
+import server/scenarios { Reply, TestClient, anonymous, as_user, wait }
 
 with scenarios
 
@@ -57,6 +57,10 @@ fn batch(receipts: [Text]) -> Text { `{"receipts":[` + receipts.join(",") + "]}"
 
 fn return_of(id: Str, receipt_id: Str, words: Str) -> Text {
   `{"id":"` + id + `","receipt":"` + receipt_id + `","items":` + items(words) + "}"
+}
+
+fn put_family(office: TestClient, id: Str, words: Str) -> Reply {
+  office.put("/families/{id}", json.object().put("products", words.words().list()).finish())
 }
 
 test "head office puts a store in a region" {
@@ -281,6 +285,22 @@ test "whatever fails, an accepted return is kept, and none is applied twice" {
   })
 }
 
+test "head office keeps the families, and a product is in at most one" {
+  with_server(() => {
+    office = log_in("office")
+    expect put_family(office, "kibble", "small large small").json_at("products")
+      == `["small","large"]`
+    expect put_family(office, "kibble", "").status() == 400
+    expect put_family(office, "treats", "chew large").text_at("error") == "in_another_family"
+    expect put_family(office, "kibble", "small").status() == 200
+    expect put_family(office, "treats", "chew large").status() == 200
+    expect office.delete("/families/kibble").status() == 204
+    expect office.delete("/families/kibble").status() == 404
+    expect office.get("/families").body
+      == `{"families":[{"id":"treats","products":["chew","large"]}]}`
+  })
+}
+
 // To the next two tests a customer is one store, and head office and the buyers are staff. They
 // find each route by themselves. If one of them can't make a request work, send that route one
 // here.
@@ -292,13 +312,14 @@ fn set_up_store(name: Str) -> Customer {
   _ = add_person(office, name, manager_of(name))
   _ = add_person(office, "{name}-buyer", `"role":"buyer"`)
   leaver_id = add_person(office, "{name}-leaver", manager_of(name))
+  _ = put_family(office, "kibble", "small large")
   buyer = log_in("{name}-buyer")
   manager = log_in(name)
   _ = manager.get("/stores/{name}/receipts/{name}-1")
   Customer {
     people: [manager, register],
     staff: [office, buyer],
-    staff_only: ["/people/*", "PUT /stores/:store", "/stores/:store/registers/*"],
+    staff_only: ["/people/*", "PUT /stores/:store", "/stores/:store/registers/*", "/families/:id"],
     refused: [(buyer, "POST PUT DELETE /* except /login /logout /password")],
     leavers: [(log_in("{name}-leaver"), office.new_request("DELETE", "/people/{leaver_id}", ""))],
   }

@@ -11,10 +11,21 @@ pub data Shop { region: Code }
 // A manager has the code of their store.
 pub type Role = head_office | buyer | manager(Code)
 
+pub data Family { products: List<Code> }
+pub data FamilyIndexes { product: store.Index<Text> }
+
+pub FamilyIndexes is store.Indexes<Text, Family> {
+  // No product is in two families.
+  fn add_keys(edit self, _id: Text, family: Family) {
+    for product in family.products { @product.add_unique(product) }
+  }
+}
+
 pub type State {
   pub shops: store.Table<Text, Shop> = store.Table(),
   // By member. Head office has no rows here, since its role is the server library's.
   pub roles: store.Table<Text, Role> = store.Table(),
+  pub families: store.Table<Text, Family, store.InMemory, FamilyIndexes> = store.Table(),
   pub ledger: Ledger = Ledger.new(),
 }
 
@@ -27,10 +38,11 @@ pub State is saved_state.Stored {
 
   fn rules(before: State, after: State, edit tx: Tx) {
     // A new table won't compile until it's listed here.
-    State { shops, roles, ledger } = after
+    State { shops, roles, families, ledger } = after
 
     is_untouched = shops.all_changes(before.shops, (_, _, _) => false)
       and roles.all_changes(before.roles, (_, _, _) => false)
+      and families.all_changes(before.families, (_, _, _) => false)
     tx.guard_rule(
       "only head office changes the chain's setup",
       is_untouched or tx.role >= access.head_office_role,

@@ -17,4 +17,6 @@ test "only head office changes the chain's setup" {
     == is_head_office
 
   expect is_allowed(role, state => state.roles.put("ann", :buyer)) == is_head_office
+  expect is_allowed(role, state => state.families.put("hay", Family { products: ["hay-1kg"] }))
+    == is_head_office
 }

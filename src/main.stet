@@ -12,6 +12,7 @@ import ./access
 import ./accounts
 import ./families
 import ./people
+import ./promotions
 import ./registers
 import ./sales
 import ./shops
@@ -21,6 +22,7 @@ fn add_routes(edit router: http.Router<Text>) {
   accounts.add_routes(edit router)
   families.add_routes(edit router)
   people.add_routes(edit router)
+  promotions.add_routes(edit router)
   registers.add_routes(edit router)
   sales.add_routes(edit router)
   shops.add_routes(edit router)

@@ -63,6 +63,19 @@ fn put_family(office: TestClient, id: Str, words: Str) -> Reply {
   office.put("/families/{id}", json.object().put("products", words.words().list()).finish())
 }
 
+// With no words, the promotion is storewide.
+fn put_promotion(
+  office: TestClient,
+  id: Str,
+  first_day: Str,
+  last_day: Str,
+  words: Str = "",
+) -> Reply {
+  days = json.object().put("first_day", first_day).put("last_day", last_day)
+  form = if words == "" { days } else { days.put("products", words.words().list()) }
+  office.put("/promotions/{id}", form.finish())
+}
+
 test "head office puts a store in a region" {
   with_server(() => {
     office = log_in("office")
@@ -301,6 +314,24 @@ test "head office keeps the families, and a product is in at most one" {
   })
 }
 
+test "head office keeps the promotion dates" {
+  with_server(() => {
+    office = log_in("office")
+    expect put_promotion(office, "a", "2027-01-05", "2027-01-04").text_at("field") == "last_day"
+    expect put_promotion(office, "a", "2027-01-04", "2027-01-04", "hay hay").json_at("products")
+      == `["hay"]`
+    expect put_promotion(office, "b", "2027-02-01", "2027-02-14").status() == 200
+    expect office.delete("/promotions/a").status() == 204
+    expect office.delete("/promotions/a").status() == 404
+    expect office.get("/promotions").json_at("promotions")
+      == `[{"id":"b","first_day":"2027-02-01","last_day":"2027-02-14"}]`
+
+    // An empty list could be meant as no products or as all of them.
+    no_products = `{"first_day":"2027-01-04","last_day":"2027-01-04","products":[]}`
+    expect office.put("/promotions/c", no_products).status() == 400
+  })
+}
+
 // To the next two tests a customer is one store, and head office and the buyers are staff. They
 // find each route by themselves. If one of them can't make a request work, send that route one
 // here.
@@ -313,13 +344,17 @@ fn set_up_store(name: Str) -> Customer {
   _ = add_person(office, "{name}-buyer", `"role":"buyer"`)
   leaver_id = add_person(office, "{name}-leaver", manager_of(name))
   _ = put_family(office, "kibble", "small large")
+  _ = put_promotion(office, "spring", "2027-03-01", "2027-03-14", "small")
   buyer = log_in("{name}-buyer")
   manager = log_in(name)
   _ = manager.get("/stores/{name}/receipts/{name}-1")
   Customer {
     people: [manager, register],
     staff: [office, buyer],
-    staff_only: ["/people/*", "PUT /stores/:store", "/stores/:store/registers/*", "/families/:id"],
+    staff_only: [
+      "/people/*", "PUT /stores/:store", "/stores/:store/registers/*", "/families/:id",
+      "/promotions/:id",
+    ],
     refused: [(buyer, "POST PUT DELETE /* except /login /logout /password")],
     leavers: [(log_in("{name}-leaver"), office.new_request("DELETE", "/people/{leaver_id}", ""))],
   }

@@ -2,6 +2,7 @@
 import server/saved_state { Tx }
 import server/store
 import ./access
+import ./calendar { Promotion }
 import ./codes { Code }
 import ./ledger { Ledger }
 
@@ -26,6 +27,7 @@ pub type State {
   // By member. Head office has no rows here, since its role is the server library's.
   pub roles: store.Table<Text, Role> = store.Table(),
   pub families: store.Table<Text, Family, store.InMemory, FamilyIndexes> = store.Table(),
+  pub promotions: store.Table<Text, Promotion> = store.Table(),
   pub ledger: Ledger = Ledger.new(),
 }
 
@@ -38,11 +40,12 @@ pub State is saved_state.Stored {
 
   fn rules(before: State, after: State, edit tx: Tx) {
     // A new table won't compile until it's listed here.
-    State { shops, roles, families, ledger } = after
+    State { shops, roles, families, promotions, ledger } = after
 
     is_untouched = shops.all_changes(before.shops, (_, _, _) => false)
       and roles.all_changes(before.roles, (_, _, _) => false)
       and families.all_changes(before.families, (_, _, _) => false)
+      and promotions.all_changes(before.promotions, (_, _, _) => false)
     tx.guard_rule(
       "only head office changes the chain's setup",
       is_untouched or tx.role >= access.head_office_role,

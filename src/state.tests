@@ -1,6 +1,8 @@
 // These tests break each rule in `State.rules` on purpose. The routes never do, so nothing else
 // would notice if a rule were weakened or removed.
 
+import time
+
 // Returns whether the rules let someone with this role make this edit.
 fn is_allowed(role: Int, make_edit: fn(edit State)) -> Bool {
   before = State {}
@@ -12,11 +14,15 @@ fn is_allowed(role: Int, make_edit: fn(edit State)) -> Bool {
 
 test "only head office changes the chain's setup" {
   role = each(0, access.head_office_role)
-  is_head_office = role == access.head_office_role
-  expect is_allowed(role, state => state.shops.put("york", Shop { region: "north" }))
-    == is_head_office
+  day = time.date(Moment.epoch())
+  changed = each("shops", "roles", "families", "promotions")
+  was_allowed = is_allowed(role, state => match changed {
+    "shops" => state.shops.put("york", Shop { region: "north" })
+    "roles" => state.roles.put("ann", :buyer)
+    "families" => state.families.put("hay", Family { products: ["hay-1kg"] })
+    else =>
+      state.promotions.put("sale", Promotion { first_day: day, last_day: day, products: none })
+  })
 
-  expect is_allowed(role, state => state.roles.put("ann", :buyer)) == is_head_office
-  expect is_allowed(role, state => state.families.put("hay", Family { products: ["hay-1kg"] }))
-    == is_head_office
+  expect was_allowed == (role == access.head_office_role)
 }

@@ -1,0 +1,80 @@
+// Compares a combination with what chance alone would give, and says what explains it. Decisions
+// are made on whole numbers, and only what's shown is rounded.
+import json { Json }
+
+pub type Hundredths = Decimal(2)
+
+// A lift of 1 is exactly what chance gives, so the bar has to be above that.
+pub type MinLift = Hundredths where 1 < it <= 1_000
+pub type MinCount = Int where it >= 1
+
+pub data Thresholds { min_count: MinCount, min_lift: MinLift }
+
+// A combination, seen as one of its products and the rest: how many receipts have each. If the
+// product landed on receipts at random, the two would meet `product * rest / receipts` times.
+pub data Split { product: Size, rest: Size }
+
+pub fn Split.meetings(self) -> i128 { i128(@product) * @rest }
+
+// What some receipts say about a combination. It has to beat chance however it's split, so
+// `likeliest` is the split that chance favors most.
+pub data Evidence { receipts: Size, together: Size, likeliest: Split }
+
+pub fn Evidence.of(receipts: Size, together: Size, splits: [Split]) -> Evidence {
+  require not splits.is_empty()
+
+  var likeliest = splits[0]
+  for split in splits {
+    if split.meetings() > likeliest.meetings() { likeliest = split }
+  }
+
+  Evidence { receipts, together, likeliest }
+}
+
+// How many receipts would have the combination by chance.
+pub fn Evidence.expected(self) -> Hundredths {
+  if @receipts == 0 { return 0 }
+  Hundredths.units(Int((@likeliest.meetings() * 100 + @receipts / 2) / @receipts))
+}
+
+// How many more receipts have it than chance would give.
+pub fn Evidence.excess(self) -> Hundredths { Hundredths.units(@together * 100) - @expected() }
+
+// How many times as often as chance it was bought, or none if chance gives nothing. It's rounded
+// down, so it reaches a threshold only if the exact lift does.
+pub fn Evidence.lift(self) -> Hundredths? {
+  meetings = @likeliest.meetings()
+  if meetings == 0 { return none }
+  Hundredths.units(Int(i128(@together) * @receipts * 100 / meetings))
+}
+
+fn Evidence.beats_chance(self, min_lift: MinLift) -> Bool {
+  @lift() is some(lift) and lift >= min_lift
+}
+
+// In the order that reports list them.
+pub type Verdict =
+  | survives      // It's frequent and beats chance with its promotional weeks removed.
+  | inconclusive  // It beats chance, but too little is left without those weeks to tell why.
+  | promotion     // It beats chance only with those weeks in.
+  | popularity    // Its products sell well enough to meet about this often anyway.
+  | rare          // It isn't frequent here, though it may be in another region.
+
+pub Verdict is Json
+
+// `ordinary` is the evidence with the combination's promotional weeks removed. It's asked first,
+// since a promotion can also hide a real pairing, by putting one of its products in every basket.
+pub fn judge(all: Evidence, ordinary: Evidence, thresholds: Thresholds) -> Verdict {
+  Thresholds { min_count, min_lift } = thresholds
+  if all.together < min_count {
+    :rare
+  } else if ordinary.together >= min_count and ordinary.beats_chance(min_lift) {
+    :survives
+  } else if not all.beats_chance(min_lift) {
+    :popularity
+  } else if ordinary.receipts == 0 or ordinary.beats_chance(min_lift) {
+    :inconclusive
+  } else {
+    :promotion
+  }
+}

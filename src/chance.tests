@@ -1,0 +1,45 @@
+const usual = Thresholds { min_count: 5, min_lift: 1.5 }
+
+fn pair(receipts: Size, together: Size, first: Size, second: Size) -> Evidence {
+  Evidence.of(receipts, together, [Split { product: first, rest: second }])
+}
+
+test "a pair is compared with the product of its shares" {
+  evidence = pair(300, 20, 40, 50)
+  expect evidence.expected() == 6.67 and evidence.excess() == 13.33
+  expect evidence.lift() is some(lift) and lift == 3
+  expect pair(300, 0, 0, 50).lift() is none and pair(0, 0, 0, 0).expected() == 0
+}
+
+test "a best seller added to a good pair doesn't make a good triple" {
+  // The pair is on 10 receipts of 100, and the best seller is on 80, including 8 of those.
+  splits = [
+    Split { product: 10, rest: 8 },
+    Split { product: 80, rest: 10 },
+    Split { product: 10, rest: 8 },
+  ]
+  evidence = Evidence.of(100, 8, splits)
+  expect evidence.expected() == 8 and judge(evidence, evidence, usual) == :popularity
+}
+
+test "a threshold is met exactly, and not by rounding" {
+  (exact, just_under) = (pair(3_000, 5, 100, 100), pair(2_999, 5, 100, 100))
+  expect judge(exact, exact, usual) == :survives
+  expect judge(just_under, just_under, usual) == :popularity
+
+  too_few = pair(3_000, 4, 4, 4)
+  expect judge(too_few, too_few, usual) == :rare
+}
+
+test "what's left without the promotional weeks decides the verdict" {
+  strong = pair(1_000, 50, 100, 100)
+  expect judge(strong, pair(800, 20, 40, 40), usual) == :survives
+  expect judge(strong, pair(800, 6, 70, 70), usual) == :promotion
+  expect judge(strong, pair(800, 0, 0, 0), usual) == :promotion
+  expect judge(strong, pair(80, 4, 8, 8), usual) == :inconclusive
+  expect judge(strong, pair(0, 0, 0, 0), usual) == :inconclusive
+}
+
+test "a pairing that a promotion drowned out survives" {
+  expect judge(pair(1_000, 60, 820, 60), pair(200, 20, 20, 20), usual) == :survives
+}

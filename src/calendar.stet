@@ -15,3 +15,32 @@ pub data Promotion { first_day: time.Date, last_day: time.Date, products: List<C
 pub fn Promotion.runs_in(self, week: Week) -> Bool {
   week_of(@first_day) <= week <= week_of(@last_day)
 }
+
+// The promotional weeks of each product.
+pub type Schedule { storewide: Set<Week> = Set(), by_product: Map<Text, Set<Week>> = Map() }
+
+// It has only the given `weeks`, so a promotion that runs for centuries costs no more than another.
+pub fn Schedule.new(promotions: [Promotion], weeks: [Week]) -> Schedule {
+  var schedule = Schedule {}
+  for promotion in promotions {
+    schedule.add(promotion.products, Set.of(weeks.filter(week => promotion.runs_in(week))))
+  }
+
+  schedule
+}
+
+fn Schedule.add(edit self, products: List<Code>?, weeks: Set<Week>) {
+  if weeks.is_empty() { return }
+  codes = products else return @storewide.add_all(weeks)
+  for code in codes { @by_product.get_or_insert(code, Set()).add_all(weeks) }
+}
+
+// The weeks in which any of these products was on promotion.
+pub fn Schedule.promotional_weeks(self, products: [Text]) -> Set<Week> {
+  var weeks = copy @storewide
+  for product in products {
+    if @by_product.get(product) is some(own) { weeks.add_all(own) }
+  }
+
+  weeks
+}

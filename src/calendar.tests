@@ -15,3 +15,17 @@ test "a promotion from Sunday to Monday runs in both weeks, and in no other" {
   expect promotion.runs_in(week_of(date(each("2026-12-28", "2027-01-10"))))
   expect not promotion.runs_in(week_of(date(each("2026-12-27", "2027-01-11"))))
 }
+
+test "a combination loses the weeks of its own products' promotions, and of storewide ones" {
+  promotions = [
+    Promotion { first_day: date("2027-01-04"), last_day: date("2027-01-04"), products: ["hay"] },
+    Promotion { first_day: date("2027-01-11"), last_day: date("9999-12-31"), products: ["bowl"] },
+    Promotion { first_day: date("2026-12-26"), last_day: date("2026-12-26"), products: none },
+  ]
+
+  week = week_of(date("2027-01-04"))
+  schedule = Schedule(promotions, [week + 1, week, week - 1, week - 2])
+  expect schedule.promotional_weeks(["lead", "collar"]) == Set.of([week - 2])
+  expect schedule.promotional_weeks(["lead", "hay"]) == Set.of([week - 2, week])
+  expect schedule.promotional_weeks(["bowl", "hay"]) == Set.of([week - 2, week, week + 1])
+}

@@ -1,0 +1,58 @@
+import time
+import ./receipt { Line }
+
+const plain_week = time.Date { year: 2027, month: 1, day: 4 }
+const sale_week = time.Date { year: 2027, month: 1, day: 17 }
+const usual = Thresholds { min_count: 5, min_lift: 1.5 }
+
+fn lines(words: Str) -> List<Line> { words.words().map(product => Line { product, quantity: 2 }) }
+
+fn Sample.sell(edit self, times: Int, words: Str, day: time.Date = plain_week) {
+  for _ in 0..times { @add(0, Receipt(day, lines(words))) }
+}
+
+fn verdicts(take sample: Sample, promotions: [Promotion] = []) -> List<Text> {
+  analysis = Analysis(sample, promotions, usual, 3)
+  described = analysis.combinations().map(combination => {
+    "{combination.products.join("+")} {analysis.findings(combination, 1)[0].verdict.name}"
+  })
+
+  described.sorted()
+}
+
+test "a real pairing survives, and a best seller's company is put down to popularity" {
+  var sample = Sample([])
+  sample.sell(10, "lead collar bag")
+  sample.sell(30, "hay bag")
+  expect verdicts(sample) == [
+    "bag+collar popularity",
+    "bag+collar+lead popularity",
+    "bag+hay popularity",
+    "bag+lead popularity",
+    "collar+lead survives",
+  ]
+}
+
+test "a pairing that's only bought while one of its products is promoted doesn't survive" {
+  var sample = Sample([])
+  sample.sell(10, "chew ball", sale_week)
+  sample.sell(10, "lead collar", sale_week)
+  for words in ["chew", "ball", "hay"] { sample.sell(5, words) }
+  on_monday = time.Date { year: 2027, month: 1, day: 11 }
+  promotion = Promotion { first_day: on_monday, last_day: on_monday, products: ["chew"] }
+  expect verdicts(sample, [promotion]) == ["ball+chew promotion", "collar+lead survives"]
+}
+
+test "products of one family aren't paired, and those in no family are" {
+  var sample = Sample([["small", "large"], ["unsold"]])
+  sample.sell(5, "small large")
+  sample.sell(5, "new newer")
+  expect verdicts(sample) == ["new+newer survives"]
+}
+
+test "a receipt that's all returned isn't counted" {
+  var sample = Sample([]), returned = Receipt(plain_week, lines("hay bowl"))
+  returned.take_back(returned.bought)
+  sample.add(0, returned)
+  expect sample.size() == 0 and verdicts(sample) == []
+}

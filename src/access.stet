@@ -3,6 +3,7 @@ import error
 import server/api_keys
 import server/http
 import server/saved_state { Tx }
+import ./codes { Code }
 import ./state { Role, State }
 
 // Head office is the server library's staff, so its routes take a `Staff` caller.
@@ -33,6 +34,24 @@ pub check ShopAccess { pub readonly shop: Text }
 pub fn Viewer.open_shop(self, state: State, shop: Str) -> ShopAccess {
   if not (@may_see(shop) and state.shops.has(shop)) { fail error.not_found() }
   ShopAccess { shop }
+}
+
+pub type RegionAccess { pub readonly name: Text, pub readonly shops: List<ShopAccess> }
+
+// The regions that are `wanted`, or all of them if none is, in order of name. Managers are refused.
+pub fn Viewer.open_regions(self, state: State, wanted: [Code]) -> List<RegionAccess> {
+  if @role is :manager(_) { fail error.forbidden() }
+
+  shops = state.shops.all().to_list()
+  known = codes.without_repeats(shops.map(((_, shop)) => shop.region)).sorted()
+  if not wanted.all(name => known.has(name)) {
+    fail error.with_field(error.bad_request("no store is in that region"), "region")
+  }
+
+  known.filter(name => wanted.is_empty() or wanted.has(name)).map(name => {
+    own = shops.filter(((_, shop)) => shop.region == name)
+    RegionAccess { name, shops: own.map(((code, _)) => ShopAccess { shop: code }) }
+  })
 }
 
 // Shows that the caller is one of this store's registers.

@@ -1,6 +1,7 @@
 // All that the registers have posted. The tables are private, so other modules can write to them
 // only for a store's register, and read them only for someone who may see that store.
 import error
+import time
 import server/store
 import ./access { AtRegister, ShopAccess }
 import ./receipt { Receipt, TooMany }
@@ -8,9 +9,15 @@ import ./receipt { Receipt, TooMany }
 // Units that came back, and the receipt that they were sold on, which may be another store's.
 pub data Return { sold_at: Text, receipt: Text, units: Map<Text, Int> }
 
+data ReceiptIndexes { day: store.Index<(Text, time.Date)> }
+
+ReceiptIndexes is store.Indexes<(Text, Text), Receipt> {
+  fn add_keys(edit self, key: (Text, Text), receipt: Receipt) { @day.add((key.0, receipt.day)) }
+}
+
 pub type Ledger {
   // By store and receipt number.
-  receipts: store.Table<(Text, Text), Receipt> = store.Table(),
+  receipts: store.Table<(Text, Text), Receipt, store.InMemory, ReceiptIndexes> = store.Table(),
   // By the store that took the return, and its number there.
   returns: store.Table<(Text, Text), Return> = store.Table(),
 }
@@ -62,6 +69,22 @@ pub fn Ledger.record_return(
 
 pub fn Ledger.receipt(self, permit: ShopAccess, id: Str) -> Receipt? {
   @receipts.get((permit.shop, id))
+}
+
+// Visits the store's receipts from the `first` day through the `last`.
+pub fn Ledger.each_receipt(
+  self,
+  permit: ShopAccess,
+  first: time.Date,
+  last: time.Date,
+  visit: fn(Receipt),
+) {
+  for row in @receipts
+      .all_by(it => it.day)
+      .from((permit.shop, first))
+      .through((permit.shop, last)) {
+    visit(row.value())
+  }
 }
 
 // Whether every receipt of `before` is still here, with the sale that it first recorded.

@@ -14,6 +14,7 @@ import ./families
 import ./people
 import ./promotions
 import ./registers
+import ./reports
 import ./sales
 import ./shops
 import ./state { database }
@@ -24,6 +25,7 @@ fn add_routes(edit router: http.Router<Text>) {
   people.add_routes(edit router)
   promotions.add_routes(edit router)
   registers.add_routes(edit router)
+  reports.add_routes(edit router)
   sales.add_routes(edit router)
   shops.add_routes(edit router)
   router.health("/healthz", () => true)

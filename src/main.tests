@@ -76,6 +76,20 @@ fn put_promotion(
   office.put("/promotions/{id}", form.finish())
 }
 
+// Posts receipts with these items. Their ids are the date, the items and a number from 0.
+fn sell(register: TestClient, times: Int, words: Str, date: Str = "2027-01-04") {
+  receipts = List.filled_by(times, i => receipt("{date} {words} {i}", words, date))
+  expect register.post("/receipts/batch", batch(receipts)).int_at("recorded") == times
+}
+
+// A report's pairings, each as in "collar+lead 5 survives".
+fn summary(report: Reply) -> List<Text> {
+  List.filled_by(report.int_at("pairings.size"), i => {
+    products = json.decode<List<Text>>(report.json_at("pairings.{i}.products")).join("+")
+    "{products} {report.int_at("pairings.{i}.all_weeks.together")} {report.text_at("pairings.{i}.verdict")}"
+  })
+}
+
 test "head office puts a store in a region" {
   with_server(() => {
     office = log_in("office")
@@ -332,6 +346,89 @@ test "head office keeps the promotion dates" {
   })
 }
 
+test "a store's report counts receipts and not quantities, and compares them with chance" {
+  with_server(() => {
+    office = log_in("office")
+    york = open_store(office, "york")
+    expect office.get("/stores/york/pairings").body
+      == `{"receipts":0,"min_count":5,"min_lift":1.50,"total":0,"pairings":[]}`
+
+    sell(york, 6, "lead:4 collar:9 lead")
+    sell(york, 2, "lead")
+    sell(york, 12, "hay", "2027-01-11")
+    _ = put_promotion(office, "winter", "2027-01-17", "2027-01-20", "lead")
+    expect office.get("/stores/york/pairings").json_at("pairings")
+      == `[{"products":["collar","lead"],"verdict":"promotion",`
+        + `"all_weeks":{"receipts":20,"together":6,"expected":2.40,"lift":2.50},`
+        + `"ordinary_weeks":{"receipts":8,"together":6,"expected":6.00,"lift":1.00}}]`
+  })
+}
+
+test "a report follows returns, families and promotions as they change" {
+  with_server(() => {
+    office = log_in("office")
+    york = open_store(office, "york")
+    sell(york, 6, "lead:2 collar")
+    sell(york, 12, "hay")
+    expect summary(office.get("/pairings")) == ["collar+lead 6 survives"]
+
+    _ = york.post("/returns", return_of("r1", "2027-01-04 lead:2 collar 0", "lead"))
+    expect summary(office.get("/pairings")) == ["collar+lead 6 survives"]
+    _ = york.post("/returns", return_of("r2", "2027-01-04 lead:2 collar 0", "lead"))
+    expect summary(office.get("/pairings")) == ["collar+lead 5 survives"]
+
+    _ = put_promotion(office, "new-year", "2027-01-01", "2027-01-04")
+    expect summary(office.get("/pairings")) == ["collar+lead 5 inconclusive"]
+    _ = put_family(office, "walking", "lead collar")
+    expect summary(office.get("/pairings")) == []
+  })
+}
+
+test "a report is ranked, and can be filtered and paged" {
+  with_server(() => {
+    office = log_in("office")
+    york = open_store(office, "york")
+    sell(york, 5, "lead collar bag")
+    sell(york, 15, "hay bag", "2027-01-05")
+    sell(york, 10, "tank pump bag", "2027-01-06")
+    all = summary(office.get("/pairings"))
+    expect all[..3]
+      == ["pump+tank 10 survives", "collar+lead 5 survives", "bag+collar 5 popularity"]
+    expect summary(office.get("/pairings?offset=1&limit=2")) == all[1..3]
+    expect office.get("/pairings?limit=1").int_at("total") == 9
+    expect summary(office.get("/pairings?offset=99")) == []
+    expect summary(office.get("/pairings?verdict=survives&min_lift=3.01")) == [all[1]]
+    expect summary(office.get("/pairings?size=3&product=tank")) == ["bag+pump+tank 10 popularity"]
+    expect summary(office.get("/pairings?size=2&min_count=11")) == ["bag+hay 15 popularity"]
+    expect office.get("/pairings?from=2027-01-05&to=2027-01-05").int_at("receipts") == 15
+    for bad in [
+      "min_count=0", "min_lift=1", "size=4", "verdict=good", "offset=-1", "region=mars",
+      "from=2027-01-05&to=2027-01-04",
+    ] {
+      expect office.get("/pairings?{bad}").status() == 400
+    }
+  })
+}
+
+test "a manager gets their own store's report, and a buyer gets any" {
+  with_server(() => {
+    office = log_in("office")
+    sell(open_store(office, "york"), 5, "lead collar")
+    sell(open_store(office, "york2"), 6, "tank pump")
+    sell(open_store(office, "bath", "south"), 7, "hay bowl")
+    _ = add_person(office, "mia", manager_of("york"))
+    _ = add_person(office, "ben", `"role":"buyer"`)
+    (mia, ben) = (log_in("mia"), log_in("ben"))
+    expect summary(mia.get("/stores/york/pairings")) == ["collar+lead 5 popularity"]
+    expect mia.get("/stores/york2/pairings").status() == 404
+    expect mia.get("/pairings").status() == 403
+      and mia.get("/pairings?region=north").status() == 403
+    expect ben.get("/stores/bath/pairings").int_at("receipts") == 7
+    expect ben.get("/pairings?region=north&region=north").int_at("receipts") == 11
+    expect ben.get("/pairings").int_at("receipts") == 18
+  })
+}
+
 // To the next two tests a customer is one store, and head office and the buyers are staff. They
 // find each route by themselves. If one of them can't make a request work, send that route one
 // here.
@@ -343,6 +440,7 @@ fn set_up_store(name: Str) -> Customer {
   _ = add_person(office, name, manager_of(name))
   _ = add_person(office, "{name}-buyer", `"role":"buyer"`)
   leaver_id = add_person(office, "{name}-leaver", manager_of(name))
+  sell(register, 5, "{name}-lead {name}-collar")
   _ = put_family(office, "kibble", "small large")
   _ = put_promotion(office, "spring", "2027-03-01", "2027-03-14", "small")
   buyer = log_in("{name}-buyer")
@@ -353,7 +451,7 @@ fn set_up_store(name: Str) -> Customer {
     staff: [office, buyer],
     staff_only: [
       "/people/*", "PUT /stores/:store", "/stores/:store/registers/*", "/families/:id",
-      "/promotions/:id",
+      "/promotions/:id", "/pairings",
     ],
     refused: [(buyer, "POST PUT DELETE /* except /login /logout /password")],
     leavers: [(log_in("{name}-leaver"), office.new_request("DELETE", "/people/{leaver_id}", ""))],

@@ -1,0 +1,35 @@
+// Which combinations a report lists, and in what order.
+import ./chance { Hundredths, Verdict }
+import ./mining { Analysis, Combination, Finding }
+
+// A field that's none lets everything through.
+pub data Filter { size: Int? = none, product: Text? = none, verdict: Verdict? = none }
+
+// Lower comes first. Within a verdict, what counts is the receipts beyond chance, and not the lift,
+// which is highest for flukes among products that hardly sell.
+fn rank(finding: Finding) -> (Int, Hundredths) {
+  evidence = if finding.verdict is :survives { finding.ordinary } else { finding.all }
+  (Int(finding.verdict), -evidence.excess())
+}
+
+data Ranked { rank: (Int, Hundredths), combination: Combination }
+
+// The combinations that pass the filter in a group where they're frequent, each placed by the best
+// such group.
+pub fn ranked(analysis: Analysis, groups: Size, filter: Filter) -> List<Combination> {
+  var listed = List<Ranked>()
+  for combination in take analysis.combinations() {
+    if filter.size is some(size) and combination.products.size != size { continue }
+    if filter.product is some(product) and not combination.products.has(product) { continue }
+    findings = analysis.findings(combination, groups).filter(finding => {
+      finding.verdict is not :rare and (filter.verdict is none or filter.verdict == finding.verdict)
+    })
+
+    if findings.map(finding => rank(finding)).min() is some(best) {
+      listed.push(Ranked { rank: best, combination })
+    }
+  }
+
+  listed.sort_by(row => (row.rank, row.combination.products[..]))
+  listed.map(row => row.combination)
+}

@@ -423,9 +423,42 @@ test "a manager gets their own store's report, and a buyer gets any" {
     expect mia.get("/stores/york2/pairings").status() == 404
     expect mia.get("/pairings").status() == 403
       and mia.get("/pairings?region=north").status() == 403
+    expect mia.get("/comparison").status() == 403
     expect ben.get("/stores/bath/pairings").int_at("receipts") == 7
     expect ben.get("/pairings?region=north&region=north").int_at("receipts") == 11
     expect ben.get("/pairings").int_at("receipts") == 18
+  })
+}
+
+test "a comparison judges a pairing in each region, by that region's receipts" {
+  with_server(() => {
+    office = log_in("office")
+    expect office.get("/comparison").int_at("regions.size") == 0
+    (york, bath) = (open_store(office, "york"), open_store(office, "bath", "south"))
+    add_store(office, "bristol", "west")
+    sell(york, 5, "lead collar")
+    sell(york, 15, "hay")
+    sell(bath, 2, "lead collar")
+
+    // This pair is frequent across the chain, but in no region.
+    for register in [york, bath] { sell(register, 3, "tank pump") }
+
+    reply = office.get("/comparison")
+    expect reply.json_at("regions")
+      == `[{"region":"north","receipts":23},{"region":"south","receipts":5},{"region":"west","receipts":0}]`
+    expect reply.int_at("total") == 1
+      and reply.json_at("pairings.0.products") == `["collar","lead"]`
+    expect [0, 1, 2].map(at => reply.text_at("pairings.0.regions.{at}.verdict"))
+      == ["survives", "rare", "rare"]
+    expect reply.json_at("pairings.0.regions.1.all_weeks")
+      == `{"receipts":5,"together":2,"expected":0.80,"lift":2.50}`
+    expect reply.json_at("pairings.0.regions.2.all_weeks")
+      == `{"receipts":0,"together":0,"expected":0.00,"lift":null}`
+    expect office.get("/comparison?region=south&region=west").int_at("total") == 0
+
+    // A store takes its past receipts along to its new region.
+    add_store(office, "bath", "north")
+    expect office.get("/comparison").int_at("total") == 2
   })
 }
 
@@ -451,7 +484,7 @@ fn set_up_store(name: Str) -> Customer {
     staff: [office, buyer],
     staff_only: [
       "/people/*", "PUT /stores/:store", "/stores/:store/registers/*", "/families/:id",
-      "/promotions/:id", "/pairings",
+      "/promotions/:id", "/pairings", "/comparison",
     ],
     refused: [(buyer, "POST PUT DELETE /* except /login /logout /password")],
     leavers: [(log_in("{name}-leaver"), office.new_request("DELETE", "/people/{leaver_id}", ""))],

@@ -6,7 +6,7 @@ import time
 import server/http { Request, SignedIn }
 import server/slots
 import server/verbs { Verbs }
-import ./access { ShopAccess }
+import ./access { RegionAccess, ShopAccess }
 import ./chance { Evidence, Hundredths, MinCount, MinLift, Thresholds, Verdict }
 import ./codes { Code }
 import ./mining { Analysis, Combination, Finding, Sample }
@@ -18,6 +18,7 @@ pub fn add_routes(edit router: http.Router<Text>) {
   router.with(http.Options { time_limit: 120s, memory: 4 << 30 }, group => {
     group.read("GET /stores/:store/pairings", for_shop)
     group.read("GET /pairings", for_chain)
+    group.read("GET /comparison", compare_regions)
   })
 }
 
@@ -53,6 +54,18 @@ data Report is Json {
   pairings: List<Pairing>,
 }
 
+data RegionSize { region: Text, receipts: Int }
+data InRegion { region: Text, verdict: Verdict, all_weeks: Figures, ordinary_weeks: Figures }
+data Compared { products: List<Text>, regions: List<InRegion> }
+
+data Comparison is Json {
+  regions: List<RegionSize>,
+  min_count: Int,
+  min_lift: Hundredths,
+  total: Int,
+  pairings: List<Compared>,
+}
+
 fn figures(evidence: Evidence) -> Figures {
   Figures {
     receipts: evidence.receipts,
@@ -80,6 +93,21 @@ fn for_chain(
   }))
 }
 
+fn compare_regions(
+  caller: SignedIn<Text>,
+  request: Request,
+  regions: Regions,
+  question: Question,
+) -> Comparison {
+  in_turn(() => database.read(request, state => {
+    comparison(
+      state,
+      access.viewer_for(state, caller).open_regions(state, regions.region),
+      question,
+    )
+  }))
+}
+
 // Mining takes a core and much memory, so reports queue for it and leave room for the registers.
 fn in_turn<R>(work: fn() -> R fails error.Error) -> R {
   slots.run_when_free("reports", () => 2, 60s, work)
@@ -101,6 +129,33 @@ fn report(state: State, shops: [ShopAccess], question: Question) -> Report {
 
   Thresholds { min_count, min_lift } = analysis.thresholds
   Report { receipts: analysis.receipts(0), min_count, min_lift, total, pairings }
+}
+
+// Each region is judged by its own receipts, and has figures even for a pairing that's rare there.
+fn comparison(state: State, regions: [RegionAccess], question: Question) -> Comparison {
+  analysis = analyze(state, regions.map(region => region.shops[..]), question)
+  (total, page) = select(analysis, regions.size, question)
+  pairings = page.map(combination => {
+    var by_region = List<InRegion>()
+    for group, finding in analysis.findings(combination, regions.size) {
+      by_region.push(InRegion {
+        region: regions[group].name,
+        verdict: finding.verdict,
+        all_weeks: figures(finding.all),
+        ordinary_weeks: figures(finding.ordinary),
+      })
+    }
+
+    Compared { products: combination.products, regions: by_region }
+  })
+
+  sizes = List.filled_by(regions.size, group => RegionSize {
+    region: regions[group].name,
+    receipts: analysis.receipts(group),
+  })
+
+  Thresholds { min_count, min_lift } = analysis.thresholds
+  Comparison { regions: sizes, min_count, min_lift, total, pairings }
 }
 
 // Each list of stores is one group.

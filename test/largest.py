@@ -1,0 +1,46 @@
+#!/usr/bin/env python3
+"""Sends the built server the largest request that each route allows, and the worst ones to mine."""
+import sys
+
+sys.dont_write_bytecode = True
+from support.service import Service, receipt
+
+DAY = "2027-01-04"
+
+
+def codes(count, letter):
+    return [f"{number}".rjust(64, letter) for number in range(count)]
+
+
+with Service() as service:
+    key = service.open_store("york", "north")
+    service.put("/families/all", {"products": codes(10_000, "f")})
+    service.put("/families/more", {"products": codes(10_001, "g")}, 400)
+    for_ever = {"first_day": "0000-01-01", "last_day": "9999-12-31"}
+    service.put("/promotions/all", {**for_ever, "products": codes(10_000, "p")})
+    assert len(service.get("/families")["families"][0]["products"]) == 10_000
+    assert len(service.get("/promotions")["promotions"][0]["products"]) == 10_000
+
+    # A full batch, of nearly 2 MB, whose products are all of one family.
+    batch = [receipt(number, DAY, codes(20, "f")) for number in range(1_000)]
+    assert service.call(200, "POST", "/receipts/batch", key, {"receipts": batch})["recorded"] == 1_000
+    assert service.get("/pairings")["total"] == 0
+
+    # Five copies of the longest receipt make 124,750 pairs and 20 million triples frequent.
+    longest = codes(500, "p")
+    for number in range(5):
+        service.call(201, "POST", "/receipts", key, receipt(f"long-{number}", DAY, longest))
+    service.call(400, "POST", "/receipts", key, receipt("longer", DAY, codes(501, "p")))
+    for path in ["/stores/york/pairings", "/pairings", "/comparison"]:
+        assert service.get(path, 422)["error"] == "too_many_combinations"
+        report = service.get(path + "?size=2&limit=1000")
+        assert report["total"] == 124_750 and len(report["pairings"]) == 1_000
+
+    # With one of them returned, none of those is frequent.
+    form = {"id": "r1", "receipt": "long-0", "items": receipt(0, DAY, longest)["items"]}
+    service.call(201, "POST", "/returns", key, form)
+    assert service.get("/pairings")["total"] == 0
+
+    # 144 products make 497,784 nodes, which is nearly the most that a tree may have.
+    service.call(201, "POST", "/receipts", key, receipt("fits", DAY, longest[:144]))
+    assert service.get("/pairings")["total"] == 497_640

@@ -1,0 +1,168 @@
+#!/usr/bin/env python3
+"""Compares the built server's reports with a slow model, which counts every combination directly.
+
+The model is written from SPEC.md, NOTES.md and README.md, and shares nothing with the server.
+"""
+import itertools
+import math
+import random
+import sys
+from collections import Counter
+from datetime import date, timedelta
+from decimal import Decimal
+from fractions import Fraction
+
+sys.dont_write_bytecode = True
+from support.service import Service
+
+REGION_OF = {"york": "north", "york2": "north", "bath": "south", "ely": "east"}
+PRODUCTS = ["bag", "ball", "chew", "collar", "hay", "large", "lead", "pump", "small", "tank"]
+DAYS = [date(2026, 12, 19) + timedelta(n) for n in range(45)]
+VERDICTS = ["survives", "inconclusive", "promotion", "popularity", "rare"]
+
+
+def monday(day):
+    return day - timedelta(day.weekday())
+
+
+def figures(baskets, combination):
+    def count(products):
+        return sum(set(products) <= kept for _, kept in baskets)
+
+    meetings = max(count([one]) * count(set(combination) - {one}) for one in combination)
+    expected = Fraction(meetings, len(baskets) or 1)
+    together = count(combination)
+    return {
+        "receipts": len(baskets),
+        "together": together,
+        "expected": Decimal(math.floor(expected * 100 + Fraction(1, 2))) / 100,
+        "lift": Decimal(math.floor(together / expected * 100)) / 100 if expected else None,
+    }
+
+
+def rank(finding):
+    shown = finding["ordinary_weeks" if finding["verdict"] == "survives" else "all_weeks"]
+    return VERDICTS.index(finding["verdict"]), shown["expected"] - shown["together"]
+
+
+class Model:
+    def __init__(self):
+        self.receipts = {}  # (store, id): (day, the units that the customer still has)
+        self.families = {}
+        self.promotions = {}  # id: (its days, its products or None)
+
+    def baskets(self, stores, first, last):
+        return [
+            (day, set(+units))
+            for (store, _), (day, units) in self.receipts.items()
+            if store in stores and first <= day <= last and +units
+        ]
+
+    def finding(self, baskets, combination, min_count, min_lift):
+        promotional = {
+            monday(day)
+            for days, products in self.promotions.values()
+            if products is None or set(products) & set(combination)
+            for day in days
+        }
+        every = figures(baskets, combination)
+        ordinary = figures([b for b in baskets if monday(b[0]) not in promotional], combination)
+        beats, still_beats = ((shown["lift"] or 0) >= min_lift for shown in (every, ordinary))
+        if every["together"] < min_count:
+            verdict = "rare"
+        elif still_beats and ordinary["together"] >= min_count:
+            verdict = "survives"
+        elif not beats:
+            verdict = "popularity"
+        else:
+            verdict = "inconclusive" if still_beats or not ordinary["receipts"] else "promotion"
+        return {"verdict": verdict, "all_weeks": every, "ordinary_weeks": ordinary}
+
+    def rows(self, groups, *thresholds):
+        """Returns each listed combination with its finding in each group, in a report's order."""
+        rows = []
+        for size in (2, 3):
+            for products in itertools.combinations(PRODUCTS, size):
+                if any(len(set(family) & set(products)) > 1 for family in self.families.values()):
+                    continue
+                findings = [self.finding(baskets, products, *thresholds) for baskets in groups]
+                if any(finding["verdict"] != "rare" for finding in findings):
+                    rows.append((list(products), findings))
+        return sorted(rows, key=lambda row: (min(map(rank, row[1])), row[0]))
+
+
+def trade(service, keys, model, rng, round_number):
+    def lines(products):
+        return [{"product": product, "quantity": 1} for product in products]
+
+    for number in range(40):
+        store, day = rng.choice(list(keys)), rng.choice(DAYS)
+        products = rng.choices(PRODUCTS, weights=[6] + [1] * 9, k=rng.randint(1, 4))
+        products += rng.choice([[], [], ["lead", "collar"], ["tank", "pump", "small"]])
+        form = {"id": f"{round_number}-{number}", "date": str(day), "items": lines(products)}
+        service.call(201, "POST", "/receipts", keys[store], form)
+        service.call(200, "POST", "/receipts", keys[store], form)
+        model.receipts[store, form["id"]] = (day, Counter(products))
+
+    for number in range(20):
+        (store, sale), (_, units) = rng.choice(list(model.receipts.items()))
+        back = Counter(rng.choices(list(units), k=rng.randint(1, 2)))
+        fits = all(count <= units[product] for product, count in back.items())
+        form = {"id": f"{round_number}-{number}", "receipt": sale, "sold_at": store}
+        form["items"] = lines(back.elements())
+        service.call(201 if fits else 409, "POST", "/returns", rng.choice(list(keys.values())), form)
+        if fits:
+            units.subtract(back)
+
+
+def maintain(service, model, rng):
+    name = rng.choice("ab")
+    taken = [p for other, family in model.families.items() if other != name for p in family]
+    model.families[name] = rng.sample([p for p in PRODUCTS if p not in taken], rng.randint(1, 3))
+    service.put(f"/families/{name}", {"products": model.families[name]})
+
+    name, start = rng.choice("abc"), rng.randrange(len(DAYS))
+    days = DAYS[start : start + rng.randint(1, 16)]
+    products = rng.sample(PRODUCTS, 2) if rng.random() < 0.75 else None
+    model.promotions[name] = (days, products)
+    form = {"first_day": str(days[0]), "last_day": str(days[-1]), "products": products}
+    service.put(f"/promotions/{name}", form)
+
+
+def compare(service, model, rng, seen):
+    first, last = rng.choice(DAYS[:12]), rng.choice(DAYS[-20:])
+    thresholds = rng.randint(1, 5), Decimal(rng.choice(["1.01", "1.5", "2"]))
+    query = f"from={first}&to={last}&min_count={thresholds[0]}&min_lift={thresholds[1]}&limit=1000"
+    regions = sorted(set(REGION_OF.values()))
+    stores_of = {name: [s for s in REGION_OF if REGION_OF[s] == name] for name in regions}
+
+    scopes = {
+        "/stores/york/pairings?": ["york"],
+        "/pairings?region=north&": stores_of["north"],
+        "/pairings?": list(REGION_OF),
+    }
+    for path, stores in scopes.items():
+        rows = model.rows([model.baskets(stores, first, last)], *thresholds)
+        expected = [{"products": products, **finding} for products, (finding,) in rows]
+        assert service.get(path + query)["pairings"] == expected, path + query
+
+    rows = model.rows([model.baskets(stores_of[name], first, last) for name in regions], *thresholds)
+    expected = [
+        {"products": products, "regions": [{"region": r, **f} for r, f in zip(regions, findings)]}
+        for products, findings in rows
+    ]
+    assert service.get("/comparison?" + query)["pairings"] == expected, query
+    seen.update((len(products), f["verdict"]) for products, findings in rows for f in findings)
+
+
+with Service() as service:
+    rng, model, seen = random.Random(1), Model(), set()
+    keys = {store: service.open_store(store, region) for store, region in REGION_OF.items()}
+    for round_number in range(15):
+        trade(service, keys, model, rng, round_number)
+        maintain(service, model, rng)
+        if round_number % 5 == 4:
+            service.crash_and_restart()
+        compare(service, model, rng, seen)
+
+    assert seen == set(itertools.product((2, 3), VERDICTS)), f"only reached {seen}"

@@ -7,7 +7,7 @@ import ./access { AtRegister, ShopAccess }
 import ./receipt { Receipt, TooMany }
 
 // Units that came back, and the receipt that they were sold on, which may be another store's.
-pub data Return { sold_at: Text, receipt: Text, units: Map<Text, Int> }
+pub data Return { sold_at: Text, receipt: Text, units: Map<Text, Size> }
 
 data ReceiptIndexes { day: store.Index<(Text, time.Date)> }
 

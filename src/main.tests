@@ -184,7 +184,7 @@ test "a receipt is recorded once, and its id can't be used for another sale" {
 
     saved = office.get("/stores/york/receipts/1%2F7")
     expect saved.int_at("items.size") == 2 and saved.text_at("date") == "2027-01-04"
-    expect saved.text_at("items.0.product") == "kibble" and saved.int_at("items.0.bought") == 3
+    expect saved.text_at("items.1.product") == "kibble" and saved.int_at("items.1.bought") == 3
   })
 }
 
@@ -268,7 +268,7 @@ test "a return is applied once, and only to what's left on its receipt" {
     // Sending the receipt again doesn't undo its return.
     expect york.post("/receipts", receipt("1", "hay:3 bowl")).status() == 200
     expect office.get("/stores/york/receipts/1").json_at("items")
-      == `[{"product":"hay","bought":3,"returned":1},{"product":"bowl","bought":1,"returned":0}]`
+      == `[{"product":"bowl","bought":1,"returned":0},{"product":"hay","bought":3,"returned":1}]`
   })
 }
 

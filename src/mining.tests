@@ -52,7 +52,7 @@ test "products of one family aren't paired, and those in no family are" {
 
 test "a receipt that's all returned isn't counted" {
   var sample = Sample([]), returned = Receipt(plain_week, lines("hay bowl"))
-  returned.take_back(returned.bought)
+  returned.take_back(receipt.units_by_product(lines("hay bowl")))
   sample.add(0, returned)
   expect sample.size() == 0 and verdicts(sample) == []
 }

@@ -8,48 +8,46 @@ pub type Quantity = Int where 1 <= it <= 1_000_000
 // One line as a register sends it. A product may be on several.
 pub data Line { product: Code, quantity: Quantity }
 
-// `day` is the date in the store, which decides the receipt's week.
-pub type Receipt {
-  pub readonly day: time.Date,
-  pub readonly bought: Map<Text, Int>,
-  returned: Map<Text, Int> = Map(),
-}
+// All of a receipt's units of one product.
+pub data Item { product: Text, bought: Size, returned: Size = 0 } where returned <= bought
+
+// `day` is the date in the store, which decides the receipt's week. The items are in order of
+// product. They aren't a Map, since a row with one takes several times the memory.
+pub type Receipt { pub readonly day: time.Date, pub readonly items: List<Item> }
 
 pub Receipt is store.Row
 
 // Adds up the lines of each product.
-pub fn units_by_product(lines: [Line]) -> Map<Text, Int> {
-  var units = Map<Text, Int>()
+pub fn units_by_product(lines: [Line]) -> Map<Text, Size> {
+  var units = Map<Text, Size>()
   for line in lines { units.get_or_insert(line.product, 0) += line.quantity }
   units
 }
 
 pub fn Receipt.new(day: time.Date, lines: [Line]) -> Receipt {
-  Receipt { day, bought: units_by_product(lines) }
+  items = units_by_product(lines).map((product, bought) => Item { product, bought })
+  Receipt { day, items: items.sorted_by(item => item.product[..]) }
 }
 
-// Whether the two record the same sale, in whatever order it was rung up.
+// Whether the two record the same sale, whatever has been returned since.
 pub fn Receipt.is_same_sale(self, other: Receipt) -> Bool {
-  @day == other.day and @bought == other.bought
+  @day == other.day and @as_sold() == other.as_sold()
 }
 
-pub fn Receipt.units_returned(self, product: Str) -> Int { @returned.get(product) else 0 }
-
-// How many of the product the customer still has.
-pub fn Receipt.units_kept(self, product: Str) -> Int {
-  (@bought.get(product) else 0) - @units_returned(product)
-}
+fn Receipt.as_sold(self) -> List<Item> { @items.map(item => Item { ..item, returned: 0 }) }
 
 // The products that count toward combinations: those that haven't been fully returned.
 pub fn Receipt.kept_products(self) -> List<Text> {
-  @bought.keys().filter(product => @units_kept(product) > 0)
+  @items.filter(item => item.returned < item.bought).map(item => item.product)
 }
 
 // A return of more than the customer still has, or of something that they never bought.
 pub data TooMany {}
 
 // Takes back all of these units, or fails and takes back none.
-pub fn Receipt.take_back(edit self, units: Map<Text, Int>) {
-  if units.any((product, count) => count > @units_kept(product)) { fail TooMany {} }
-  for product, count in units { @returned.get_or_insert(product, 0) += count }
+pub fn Receipt.take_back(edit self, units: Map<Text, Size>) {
+  were_bought = units.all((product, _) => @items.any(item => item.product == product))
+  are_left = @items.all(item => (units.get(item.product) else 0) <= item.bought - item.returned)
+  if not (were_bought and are_left) { fail TooMany {} }
+  for edit item in @items { item.returned += units.get(item.product) else 0 }
 }

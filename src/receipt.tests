@@ -5,7 +5,7 @@ fn line(product: Code, quantity: Quantity) -> Line { Line { product, quantity } 
 test "an item drops out only when its last unit comes back" {
   var receipt = Receipt(monday, [line("hay", 1), line("bowl", 1), line("hay", 2)])
   receipt.take_back(units_by_product([line("hay", 2)]))
-  expect receipt.kept_products() == ["hay", "bowl"]
+  expect receipt.kept_products() == ["bowl", "hay"]
 
   receipt.take_back(units_by_product([line("hay", 1)]))
   expect receipt.kept_products() == ["bowl"]
@@ -15,5 +15,5 @@ test "a return that's refused takes back nothing" {
   var receipt = Receipt(monday, [line("hay", 1), line("bowl", 1)])
   extra = each(line("bowl", 2), line("lead", 1), line("hay", 1))
   expect receipt.take_back(units_by_product([line("hay", 1), extra])) fails TooMany {}
-  expect receipt.kept_products() == ["hay", "bowl"]
+  expect receipt.kept_products() == ["bowl", "hay"]
 }

@@ -92,10 +92,10 @@ fn show(
   database.read(request, state => {
     permit = access.viewer_for(state, caller).open_shop(state, store)
     receipt = error.found(state.ledger.receipt(permit, id.text))
-    items = receipt.bought.map((product, bought) => ItemReply {
-      product,
-      bought,
-      returned: receipt.units_returned(product),
+    items = receipt.items.map(item => ItemReply {
+      product: item.product,
+      bought: item.bought,
+      returned: item.returned,
     })
 
     ReceiptReply { id: id.text, date: receipt.day, items }

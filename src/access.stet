@@ -17,6 +17,8 @@ pub fn role_of(state: State, member_id: Str, library_role: Int) -> Role? {
 pub check Viewer { role: Role }
 
 pub fn viewer_for(state: State, caller: http.SignedIn<Text>) -> Viewer {
+  claim if succeeds and caller.role < head_office_role { state.roles.row(caller.id) == result.role }
+
   Viewer { role: role_of(state, caller.id, caller.role) else fail error.forbidden() }
 }
 
@@ -32,6 +34,9 @@ pub check ShopAccess { pub readonly shop: Text }
 
 // Another manager's store gets 404, as if it didn't exist.
 pub fn Viewer.open_shop(self, state: State, shop: Str) -> ShopAccess {
+  // A manager can open their own store and no other.
+  claim if succeeds and @role is :manager(own) { result.shop == own }
+
   if not (@may_see(shop) and state.shops.has(shop)) { fail error.not_found() }
   ShopAccess { shop }
 }
@@ -40,6 +45,8 @@ pub type RegionAccess { pub readonly name: Text, pub readonly shops: List<ShopAc
 
 // The regions that are `wanted`, or all of them if none is, in order of name. Managers are refused.
 pub fn Viewer.open_regions(self, state: State, wanted: [Code]) -> List<RegionAccess> {
+  claim if @role is :manager(_) { fails }
+
   if @role is :manager(_) { fail error.forbidden() }
 
   shops = state.shops.all().to_list()

@@ -5,7 +5,11 @@ import ./codes { Code }
 // A week runs from Monday to Sunday. Week 0 is the one that 1970 began in, on a Thursday.
 pub type Week = Int
 
-pub fn week_of(day: time.Date) -> Week { (day.day_number() + 3).floor_div(7) }
+pub fn week_of(day: time.Date) -> Week {
+  claim day.day_number() - (day.weekday() - 1) == 7 * result - 3  // That's the week's Monday.
+
+  (day.day_number() + 3).floor_div(7)
+}
 
 // Both days are included. A promotion whose `products` is none is storewide.
 pub data Promotion { first_day: time.Date, last_day: time.Date, products: List<Code>? }
@@ -16,11 +20,30 @@ pub fn Promotion.runs_in(self, week: Week) -> Bool {
   week_of(@first_day) <= week <= week_of(@last_day)
 }
 
+pub spec fn Promotion.covers(self, product: Text) -> Bool {
+  match @products {
+    none => true
+    some(codes) => any code in codes { code == product }
+  }
+}
+
 // The promotional weeks of each product.
 pub type Schedule { storewide: Set<Week> = Set(), by_product: Map<Text, Set<Week>> = Map() }
 
+pub spec fn Schedule.promotes(self, product: Text, week: Week) -> Bool {
+  @storewide.has(week) or (@by_product.get(product) is some(own) and own.has(week))
+}
+
 // It has only the given `weeks`, so a promotion that runs for centuries costs no more than another.
 pub fn Schedule.new(promotions: [Promotion], weeks: [Week]) -> Schedule {
+  claim every product: Text {
+    every week: Week {
+      result.promotes(product, week)
+        == (weeks.has(week)
+          and any promotion in promotions { promotion.covers(product) and promotion.runs_in(week) })
+    }
+  }
+
   var schedule = Schedule {}
   for promotion in promotions {
     schedule.add(promotion.products, Set.of(weeks.filter(week => promotion.runs_in(week))))
@@ -30,15 +53,46 @@ pub fn Schedule.new(promotions: [Promotion], weeks: [Week]) -> Schedule {
 }
 
 fn Schedule.add(edit self, products: List<Code>?, weeks: Set<Week>) {
+  claim every product: Text {
+    every week: Week {
+      @promotes(product, week)
+        == ((old self).promotes(product, week)
+          or (weeks.has(week) and match products {
+            none => true
+            some(codes) => any code in codes { code == product }
+          }))
+    }
+  }
+
   if weeks.is_empty() { return }
   codes = products else return @storewide.add_all(weeks)
-  for code in codes { @by_product.get_or_insert(code, Set()).add_all(weeks) }
+  for at, code in codes {
+    invariant every product: Text {
+      every week: Week {
+        @promotes(product, week)
+          == ((old self).promotes(product, week)
+            or (weeks.has(week) and any i in 0..at { codes[i] == product }))
+      }
+    }
+
+    @by_product.get_or_insert(code, Set()).add_all(weeks)
+  }
 }
 
 // The weeks in which any of these products was on promotion.
 pub fn Schedule.promotional_weeks(self, products: [Text]) -> Set<Week> {
+  claim if products.size > 0 {
+    every week: Week {
+      result.has(week) == any product in products { @promotes(product, week) }
+    }
+  }
+
   var weeks = copy @storewide
-  for product in products {
+  for at, product in products {
+    invariant every week: Week {
+      weeks.has(week) == (@storewide.has(week) or any i in 0..at { @promotes(products[i], week) })
+    }
+
     if @by_product.get(product) is some(own) { weeks.add_all(own) }
   }
 

@@ -23,6 +23,11 @@ pub data Evidence { receipts: Size, together: Size, likeliest: Split }
 pub fn Evidence.of(receipts: Size, together: Size, splits: [Split]) -> Evidence {
   require not splits.is_empty()
 
+  claim result.receipts == receipts and result.together == together and splits.has(result.likeliest)
+  claim every split in splits {
+    split.product * split.rest <= result.likeliest.product * result.likeliest.rest
+  }
+
   var likeliest = splits[0]
   for split in splits {
     if split.meetings() > likeliest.meetings() { likeliest = split }
@@ -48,7 +53,15 @@ pub fn Evidence.lift(self) -> Hundredths? {
   Hundredths.units(Int(i128(@together) * @receipts * 100 / meetings))
 }
 
+// The combination was bought at least `min_lift` times as often as chance would give.
+pub spec fn Evidence.reaches(self, min_lift: MinLift) -> Bool {
+  meetings = @likeliest.product * @likeliest.rest
+  meetings > 0 and @together * @receipts * 100 >= min_lift.units * meetings
+}
+
 fn Evidence.beats_chance(self, min_lift: MinLift) -> Bool {
+  claim result == @reaches(min_lift)
+
   @lift() is some(lift) and lift >= min_lift
 }
 
@@ -65,6 +78,22 @@ pub Verdict is Json
 // `ordinary` is the evidence with the combination's promotional weeks removed. It's asked first,
 // since a promotion can also hide a real pairing, by putting one of its products in every basket.
 pub fn judge(all: Evidence, ordinary: Evidence, thresholds: Thresholds) -> Verdict {
+  claim (result is :survives)
+    == (min(all.together, ordinary.together) >= thresholds.min_count
+      and ordinary.reaches(thresholds.min_lift))
+
+  // Nothing survives that was only ever bought in promotional weeks,
+  claim if ordinary.together == 0 { result is not :survives }
+
+  // or that was bought no more often than chance would give.
+  claim if ordinary.together * ordinary.receipts
+      <= ordinary.likeliest.product * ordinary.likeliest.rest {
+    result is not :survives
+  }
+
+  // No promotion is blamed if removing its weeks changed nothing.
+  claim if ordinary == all { result is not :promotion }
+
   Thresholds { min_count, min_lift } = thresholds
   if all.together < min_count {
     :rare

@@ -29,12 +29,17 @@ fn grow(
   depth: Int,
   edit room: Int,
 ) -> Tree {
+  claim terminates
+  decreases depth
+
   var branches = Map<Product, Tree>()
   if depth > 0 {
     for product, holders in holders_by_product(baskets, last_family) {
       if holders.size < min_count { continue }
       if room <= 0 { fail TooManyCombinations {} }
       room -= 1
+
+      // allow(deep-input): it goes one level down for each product of a combination.
       branches[product] = grow(holders, product.family, min_count, depth - 1, edit room)
     }
   }

@@ -19,6 +19,15 @@ pub Receipt is store.Row
 
 // Adds up the lines of each product.
 pub fn units_by_product(lines: [Line]) -> Map<Text, Size> {
+  claim every product: Text {
+    result.has(product) == lines.any(line => line.product == product)
+  }
+
+  claim every product: Text {
+    (result.get(product) else 0)
+      == lines.sum(line => if line.product == product { line.quantity } else { 0 })
+  }
+
   var units = Map<Text, Size>()
   for line in lines { units.get_or_insert(line.product, 0) += line.quantity }
   units
@@ -38,6 +47,11 @@ fn Receipt.as_sold(self) -> List<Item> { @items.map(item => Item { ..item, retur
 
 // The products that count toward combinations: those that haven't been fully returned.
 pub fn Receipt.kept_products(self) -> List<Text> {
+  claim every product: Text {
+    result.has(product)
+      == any item in @items { item.product == product and item.returned != item.bought }
+  }
+
   @items.filter(item => item.returned < item.bought).map(item => item.product)
 }
 
@@ -46,6 +60,24 @@ pub data TooMany {}
 
 // Takes back all of these units, or fails and takes back none.
 pub fn Receipt.take_back(edit self, units: Map<Text, Size>) {
+  claim succeeds
+    == ((every product, _ in units {
+      any item in old @items { item.product == product }
+    })
+      and every item in old @items {
+        item.returned + (units.get(item.product) else 0) <= item.bought
+      })
+
+  claim if fails { self == old self }
+  claim @day == old @day and @items.size == (old @items).size
+  claim if succeeds {
+    every at, was in old @items {
+      @items[at].product == was.product
+        and @items[at].bought == was.bought
+        and @items[at].returned == was.returned + (units.get(was.product) else 0)
+    }
+  }
+
   were_bought = units.all((product, _) => @items.any(item => item.product == product))
   are_left = @items.all(item => (units.get(item.product) else 0) <= item.bought - item.returned)
   if not (were_bought and are_left) { fail TooMany {} }

@@ -13,9 +13,26 @@ pub type Basket {
   pub readonly week: Week,
   pub readonly products: List<Product>,
 }
+  claim every i in 0..@products.size {
+    every j in 0..i { @products[i] != @products[j] }
+  }
 
 pub fn Basket.new(group: Group, week: Week, products: [Product]) -> Basket {
+  claim result.group == group and result.week == week
+  claim every product: Product { result.products.has(product) == products.has(product) }
+
   var distinct = List<Product>()
   for product in products { distinct.push_unique(product) }
   Basket { group, week, products: distinct }
+}
+
+pub spec fn having(baskets: [Basket], product: Product) -> [Basket] {
+  opaque
+
+  baskets.filter(basket => basket.products.has(product))
+}
+
+// The baskets that have every product of the combination.
+pub spec fn holding(baskets: [Basket], combination: [Product]) -> [Basket] {
+  baskets.filter(basket => every product in combination { basket.products.has(product) })
 }

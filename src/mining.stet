@@ -53,7 +53,7 @@ pub type Combination { path: List<Product>, pub readonly products: List<Text> }
 
 // Those that are frequent in all of the groups taken together.
 pub fn Analysis.combinations(self) -> List<Combination> {
-  @tree.combinations().map(path => Combination {
+  @tree.paths().filter(path => path.size >= 2).map(path => Combination {
     path,
     products: path.map(product => copy @catalog.code(product)).sorted(),
   })

@@ -4,19 +4,58 @@
 // baskets that have its parent's combination, so it can't outnumber its parent, and nothing below a
 // rare combination is ever looked at. A path goes through families in rising order. That gives each
 // combination one place in the tree, and leaves no place for two products of one family.
-import ./basket { Basket, Product }
+import ./basket { Basket, Product, having, holding }
 import ./tally { Tally }
 
 pub const largest_combination = 3
 
 // The root stands for the empty combination, so its tally has every basket.
-pub type Tree { tally: Tally, branches: Map<Product, Tree> }
+pub type Tree { tally: Tally, branches: Map<Product, Tree>, pub readonly bounds: ProofOnly<Bounds> }
+  claim @bounds.min_count >= 1
+  // A node has a branch for each frequent product that may follow it, and for no other.
+  claim every product: Product {
+    @branches.has(product)
+      == (@bounds.depth > 0
+        and product.family > @bounds.last_family
+        and having(@tally.baskets, product).size >= @bounds.min_count)
+  }
+  claim every product, child in @branches {
+    child.tally.baskets == having(@tally.baskets, product)
+      and child.bounds.min_count == @bounds.min_count
+      and child.bounds.depth == @bounds.depth - 1
+      and child.bounds.last_family == product.family
+  }
+
+// What a node was grown with.
+pub data Bounds { min_count: Int, depth: Int, last_family: Int }
+
+pub spec fn Tree.baskets(self) -> [Basket] { @tally.baskets }
+
+pub spec fn has_rising_families(path: [Product], last_family: Int) -> Bool {
+  (path.size == 0 or last_family < path[0].family) and every i in 0..path.size {
+    every j in 0..i { path[j].family < path[i].family }
+  }
+}
+
+// The combinations that a tree is meant to have.
+pub spec fn Tree.should_have(self, path: [Product]) -> Bool {
+  path.size == 0
+    or (path.size <= @bounds.depth
+      and has_rising_families(path, @bounds.last_family)
+      and holding(@baskets(), path).size >= @bounds.min_count)
+}
 
 // The tree would have needed more than `max_nodes`.
 pub data TooManyCombinations {}
 
 // Keeps each combination of up to `depth` products that's in at least `min_count` baskets.
 pub fn Tree.of(baskets: [Basket], min_count: Int, depth: Int, max_nodes: Int) -> Tree {
+  require min_count >= 1
+
+  claim if succeeds {
+    result.baskets() == baskets and result.bounds == Bounds { min_count, depth, last_family: -1 }
+  }
+
   var all = List<read Basket>(), room = max_nodes
   for basket in baskets { all.push(basket) }
   grow(all, -1, min_count, depth, edit room)
@@ -29,12 +68,31 @@ fn grow(
   depth: Int,
   edit room: Int,
 ) -> Tree {
+  require min_count >= 1
+
+  claim if succeeds {
+    result.baskets() == baskets and result.bounds == Bounds { min_count, depth, last_family }
+  }
+
   claim terminates
   decreases depth
 
   var branches = Map<Product, Tree>()
   if depth > 0 {
-    for product, holders in holders_by_product(baskets, last_family) {
+    candidates = holders_by_product(baskets, last_family)
+    for product, holders in candidates {
+      invariant every other: Product {
+        branches.has(other)
+          == (not _rest.has(other)
+            and other.family > last_family
+            and having(baskets, other).size >= min_count)
+      }
+
+      invariant every other, child in branches {
+        child.baskets() == having(baskets, other)
+          and child.bounds == Bounds { min_count, depth: depth - 1, last_family: other.family }
+      }
+
       if holders.size < min_count { continue }
       if room <= 0 { fail TooManyCombinations {} }
       room -= 1
@@ -44,11 +102,23 @@ fn grow(
     }
   }
 
-  Tree { tally: Tally.of(baskets), branches }
+  Tree {
+    tally: Tally.of(baskets),
+    branches,
+    bounds: proof_only(Bounds { min_count, depth, last_family }),
+  }
 }
 
 // The baskets that have each product whose family comes after `last_family`.
 fn holders_by_product(baskets: [read Basket], last_family: Int) -> Map<Product, List<read Basket>> {
+  claim every product: Product {
+    if result.get(product) is some(holders) {
+      product.family > last_family and holders == having(baskets, product)
+    } else {
+      product.family <= last_family or having(baskets, product).size == 0
+    }
+  }
+
   var holders = Map<Product, List<read Basket>>()
   for basket in baskets {
     for product in basket.products {
@@ -63,19 +133,75 @@ fn holders_by_product(baskets: [read Basket], last_family: Int) -> Map<Product, 
 pub fn Tree.find(self, path: [Product]) -> read Tally? {
   from self
 
+  claim (result is not none) == @should_have(path)
+  claim if result is some(tally) { tally.baskets == holding(@baskets(), path) }
+
   if path.is_empty() { return @tally }
-  (try @branches.get(path[0])).find(path[1..])
+  proof goes_by_first_product(self, path)
+  proof holding_in_two_steps(@baskets(), path)
+  child = try @branches.get(path[0])
+  prove holding(child.baskets(), path[1..]) == holding(@baskets(), path)
+  child.find(path[1..])
 }
 
-// Every pair and triple in the tree.
-pub fn Tree.combinations(self) -> List<List<Product>> {
-  var found = List<List<Product>>()
-  for first, single in @branches {
-    for second, pair in single.branches {
-      found.push([first, second])
-      for third, _ in pair.branches { found.push([first, second, third]) }
+// Every combination in the tree, including the single products and the root's empty one.
+pub fn Tree.paths(self) -> List<List<Product>> {
+  claim every path: List<Product> { result.has(path) == @should_have(path) }
+  claim terminates
+
+  prove every path: List<Product> {
+    if path.size > 0 and @should_have(path) { @branches.has(path[0]) }
+  } by {
+    if path.size > 0 { goes_by_first_product(self, path) }
+  }
+
+  var found: List<List<Product>> = [[]]
+  for product, child in @branches {
+    invariant every path: List<Product> {
+      found.has(path) == (path.size == 0 or (@should_have(path) and not _rest.has(path[0])))
     }
+
+    // allow(deep-input): it goes one level down for each product of a combination.
+    below = child.paths()
+    longer: List<List<Product>> = below.map(rest => [product] + rest)
+    prove every path: List<Product> {
+      longer.has(path) == (path.size > 0 and path[0] == product and @should_have(path))
+    } by {
+      if path.size > 0 {
+        goes_by_first_product(self, path)
+        prove path == [path[0]] + path[1..]
+        prove below.has(path[1..]) == child.should_have(path[1..])
+      }
+    }
+
+    found.append(longer)
   }
 
   found
+}
+
+// A tree should have a combination just if the branch for its first product should have the rest.
+proof fn goes_by_first_product(tree: Tree, path: [Product]) {
+  require path.size > 0
+
+  claim tree.should_have(path)
+    == (tree.branches.get(path[0]) is some(child) and child.should_have(path[1..]))
+
+  holding_in_two_steps(tree.baskets(), path)
+  rising_in_two_steps(path, tree.bounds.last_family)
+}
+
+proof fn holding_in_two_steps(baskets: [Basket], path: [Product]) {
+  require path.size > 0
+
+  claim holding(baskets, path) == holding(having(baskets, path[0]), path[1..])
+  claim holding(baskets, path).size <= having(baskets, path[0]).size
+  claim if path.size == 1 { holding(baskets, path).size == having(baskets, path[0]).size }
+}
+
+proof fn rising_in_two_steps(path: [Product], last_family: Int) {
+  require path.size > 0
+
+  claim has_rising_families(path, last_family)
+    == (last_family < path[0].family and has_rising_families(path[1..], path[0].family))
 }

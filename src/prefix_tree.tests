@@ -9,6 +9,8 @@ fn tree_of(lists: [List<Product>], min_count: Int, max_nodes: Int = 100) -> Tree
   Tree.of(lists.map(products => Basket(0, 0, products)), min_count, largest_combination, max_nodes)
 }
 
+fn Tree.combinations(self) -> List<List<Product>> { @paths().filter(path => path.size >= 2) }
+
 test "a basket counts once, and a rare combination is left out" {
   tree = tree_of([[bowl, kibble, kibble, lead], [kibble, bowl]], 2)
   expect tree.combinations() == [[kibble, bowl]]

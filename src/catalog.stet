@@ -8,6 +8,13 @@ pub type Catalog {
   family_count: Size,
   products: Map<Text, Product> = Map(),
 }
+  claim every code, product in @products {
+    if @family_of.get(code) is some(family) { product.family == family }
+  }
+
+pub spec fn Catalog.are_family(self, first: Str, second: Str) -> Bool {
+  @family_of.has(first) and @family_of.get(first) == @family_of.get(second)
+}
 
 // Each list has the products of one family.
 pub fn Catalog.new(families: [List<Code>]) -> Catalog {
@@ -28,4 +35,14 @@ pub fn Catalog.product(edit self, code: Str) -> Product {
   product
 }
 
-pub fn Catalog.code(self, product: Product) -> Str { @products.key_at(product.number) }
+pub spec fn Catalog.names(self, product: Product, code: Str) -> Bool {
+  @products.get(code) == product
+}
+
+pub fn Catalog.code(self, product: Product) -> Str {
+  require @products.value_at(product.number) == product
+
+  claim @names(product, result)
+
+  @products.key_at(product.number)
+}

@@ -1,5 +1,5 @@
 // From receipts to findings: gathers baskets, grows their tree, and judges what's in it.
-import ./basket { Basket, Group, Product }
+import ./basket { Basket, Group, Product, holding }
 import ./calendar { Promotion, Schedule, Week }
 import ./catalog { Catalog }
 import ./chance { Evidence, Split, Thresholds, Verdict }
@@ -17,6 +17,10 @@ pub fn Sample.new(families: [List<Code>]) -> Sample { Sample { catalog: Catalog(
 
 // A receipt whose items have all come back is left out, as if the sale had never happened.
 pub fn Sample.add(edit self, group: Group, receipt: Receipt) {
+  claim @baskets.size
+    == (old @baskets).size + if receipt.kept_products().is_empty() { 0 } else { 1 }
+  claim (old @baskets).is_prefix_of(@baskets)
+
   kept = receipt.kept_products()
   if kept.is_empty() { return }
 
@@ -33,6 +37,7 @@ pub type Analysis {
   schedule: Schedule,
   pub readonly thresholds: Thresholds,
 }
+  claim @tree.bounds.last_family == -1 and @tree.bounds.min_count == @thresholds.min_count
 
 // Looks for combinations of up to `depth` products.
 pub fn Analysis.new(
@@ -53,6 +58,15 @@ pub type Combination { path: List<Product>, pub readonly products: List<Text> }
 
 // Those that are frequent in all of the groups taken together.
 pub fn Analysis.combinations(self) -> List<Combination> {
+  // No product is paired with its own family.
+  claim every combination in result {
+    every first in combination.products {
+      every second in combination.products {
+        first == second or not @catalog.are_family(first, second)
+      }
+    }
+  }
+
   @tree.paths().filter(path => path.size >= 2).map(path => Combination {
     path,
     products: path.map(product => copy @catalog.code(product)).sorted(),
@@ -61,8 +75,55 @@ pub fn Analysis.combinations(self) -> List<Combination> {
 
 pub data Finding { verdict: Verdict, all: Evidence, ordinary: Evidence }
 
+// How many of the group's baskets have all of these products, outside the `removed` weeks.
+pub spec fn support(
+  baskets: [Basket],
+  products: [Product],
+  group: Group,
+  removed: Set<Week>,
+) -> Int {
+  holding(baskets, products).count(basket => basket.group == group and not removed.has(basket.week))
+}
+
+// The evidence has the true counts, and the split that chance favors most.
+pub spec fn is_exact(
+  evidence: Evidence,
+  baskets: [Basket],
+  path: [Product],
+  group: Group,
+  removed: Set<Week>,
+) -> Bool {
+  Evidence { receipts, together, likeliest } = evidence
+  receipts == support(baskets, [], group, removed)
+    and together == support(baskets, path, group, removed)
+    and (any at in 0..path.size {
+      likeliest.product == support(baskets, [path[at]], group, removed)
+        and likeliest.rest == support(baskets, path[..at] + path[at + 1..], group, removed)
+    })
+    and every at in 0..path.size {
+      support(baskets, [path[at]], group, removed)
+          * support(baskets, path[..at] + path[at + 1..], group, removed)
+        <= likeliest.product * likeliest.rest
+    }
+}
+
+pub spec fn Analysis.is_right(
+  self,
+  finding: Finding,
+  combination: Combination,
+  group: Group,
+) -> Bool {
+  promotional = @schedule.promotional_weeks(combination.products)
+  is_exact(finding.all, @tree.baskets(), combination.path, group, Set())
+    and is_exact(finding.ordinary, @tree.baskets(), combination.path, group, promotional)
+    and finding.verdict == chance.judge(finding.all, finding.ordinary, @thresholds)
+}
+
 // What each of the first `groups` groups says about the combination.
 pub fn Analysis.findings(self, combination: Combination, groups: Size) -> List<Finding> {
+  claim result.size == groups
+  claim every group, finding in result { @is_right(finding, combination, group) }
+
   promotional = @schedule.promotional_weeks(combination.products)
   List.filled_by(groups, group => {
     all = evidence(@tree, combination.path, group, Set())
@@ -72,6 +133,8 @@ pub fn Analysis.findings(self, combination: Combination, groups: Size) -> List<F
 }
 
 fn evidence(tree: Tree, path: [Product], group: Group, removed: Set<Week>) -> Evidence {
+  claim is_exact(result, tree.baskets(), path, group, removed)
+
   splits = List.filled_by(path.size, at => Split {
     product: count(tree, [path[at]], group, removed),
     rest: count(tree, path[..at] + path[at + 1..], group, removed),
@@ -81,6 +144,57 @@ fn evidence(tree: Tree, path: [Product], group: Group, removed: Set<Week>) -> Ev
 }
 
 fn count(tree: Tree, path: [Product], group: Group, removed: Set<Week>) -> Size {
+  claim result == support(tree.baskets(), path, group, removed)
+
   tally = tree.find(path) else panic("each part of a frequent combination is frequent too")
   tally.count(group, removed)
+}
+
+// A triple never outnumbers a pair inside it, with or without the promotional weeks.
+pub proof fn triple_never_outnumbers_pair(
+  analysis: Analysis,
+  pair: Combination,
+  triple: Combination,
+  group: Group,
+  of_pair: Finding,
+  of_triple: Finding,
+) {
+  require analysis.is_right(of_pair, pair, group) and analysis.is_right(of_triple, triple, group)
+  require pair.products.size > 0
+  require every product in pair.path { triple.path.has(product) }
+  require every code in pair.products { triple.products.has(code) }
+
+  claim of_triple.all.together <= of_pair.all.together
+
+  // The condition only leaves out a run that has no memory left for the weeks.
+  claim if analysis.schedule.promotional_weeks(pair.products) returns _
+      and analysis.schedule.promotional_weeks(triple.products) returns _ {
+    of_triple.ordinary.together <= of_pair.ordinary.together
+  }
+
+  support_only_falls(analysis.tree.baskets(), pair.path, triple.path, group, Set(), Set())
+  support_only_falls(
+    analysis.tree.baskets(),
+    pair.path,
+    triple.path,
+    group,
+    analysis.schedule.promotional_weeks(pair.products),
+    analysis.schedule.promotional_weeks(triple.products),
+  )
+}
+
+proof fn support_only_falls(
+  baskets: [Basket],
+  fewer: [Product],
+  more: [Product],
+  group: Group,
+  fewer_weeks: Set<Week>,
+  more_weeks: Set<Week>,
+) {
+  require every product in fewer { more.has(product) }
+  require every week: Week {
+    if fewer_weeks.has(week) { more_weeks.has(week) }
+  }
+
+  claim support(baskets, more, group, more_weeks) <= support(baskets, fewer, group, fewer_weeks)
 }

@@ -16,8 +16,17 @@ pub spec fn Catalog.are_family(self, first: Str, second: Str) -> Bool {
   @family_of.has(first) and @family_of.get(first) == @family_of.get(second)
 }
 
+spec fn is_listed(families: [List<Code>], family: Size, product: Str) -> Bool {
+  family < families.size and any code in families[family] { code == product }
+}
+
 // Each list has the products of one family.
 pub fn Catalog.new(families: [List<Code>]) -> Catalog {
+  claim every code, family in result.family_of { is_listed(families, family, code) }
+  claim every codes in families {
+    every code in codes { result.family_of.has(code) }
+  }
+
   var family_of = Map<Text, Size>()
   for family, codes in families {
     for code in codes { family_of[code] = family }

@@ -137,10 +137,8 @@ pub fn Tree.find(self, path: [Product]) -> read Tally? {
   claim if result is some(tally) { tally.baskets == holding(@baskets(), path) }
 
   if path.is_empty() { return @tally }
-  proof goes_by_first_product(self, path)
   proof holding_in_two_steps(@baskets(), path)
   child = try @branches.get(path[0])
-  prove holding(child.baskets(), path[1..]) == holding(@baskets(), path)
   child.find(path[1..])
 }
 
@@ -188,7 +186,6 @@ proof fn goes_by_first_product(tree: Tree, path: [Product]) {
     == (tree.branches.get(path[0]) is some(child) and child.should_have(path[1..]))
 
   holding_in_two_steps(tree.baskets(), path)
-  rising_in_two_steps(path, tree.bounds.last_family)
 }
 
 proof fn holding_in_two_steps(baskets: [Basket], path: [Product]) {
@@ -197,11 +194,4 @@ proof fn holding_in_two_steps(baskets: [Basket], path: [Product]) {
   claim holding(baskets, path) == holding(having(baskets, path[0]), path[1..])
   claim holding(baskets, path).size <= having(baskets, path[0]).size
   claim if path.size == 1 { holding(baskets, path).size == having(baskets, path[0]).size }
-}
-
-proof fn rising_in_two_steps(path: [Product], last_family: Int) {
-  require path.size > 0
-
-  claim has_rising_families(path, last_family)
-    == (last_family < path[0].family and has_rising_families(path[1..], path[0].family))
 }

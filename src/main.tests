@@ -127,6 +127,21 @@ test "a manager needs a store that exists, and nobody else has one" {
   })
 }
 
+// The test of every route, below, can't try this, since it's the route that makes its people.
+test "only head office adds people" {
+  with_server(() => {
+    office = log_in("office")
+    add_store(office, "york", "north")
+    _ = add_person(office, "mia", manager_of("york"))
+    _ = add_person(office, "ben", `"role":"buyer"`)
+    form = `{"name":"eve","password":"eve password","role":"buyer"}`
+    expect log_in("mia").post("/people", form).status() == 403
+    expect log_in("ben").post("/people", form).status() == 403
+    expect add_register(office, "york").post("/people", form).status() == 401
+    expect office.post("/people", form).status() == 201
+  })
+}
+
 test "a person changes their password" {
   with_server(() => {
     reply = log_in("office")

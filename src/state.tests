@@ -1,5 +1,5 @@
-// These tests break each rule in `State.rules` on purpose. The routes never do, so nothing else
-// would notice if a rule were weakened or removed.
+// This breaks the first rule in `State.rules` on purpose, and ledger.tests breaks the others. The
+// routes never do, so nothing else would notice if a rule were weakened.
 
 import time
 

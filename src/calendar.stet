@@ -17,6 +17,10 @@ pub data Promotion { first_day: time.Date, last_day: time.Date, products: List<C
 
 // One day of promotion is enough to make a week promotional.
 pub fn Promotion.runs_in(self, week: Week) -> Bool {
+  // It has begun by the week's Sunday, and doesn't end before its Monday.
+  claim result
+    == (@first_day.day_number() <= 7 * week + 3 and 7 * week - 3 <= @last_day.day_number())
+
   week_of(@first_day) <= week <= week_of(@last_day)
 }
 

@@ -12,6 +12,7 @@ pub const max_combinations = 500_000
 
 // The receipts of one report.
 pub type Sample { catalog: Catalog, baskets: List<Basket> = [], weeks: Set<Week> = Set() }
+  claim every basket in @baskets { @weeks.has(basket.week) }
 
 pub fn Sample.new(families: [List<Code>]) -> Sample { Sample { catalog: Catalog(families) } }
 
@@ -46,6 +47,23 @@ pub fn Analysis.new(
   thresholds: Thresholds,
   depth: Int,
 ) -> Analysis {
+  claim if succeeds {
+    result.tree.baskets() == (old sample).baskets
+      and result.tree.bounds.depth == depth
+      and result.catalog == (old sample).catalog
+      and result.thresholds == thresholds
+  }
+
+  claim if succeeds {
+    every basket in result.tree.baskets() {
+      every product: Text {
+        result.schedule.promotes(product, basket.week) == any promotion in promotions {
+          promotion.covers(product) and promotion.runs_in(basket.week)
+        }
+      }
+    }
+  }
+
   tree = Tree.of(sample.baskets, thresholds.min_count, depth, max_combinations)
   schedule = Schedule(promotions, sample.weeks.keys())
   Analysis { catalog: take sample.catalog, tree, schedule, thresholds }
@@ -58,6 +76,17 @@ pub type Combination { path: List<Product>, pub readonly products: List<Text> }
 
 // Those that are frequent in all of the groups taken together.
 pub fn Analysis.combinations(self) -> List<Combination> {
+  claim every path: List<Product> {
+    (any combination in result { combination.path == path })
+      == (path.size >= 2 and @tree.should_have(path))
+  }
+
+  claim every combination in result {
+    every product in combination.path {
+      any code in combination.products { @catalog.names(product, code) }
+    }
+  }
+
   // No product is paired with its own family.
   claim every combination in result {
     every first in combination.products {

@@ -24,3 +24,42 @@ The spec is silent on these. Each says what the service does today.
 5. A pairing is never said to survive if popularity or a promotion explains it.
 6. A store manager sees no other store's results.
 7. A receipt or a return that the service has accepted is never lost.
+
+## Other rules
+Receipts and returns:
+- A code (of a store, region, product, family, promotion, receipt or return) has 1 to 64 bytes, and
+  is compared exactly, so `KIBBLE` and `kibble` are two products.
+- A register's key says which store it posts for, and ids only have to be unique within a store.
+- A new receipt or return gets 201, the same one again gets 200, and a different one with that id
+  gets 409 `id_reused`. The order of the lines doesn't matter, and a product's lines are added up.
+- A receipt or a return has 1 to 500 lines, each with a quantity from 1 to 1,000,000.
+- A batch has up to 1,000 receipts in 2 MB, and is saved whole or not at all.
+- A receipt's date is the store's own. Any real date is accepted, even a future one.
+- A return that comes before its receipt gets 404 `unknown_receipt`, and can be sent again later.
+  One for more than is left gets 409 `too_many_returned`.
+- Receipts, returns and stores can't be deleted.
+
+Reports:
+- A receipt whose items have all come back isn't counted, even in the number of receipts.
+- Families, promotions and regions apply as they are now, to all past receipts. So a store that
+  moves to another region takes its receipts along.
+- A verdict goes by the two thresholds alone, with no test of significance.
+- A pairing can survive though it doesn't beat chance in all weeks, since a promotion can hide it.
+- `lift` is rounded down, and is null where chance gives nothing. `expected` is rounded to nearest.
+- Within a verdict, pairings are ranked by their receipts beyond chance (in ordinary weeks, for
+  those that survive), and then by their codes. A comparison ranks each by its best region.
+- A comparison lists what's frequent in at least one region. It applies one `min_count` to each
+  region, and the default comes from all of their receipts together.
+- A report with over 500,000 frequent products and combinations gets 422 `too_many_combinations`.
+  Raise `min_count`, or ask for `size=2`.
+- Two reports run at a time. Others wait for up to a minute, and then get 429 `busy`.
+
+Setup and people:
+- A product is in at most one family, and a second gets 409 `in_another_family`.
+- A family or a promotion lists 1 to 10,000 products. A promotion names products, not families.
+- `GET /families` and `GET /promotions` give 200 at a time. Pass the reply's `next` as `cursor`.
+- A manager has one store. Another store gets 404, and reports on regions get 403.
+- Head office sets each person's first password. If it's lost, remove the person and add them again.
+- Nobody can remove their own account, so head office always has someone.
+- A register's key is shown once, and outlasts the person who made it. Making one over ten minutes
+  after logging in needs the password again.

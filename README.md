@@ -95,7 +95,8 @@ verdict is one of these, and a report lists them in this order:
 | `offset`, `limit` (up to 1,000) | 0, 50 |
 
 A report is mined when it's asked for. With a million receipts from 100 stores (slow/year.py), one
-store's takes about 0.05 s and the chain's about 5 s, in about 500 MB.
+store's takes about 0.05 s and the chain's about 4 s. Under a run of such reports the server peaks
+at about 1.5 GB.
 
 ## What's proved, and what isn't
 

@@ -38,6 +38,15 @@ pub fn Evidence.of(receipts: Size, together: Size, splits: [Split]) -> Evidence 
 
 // How many receipts would have the combination by chance.
 pub fn Evidence.expected(self) -> Hundredths {
+  // It's the nearest hundredth, and a tie goes up.
+  claim if @receipts > 0 {
+    -@receipts
+      < 2 * (result.units * @receipts - 100 * @likeliest.product * @likeliest.rest)
+      <= @receipts
+  } else {
+    result == 0
+  }
+
   if @receipts == 0 { return 0 }
   Hundredths.units(Int((@likeliest.meetings() * 100 + @receipts / 2) / @receipts))
 }
@@ -48,6 +57,13 @@ pub fn Evidence.excess(self) -> Hundredths { Hundredths.units(@together * 100) -
 // How many times as often as chance it was bought, or none if chance gives nothing. It's rounded
 // down, so it reaches a threshold only if the exact lift does.
 pub fn Evidence.lift(self) -> Hundredths? {
+  claim (result is none) == (@likeliest.product == 0 or @likeliest.rest == 0)
+  claim if result is some(lift) {
+    0
+      <= 100 * @together * @receipts - lift.units * @likeliest.product * @likeliest.rest
+      < @likeliest.product * @likeliest.rest
+  }
+
   meetings = @likeliest.meetings()
   if meetings == 0 { return none }
   Hundredths.units(Int(i128(@together) * @receipts * 100 / meetings))
@@ -78,9 +94,22 @@ pub Verdict is Json
 // `ordinary` is the evidence with the combination's promotional weeks removed. It's asked first,
 // since a promotion can also hide a real pairing, by putting one of its products in every basket.
 pub fn judge(all: Evidence, ordinary: Evidence, thresholds: Thresholds) -> Verdict {
-  claim (result is :survives)
-    == (min(all.together, ordinary.together) >= thresholds.min_count
-      and ordinary.reaches(thresholds.min_lift))
+  spec is_frequent = all.together >= thresholds.min_count
+  spec is_still_frequent = ordinary.together >= thresholds.min_count
+  spec beats_chance = all.reaches(thresholds.min_lift)
+  spec still_beats_chance = ordinary.reaches(thresholds.min_lift)
+
+  // No two of these can both be true, so the evidence allows just one verdict.
+  claim (result is :rare) == not is_frequent
+  claim (result is :survives) == (is_frequent and is_still_frequent and still_beats_chance)
+  claim (result is :popularity)
+    == (is_frequent and not beats_chance and not (is_still_frequent and still_beats_chance))
+  claim (result is :promotion)
+    == (is_frequent and beats_chance and ordinary.receipts > 0 and not still_beats_chance)
+  claim (result is :inconclusive)
+    == (is_frequent
+      and beats_chance
+      and (ordinary.receipts == 0 or (still_beats_chance and not is_still_frequent)))
 
   // Nothing survives that was only ever bought in promotional weeks,
   claim if ordinary.together == 0 { result is not :survives }
@@ -91,8 +120,8 @@ pub fn judge(all: Evidence, ordinary: Evidence, thresholds: Thresholds) -> Verdi
     result is not :survives
   }
 
-  // No promotion is blamed if removing its weeks changed nothing.
-  claim if ordinary == all { result is not :promotion }
+  // If removing the promotional weeks changed nothing, none is blamed and no doubt is left.
+  claim if ordinary == all { result is not :promotion and result is not :inconclusive }
 
   Thresholds { min_count, min_lift } = thresholds
   if all.together < min_count {

@@ -43,3 +43,9 @@ test "what's left without the promotional weeks decides the verdict" {
 test "a pairing that a promotion drowned out survives" {
   expect judge(pair(1_000, 60, 820, 60), pair(200, 20, 20, 20), usual) == :survives
 }
+
+test "a pairing that's no better than chance in all weeks is put down to popularity" {
+  // That's so even if the few receipts left in ordinary weeks beat chance, or none are left.
+  ordinary = each(pair(80, 4, 8, 8), pair(0, 0, 0, 0), pair(800, 6, 70, 70))
+  expect judge(pair(1_000, 50, 500, 100), ordinary, usual) == :popularity
+}

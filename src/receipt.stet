@@ -14,8 +14,29 @@ pub data Item { product: Text, bought: Size, returned: Size = 0 } where returned
 // `day` is the date in the store, which decides the receipt's week. The items are in order of
 // product. They aren't a Map, since a row with one takes several times the memory.
 pub type Receipt { pub readonly day: time.Date, pub readonly items: List<Item> }
+  // So it has each product once. This is also tested of each row that's read from the disk.
+  claim every at in 1..@items.size { @items[at - 1].product < @items[at].product }
 
 pub Receipt is store.Row
+
+pub proof fn has_each_product_once(receipt: Receipt) {
+  claim every i in 0..receipt.items.size {
+    every j in 0..i { receipt.items[j].product != receipt.items[i].product }
+  }
+
+  prove every i in 0..receipt.items.size {
+    every j in 0..i { receipt.items[j].product < receipt.items[i].product }
+  }
+}
+
+// The customer still has some of this product.
+pub spec fn Receipt.keeps(self, product: Text) -> Bool {
+  any item in @items { item.product == product and item.returned != item.bought }
+}
+
+pub spec fn units_in(lines: [Line], product: Text) -> Int {
+  lines.sum(line => if line.product == product { line.quantity } else { 0 })
+}
 
 // Adds up the lines of each product.
 pub fn units_by_product(lines: [Line]) -> Map<Text, Size> {
@@ -23,10 +44,7 @@ pub fn units_by_product(lines: [Line]) -> Map<Text, Size> {
     result.has(product) == lines.any(line => line.product == product)
   }
 
-  claim every product: Text {
-    (result.get(product) else 0)
-      == lines.sum(line => if line.product == product { line.quantity } else { 0 })
-  }
+  claim every product: Text { (result.get(product) else 0) == units_in(lines, product) }
 
   var units = Map<Text, Size>()
   for line in lines { units.get_or_insert(line.product, 0) += line.quantity }
@@ -34,12 +52,26 @@ pub fn units_by_product(lines: [Line]) -> Map<Text, Size> {
 }
 
 pub fn Receipt.new(day: time.Date, lines: [Line]) -> Receipt {
+  claim result.day == day
+  claim every item in result.items {
+    item.bought == units_in(lines, item.product) and item.returned == 0
+  }
+
+  // It has the products of its lines and no others, and each of them counts.
+  claim every item in result.items { lines.any(line => line.product == item.product) }
+  claim every line in lines { result.keeps(line.product) }
+
   items = units_by_product(lines).map((product, bought) => Item { product, bought })
   Receipt { day, items: items.sorted_by(item => item.product[..]) }
 }
 
 // Whether the two record the same sale, whatever has been returned since.
 pub fn Receipt.is_same_sale(self, other: Receipt) -> Bool {
+  claim result
+    == (@day == other.day and @items.size == other.items.size and every at, item in @items {
+      item.product == other.items[at].product and item.bought == other.items[at].bought
+    })
+
   @day == other.day and @as_sold() == other.as_sold()
 }
 
@@ -47,10 +79,7 @@ fn Receipt.as_sold(self) -> List<Item> { @items.map(item => Item { ..item, retur
 
 // The products that count toward combinations: those that haven't been fully returned.
 pub fn Receipt.kept_products(self) -> List<Text> {
-  claim every product: Text {
-    result.has(product)
-      == any item in @items { item.product == product and item.returned != item.bought }
-  }
+  claim every product: Text { result.has(product) == @keeps(product) }
 
   @items.filter(item => item.returned < item.bought).map(item => item.product)
 }

@@ -17,3 +17,12 @@ test "a return that's refused takes back nothing" {
   expect receipt.take_back(units_by_product([line("hay", 1), extra])) fails TooMany {}
   expect receipt.kept_products() == ["bowl", "hay"]
 }
+
+test "a receipt's lines can come in any order, and be split in any way" (lines: List<Line>) {
+  halves = lines.reversed().flat_map(whole => {
+    half = Quantity.of(whole.quantity / 2) else return [whole]
+    [line(whole.product, half), line(whole.product, whole.quantity - half)]
+  })
+
+  expect Receipt(monday, halves) == Receipt(monday, lines)
+}

@@ -2,41 +2,60 @@
 import ./basket { Product }
 import ./codes { Code }
 
-// A product's number is its position in `products`.
+// Some family lists both products. Each list has the products of one family.
+pub spec fn are_family(families: [List<Code>], first: Text, second: Text) -> Bool {
+  any family in 0..families.size {
+    is_listed(families, family, first) and is_listed(families, family, second)
+  }
+}
+
+spec fn is_listed(families: [List<Code>], family: Int, product: Text) -> Bool {
+  0 <= family < families.size and any code in families[family] { code == product }
+}
+
 pub type Catalog {
+  pub readonly families: ProofOnly<List<List<Code>>>,
   family_of: Map<Text, Size>,
   family_count: Size,
   products: Map<Text, Product> = Map(),
 }
+  claim @family_count == @families.size
+  claim every code, family in @family_of { is_listed(@families, family, code) }
+  claim every family, codes in @families {
+    every code in codes { @family_of.get(code) == family }
+  }
+  // A product's number is its position, and one that isn't in any family has one of its own.
   claim every code, product in @products {
-    if @family_of.get(code) is some(family) { product.family == family }
+    @products.entry_list().get(product.number) is some(entry)
+      and entry.key == code
+      and product.family == (@family_of.get(code) else (@family_count + product.number))
   }
 
-pub spec fn Catalog.are_family(self, first: Str, second: Str) -> Bool {
-  @family_of.has(first) and @family_of.get(first) == @family_of.get(second)
-}
-
-spec fn is_listed(families: [List<Code>], family: Size, product: Str) -> Bool {
-  family < families.size and any code in families[family] { code == product }
-}
-
-// Each list has the products of one family.
 pub fn Catalog.new(families: [List<Code>]) -> Catalog {
-  claim every code, family in result.family_of { is_listed(families, family, code) }
-  claim every codes in families {
-    every code in codes { result.family_of.has(code) }
-  }
+  claim result.families == families
 
   var family_of = Map<Text, Size>()
   for family, codes in families {
-    for code in codes { family_of[code] = family }
+    for code in codes {
+      if family_of.put(code, family) is some(earlier) and earlier != family {
+        panic("the families' index keeps each product in one of them")
+      }
+    }
   }
 
-  Catalog { family_of, family_count: families.size }
+  Catalog { families: proof_only(families), family_of, family_count: families.size }
 }
 
-// A product that isn't in any family gets one of its own.
+pub spec fn Catalog.product_of(self, code: Text) -> Product? { @products.get(code) }
+
+// A code that it hasn't seen gets a new number.
 pub fn Catalog.product(edit self, code: Str) -> Product {
+  claim @product_of(code) == result and @families == old @families
+  claim if (old self).product_of(code) is some(known) { result == known }
+  claim every other: Text {
+    other == code or @product_of(other) == (old self).product_of(other)
+  }
+
   if @products.get(code) is some(known) { return known }
   number = @products.size
   product = Product { family: @family_of.get(code) else (@family_count + number), number }
@@ -44,14 +63,19 @@ pub fn Catalog.product(edit self, code: Str) -> Product {
   product
 }
 
-pub spec fn Catalog.names(self, product: Product, code: Str) -> Bool {
-  @products.get(code) == product
-}
-
 pub fn Catalog.code(self, product: Product) -> Str {
   require @products.value_at(product.number) == product
 
-  claim @names(product, result)
+  claim @product_of(result) == product
 
   @products.key_at(product.number)
+}
+
+// Two codes never share a number, and they share a family's number just if a family lists both.
+pub proof fn tells_apart(catalog: Catalog, first: Text, second: Text) {
+  require first != second
+
+  claim if catalog.product_of(first) is some(one) and catalog.product_of(second) is some(other) {
+    one != other and (one.family == other.family) == are_family(catalog.families, first, second)
+  }
 }

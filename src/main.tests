@@ -343,6 +343,18 @@ test "head office keeps the families, and a product is in at most one" {
   })
 }
 
+test "when three families take one product at the same time, just one gets it" {
+  with_server(() => {
+    office = log_in("office")
+    statuses = simulate(
+      only: [],
+      () => tasks.map_index(3, i => put_family(office, "f{i}", "hay own-{i}").status()),
+    )
+    expect statuses.sorted() == [200, 409, 409]
+    expect office.get("/pairings").status() == 200
+  })
+}
+
 test "head office keeps the promotion dates" {
   with_server(() => {
     office = log_in("office")
@@ -396,6 +408,25 @@ test "a report follows returns, families and promotions as they change" {
     expect summary(office.get("/pairings")) == ["collar+lead 5 inconclusive"]
     _ = put_family(office, "walking", "lead collar")
     expect summary(office.get("/pairings")) == []
+  })
+}
+
+test "a report pairs products of different families, by the families that are saved now" {
+  with_server(() => {
+    office = log_in("office")
+    sell(open_store(office, "york"), 5, "small large bowl")
+    _ = put_family(office, "kibble", "small large")
+    _ = put_family(office, "dishes", "bowl")
+    expect summary(office.get("/pairings"))
+      == ["bowl+large 5 popularity", "bowl+small 5 popularity"]
+
+    _ = put_family(office, "kibble", "small")
+    _ = put_family(office, "dishes", "bowl large")
+    expect summary(office.get("/pairings"))
+      == ["bowl+small 5 popularity", "large+small 5 popularity"]
+
+    _ = office.delete("/families/dishes")
+    expect summary(office.get("/pairings?size=3")) == ["bowl+large+small 5 popularity"]
   })
 }
 

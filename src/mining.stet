@@ -1,7 +1,7 @@
 // From receipts to findings: gathers baskets, grows their tree, and judges what's in it.
 import ./basket { Basket, Group, Product, holding }
 import ./calendar { Promotion, Schedule, Week }
-import ./catalog { Catalog }
+import ./catalog { Catalog, are_family }
 import ./chance { Evidence, Split, Thresholds, Verdict }
 import ./codes { Code }
 import ./prefix_tree { Tree }
@@ -14,13 +14,20 @@ pub const max_combinations = 500_000
 pub type Sample { catalog: Catalog, baskets: List<Basket> = [], weeks: Set<Week> = Set() }
   claim every basket in @baskets { @weeks.has(basket.week) }
 
-pub fn Sample.new(families: [List<Code>]) -> Sample { Sample { catalog: Catalog(families) } }
+pub fn Sample.new(families: [List<Code>]) -> Sample {
+  claim result.families() == families
+
+  Sample { catalog: Catalog(families) }
+}
+
+pub spec fn Sample.families(self) -> [List<Code>] { @catalog.families }
 
 // A receipt whose items have all come back is left out, as if the sale had never happened.
 pub fn Sample.add(edit self, group: Group, receipt: Receipt) {
   claim @baskets.size
     == (old @baskets).size + if receipt.kept_products().is_empty() { 0 } else { 1 }
   claim (old @baskets).is_prefix_of(@baskets)
+  claim @families() == (old self).families()
 
   kept = receipt.kept_products()
   if kept.is_empty() { return }
@@ -40,6 +47,8 @@ pub type Analysis {
 }
   claim @tree.bounds.last_family == -1 and @tree.bounds.min_count == @thresholds.min_count
 
+pub spec fn Analysis.families(self) -> [List<Code>] { @catalog.families }
+
 // Looks for combinations of up to `depth` products.
 pub fn Analysis.new(
   take sample: Sample,
@@ -50,7 +59,7 @@ pub fn Analysis.new(
   claim if succeeds {
     result.tree.baskets() == (old sample).baskets
       and result.tree.bounds.depth == depth
-      and result.catalog == (old sample).catalog
+      and identical(result.catalog, (old sample).catalog)
       and result.thresholds == thresholds
   }
 
@@ -83,7 +92,7 @@ pub fn Analysis.combinations(self) -> List<Combination> {
 
   claim every combination in result {
     every product in combination.path {
-      any code in combination.products { @catalog.names(product, code) }
+      any code in combination.products { @catalog.product_of(code) == product }
     }
   }
 
@@ -91,7 +100,7 @@ pub fn Analysis.combinations(self) -> List<Combination> {
   claim every combination in result {
     every first in combination.products {
       every second in combination.products {
-        first == second or not @catalog.are_family(first, second)
+        first == second or not are_family(@families(), first, second)
       }
     }
   }

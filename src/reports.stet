@@ -7,6 +7,7 @@ import server/http { Request, SignedIn }
 import server/slots
 import server/verbs { Verbs }
 import ./access { RegionAccess, ShopAccess }
+import ./catalog { are_family }
 import ./chance { Evidence, Hundredths, MinCount, MinLift, Thresholds, Verdict }
 import ./codes { Code }
 import ./mining { Analysis, Combination, Finding, Sample }
@@ -160,6 +161,19 @@ fn comparison(state: State, regions: [RegionAccess], question: Question) -> Comp
 
 // Each list of stores is one group.
 fn analyze(state: State, groups: [[ShopAccess]], question: Question) -> Analysis {
+  // Two products are family just if head office has saved a family that lists both.
+  claim if succeeds {
+    every first: Text {
+      every second: Text {
+        are_family(result.families(), first, second) == any id: Text {
+          state.families.row(id) is some(family)
+            and (any code in family.products { code == first })
+            and any code in family.products { code == second }
+        }
+      }
+    }
+  }
+
   if question.to < question.from {
     fail error.with_field(error.bad_request("`to` is before `from`"), "to")
   }

@@ -49,7 +49,7 @@ pub fn Catalog.new(families: [List<Code>]) -> Catalog {
 pub spec fn Catalog.product_of(self, code: Text) -> Product? { @products.get(code) }
 
 // A code that it hasn't seen gets a new number.
-pub fn Catalog.product(edit self, code: Str) -> Product {
+fn Catalog.product(edit self, code: Str) -> Product {
   claim @product_of(code) == result and @families == old @families
   claim if (old self).product_of(code) is some(known) { result == known }
   claim every other: Text {
@@ -61,6 +61,16 @@ pub fn Catalog.product(edit self, code: Str) -> Product {
   product = Product { family: @family_of.get(code) else (@family_count + number), number }
   @products[code] = product
   product
+}
+
+pub fn Catalog.products_for(edit self, codes: [Text]) -> List<Product> {
+  claim result.size == codes.size and @families == old @families
+  claim every at, code in codes { @product_of(code) == result[at] }
+  claim every code: Text {
+    if (old self).product_of(code) is some(known) { @product_of(code) == known }
+  }
+
+  codes.map(code => @product(code))
 }
 
 pub fn Catalog.code(self, product: Product) -> Str {

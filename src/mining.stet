@@ -1,50 +1,23 @@
-// From receipts to findings: gathers baskets, grows their tree, and judges what's in it.
+// From a sample to findings: grows the tree of its baskets, and judges what's in it.
 import ./basket { Basket, Group, Product, holding }
 import ./calendar { Promotion, Schedule, Week }
 import ./catalog { Catalog, are_family }
 import ./chance { Evidence, Split, Thresholds, Verdict }
 import ./codes { Code }
 import ./prefix_tree { Tree }
-import ./receipt { Receipt }
+import ./sample { Sale, Sample, are_baskets_of }
 
 // This bounds a report's memory.
 pub const max_combinations = 500_000
-
-// The receipts of one report.
-pub type Sample { catalog: Catalog, baskets: List<Basket> = [], weeks: Set<Week> = Set() }
-  claim every basket in @baskets { @weeks.has(basket.week) }
-
-pub fn Sample.new(families: [List<Code>]) -> Sample {
-  claim result.families() == families
-
-  Sample { catalog: Catalog(families) }
-}
-
-pub spec fn Sample.families(self) -> [List<Code>] { @catalog.families }
-
-// A receipt whose items have all come back is left out, as if the sale had never happened.
-pub fn Sample.add(edit self, group: Group, receipt: Receipt) {
-  claim @baskets.size
-    == (old @baskets).size + if receipt.kept_products().is_empty() { 0 } else { 1 }
-  claim (old @baskets).is_prefix_of(@baskets)
-  claim @families() == (old self).families()
-
-  kept = receipt.kept_products()
-  if kept.is_empty() { return }
-
-  week = calendar.week_of(receipt.day)
-  @weeks.add(week)
-  @baskets.push(Basket(group, week, kept.map(code => @catalog.product(code))))
-}
-
-pub fn Sample.size(self) -> Size { @baskets.size }
 
 pub type Analysis {
   catalog: Catalog,
   tree: Tree,
   schedule: Schedule,
   pub readonly thresholds: Thresholds,
+  pub readonly sales: ProofOnly<List<Sale>>,
 }
+  claim are_baskets_of(@tree.baskets(), @sales, @catalog)
   claim @tree.bounds.last_family == -1 and @tree.bounds.min_count == @thresholds.min_count
 
 pub spec fn Analysis.families(self) -> [List<Code>] { @catalog.families }
@@ -58,6 +31,7 @@ pub fn Analysis.new(
 ) -> Analysis {
   claim if succeeds {
     result.tree.baskets() == (old sample).baskets
+      and result.sales == (old sample).sales
       and result.tree.bounds.depth == depth
       and identical(result.catalog, (old sample).catalog)
       and result.thresholds == thresholds
@@ -75,7 +49,7 @@ pub fn Analysis.new(
 
   tree = Tree.of(sample.baskets, thresholds.min_count, depth, max_combinations)
   schedule = Schedule(promotions, sample.weeks.keys())
-  Analysis { catalog: take sample.catalog, tree, schedule, thresholds }
+  Analysis { tree, schedule, thresholds, sales: sample.sales, catalog: sample.into_catalog() }
 }
 
 pub fn Analysis.receipts(self, group: Group) -> Size { count(@tree, [], group, Set()) }

@@ -1,5 +1,5 @@
 import time
-import ./receipt { Line }
+import ./receipt { Line, Receipt }
 
 const plain_week = time.Date { year: 2027, month: 1, day: 4 }
 const sale_week = time.Date { year: 2027, month: 1, day: 17 }

@@ -34,6 +34,10 @@ pub spec fn Receipt.keeps(self, product: Text) -> Bool {
   any item in @items { item.product == product and item.returned != item.bought }
 }
 
+pub spec fn Receipt.keeps_any(self) -> Bool {
+  any item in @items { item.returned != item.bought }
+}
+
 pub spec fn units_in(lines: [Line], product: Text) -> Int {
   lines.sum(line => if line.product == product { line.quantity } else { 0 })
 }
@@ -80,6 +84,7 @@ fn Receipt.as_sold(self) -> List<Item> { @items.map(item => Item { ..item, retur
 // The products that count toward combinations: those that haven't been fully returned.
 pub fn Receipt.kept_products(self) -> List<Text> {
   claim every product: Text { result.has(product) == @keeps(product) }
+  claim result.is_empty() == not @keeps_any()
 
   @items.filter(item => item.returned < item.bought).map(item => item.product)
 }

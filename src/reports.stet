@@ -10,9 +10,10 @@ import ./access { RegionAccess, ShopAccess }
 import ./catalog { are_family }
 import ./chance { Evidence, Hundredths, MinCount, MinLift, Thresholds, Verdict }
 import ./codes { Code }
-import ./mining { Analysis, Combination, Finding, Sample }
+import ./mining { Analysis, Combination, Finding }
 import ./prefix_tree { TooManyCombinations }
 import ./ranking { Filter }
+import ./sample { Sample }
 import ./state { database, State }
 
 pub fn add_routes(edit router: http.Router<Text>) {

@@ -1,0 +1,15 @@
+import time
+import ./receipt { Line, units_by_product }
+
+test "a basket has each kept product once, in the week of its sale" {
+  sunday = time.Date { year: 2027, month: 1, day: 10 }
+  lines = ["hay", "bowl", "hay", "lead"].map(product => Line { product, quantity: 2 })
+  var sample = Sample([]), receipt = Receipt(sunday, lines)
+  receipt.take_back(units_by_product(lines[..2]))
+  sample.add(7, receipt)
+
+  expect sample.baskets.size == 1
+  basket = sample.baskets[0]
+  expect basket.products.map(product => copy sample.catalog.code(product)) == ["hay", "lead"]
+  expect basket.group == 7 and basket.week == week_of(time.Date { year: 2027, month: 1, day: 4 })
+}

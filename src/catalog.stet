@@ -73,6 +73,24 @@ pub fn Catalog.products_for(edit self, codes: [Text]) -> List<Product> {
   codes.map(code => @product(code))
 }
 
+// The codes and the products stand for each other, in any order.
+pub spec fn Catalog.names(self, codes: [Text], products: [Product]) -> Bool {
+  (every code in codes { @product_of(code) is some(product) and products.has(product) })
+    and every product in products {
+      any code in codes { @product_of(code) == product }
+    }
+}
+
+// Each code comes after the one before, so none is repeated.
+pub spec fn is_in_order(codes: [Text]) -> Bool { codes.strictly_sorted((a, b) => a < b) }
+
+pub fn Catalog.sorted_codes(self, products: [Product]) -> List<Text> {
+  claim result.size == products.size and @names(result, products)
+  claim if products.all_distinct(product => product) { is_in_order(result) }
+
+  products.map(product => copy @code(product)).sorted()
+}
+
 pub fn Catalog.code(self, product: Product) -> Str {
   require @products.value_at(product.number) == product
 

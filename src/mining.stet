@@ -1,10 +1,12 @@
 // From a sample to findings: grows the tree of its baskets, and judges what's in it.
+part proofs/mining
+
 import ./basket { Basket, Group, Product, holding }
 import ./calendar { Promotion, Schedule, Week }
-import ./catalog { Catalog, are_family }
+import ./catalog { Catalog, are_family, is_in_order }
 import ./chance { Evidence, Split, Thresholds, Verdict }
 import ./codes { Code }
-import ./prefix_tree { Tree }
+import ./prefix_tree { Tree, has_rising_families }
 import ./sample { Sale, Sample, are_baskets_of }
 
 // This bounds a report's memory.
@@ -64,11 +66,10 @@ pub fn Analysis.combinations(self) -> List<Combination> {
       == (path.size >= 2 and @tree.should_have(path))
   }
 
-  claim every combination in result {
-    every product in combination.path {
-      any code in combination.products { @catalog.product_of(code) == product }
-    }
-  }
+  claim every combination in result { @has_found(combination) }
+
+  // None is listed twice. That goes for another order too, since `is_named` allows just one.
+  claim result.all_distinct(combination => combination.products)
 
   // No product is paired with its own family.
   claim every combination in result {
@@ -79,10 +80,31 @@ pub fn Analysis.combinations(self) -> List<Combination> {
     }
   }
 
-  @tree.paths().filter(path => path.size >= 2).map(path => Combination {
-    path,
-    products: path.map(product => copy @catalog.code(product)).sorted(),
-  })
+  paths = @tree.paths().filter(path => path.size >= 2)
+  found = paths.map(path => Combination { path, products: @catalog.sorted_codes(path) })
+  prove every combination in found { @tree.should_have(combination.path) }
+  prove every combination in found { @is_named(combination) }
+  prove paths.all_distinct(path => path)
+  prove every i in 0..found.size {
+    every j in 0..i { found[i].products != found[j].products }
+  } by {
+    has_one_name(self, found[i], found[j])
+  }
+
+  found
+}
+
+pub spec fn Analysis.has_found(self, combination: Combination) -> Bool {
+  combination.path.size >= 2 and @tree.should_have(combination.path) and @is_named(combination)
+}
+
+// The combination's codes are those of its path, in order.
+spec fn Analysis.is_named(self, combination: Combination) -> Bool {
+  Combination { path, products } = combination
+  has_rising_families(path, -1)
+    and is_in_order(products)
+    and products.size == path.size
+    and @catalog.names(products, path)
 }
 
 pub data Finding { verdict: Verdict, all: Evidence, ordinary: Evidence }

@@ -145,6 +145,7 @@ pub fn Tree.find(self, path: [Product]) -> read Tally? {
 // Every combination in the tree, including the single products and the root's empty one.
 pub fn Tree.paths(self) -> List<List<Product>> {
   claim every path: List<Product> { result.has(path) == @should_have(path) }
+  claim result.all_distinct(path => path)
   claim terminates
 
   prove every path: List<Product> {
@@ -158,6 +159,8 @@ pub fn Tree.paths(self) -> List<List<Product>> {
     invariant every path: List<Product> {
       found.has(path) == (path.size == 0 or (@should_have(path) and not _rest.has(path[0])))
     }
+
+    invariant found.all_distinct(path => path)
 
     // allow(deep-input): it goes one level down for each product of a combination.
     below = child.paths()

@@ -17,8 +17,20 @@ data Ranked { rank: (Int, Hundredths), combination: Combination }
 // The combinations that pass the filter in a group where they're frequent, each placed by the best
 // such group.
 pub fn ranked(analysis: Analysis, groups: Size, filter: Filter) -> List<Combination> {
+  // Ranking makes nothing up, and lists nothing twice.
+  claim every combination in result { analysis.has_found(combination) }
+  claim result.all_distinct(combination => combination.products)
+
   var listed = List<Ranked>()
-  for combination in take analysis.combinations() {
+  found = analysis.combinations()
+  spec all = found
+  for at, combination in take found {
+    invariant every row in listed {
+      any i in 0..at { all[i] == row.combination }
+    }
+
+    invariant listed.all_distinct(row => row.combination.products)
+
     if filter.size is some(size) and combination.products.size != size { continue }
     if filter.product is some(product) and not combination.products.has(product) { continue }
     findings = analysis.findings(combination, groups).filter(finding => {

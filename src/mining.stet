@@ -7,7 +7,7 @@ import ./catalog { Catalog, are_family, is_in_order }
 import ./chance { Evidence, Split, Thresholds, Verdict }
 import ./codes { Code }
 import ./prefix_tree { Tree, has_rising_families }
-import ./sample { Sale, Sample, are_baskets_of }
+import ./sample { Sale, Sample, are_baskets_of, is_basket_of, receipts_with }
 
 // This bounds a report's memory.
 pub const max_combinations = 500_000
@@ -59,6 +59,16 @@ pub fn Analysis.receipts(self, group: Group) -> Size { count(@tree, [], group, S
 // A pair or a triple, with its product codes in order.
 pub type Combination { path: List<Product>, pub readonly products: List<Text> }
 
+// What a report is meant to find, in terms of the receipts and the families alone.
+pub spec fn Analysis.should_list(self, codes: [Text]) -> Bool {
+  2 <= codes.size <= @tree.bounds.depth
+    and is_in_order(codes)
+    and (every i in 0..codes.size {
+      every j in 0..i { not are_family(@families(), codes[j], codes[i]) }
+    })
+    and @sales.count(sale => sale.has_all(codes)) >= @thresholds.min_count
+}
+
 // Those that are frequent in all of the groups taken together.
 pub fn Analysis.combinations(self) -> List<Combination> {
   claim every path: List<Product> {
@@ -67,6 +77,21 @@ pub fn Analysis.combinations(self) -> List<Combination> {
   }
 
   claim every combination in result { @has_found(combination) }
+  claim every codes: List<Text> {
+    (any combination in result { combination.products == codes }) == @should_list(codes)
+  } by {
+    if result.first_where(combination => combination.products == codes) is some(combination) {
+      found_is_wanted(self, combination)
+    }
+
+    if @should_list(codes) {
+      wanted_is_found(self, codes)
+      spec wanted = Combination { path: path_of(@catalog, codes), products: codes }
+      if result.first_where(combination => combination.path == wanted.path) is some(combination) {
+        has_one_name(self, combination, wanted)
+      }
+    }
+  }
 
   // None is listed twice. That goes for another order too, since `is_named` allows just one.
   claim result.all_distinct(combination => combination.products)
@@ -182,6 +207,50 @@ fn count(tree: Tree, path: [Product], group: Group, removed: Set<Week>) -> Size 
 
   tally = tree.find(path) else panic("each part of a frequent combination is frequent too")
   tally.count(group, removed)
+}
+
+// What `is_exact` says of baskets, said of the receipts and their product codes.
+pub spec fn counts_receipts(
+  evidence: Evidence,
+  sales: [Sale],
+  codes: [Text],
+  group: Group,
+  removed: Set<Week>,
+) -> Bool {
+  Evidence { receipts, together, likeliest } = evidence
+  receipts == receipts_with(sales, [], group, removed)
+    and together == receipts_with(sales, codes, group, removed)
+    and (any code in codes {
+      likeliest.product == receipts_with(sales, [code], group, removed)
+        and likeliest.rest == receipts_with(sales, others(codes, code), group, removed)
+    })
+    and every code in codes {
+      receipts_with(sales, [code], group, removed)
+          * receipts_with(sales, others(codes, code), group, removed)
+        <= likeliest.product * likeliest.rest
+    }
+}
+
+spec fn others(codes: [Text], code: Text) -> [Text] { codes.filter(other => other != code) }
+
+// Each count in a finding is a count of receipts that still have those products.
+pub proof fn findings_count_receipts(
+  analysis: Analysis,
+  combination: Combination,
+  group: Group,
+  finding: Finding,
+) {
+  require analysis.has_found(combination), analysis.is_right(finding, combination, group)
+
+  claim counts_receipts(finding.all, analysis.sales, combination.products, group, Set())
+  claim if analysis.schedule.promotional_weeks(combination.products) returns weeks {
+    counts_receipts(finding.ordinary, analysis.sales, combination.products, group, weeks)
+  }
+
+  exact_counts_receipts(analysis, combination, finding.all, group, Set())
+  if analysis.schedule.promotional_weeks(combination.products) returns weeks {
+    exact_counts_receipts(analysis, combination, finding.ordinary, group, weeks)
+  }
 }
 
 // A triple never outnumbers a pair inside it, with or without the promotional weeks.

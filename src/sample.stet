@@ -8,6 +8,19 @@ import ./receipt { Receipt }
 // A receipt that a report counts. Only claims use this.
 pub data Sale { group: Group, receipt: Receipt }
 
+pub spec fn Sale.has_all(self, codes: [Text]) -> Bool {
+  every code in codes { @receipt.keeps(code) }
+}
+
+// How many of the group's receipts still have all of these products, outside the `removed` weeks.
+pub spec fn receipts_with(sales: [Sale], codes: [Text], group: Group, removed: Set<Week>) -> Int {
+  sales.count(
+    sale => sale.has_all(codes)
+      and sale.group == group
+      and not removed.has(week_of(sale.receipt.day))
+  )
+}
+
 // The basket is in the sale's group and week, and has just the products that the customer kept.
 pub spec fn is_basket_of(basket: Basket, sale: Sale, catalog: Catalog) -> Bool {
   basket.group == sale.group

@@ -18,3 +18,137 @@ proof fn has_one_name(analysis: Analysis, one: Combination, other: Combination) 
     same_members_sorted(one.products, other.products, (a, b) => a < b)
   }
 }
+
+proof fn counts_agree(
+  baskets: [Basket],
+  sales: [Sale],
+  catalog: Catalog,
+  codes: [Text],
+  path: [Product],
+  group: Group,
+  removed: Set<Week>,
+) {
+  require are_baskets_of(baskets, sales, catalog), catalog.names(codes, path)
+
+  claim holding(baskets, path).size == sales.count(sale => sale.has_all(codes))
+  claim support(baskets, path, group, removed) == receipts_with(sales, codes, group, removed)
+  decreases sales.size
+
+  if sales.size > 0 {
+    last = sales.size - 1
+    counts_agree(baskets[..last], sales[..last], catalog, codes, path, group, removed)
+    prove is_basket_of(baskets[last], sales[last], catalog)
+    prove sales[last].has_all(codes)
+      == every product in path { baskets[last].products.has(product) }
+  }
+}
+
+proof fn found_is_wanted(analysis: Analysis, combination: Combination) {
+  require analysis.has_found(combination)
+
+  claim analysis.should_list(combination.products)
+
+  Combination { path, products } = combination
+  counts_agree(analysis.tree.baskets(), analysis.sales, analysis.catalog, products, path, 0, Set())
+  prove every i in 0..products.size {
+    every j in 0..i {
+      not are_family(analysis.families(), products[j], products[i])
+    }
+  } by {
+    catalog.tells_apart(analysis.catalog, products[j], products[i])
+  }
+}
+
+spec fn products_of(catalog: Catalog, codes: [Text]) -> [Product] {
+  codes.map(code => catalog.product_of(code) else Product { family: 0, number: 0 })
+}
+
+// Where the tree would have these codes.
+spec fn path_of(catalog: Catalog, codes: [Text]) -> [Product] {
+  products_of(catalog, codes).sorted_by(product => product.family)
+}
+
+proof fn wanted_is_found(analysis: Analysis, codes: List<Text>) {
+  require analysis.should_list(codes)
+
+  claim analysis.has_found(Combination { path: path_of(analysis.catalog, codes), products: codes })
+
+  path = path_of(analysis.catalog, codes)
+  products = products_of(analysis.catalog, codes)
+  prove any sale in analysis.sales { sale.has_all(codes) }
+  prove every code in codes { analysis.catalog.product_of(code) is not none }
+  prove every i in 0..codes.size {
+    every j in 0..i { products[j].family != products[i].family }
+  } by {
+    catalog.tells_apart(analysis.catalog, codes[j], codes[i])
+  }
+
+  permutation_distinct(products, path, product => product.family)
+  prove has_rising_families(path, -1)
+  prove analysis.catalog.names(codes, products)
+  prove analysis.catalog.names(codes, path)
+  counts_agree(analysis.tree.baskets(), analysis.sales, analysis.catalog, codes, path, 0, Set())
+}
+
+proof fn exact_counts_receipts(
+  analysis: Analysis,
+  combination: Combination,
+  evidence: Evidence,
+  group: Group,
+  removed: Set<Week>,
+) {
+  require analysis.is_named(combination)
+  require is_exact(evidence, analysis.tree.baskets(), combination.path, group, removed)
+
+  claim counts_receipts(evidence, analysis.sales, combination.products, group, removed)
+
+  Combination { path, products } = combination
+  baskets = analysis.tree.baskets()
+  counts_agree(baskets, analysis.sales, analysis.catalog, [], [], group, removed)
+  counts_agree(baskets, analysis.sales, analysis.catalog, products, path, group, removed)
+  prove every at in 0..path.size {
+    every code in products {
+      if analysis.catalog.product_of(code) == path[at] {
+        support(baskets, [path[at]], group, removed)
+            == receipts_with(analysis.sales, [code], group, removed)
+          and support(baskets, path[..at] + path[at + 1..], group, removed)
+            == receipts_with(analysis.sales, others(products, code), group, removed)
+      }
+    }
+  } by {
+    rest = path[..at] + path[at + 1..]
+    rest_is_named(analysis, combination, at, code)
+    counts_agree(baskets, analysis.sales, analysis.catalog, [code], [path[at]], group, removed)
+    counts_agree(
+      baskets,
+      analysis.sales,
+      analysis.catalog,
+      others(products, code),
+      rest,
+      group,
+      removed,
+    )
+  }
+}
+
+proof fn rest_is_named(analysis: Analysis, combination: Combination, at: Int, code: Text) {
+  require analysis.is_named(combination), 0 <= at < combination.path.size
+  require analysis.catalog.product_of(code) == combination.path[at]
+
+  claim analysis.catalog.names(
+    others(combination.products, code),
+    combination.path[..at] + combination.path[at + 1..],
+  )
+
+  Combination { path, products } = combination
+  rest = path[..at] + path[at + 1..]
+  prove every product: Product {
+    rest.has(product) == (path.has(product) and product != path[at])
+  }
+
+  prove every other in products {
+    if other != code { analysis.catalog.product_of(other) != path[at] }
+  } by {
+    catalog.tells_apart(analysis.catalog, other, code)
+  }
+}

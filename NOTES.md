@@ -19,7 +19,8 @@ The spec is silent on these. Each says what the service does today.
 1. A receipt counts once toward a combination, whatever its quantities and however often it's sent.
 2. A triple never outnumbers a pair inside it.
 3. An item that's fully returned drops out of its original receipt. One that's partly returned
-   stays, and nobody returns more than they bought.
+   stays, and nobody returns more than they bought. A receipt's returned units are those of the
+   returns that were saved for it.
 4. A product is never reported as paired with its own family.
 5. A pairing is never said to survive if popularity or a promotion explains it.
 6. A store manager sees no other store's results.

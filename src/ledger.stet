@@ -100,3 +100,33 @@ pub fn Ledger.keeps_sales(self, before: Ledger) -> Bool {
 pub fn Ledger.keeps_returns(self, before: Ledger) -> Bool {
   @returns.all_old_rows(before.returns, _ => false)
 }
+
+// Whether each receipt's returned units have moved by just those of the returns that were saved for
+// it since `before`. Either table can break that, so it looks at the changes to both.
+pub fn Ledger.matches_returns(self, before: Ledger) -> Bool {
+  @receipts.all_changes(before.receipts, (key, _, _) => @has_followed_returns(before, key))
+    and @returns.all_changes(before.returns, (_, _, later) => {
+      returned = later else return true
+      key = (returned.sold_at, returned.receipt)
+      receipt = @receipts.get(key) else return false
+      returned.units.all((product, _) => receipt.items.any(item => item.product == product))
+        and @has_followed_returns(before, key)
+    })
+}
+
+fn Ledger.has_followed_returns(self, before: Ledger, key: (Text, Text)) -> Bool {
+  receipt = @receipts.get(key) else return true
+  earlier = before.receipts.get(key)
+  for at, item in receipt.items {
+    was_returned = earlier?.items.get(at)?.returned else 0
+    came_back =
+      @returns.total_change(before.returns, returned => returned.units_of(key, item.product))
+    if came_back != item.returned - was_returned { return false }
+  }
+
+  true
+}
+
+fn Return.units_of(self, key: (Text, Text), product: Text) -> Size {
+  if @sold_at == key.0 and @receipt == key.1 { @units.get(product) else 0 } else { 0 }
+}

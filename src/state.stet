@@ -53,5 +53,9 @@ pub State is saved_state.Stored {
 
     tx.guard_rule("a sale is never removed or rewritten", ledger.keeps_sales(before.ledger))
     tx.guard_rule("a return is never removed or rewritten", ledger.keeps_returns(before.ledger))
+    tx.guard_rule(
+      "a receipt's returned units are those of its saved returns",
+      ledger.matches_returns(before.ledger),
+    )
   }
 }

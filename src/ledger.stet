@@ -29,12 +29,41 @@ pub fn Ledger.new() -> Ledger { Ledger {} }
 // A register that gets no reply sends the same thing again, and that changes nothing.
 pub type Outcome = recorded | repeated
 
+pub spec fn Ledger.sale(self, shop: Text, id: Text) -> Receipt? { @receipts.row((shop, id)) }
+
+// Nothing has changed since `before`, but for new receipts on which nothing has been returned.
+pub spec fn Ledger.only_adds_sales(self, before: Ledger) -> Bool {
+  identical(@returns, before.returns)
+    and @receipts.has_same_origin(before.receipts)
+    and every key: (Text, Text) {
+      if before.receipts.row(key) is some(earlier) {
+        @receipts.row(key) == earlier
+      } else if @receipts.row(key) is some(added) {
+        every item in added.items { item.returned == 0 }
+      }
+    }
+}
+
 pub fn Ledger.record_sale(
   edit self,
   register: AtRegister,
   id: Str,
   take receipt: Receipt,
 ) -> Outcome {
+  // A new id is always accepted, and its receipt is saved under the register's store.
+  claim if (old self).sale(register.shop, id) is none {
+    succeeds and result is :recorded and @sale(register.shop, id) == old receipt
+  }
+
+  // The same sale again changes nothing, and another sale with that id is refused.
+  claim if (old self).sale(register.shop, id) is some(earlier) {
+    identical(self, old self)
+      and if earlier.is_same_sale(old receipt) { succeeds and result is :repeated } else { fails }
+  }
+
+  claim identical(@returns, old @returns)
+  claim identical(self, old self) or @receipts.differs_only_at(old @receipts, (register.shop, id))
+
   if @receipts.get((register.shop, id)) is some(earlier) {
     if earlier.is_same_sale(receipt) { return :repeated }
     fail error.conflict("another receipt has this id", code: "id_reused")
@@ -50,6 +79,23 @@ pub fn Ledger.record_return(
   id: Str,
   take returned: Return,
 ) -> Outcome {
+  // A new return is accepted just if its receipt has that much left.
+  claim if (old @returns).row((register.shop, id)) is none {
+    succeeds
+      == ((old self).sale((old returned).sold_at, (old returned).receipt) is some(sale)
+        and sale.has_left((old returned).units))
+  }
+
+  claim if succeeds and (old @returns).row((register.shop, id)) is none {
+    result is :recorded and identical(@returns.row((register.shop, id)), some(old returned))
+  }
+
+  // The same return again changes nothing, and another return with that id is refused.
+  claim if (old @returns).row((register.shop, id)) is some(earlier) {
+    identical(self, old self)
+      and if earlier == old returned { succeeds and result is :repeated } else { fails }
+  }
+
   if @returns.get((register.shop, id)) is some(earlier) {
     if earlier == returned { return :repeated }
     fail error.conflict("another return has this id", code: "id_reused")

@@ -92,16 +92,18 @@ pub fn Receipt.kept_products(self) -> List<Text> {
 // A return of more than the customer still has, or of something that they never bought.
 pub data TooMany {}
 
+pub spec fn Receipt.has_left(self, units: Map<Text, Size>) -> Bool {
+  (every product, _ in units {
+    any item in @items { item.product == product }
+  })
+    and every item in @items {
+      item.returned + (units.get(item.product) else 0) <= item.bought
+    }
+}
+
 // Takes back all of these units, or fails and takes back none.
 pub fn Receipt.take_back(edit self, units: Map<Text, Size>) {
-  claim succeeds
-    == ((every product, _ in units {
-      any item in old @items { item.product == product }
-    })
-      and every item in old @items {
-        item.returned + (units.get(item.product) else 0) <= item.bought
-      })
-
+  claim succeeds == (old self).has_left(units)
   claim if fails { self == old self }
   claim @day == old @day and @items.size == (old @items).size
   claim if succeeds {

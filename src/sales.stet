@@ -47,8 +47,11 @@ data BatchPosted is Json { recorded: Int, repeated: Int }
 fn post_batch(caller: SignedIn<Text>, request: Request, batch: Batch) -> Response {
   database.write(request, caller, (state, tx) => {
     register = access.register_for(tx, caller)
+    spec before = state.ledger
     var recorded = 0
     for at, form in batch.receipts {
+      invariant state.ledger.only_adds_sales(before)
+
       outcome = state.ledger.record_sale(
         register,
         form.id,

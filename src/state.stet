@@ -38,6 +38,7 @@ pub const database = saved_state.Database<State>.new()
 pub State is saved_state.Stored {
   keeps_members = true
 
+  // Each is proved for every route, and also tested at every write.
   fn rules(before: State, after: State, edit tx: Tx) {
     // A new table won't compile until it's listed here.
     State { shops, roles, families, promotions, ledger } = after
@@ -46,16 +47,24 @@ pub State is saved_state.Stored {
       and roles.all_changes(before.roles, (_, _, _) => false)
       and families.all_changes(before.families, (_, _, _) => false)
       and promotions.all_changes(before.promotions, (_, _, _) => false)
-    tx.guard_rule(
+    kept_setup = tx.keeps_rule(
       "only head office changes the chain's setup",
       is_untouched or tx.role >= access.head_office_role,
     )
+    proved require kept_setup
 
-    tx.guard_rule("a sale is never removed or rewritten", ledger.keeps_sales(before.ledger))
-    tx.guard_rule("a return is never removed or rewritten", ledger.keeps_returns(before.ledger))
-    tx.guard_rule(
+    kept_sales =
+      tx.keeps_rule("a sale is never removed or rewritten", ledger.keeps_sales(before.ledger))
+    proved require kept_sales
+
+    kept_returns =
+      tx.keeps_rule("a return is never removed or rewritten", ledger.keeps_returns(before.ledger))
+    proved require kept_returns
+
+    kept_units = tx.keeps_rule(
       "a receipt's returned units are those of its saved returns",
       ledger.matches_returns(before.ledger),
     )
+    proved require kept_units
   }
 }

@@ -176,3 +176,14 @@ fn Ledger.has_followed_returns(self, before: Ledger, key: (Text, Text)) -> Bool 
 fn Return.units_of(self, key: (Text, Text), product: Text) -> Size {
   if @sold_at == key.0 and @receipt == key.1 { @units.get(product) else 0 } else { 0 }
 }
+
+// Each receipt's returned units are the total of all the returns that name it. An item's `returned`
+// is never over its `bought`, so nobody has been given back more than they bought.
+pub spec fn Ledger.adds_up(self) -> Bool {
+  every key: (Text, Text) {
+    every product: Text {
+      @returns.sum(returned => returned.units_of(key, product))
+        == if @receipts.row(key) is some(receipt) { receipt.units_returned(product) } else { 0 }
+    }
+  }
+}

@@ -38,6 +38,10 @@ pub spec fn Receipt.keeps_any(self) -> Bool {
   any item in @items { item.returned != item.bought }
 }
 
+pub spec fn Receipt.units_returned(self, product: Text) -> Int {
+  @items.sum(item => if item.product == product { item.returned } else { 0 })
+}
+
 pub spec fn units_in(lines: [Line], product: Text) -> Int {
   lines.sum(line => if line.product == product { line.quantity } else { 0 })
 }
@@ -111,6 +115,12 @@ pub fn Receipt.take_back(edit self, units: Map<Text, Size>) {
       @items[at].product == was.product
         and @items[at].bought == was.bought
         and @items[at].returned == was.returned + (units.get(was.product) else 0)
+    }
+  }
+
+  claim if succeeds {
+    every product: Text {
+      @units_returned(product) == (old self).units_returned(product) + (units.get(product) else 0)
     }
   }
 

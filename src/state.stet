@@ -66,5 +66,12 @@ pub State is saved_state.Stored {
       ledger.matches_returns(before.ledger),
     )
     proved require kept_units
+
+    // This one is never run. The last rule stands in for it, on the rows that a change edits.
+    if not tx.skips_proof {
+      proved require if before.ledger.adds_up() { ledger.adds_up() }
+    }
   }
 }
+
+pub proof fn new_state_adds_up() { claim State {}.ledger.adds_up() }

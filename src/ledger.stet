@@ -9,10 +9,14 @@ import ./receipt { Receipt, TooMany }
 // Units that came back, and the receipt that they were sold on, which may be another store's.
 pub data Return { sold_at: Text, receipt: Text, units: Map<Text, Size> }
 
-data ReceiptIndexes { day: store.Index<(Text, time.Date)> }
+// A store, and a number that's unique within it.
+type Key = (Text, Text)
+
+// By store and day number. A proof can follow a range of numbers, but not one of dates.
+data ReceiptIndexes { day: store.Index<(Text, Int)> }
 
 ReceiptIndexes is store.Indexes<(Text, Text), Receipt> {
-  fn add_keys(edit self, key: (Text, Text), receipt: Receipt) { @day.add((key.0, receipt.day)) }
+  fn add_keys(edit self, key: Key, receipt: Receipt) { @day.add((key.0, receipt.day.day_number())) }
 }
 
 pub type Ledger {
@@ -35,7 +39,7 @@ pub spec fn Ledger.sale(self, shop: Text, id: Text) -> Receipt? { @receipts.row(
 pub spec fn Ledger.only_adds_sales(self, before: Ledger) -> Bool {
   identical(@returns, before.returns)
     and @receipts.has_same_origin(before.receipts)
-    and every key: (Text, Text) {
+    and every key: Key {
       if before.receipts.row(key) is some(earlier) {
         @receipts.row(key) == earlier
       } else if @receipts.row(key) is some(added) {
@@ -117,20 +121,67 @@ pub fn Ledger.receipt(self, permit: ShopAccess, id: Str) -> Receipt? {
   @receipts.get((permit.shop, id))
 }
 
-// Visits the store's receipts from the `first` day through the `last`.
-pub fn Ledger.each_receipt(
+// The store's receipts from the `first` day through the `last`, each once, in order of id.
+pub spec fn Ledger.sold(self, shop: Text, first: time.Date, last: time.Date) -> [Receipt] {
+  @rows_sold(shop, first.day_number(), last.day_number()).map(row => row.1)
+}
+
+spec fn Ledger.rows_sold(self, shop: Text, first: Int, last: Int) -> [(Key, Receipt)] {
+  @receipts.entries().filter(row => row.0.0 == shop and first <= row.1.day.day_number() <= last)
+}
+
+// Finds those through the index.
+pub fn Ledger.receipts_between(
   self,
   permit: ShopAccess,
   first: time.Date,
   last: time.Date,
-  visit: fn(Receipt),
-) {
-  for row in @receipts
-      .all_by(it => it.day)
-      .from((permit.shop, first))
-      .through((permit.shop, last)) {
-    visit(row.value())
+) -> List<Receipt> {
+  claim result == @sold(permit.shop, first, last)
+
+  // The store's claims don't say that a walk of an index gives each row once, or in what order.
+  keys = in_order(@keys_between(permit.shop, first.day_number(), last.day_number()))
+  proof has_rows_sold(self, keys, permit.shop, first.day_number(), last.day_number())
+  keys.map(key => @receipts.get(key) else panic("the index has only saved receipts"))
+}
+
+spec fn Ledger.is_sold(self, key: Key, shop: Text, first: Int, last: Int) -> Bool {
+  @receipts.row(key) is some(receipt)
+    and first <= receipt.day.day_number() <= last
+    and key.0 == shop
+}
+
+fn Ledger.keys_between(self, shop: Text, first: Int, last: Int) -> List<Key> {
+  claim every key in result { @is_sold(key, shop, first, last) }
+  claim every id: Text {
+    if @is_sold((shop, id), shop, first, last) { result.has((shop, id)) }
   }
+
+  @receipts.all_by(it => it.day).from((shop, first)).through((shop, last)).keys()
+}
+
+fn in_order(take keys: List<Key>) -> List<Key> {
+  claim result.strictly_sorted((a, b) => a < b)
+  claim every key: Key { result.has(key) == (old keys).has(key) }
+
+  keys.sort()
+  keys.dedup()
+  keys
+}
+
+proof fn has_rows_sold(ledger: Ledger, keys: [Key], shop: Text, first: Int, last: Int) {
+  require every key: Key { keys.has(key) == ledger.is_sold(key, shop, first, last) }
+  require keys.strictly_sorted((a, b) => a < b)
+
+  claim keys == ledger.rows_sold(shop, first, last).map(row => row.0)
+
+  rows = ledger.rows_sold(shop, first, last)
+  listed = rows.map(row => row.0)
+  prove ledger.receipts.entries().strictly_sorted((a, b) => a.0 < b.0)
+  prove rows.strictly_sorted((a, b) => a.0 < b.0)
+  prove every key in listed { keys.has(key) }
+  prove every key in keys { listed.has(key) }
+  same_members_sorted(keys, listed, (a, b) => a < b)
 }
 
 // Whether every receipt of `before` is still here, with the sale that it first recorded.
@@ -160,7 +211,7 @@ pub fn Ledger.matches_returns(self, before: Ledger) -> Bool {
     })
 }
 
-fn Ledger.has_followed_returns(self, before: Ledger, key: (Text, Text)) -> Bool {
+fn Ledger.has_followed_returns(self, before: Ledger, key: Key) -> Bool {
   receipt = @receipts.get(key) else return true
   earlier = before.receipts.get(key)
   for at, item in receipt.items {
@@ -173,14 +224,14 @@ fn Ledger.has_followed_returns(self, before: Ledger, key: (Text, Text)) -> Bool 
   true
 }
 
-fn Return.units_of(self, key: (Text, Text), product: Text) -> Size {
+fn Return.units_of(self, key: Key, product: Text) -> Size {
   if @sold_at == key.0 and @receipt == key.1 { @units.get(product) else 0 } else { 0 }
 }
 
 // Each receipt's returned units are the total of all the returns that name it. An item's `returned`
 // is never over its `bought`, so nobody has been given back more than they bought.
 pub spec fn Ledger.adds_up(self) -> Bool {
-  every key: (Text, Text) {
+  every key: Key {
     every product: Text {
       @returns.sum(returned => returned.units_of(key, product))
         == if @receipts.row(key) is some(receipt) { receipt.units_returned(product) } else { 0 }

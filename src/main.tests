@@ -456,6 +456,27 @@ test "a report is ranked, and can be filtered and paged" {
   })
 }
 
+test "a report has the receipts of just its own stores and days, however far off those are" {
+  with_server(() => {
+    office = log_in("office")
+    days = ["0000-01-01", "1969-12-31", "1970-01-01", "2027-01-04", "9999-12-31"]
+    for (store, region) in [("yor", "nort"), ("york", "north"), ("york2", "north2")] {
+      register = open_store(office, store, region)
+      for day in days { sell(register, 1, "hay", day) }
+    }
+
+    for path in ["/stores/york/pairings?", "/pairings?region=north&"] {
+      expect office.get(path).int_at("receipts") == days.size
+      for last in 0..days.size {
+        for first in 0..=last {
+          expect office.get("{path}from={days[first]}&to={days[last]}").int_at("receipts")
+            == last - first + 1
+        }
+      }
+    }
+  })
+}
+
 test "a manager gets their own store's report, and a buyer gets any" {
   with_server(() => {
     office = log_in("office")

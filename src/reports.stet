@@ -182,12 +182,7 @@ fn analyze(state: State, groups: [[ShopAccess]], question: Question) -> Analysis
   var sample = Sample(state.families.all().values().map(family => family.products))
   for group, shops in groups {
     for shop in shops {
-      state.ledger.each_receipt(
-        shop,
-        question.from,
-        question.to,
-        receipt => sample.add(group, receipt),
-      )
+      sample.add_all(group, state.ledger.receipts_between(shop, question.from, question.to))
     }
   }
 

@@ -71,6 +71,21 @@ pub fn Sample.add(edit self, group: Group, receipt: Receipt) {
   @sales = proof_only(@sales + [Sale { group, receipt }])
 }
 
+pub spec fn sales_of(group: Group, receipts: [Receipt]) -> [Sale] {
+  receipts.filter(receipt => receipt.keeps_any()).map(receipt => Sale { group, receipt })
+}
+
+pub fn Sample.add_all(edit self, group: Group, receipts: [Receipt]) {
+  claim @sales == old @sales + sales_of(group, receipts)
+  claim @families() == (old self).families()
+
+  for at, receipt in receipts {
+    invariant @sales == old @sales + sales_of(group, receipts[..at])
+
+    @add(group, receipt)
+  }
+}
+
 pub fn Sample.size(self) -> Size {
   claim result == @sales.size
 

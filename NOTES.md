@@ -23,7 +23,7 @@ The spec is silent on these. Each says what the service does today.
    returns that were saved for it.
 4. A product is never reported as paired with its own family.
 5. A pairing is never said to survive if popularity or a promotion explains it.
-6. A store manager sees no other store's results.
+6. A store manager sees no other store's results, and can't work them out from a count or a refusal.
 7. A receipt or a return that the service has accepted is never lost.
 
 ## Other rules

@@ -184,6 +184,37 @@ proof fn has_rows_sold(ledger: Ledger, keys: [Key], shop: Text, first: Int, last
   same_members_sorted(keys, listed, (a, b) => a < b)
 }
 
+pub spec fn Ledger.has_same_receipts(self, other: Ledger, shop: Text) -> Bool {
+  every id: Text { identical(@sale(shop, id), other.sale(shop, id)) }
+}
+
+// What a store sold depends on its own rows alone.
+pub proof fn sold_is_own(
+  one: Ledger,
+  other: Ledger,
+  shop: Text,
+  first: time.Date,
+  last: time.Date,
+) {
+  require one.has_same_receipts(other, shop)
+
+  claim identical(one.sold(shop, first, last), other.sold(shop, first, last))
+
+  ones = one.rows_sold(shop, first.day_number(), last.day_number())
+  others = other.rows_sold(shop, first.day_number(), last.day_number())
+  prove one.receipts.entries().strictly_sorted((a, b) => a.0 < b.0)
+  prove other.receipts.entries().strictly_sorted((a, b) => a.0 < b.0)
+  prove every row in ones { others.has(row) } by {
+    prove identical(one.sale(shop, row.0.1), other.sale(shop, row.0.1))
+  }
+
+  prove every row in others { ones.has(row) } by {
+    prove identical(one.sale(shop, row.0.1), other.sale(shop, row.0.1))
+  }
+
+  same_members_sorted(ones, others, (a, b) => a.0 < b.0)
+}
+
 // Whether every receipt of `before` is still here, with the sale that it first recorded.
 pub fn Ledger.keeps_sales(self, before: Ledger) -> Bool {
   @receipts.all_changes(before.receipts, (_, earlier, later) => match (earlier, later) {

@@ -11,13 +11,24 @@ import server/saved_state
 import ./access
 import ./accounts
 import ./families
+import ./ledger
 import ./people
+import ./privacy
 import ./promotions
 import ./registers
 import ./reports
 import ./sales
 import ./shops
 import ./state { database }
+
+// Receipts are only read through the functions that privacy.stet has proofs for.
+claim never uses ledger.Ledger.receipt except [sales.receipt_reply]
+
+claim never uses ledger.Ledger.receipts_between except [
+  reports.shop_report,
+  reports.chain_report,
+  reports.region_comparison,
+]
 
 fn add_routes(edit router: http.Router<Text>) {
   accounts.add_routes(edit router)

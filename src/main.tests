@@ -4,6 +4,7 @@ import tasks
 import server/access_test { Customer }
 import server/request_search
 import server/scenarios { Reply, TestClient, anonymous, as_user, wait }
+import server/two_worlds
 
 with scenarios
 
@@ -526,6 +527,39 @@ test "a comparison judges a pairing in each region, by that region's receipts" {
     // A store takes its past receipts along to its new region.
     add_store(office, "bath", "north")
     expect office.get("/comparison").int_at("total") == 2
+  })
+}
+
+// The secret would make the manager's own pair frequent, and comes back in part at their register.
+test "a manager can't tell what another store has sold, or had returned" {
+  set_time_limit(5m)
+  two_worlds.run(with_server, worlds => {
+    office = log_in("office")
+    (york, york2) = (open_store(office, "york"), open_store(office, "york2"))
+    sell(york, 4, "lead collar")
+    sell(york, 5, "hay bowl")
+    _ = york.post("/receipts", receipt("own", "hay"))
+    _ = add_person(office, "mia", manager_of("york"))
+    _ = worlds.secretly(owner: office, outsiders: [log_in("mia")], () => {
+      sell(york2, 6, "lead collar tank")
+      _ = york2.post("/receipts", receipt("own", "hay"))
+      _ = york2.post("/receipts", receipt("secret", "pump:2"))
+      york.post(
+        "/returns",
+        `{"id":"r1","receipt":"own","sold_at":"york2","items":[{"product":"hay","quantity":1}]}`,
+      )
+    })
+
+    worlds.also_get([
+      "/stores/york/pairings?min_count=1",
+      "/stores/york/pairings?product=tank",
+      "/stores/york2/pairings?from=2027-01-05&to=2027-01-04",
+      "/stores/york/receipts/own",
+      "/stores/york/receipts/secret",
+      "/stores/york2/receipts/secret",
+      "/pairings?region=north",
+      "/comparison?region=north",
+    ])
   })
 }
 

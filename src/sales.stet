@@ -8,7 +8,7 @@ import ./access
 import ./codes { Code }
 import ./ledger { Outcome, Return }
 import ./receipt { Line, Receipt, units_by_product }
-import ./state { database }
+import ./state { database, State }
 
 pub fn add_routes(edit router: http.Router<Text>) {
   router.read("GET /stores/:store/receipts/:id*", show)
@@ -84,7 +84,7 @@ fn post_return(caller: SignedIn<Text>, request: Request, form: ReturnForm) -> Re
 }
 
 data ItemReply { product: Text, bought: Int, returned: Int }
-data ReceiptReply is Json { id: Text, date: time.Date, items: List<ItemReply> }
+pub data ReceiptReply is Json { id: Text, date: time.Date, items: List<ItemReply> }
 
 fn show(
   caller: SignedIn<Text>,
@@ -92,15 +92,18 @@ fn show(
   store: Code,
   id: http.WithSlashes,
 ) -> ReceiptReply {
-  database.read(request, state => {
-    permit = access.viewer_for(state, caller).open_shop(state, store)
-    receipt = error.found(state.ledger.receipt(permit, id.text))
-    items = receipt.items.map(item => ItemReply {
-      product: item.product,
-      bought: item.bought,
-      returned: item.returned,
-    })
+  database.read(request, state => receipt_reply(state, caller, store, id.text))
+}
 
-    ReceiptReply { id: id.text, date: receipt.day, items }
+// privacy.stet proves what this depends on, so keep the handler's logic here.
+pub fn receipt_reply(state: State, caller: SignedIn<Text>, store: Str, id: Str) -> ReceiptReply {
+  permit = access.viewer_for(state, caller).open_shop(state, store)
+  receipt = error.found(state.ledger.receipt(permit, id))
+  items = receipt.items.map(item => ItemReply {
+    product: item.product,
+    bought: item.bought,
+    returned: item.returned,
   })
+
+  ReceiptReply { id, date: receipt.day, items }
 }

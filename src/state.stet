@@ -22,11 +22,13 @@ pub FamilyIndexes is store.Indexes<Text, Family> {
   }
 }
 
+pub type Families = store.Table<Text, Family, store.InMemory, FamilyIndexes>
+
 pub type State {
   pub shops: store.Table<Text, Shop> = store.Table(),
   // By member. Head office has no rows here, since its role is the server library's.
   pub roles: store.Table<Text, Role> = store.Table(),
-  pub families: store.Table<Text, Family, store.InMemory, FamilyIndexes> = store.Table(),
+  pub families: Families = store.Table(),
   pub promotions: store.Table<Text, Promotion> = store.Table(),
   pub ledger: Ledger = Ledger.new(),
 }

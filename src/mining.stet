@@ -18,7 +18,15 @@ pub type Analysis {
   schedule: Schedule,
   pub readonly thresholds: Thresholds,
   pub readonly sales: ProofOnly<List<Sale>>,
+  pub readonly promotions: ProofOnly<List<Promotion>>,
 }
+  claim every basket in @tree.baskets() {
+    every product: Text {
+      @schedule.promotes(product, basket.week) == any promotion in @promotions {
+        promotion.covers(product) and promotion.runs_in(basket.week)
+      }
+    }
+  }
   claim are_baskets_of(@tree.baskets(), @sales, @catalog)
   claim @tree.bounds.last_family == -1 and @tree.bounds.min_count == @thresholds.min_count
 
@@ -37,24 +45,27 @@ pub fn Analysis.new(
       and result.tree.bounds.depth == depth
       and identical(result.catalog, (old sample).catalog)
       and result.thresholds == thresholds
-  }
-
-  claim if succeeds {
-    every basket in result.tree.baskets() {
-      every product: Text {
-        result.schedule.promotes(product, basket.week) == any promotion in promotions {
-          promotion.covers(product) and promotion.runs_in(basket.week)
-        }
-      }
-    }
+      and result.promotions == promotions
   }
 
   tree = Tree.of(sample.baskets, thresholds.min_count, depth, max_combinations)
   schedule = Schedule(promotions, sample.weeks.keys())
-  Analysis { tree, schedule, thresholds, sales: sample.sales, catalog: sample.into_catalog() }
+  Analysis {
+    tree,
+    schedule,
+    thresholds,
+    sales: sample.sales,
+    promotions: proof_only(promotions),
+    catalog: sample.into_catalog(),
+  }
 }
 
-pub fn Analysis.receipts(self, group: Group) -> Size { count(@tree, [], group, Set()) }
+pub fn Analysis.receipts(self, group: Group) -> Size {
+  claim result == @sales.count(sale => sale.group == group)
+
+  proof counts_agree(@tree.baskets(), @sales, @catalog, [], [], group, Set())
+  count(@tree, [], group, Set())
+}
 
 // A pair or a triple, with its product codes in order.
 pub type Combination { path: List<Product>, pub readonly products: List<Text> }
@@ -182,12 +193,24 @@ pub spec fn Analysis.is_right(
 pub fn Analysis.findings(self, combination: Combination, groups: Size) -> List<Finding> {
   claim result.size == groups
   claim every group, finding in result { @is_right(finding, combination, group) }
+  claim if @has_found(combination) {
+    every group, finding in result {
+      finding.counts(@sales, @promotions, combination.products, group)
+    }
+  }
 
   promotional = @schedule.promotional_weeks(combination.products)
   List.filled_by(groups, group => {
     all = evidence(@tree, combination.path, group, Set())
     ordinary = evidence(@tree, combination.path, group, promotional)
-    Finding { verdict: chance.judge(all, ordinary, @thresholds), all, ordinary }
+    finding = Finding { verdict: chance.judge(all, ordinary, @thresholds), all, ordinary }
+    proof {
+      if @has_found(combination) {
+        finding_counts(self, combination, finding, group, promotional)
+      }
+    }
+
+    finding
   })
 }
 
@@ -233,24 +256,29 @@ pub spec fn counts_receipts(
 
 spec fn others(codes: [Text], code: Text) -> [Text] { codes.filter(other => other != code) }
 
-// Each count in a finding is a count of receipts that still have those products.
-pub proof fn findings_count_receipts(
-  analysis: Analysis,
-  combination: Combination,
+// The sales that are left once the weeks in which any of these products was promoted are removed.
+pub spec fn ordinary_sales(sales: [Sale], promotions: [Promotion], codes: [Text]) -> [Sale] {
+  sales.filter(sale => not is_promotional(promotions, codes, calendar.week_of(sale.receipt.day)))
+}
+
+spec fn is_promotional(promotions: [Promotion], codes: [Text], week: Week) -> Bool {
+  any code in codes {
+    any promotion in promotions { promotion.covers(code) and promotion.runs_in(week) }
+  }
+}
+
+// Each of its counts is a count of receipts that still have those products.
+pub spec fn Finding.counts(
+  self,
+  sales: [Sale],
+  promotions: [Promotion],
+  codes: [Text],
   group: Group,
-  finding: Finding,
-) {
-  require analysis.has_found(combination), analysis.is_right(finding, combination, group)
+) -> Bool {
+  opaque
 
-  claim counts_receipts(finding.all, analysis.sales, combination.products, group, Set())
-  claim if analysis.schedule.promotional_weeks(combination.products) returns weeks {
-    counts_receipts(finding.ordinary, analysis.sales, combination.products, group, weeks)
-  }
-
-  exact_counts_receipts(analysis, combination, finding.all, group, Set())
-  if analysis.schedule.promotional_weeks(combination.products) returns weeks {
-    exact_counts_receipts(analysis, combination, finding.ordinary, group, weeks)
-  }
+  counts_receipts(@all, sales, codes, group, Set())
+    and counts_receipts(@ordinary, ordinary_sales(sales, promotions, codes), codes, group, Set())
 }
 
 // A triple never outnumbers a pair inside it, with or without the promotional weeks.

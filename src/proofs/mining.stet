@@ -152,3 +152,85 @@ proof fn rest_is_named(analysis: Analysis, combination: Combination, at: Int, co
     catalog.tells_apart(analysis.catalog, other, code)
   }
 }
+
+proof fn finding_counts(
+  analysis: Analysis,
+  combination: Combination,
+  finding: Finding,
+  group: Group,
+  promotional: Set<Week>,
+) {
+  require analysis.is_named(combination)
+  require every week: Week {
+    promotional.has(week)
+      == any code in combination.products { analysis.schedule.promotes(code, week) }
+  }
+
+  require is_exact(finding.all, analysis.tree.baskets(), combination.path, group, Set())
+  require is_exact(finding.ordinary, analysis.tree.baskets(), combination.path, group, promotional)
+
+  claim finding.counts(analysis.sales, analysis.promotions, combination.products, group)
+
+  exact_counts_receipts(analysis, combination, finding.all, group, Set())
+  exact_counts_receipts(analysis, combination, finding.ordinary, group, promotional)
+  prove every at, sale in analysis.sales {
+    promotional.has(calendar.week_of(sale.receipt.day)) == is_promotional(
+      analysis.promotions,
+      combination.products,
+      calendar.week_of(sale.receipt.day),
+    )
+  } by {
+    prove analysis.tree.baskets()[at].week == calendar.week_of(sale.receipt.day)
+  }
+
+  removal_counts(
+    finding.ordinary, analysis.sales, analysis.promotions, combination.products, group, promotional,
+  )
+}
+
+proof fn removal_counts(
+  evidence: Evidence,
+  sales: [Sale],
+  promotions: [Promotion],
+  codes: [Text],
+  group: Group,
+  weeks: Set<Week>,
+) {
+  require every sale in sales {
+    weeks.has(calendar.week_of(sale.receipt.day))
+      == is_promotional(promotions, codes, calendar.week_of(sale.receipt.day))
+  }
+
+  require counts_receipts(evidence, sales, codes, group, weeks)
+
+  claim counts_receipts(evidence, ordinary_sales(sales, promotions, codes), codes, group, Set())
+
+  left = ordinary_sales(sales, promotions, codes)
+  removal_agrees(sales, promotions, codes, [], group, weeks)
+  removal_agrees(sales, promotions, codes, codes, group, weeks)
+  prove every code in codes {
+    receipts_with(sales, [code], group, weeks) == receipts_with(left, [code], group, Set())
+      and receipts_with(sales, others(codes, code), group, weeks)
+        == receipts_with(left, others(codes, code), group, Set())
+  } by {
+    removal_agrees(sales, promotions, codes, [code], group, weeks)
+    removal_agrees(sales, promotions, codes, others(codes, code), group, weeks)
+  }
+}
+
+proof fn removal_agrees(
+  sales: [Sale],
+  promotions: [Promotion],
+  codes: [Text],
+  counted: [Text],
+  group: Group,
+  weeks: Set<Week>,
+) {
+  require every sale in sales {
+    weeks.has(calendar.week_of(sale.receipt.day))
+      == is_promotional(promotions, codes, calendar.week_of(sale.receipt.day))
+  }
+
+  claim receipts_with(sales, counted, group, weeks)
+    == receipts_with(ordinary_sales(sales, promotions, codes), counted, group, Set())
+}

@@ -1,5 +1,7 @@
 // The routes that report pairings. Each report is mined afresh from the data as it is at one
 // moment, so it always reflects the latest returns, families and promotions.
+part report_claims
+
 import error
 import json { Json }
 import time
@@ -9,7 +11,7 @@ import server/verbs { Verbs }
 import ./access { RegionAccess }
 import ./basket { Group }
 import ./calendar { Promotion }
-import ./catalog { are_family }
+import ./catalog { are_family, is_in_order }
 import ./chance { Evidence, Hundredths, MinCount, MinLift, Thresholds, Verdict }
 import ./codes { Code }
 import ./mining { Analysis, Combination, Finding }
@@ -52,8 +54,8 @@ data Pairing { products: List<Text>, verdict: Verdict, all_weeks: Figures, ordin
 
 pub data Report is Json {
   receipts: Int,
-  min_count: Int,
-  min_lift: Hundredths,
+  min_count: MinCount,
+  min_lift: MinLift,
   total: Int,
   pairings: List<Pairing>,
 }
@@ -64,8 +66,8 @@ data Compared { products: List<Text>, regions: List<InRegion> }
 
 pub data Comparison is Json {
   regions: List<RegionSize>,
-  min_count: Int,
-  min_lift: Hundredths,
+  min_count: MinCount,
+  min_lift: MinLift,
   total: Int,
   pairings: List<Compared>,
 }
@@ -112,6 +114,10 @@ fn in_turn<R>(work: fn() -> R fails error.Error) -> R {
 
 // This reads the ledger outside any loop, so that privacy.stet can compare two runs of it.
 pub fn shop_report(state: State, caller: SignedIn<Text>, store: Str, question: Question) -> Report {
+  claim if succeeds {
+    result.is_true(basis_of(state, shop_sales(state, 0, store, question)), question)
+  }
+
   permit = access.viewer_for(state, caller).open_shop(state, store)
   var sample = empty_sample(state.families)
   sample.add_all(0, state.ledger.receipts_between(permit, question.from, question.to))
@@ -124,9 +130,20 @@ pub fn chain_report(
   wanted: Regions,
   question: Question,
 ) -> Report {
+  claim if succeeds
+      and access.viewer_for(state, caller) returns viewer
+      and viewer.open_regions(state, wanted.region) returns opened {
+    result.is_true(basis_of(state, pooled_sales(state, opened, question)), question)
+  }
+
   regions = access.viewer_for(state, caller).open_regions(state, wanted.region)
   var sample = empty_sample(state.families)
-  for region in regions { add_region(edit sample, 0, state, region, question) }
+  for at, region in regions {
+    invariant sample.sales == pooled_sales(state, regions[..at], question)
+
+    add_region(edit sample, 0, state, region, question)
+  }
+
   report(analyze(state.promotions.all().values(), sample, question), question)
 }
 
@@ -136,45 +153,82 @@ pub fn region_comparison(
   wanted: Regions,
   question: Question,
 ) -> Comparison {
+  claim if succeeds
+      and access.viewer_for(state, caller) returns viewer
+      and viewer.open_regions(state, wanted.region) returns opened {
+    result.is_true(basis_of(state, grouped_sales(state, opened, question)), opened, question)
+  }
+
   regions = access.viewer_for(state, caller).open_regions(state, wanted.region)
   var sample = empty_sample(state.families)
-  for group, region in regions { add_region(edit sample, group, state, region, question) }
+  for group, region in regions {
+    invariant sample.sales == grouped_sales(state, regions[..group], question)
+
+    add_region(edit sample, group, state, region, question)
+  }
+
   comparison(analyze(state.promotions.all().values(), sample, question), regions, question)
 }
 
 fn report(analysis: Analysis, question: Question) -> Report {
-  (total, page) = select(analysis, 1, question)
-  pairings = page.map(combination => {
-    Finding { verdict, all, ordinary } = analysis.findings(combination, 1)[0]
-    Pairing {
-      products: combination.products,
-      verdict,
-      all_weeks: figures(all),
-      ordinary_weeks: figures(ordinary),
-    }
-  })
+  claim if is_asked(analysis.thresholds, analysis.sales, question) {
+    result.is_true(basis_in(analysis), question)
+  }
 
+  (total, page) = select(analysis, 1, question)
+  pairings = page.map(combination => to_pairing(analysis, combination))
   Thresholds { min_count, min_lift } = analysis.thresholds
   Report { receipts: analysis.receipts(0), min_count, min_lift, total, pairings }
 }
 
-// Each region is judged by its own receipts, and has figures even for a pairing that's rare there.
-fn comparison(analysis: Analysis, regions: [RegionAccess], question: Question) -> Comparison {
-  (total, page) = select(analysis, regions.size, question)
-  pairings = page.map(combination => {
-    var by_region = List<InRegion>()
-    for group, finding in analysis.findings(combination, regions.size) {
-      by_region.push(InRegion {
-        region: regions[group].name,
-        verdict: finding.verdict,
-        all_weeks: figures(finding.all),
-        ordinary_weeks: figures(finding.ordinary),
-      })
-    }
+fn to_pairing(analysis: Analysis, combination: Combination) -> Pairing {
+  claim result.products == combination.products
+  claim if analysis.has_found(combination) {
+    result.is_true(basis_in(analysis), analysis.thresholds)
+  }
 
-    Compared { products: combination.products, regions: by_region }
+  proof {
+    if analysis.has_found(combination) { mining.found_is_wanted(analysis, combination) }
+  }
+
+  finding = analysis.findings(combination, 1)[0]
+  Pairing {
+    products: combination.products,
+    verdict: finding.verdict,
+    all_weeks: figures(finding.all),
+    ordinary_weeks: figures(finding.ordinary),
+  }
+}
+
+// Each region is judged by its own receipts, and has figures even for a pairing that's rare there.
+fn to_compared(analysis: Analysis, combination: Combination, regions: [RegionAccess]) -> Compared {
+  claim result.products == combination.products
+  claim if analysis.has_found(combination) {
+    result.is_true(basis_in(analysis), regions, analysis.thresholds)
+  }
+
+  proof {
+    if analysis.has_found(combination) { mining.found_is_wanted(analysis, combination) }
+  }
+
+  findings = analysis.findings(combination, regions.size)
+  by_region = List.filled_by(regions.size, group => InRegion {
+    region: regions[group].name,
+    verdict: findings[group].verdict,
+    all_weeks: figures(findings[group].all),
+    ordinary_weeks: figures(findings[group].ordinary),
   })
 
+  Compared { products: combination.products, regions: by_region }
+}
+
+fn comparison(analysis: Analysis, regions: [RegionAccess], question: Question) -> Comparison {
+  claim if is_asked(analysis.thresholds, analysis.sales, question) {
+    result.is_true(basis_in(analysis), regions, question)
+  }
+
+  (total, page) = select(analysis, regions.size, question)
+  pairings = page.map(combination => to_compared(analysis, combination, regions))
   sizes = List.filled_by(regions.size, group => RegionSize {
     region: regions[group].name,
     receipts: analysis.receipts(group),
@@ -184,40 +238,10 @@ fn comparison(analysis: Analysis, regions: [RegionAccess], question: Question) -
   Comparison { regions: sizes, min_count, min_lift, total, pairings }
 }
 
-// Head office has saved a family that lists both products.
-spec fn are_saved_family(saved: Families, first: Text, second: Text) -> Bool {
-  any id: Text {
-    saved.row(id) is some(family)
-      and (any code in family.products { code == first })
-      and any code in family.products { code == second }
-  }
-}
-
-spec fn are_saved_families(families: [List<Code>], saved: Families) -> Bool {
-  every first: Text {
-    every second: Text {
-      are_family(families, first, second) == are_saved_family(saved, first, second)
-    }
-  }
-}
-
 fn empty_sample(saved: Families) -> Sample {
-  claim result.sales.is_empty() and are_saved_families(result.families(), saved)
+  claim result.sales.is_empty() and result.families() == saved_families(saved)
 
   Sample(saved.all().values().map(family => family.products))
-}
-
-spec fn shop_sales(state: State, group: Group, shop: Text, question: Question) -> [Sale] {
-  sales_of(group, state.ledger.sold(shop, question.from, question.to))
-}
-
-spec fn region_sales(
-  state: State,
-  group: Group,
-  region: RegionAccess,
-  question: Question,
-) -> [Sale] {
-  region.shops.flat_map(permit => shop_sales(state, group, permit.shop, question))
 }
 
 fn add_region(
@@ -241,7 +265,10 @@ fn add_region(
 
 fn analyze(promotions: [Promotion], take sample: Sample, question: Question) -> Analysis {
   claim if succeeds {
-    result.sales == (old sample).sales and result.families() == (old sample).families()
+    result.sales == (old sample).sales
+      and result.families() == (old sample).families()
+      and result.promotions == promotions
+      and is_asked(result.thresholds, result.sales, question)
   }
 
   if question.to < question.from {
@@ -265,6 +292,9 @@ fn default_min_count(receipts: Size) -> MinCount { max(5, receipts.ceil_div(10_0
 
 // Returns how many combinations pass the question's filters, and the page of them that it wants.
 fn select(analysis: Analysis, groups: Size, question: Question) -> (Int, List<Combination>) {
+  claim every combination in result.1 { analysis.has_found(combination) }
+  claim result.1.all_distinct(combination => combination.products)
+
   Question { size, product, verdict, offset, limit, .. } = question
   all = ranking.ranked(analysis, groups, Filter { size, product, verdict })
   (all.size, copy all[min(offset, all.size)..].first_items(limit))

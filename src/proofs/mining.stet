@@ -43,7 +43,7 @@ proof fn counts_agree(
   }
 }
 
-proof fn found_is_wanted(analysis: Analysis, combination: Combination) {
+pub proof fn found_is_wanted(analysis: Analysis, combination: Combination) {
   require analysis.has_found(combination)
 
   claim analysis.should_list(combination.products)

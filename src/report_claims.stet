@@ -1,0 +1,130 @@
+// What it means for a report to be true of the saved data. Only claims use these.
+part of reports
+
+// All that a report is drawn from.
+spec data Basis { sales: List<Sale>, families: List<List<Code>>, promotions: List<Promotion> }
+
+spec fn basis_of(state: State, sales: [Sale]) -> Basis {
+  promotions = state.promotions.entries().map(((_, promotion)) => promotion)
+  Basis { sales, families: saved_families(state.families), promotions }
+}
+
+spec fn basis_in(analysis: Analysis) -> Basis {
+  Basis { sales: analysis.sales, families: analysis.families(), promotions: analysis.promotions }
+}
+
+spec fn saved_families(saved: Families) -> [List<Code>] {
+  saved.entries().map(((_, family)) => family.products)
+}
+
+spec fn shop_sales(state: State, group: Group, shop: Text, question: Question) -> [Sale] {
+  sales_of(group, state.ledger.sold(shop, question.from, question.to))
+}
+
+spec fn region_sales(
+  state: State,
+  group: Group,
+  region: RegionAccess,
+  question: Question,
+) -> [Sale] {
+  region.shops.flat_map(permit => shop_sales(state, group, permit.shop, question))
+}
+
+// The regions' sales, all in one group.
+spec fn pooled_sales(state: State, regions: [RegionAccess], question: Question) -> [Sale] {
+  regions.flat_map(region => region_sales(state, 0, region, question))
+}
+
+// The regions' sales, each in the group that its position numbers.
+spec fn grouped_sales(state: State, regions: [RegionAccess], question: Question) -> [Sale] {
+  last = regions.last() else return []
+  group = regions.size - 1
+  grouped_sales(state, regions[..group], question) + region_sales(state, group, last, question)
+}
+
+// The thresholds are the question's, or else the default for just these sales.
+spec fn is_asked(thresholds: Thresholds, sales: [Sale], question: Question) -> Bool {
+  thresholds.min_lift == question.min_lift
+    and thresholds.min_count == (question.min_count else max(5, (sales.size + 9_999) / 10_000))
+}
+
+// It's a pair or a triple, and no two of its products are the same, or of one family.
+spec fn Basis.allows(self, codes: [Text]) -> Bool {
+  codes.size >= 2 and is_in_order(codes) and every i in 0..codes.size {
+    every j in 0..i { not are_family(@families, codes[j], codes[i]) }
+  }
+}
+
+spec fn Figures.show(self, evidence: Evidence) -> Bool {
+  @receipts == evidence.receipts
+    and @together == evidence.together
+    and @expected == evidence.expected()
+    and @lift == evidence.lift()
+}
+
+// The figures come from true counts of the group's receipts, and the verdict from those counts.
+spec fn Basis.supports(
+  self,
+  codes: [Text],
+  group: Group,
+  thresholds: Thresholds,
+  verdict: Verdict,
+  all_weeks: Figures,
+  ordinary_weeks: Figures,
+) -> Bool {
+  any finding: Finding {
+    finding.counts(@sales, @promotions, codes, group)
+      and verdict == chance.judge(finding.all, finding.ordinary, thresholds)
+      and all_weeks.show(finding.all)
+      and ordinary_weeks.show(finding.ordinary)
+  }
+}
+
+spec fn Pairing.is_true(self, basis: Basis, thresholds: Thresholds) -> Bool {
+  opaque
+
+  basis.allows(@products)
+    and basis.supports(@products, 0, thresholds, @verdict, @all_weeks, @ordinary_weeks)
+}
+
+spec fn Compared.is_true(
+  self,
+  basis: Basis,
+  regions: [RegionAccess],
+  thresholds: Thresholds,
+) -> Bool {
+  opaque
+
+  basis.allows(@products) and @regions.size == regions.size and every group, shown in @regions {
+    shown.region == regions[group].name
+      and basis.supports(
+        @products, group, thresholds, shown.verdict, shown.all_weeks, shown.ordinary_weeks,
+      )
+  }
+}
+
+// These two say nothing of `total`, of the order, or of which pairings are left off the page.
+spec fn Report.is_true(self, basis: Basis, question: Question) -> Bool {
+  thresholds = Thresholds { min_count: @min_count, min_lift: @min_lift }
+  is_asked(thresholds, basis.sales, question)
+    and @receipts == basis.sales.count(sale => sale.group == 0)
+    and @pairings.all_distinct(pairing => pairing.products)
+    and every pairing in @pairings { pairing.is_true(basis, thresholds) }
+}
+
+spec fn Comparison.is_true(
+  self,
+  basis: Basis,
+  regions: [RegionAccess],
+  question: Question,
+) -> Bool {
+  thresholds = Thresholds { min_count: @min_count, min_lift: @min_lift }
+  is_asked(thresholds, basis.sales, question)
+    and @regions.size == regions.size
+    and (every group, shown in @regions {
+      shown.region == regions[group].name
+        and shown.receipts == basis.sales.count(sale => sale.group == group)
+    })
+    and @pairings.all_distinct(pairing => pairing.products)
+    and every pairing in @pairings { pairing.is_true(basis, regions, thresholds) }
+}

@@ -32,6 +32,8 @@ pub type Analysis {
 
 pub spec fn Analysis.families(self) -> [List<Code>] { @catalog.families }
 
+pub spec fn Analysis.depth(self) -> Int { @tree.bounds.depth }
+
 // Looks for combinations of up to `depth` products.
 pub fn Analysis.new(
   take sample: Sample,
@@ -42,7 +44,7 @@ pub fn Analysis.new(
   claim if succeeds {
     result.tree.baskets() == (old sample).baskets
       and result.sales == (old sample).sales
-      and result.tree.bounds.depth == depth
+      and result.depth() == depth
       and identical(result.catalog, (old sample).catalog)
       and result.thresholds == thresholds
       and result.promotions == promotions
@@ -72,7 +74,7 @@ pub type Combination { path: List<Product>, pub readonly products: List<Text> }
 
 // What a report is meant to find, in terms of the receipts and the families alone.
 pub spec fn Analysis.should_list(self, codes: [Text]) -> Bool {
-  2 <= codes.size <= @tree.bounds.depth
+  2 <= codes.size <= @depth()
     and is_in_order(codes)
     and (every i in 0..codes.size {
       every j in 0..i { not are_family(@families(), codes[j], codes[i]) }

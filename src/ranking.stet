@@ -14,12 +14,27 @@ fn rank(finding: Finding) -> (Int, Hundredths) {
 
 data Ranked { rank: (Int, Hundredths), combination: Combination }
 
+spec fn Filter.passes(self, products: [Text], findings: [Finding]) -> Bool {
+  (if @size is some(size) { products.size == size })
+    and (if @product is some(product) { products.has(product) })
+    and any finding in findings {
+      finding.verdict is not :rare and if @verdict is some(verdict) { finding.verdict == verdict }
+    }
+}
+
 // The combinations that pass the filter in a group where they're frequent, each placed by the best
 // such group.
 pub fn ranked(analysis: Analysis, groups: Size, filter: Filter) -> List<Combination> {
   // Ranking makes nothing up, and lists nothing twice.
   claim every combination in result { analysis.has_found(combination) }
   claim result.all_distinct(combination => combination.products)
+
+  // It leaves out just what the filter does.
+  claim every combination in analysis.combinations() {
+    if analysis.findings(combination, groups) returns findings {
+      result.has(combination) == filter.passes(combination.products, findings)
+    }
+  }
 
   var listed = List<Ranked>()
   found = analysis.combinations()
@@ -30,6 +45,11 @@ pub fn ranked(analysis: Analysis, groups: Size, filter: Filter) -> List<Combinat
     }
 
     invariant listed.all_distinct(row => row.combination.products)
+    invariant every i in 0..at {
+      if analysis.findings(all[i], groups) returns given {
+        (any row in listed { row.combination == all[i] }) == filter.passes(all[i].products, given)
+      }
+    }
 
     if filter.size is some(size) and combination.products.size != size { continue }
     if filter.product is some(product) and not combination.products.has(product) { continue }

@@ -268,6 +268,7 @@ fn analyze(promotions: [Promotion], take sample: Sample, question: Question) -> 
     result.sales == (old sample).sales
       and result.families() == (old sample).families()
       and result.promotions == promotions
+      and result.depth() == (question.size else 3)
       and is_asked(result.thresholds, result.sales, question)
   }
 

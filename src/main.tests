@@ -267,6 +267,22 @@ test "whatever fails, an accepted receipt is kept, and the others can be sent ag
   })
 }
 
+test "whatever fails, a batch is kept whole or not at all, and no report sees a part of it" {
+  with_server(() => {
+    office = log_in("office")
+    york = open_store(office, "york")
+    form = batch(List.filled_by(3, i => receipt("{i}", "hay")))
+    replies = simulate(() => tasks.map_index(2, i => {
+      if i == 0 { york.post("/receipts/batch", form) } else { office.get("/pairings") }
+    }))
+
+    if replies[1].end is :status(200) { expect replies[1].int_at("receipts") is 0 | 3 }
+    repeated = york.post("/receipts/batch", form).int_at("repeated")
+    expect repeated == 3 or (repeated == 0 and replies[0].end is not :status(200))
+    expect office.get("/pairings").int_at("receipts") == 3
+  })
+}
+
 test "a return is applied once, and only to what's left on its receipt" {
   with_server(() => {
     office = log_in("office")
@@ -309,6 +325,20 @@ test "when three registers take back two units at the same time, one is refused"
       () => tasks.map_index(3, i => york.post("/returns", return_of("r{i}", "1", "hay")).status()),
     )
     expect statuses.sorted() == [201, 201, 409]
+  })
+}
+
+test "when one return is sent three times at once, it's applied once" {
+  with_server(() => {
+    office = log_in("office")
+    york = open_store(office, "york")
+    _ = york.post("/receipts", receipt("1", "hay:9"))
+    statuses = simulate(
+      only: [],
+      () => tasks.map_index(3, _ => york.post("/returns", return_of("r1", "1", "hay")).status()),
+    )
+    expect statuses.sorted() == [200, 200, 201]
+    expect office.get("/stores/york/receipts/1").int_at("items.0.returned") == 1
   })
 }
 

@@ -11,6 +11,7 @@ from collections import Counter
 from datetime import date, timedelta
 from decimal import Decimal
 from fractions import Fraction
+from urllib.parse import urlencode
 
 sys.dont_write_bytecode = True
 from support.service import Service
@@ -129,10 +130,36 @@ def maintain(service, model, rng):
     service.put(f"/promotions/{name}", form)
 
 
+def narrow(rng, rows):
+    """Returns a query with some filters and a page, how many rows pass, and that page's products."""
+    choices = {"size": [2, 3], "product": PRODUCTS, "verdict": VERDICTS}
+    wanted = {name: rng.choice(values) for name, values in choices.items() if rng.random() < 0.5}
+    passing = []
+    for products, findings in rows:
+        verdicts = set([wanted["verdict"]] if "verdict" in wanted else VERDICTS) - {"rare"}
+        ranks = [rank(finding) for finding in findings if finding["verdict"] in verdicts]
+        has_product = "product" not in wanted or wanted["product"] in products
+        if ranks and has_product and wanted.get("size", len(products)) == len(products):
+            passing.append((min(ranks), products))
+
+    offset, limit = rng.randint(0, 3), rng.randint(1, 8)
+    page = [products for _, products in sorted(passing)[offset : offset + limit]]
+    return urlencode({**wanted, "offset": offset, "limit": limit}), len(passing), page
+
+
+def compare_pages(service, path, rows):
+    rng = random.Random(path)
+    for _ in range(5):
+        query, total, page = narrow(rng, rows)
+        report = service.get(f"{path}&{query}")
+        listed = [pairing["products"] for pairing in report["pairings"]]
+        assert (report["total"], listed) == (total, page), f"{path}&{query}"
+
+
 def compare(service, model, rng, seen):
     first, last = rng.choice(DAYS[:12]), rng.choice(DAYS[-20:])
     thresholds = rng.randint(1, 5), Decimal(rng.choice(["1.01", "1.5", "2"]))
-    query = f"from={first}&to={last}&min_count={thresholds[0]}&min_lift={thresholds[1]}&limit=1000"
+    query = f"from={first}&to={last}&min_count={thresholds[0]}&min_lift={thresholds[1]}"
     regions = sorted(set(REGION_OF.values()))
     stores_of = {name: [s for s in REGION_OF if REGION_OF[s] == name] for name in regions}
 
@@ -144,14 +171,16 @@ def compare(service, model, rng, seen):
     for path, stores in scopes.items():
         rows = model.rows([model.baskets(stores, first, last)], *thresholds)
         expected = [{"products": products, **finding} for products, (finding,) in rows]
-        assert service.get(path + query)["pairings"] == expected, path + query
+        assert service.get(f"{path}{query}&limit=1000")["pairings"] == expected, path + query
+        compare_pages(service, path + query, rows)
 
     rows = model.rows([model.baskets(stores_of[name], first, last) for name in regions], *thresholds)
     expected = [
         {"products": products, "regions": [{"region": r, **f} for r, f in zip(regions, findings)]}
         for products, findings in rows
     ]
-    assert service.get("/comparison?" + query)["pairings"] == expected, query
+    assert service.get(f"/comparison?{query}&limit=1000")["pairings"] == expected, query
+    compare_pages(service, "/comparison?" + query, rows)
     seen.update((len(products), f["verdict"]) for products, findings in rows for f in findings)
 
 

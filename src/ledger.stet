@@ -178,9 +178,6 @@ proof fn has_rows_sold(ledger: Ledger, keys: [Key], shop: Text, first: Int, last
   rows = ledger.rows_sold(shop, first, last)
   listed = rows.map(row => row.0)
   prove ledger.receipts.entries().strictly_sorted((a, b) => a.0 < b.0)
-  prove rows.strictly_sorted((a, b) => a.0 < b.0)
-  prove every key in listed { keys.has(key) }
-  prove every key in keys { listed.has(key) }
   same_members_sorted(keys, listed, (a, b) => a < b)
 }
 
@@ -204,9 +201,7 @@ pub proof fn sold_is_own(
   others = other.rows_sold(shop, first.day_number(), last.day_number())
   prove one.receipts.entries().strictly_sorted((a, b) => a.0 < b.0)
   prove other.receipts.entries().strictly_sorted((a, b) => a.0 < b.0)
-  prove every row in ones { others.has(row) } by {
-    prove identical(one.sale(shop, row.0.1), other.sale(shop, row.0.1))
-  }
+  prove every row in ones { others.has(row) }
 
   prove every row in others { ones.has(row) } by {
     prove identical(one.sale(shop, row.0.1), other.sale(shop, row.0.1))

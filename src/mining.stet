@@ -65,7 +65,6 @@ pub fn Analysis.new(
 pub fn Analysis.receipts(self, group: Group) -> Size {
   claim result == @sales.count(sale => sale.group == group)
 
-  proof counts_agree(@tree.baskets(), @sales, @catalog, [], [], group, Set())
   count(@tree, [], group, Set())
 }
 
@@ -120,9 +119,6 @@ pub fn Analysis.combinations(self) -> List<Combination> {
 
   paths = @tree.paths().filter(path => path.size >= 2)
   found = paths.map(path => Combination { path, products: @catalog.sorted_codes(path) })
-  prove every combination in found { @tree.should_have(combination.path) }
-  prove every combination in found { @is_named(combination) }
-  prove paths.all_distinct(path => path)
   prove every i in 0..found.size {
     every j in 0..i { found[i].products != found[j].products }
   } by {

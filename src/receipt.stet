@@ -23,10 +23,6 @@ pub proof fn has_each_product_once(receipt: Receipt) {
   claim every i in 0..receipt.items.size {
     every j in 0..i { receipt.items[j].product != receipt.items[i].product }
   }
-
-  prove every i in 0..receipt.items.size {
-    every j in 0..i { receipt.items[j].product < receipt.items[i].product }
-  }
 }
 
 // The customer still has some of this product.

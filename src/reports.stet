@@ -254,11 +254,7 @@ fn add_region(
   claim sample.sales == (old sample).sales + region_sales(state, group, region, question)
   claim sample.families() == (old sample).families()
 
-  for at, permit in region.shops {
-    invariant sample.sales
-      == (old sample).sales
-        + region.shops[..at].flat_map(done => shop_sales(state, group, done.shop, question))
-
+  for permit in region.shops {
     sample.add_all(group, state.ledger.receipts_between(permit, question.from, question.to))
   }
 }

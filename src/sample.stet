@@ -79,11 +79,7 @@ pub fn Sample.add_all(edit self, group: Group, receipts: [Receipt]) {
   claim @sales == old @sales + sales_of(group, receipts)
   claim @families() == (old self).families()
 
-  for at, receipt in receipts {
-    invariant @sales == old @sales + sales_of(group, receipts[..at])
-
-    @add(group, receipt)
-  }
+  for receipt in receipts { @add(group, receipt) }
 }
 
 pub fn Sample.size(self) -> Size {

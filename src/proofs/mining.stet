@@ -1,6 +1,7 @@
 // Lemmas that carry what's proved of baskets and paths over to receipts and product codes.
 part of mining
 
+// A path has one list of codes, and a list of codes has one path.
 proof fn has_one_name(analysis: Analysis, one: Combination, other: Combination) {
   require analysis.is_named(one), analysis.is_named(other)
 
@@ -19,6 +20,7 @@ proof fn has_one_name(analysis: Analysis, one: Combination, other: Combination) 
   }
 }
 
+// Counting the baskets that have a path is counting the sales that have its codes.
 proof fn counts_agree(
   baskets: [Basket],
   sales: [Sale],
@@ -37,7 +39,6 @@ proof fn counts_agree(
   if sales.size > 0 {
     last = sales.size - 1
     counts_agree(baskets[..last], sales[..last], catalog, codes, path, group, removed)
-    prove is_basket_of(baskets[last], sales[last], catalog)
     prove sales[last].has_all(codes)
       == every product in path { baskets[last].products.has(product) }
   }
@@ -68,6 +69,7 @@ spec fn path_of(catalog: Catalog, codes: [Text]) -> [Product] {
   products_of(catalog, codes).sorted_by(product => product.family)
 }
 
+// A frequent list of codes is on some receipt, so each code has a number, and the tree has them.
 proof fn wanted_is_found(analysis: Analysis, codes: List<Text>) {
   require analysis.should_list(codes)
 
@@ -145,12 +147,6 @@ proof fn rest_is_named(analysis: Analysis, combination: Combination, at: Int, co
   prove every product: Product {
     rest.has(product) == (path.has(product) and product != path[at])
   }
-
-  prove every other in products {
-    if other != code { analysis.catalog.product_of(other) != path[at] }
-  } by {
-    catalog.tells_apart(analysis.catalog, other, code)
-  }
 }
 
 proof fn finding_counts(
@@ -172,17 +168,9 @@ proof fn finding_counts(
   claim finding.counts(analysis.sales, analysis.promotions, combination.products, group)
 
   exact_counts_receipts(analysis, combination, finding.all, group, Set())
-  exact_counts_receipts(analysis, combination, finding.ordinary, group, promotional)
-  prove every at, sale in analysis.sales {
-    promotional.has(calendar.week_of(sale.receipt.day)) == is_promotional(
-      analysis.promotions,
-      combination.products,
-      calendar.week_of(sale.receipt.day),
-    )
-  } by {
-    prove analysis.tree.baskets()[at].week == calendar.week_of(sale.receipt.day)
-  }
 
+  // The same goes for ordinary weeks, and then leaving out those weeks is leaving out their sales.
+  exact_counts_receipts(analysis, combination, finding.ordinary, group, promotional)
   removal_counts(
     finding.ordinary, analysis.sales, analysis.promotions, combination.products, group, promotional,
   )
@@ -207,6 +195,8 @@ proof fn removal_counts(
 
   left = ordinary_sales(sales, promotions, codes)
   removal_agrees(sales, promotions, codes, [], group, weeks)
+
+  // That's the number of receipts. Next is the whole combination, and then each split.
   removal_agrees(sales, promotions, codes, codes, group, weeks)
   prove every code in codes {
     receipts_with(sales, [code], group, weeks) == receipts_with(left, [code], group, Set())

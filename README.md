@@ -95,35 +95,58 @@ verdict is one of these, and a report lists them in this order:
 | `offset`, `limit` (up to 1,000) | 0, 50 |
 
 A report is mined when it's asked for. With a million receipts from 100 stores (slow/year.py), one
-store's takes about 0.05 s and the chain's about 4 s. Under a run of such reports the server peaks
+store's takes about 0.06 s and the chain's about 4 s. Under a run of such reports the server peaks
 at about 1.5 GB.
 
 ## What's proved, and what isn't
 
-Mining turns each receipt into a *basket*, which is its week and its products, with no quantities.
+The proofs are about calls that return, so they don't rule out a panic or a limit. They take the
+server library's word for how its tables work.
 
-**Proved**
-- Mining that finishes yields every frequent pair and triple of different families, and no others.
-- The counts behind each verdict are exact, with each basket counted once, in all weeks and in
-  ordinary ones. In both, a triple never outnumbers a pair inside it.
-- Mining never yields a combination with two products of one of the families that it's given.
-- A week runs from Monday to Sunday, and is promotional for a pairing just if a promotion covers one
-  of its products in that week.
-- A pairing survives just if it's frequent and beats chance in ordinary weeks. One that was only
-  bought in promotional weeks, or no more often than chance, never does.
-- A return takes back all of its units or none, and is refused just if it's for more than is left on
-  the receipt. A receipt keeps just the products that aren't fully returned.
-- The access check never lets a manager open another store, or a region.
+**Proved of each report that's made** (src/report_claims.stet says it exactly)
+- It's drawn from just the saved receipts of its store or regions, in the dates asked for, each
+  once. A region has just the stores that are in it now.
+- Each count is exact. A receipt counts once if it still has all of the products, whatever their
+  quantities, and one that's all returned doesn't count at all.
+- A pairing's ordinary weeks leave out just those, Monday to Sunday, in which a saved promotion
+  covers one of its products.
+- A triple never outnumbers a pair inside it, in all weeks or in ordinary ones.
+- No pairing has two products of a family that head office saved, and none is listed twice.
+- Each verdict is the one that its counts call for, by the table above, with the thresholds that
+  were asked for or the default `min_count`. Nothing survives that was only bought in promotional
+  weeks, or no more often than chance. `expected` and `lift` are rounded as NOTES.md says.
+- Mining finds every frequent pair and triple of different families, and ranking drops just what's
+  filtered out or rare. The last step, from that list to `total` and a page, is only tested.
 
-**Checked on every write:** only head office changes the stores, roles, families and promotions, and
-no sale or return is ever removed or rewritten.
+**Proved of the saved data, for every route.** All but the last are also checked at every write.
+- Only head office changes the stores, families, promotions, and managers' and buyers' roles.
+- No sale or return is ever removed or rewritten.
+- A write moves a receipt's returned units by just those of the returns that it saves for it.
+- So they're always the total of that receipt's returns, in data that began empty.
+
+**Proved of recording a sale or a return**
+- A receipt has just the products of its lines, each once, with their quantities added up.
+- A new receipt is accepted. A new return is accepted just if that much is left on its receipt, and
+  takes back all of its units or none.
+- The same receipt or return again changes nothing, and a different one with its id is refused.
+
+**Proved of access**
+- The access check lets a manager open their own store, and no other store or region. It lets buyers
+  and head office open any that exists.
+- No other store's receipts make any difference to what a manager gets from the three report routes
+  or the receipt route, be it a count, the default `min_count` or a refusal (src/privacy.stet). The
+  compiler checks that no other route calls the ledger's two readers. This says nothing of timing:
+  all reports share one queue, so a manager can wait, or get 429, while others' are mined.
+
+**Checked as it runs:** a product is in at most one family. The store refuses a write that would
+break that, and a report tests it again, since the proof about families rests on it.
 
 **Only tested**
-- What feeds mining: finding a report's receipts, families and promotions, and making baskets of the
-  kept products. What follows it: telling the other four verdicts apart, rounding, ranking, filters
-  and paging. test/model.py compares whole reports with a slow model.
-- That mining gives up only when too many combinations are frequent.
-- That a receipt or a return that's sent twice, even at the same time, is recorded once, and that a
-  return reaches its own receipt.
-- That what was accepted outlasts a crash, a power loss or a failed write.
-- That each route makes the right access check.
+- What's outside those functions: signing in, reading a request, passing its values on, and writing
+  the JSON. test/model.py compares whole reports with a slow model.
+- A report's order, `total` and paging.
+- That a valid report is made at all, and that mining gives up only when too much is frequent.
+- That requests sent at the same time act one after another, that a batch is saved whole or not at
+  all, and that what was accepted outlasts a crash, a power loss or a failed write.
+- That each route lets in just the right callers, and that a manager learns nothing of another
+  store's receipts from the other routes.

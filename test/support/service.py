@@ -56,6 +56,13 @@ class Service:
         path = f"/stores/{store}/registers"
         return self.call(201, "POST", path, self.office, {"label": "front"})["key"]
 
+    def sell_slow_receipts(self, key, numbers):
+        """Posts receipts that each add about 10 ms to a report: all have the same 447,580 triples."""
+        products = [f"p{number}" for number in range(140)]
+        for first in range(0, len(numbers), 200):
+            batch = [receipt(number, "2027-01-04", products) for number in numbers[first:][:200]]
+            self.call(200, "POST", "/receipts/batch", key, {"receipts": batch})
+
 
 def receipt(number, day, products):
     items = [{"product": product, "quantity": 1} for product in products]

@@ -21,7 +21,8 @@ import ./sample { Sale, Sample, sales_of }
 import ./state { database, Families, State }
 
 pub fn add_routes(edit router: http.Router<Text>) {
-  router.with(http.Options { time_limit: 120s, memory: 4 << 30 }, group => {
+  // A request may compute for 40 times its `cpu` in all, so that has to cover the time limit.
+  router.with(http.Options { time_limit: 120s, cpu: 4s, memory: 4 << 30 }, group => {
     group.read("GET /stores/:store/pairings", for_shop)
     group.read("GET /pairings", for_chain)
     group.read("GET /comparison", compare_regions)

@@ -56,6 +56,14 @@ class Service:
         path = f"/stores/{store}/registers"
         return self.call(201, "POST", path, self.office, {"label": "front"})["key"]
 
+    def add_person(self, name, role, store=None):
+        form = {"name": name, "password": f"{name} password", "role": role, "store": store}
+        self.call(201, "POST", "/people", self.office, form)
+
+    def log_in(self, name):
+        form = {"name": name, "password": f"{name} password"}
+        return self.call(200, "POST", "/login", None, form)["token"]
+
     def sell_slow_receipts(self, key, numbers):
         """Posts receipts that each add about 10 ms to a report: all have the same 447,580 triples."""
         products = [f"p{number}" for number in range(140)]

@@ -5,9 +5,12 @@ import select
 import socket
 import sys
 import time
+from concurrent.futures import ThreadPoolExecutor
 
 sys.dont_write_bytecode = True
 from support.service import Service
+
+REPORTS = ["/stores/york/pairings", "/pairings", "/comparison"]
 
 
 def ask_without_waiting(path, token):
@@ -20,12 +23,19 @@ def ask_without_waiting(path, token):
 with Service() as service:
     service.sell_slow_receipts(service.open_store("york", "north"), range(5_000))
     service.open_store("bath", "south")
-    service.add_person("mia", "manager", "york")
-    mia = service.log_in("mia")
-    slow = [ask_without_waiting("/stores/york/pairings", mia) for _ in range(2)]
-    time.sleep(1)
-    assert service.get("/stores/bath/pairings")["receipts"] == 0
-    answered, _, _ = select.select(slow, [], [], 0.5)
-    assert not answered, "head office had to wait for one of mia's reports"
-    for connection in slow:
-        connection.close()
+    for role, store in [("manager", "york"), ("buyer", None), ("head_office", None)]:
+        service.add_person(role, role, store)
+        sessions = [service.log_in(role) for _ in range(3)]
+        paths = REPORTS[:1] if store else REPORTS
+        slow = [ask_without_waiting(path, session) for path in paths for session in sessions]
+        time.sleep(1)
+
+        # Someone else asks for many small reports at once, as a dashboard would, and gets them all.
+        with ThreadPoolExecutor(100) as pool:
+            reports = pool.map(service.get, ["/stores/bath/pairings"] * 100)
+            assert all(report["receipts"] == 0 for report in reports)
+
+        answered, _, _ = select.select(slow, [], [], 0.5)
+        assert not answered, f"those had to wait for one of the {role}'s reports"
+        for connection in slow:
+            connection.close()

@@ -108,8 +108,9 @@ fn compare_regions(
 }
 
 // Mining takes a core and much memory, so reports queue for it and leave room for the registers.
+// Each person is a tenant, and gets one turn at a time, so that they can't hold up everyone else.
 fn in_turn<R>(work: fn() -> R fails error.Error) -> R {
-  slots.run_when_free("reports", () => 2, 60s, work)
+  slots.run_when_free("reports", () => 2, 60s, max_per_tenant: 1, work)
     else fail error.new(429, "too many reports are waiting", code: "busy")
 }
 

@@ -1,8 +1,6 @@
 #!/usr/bin/env python3
 """Checks that one person's slow reports don't hold up anyone else's."""
-import os
 import select
-import socket
 import sys
 import time
 from concurrent.futures import ThreadPoolExecutor
@@ -12,14 +10,6 @@ from support.service import Service
 
 REPORTS = ["/stores/york/pairings", "/pairings", "/comparison"]
 
-
-def ask_without_waiting(path, token):
-    connection = socket.create_connection(("127.0.0.1", int(os.environ["PORT"])))
-    head = f"GET {path} HTTP/1.1\r\nHost: 127.0.0.1\r\nAuthorization: Bearer {token}\r\n\r\n"
-    connection.sendall(head.encode())
-    return connection
-
-
 with Service() as service:
     service.sell_slow_receipts(service.open_store("york", "north"), range(5_000))
     service.open_store("bath", "south")
@@ -27,7 +17,7 @@ with Service() as service:
         service.add_person(role, role, store)
         sessions = [service.log_in(role) for _ in range(3)]
         paths = REPORTS[:1] if store else REPORTS
-        slow = [ask_without_waiting(path, session) for path in paths for session in sessions]
+        slow = [service.start_get(path, session) for path in paths for session in sessions]
         time.sleep(1)
 
         # Someone else asks for many small reports at once, as a dashboard would, and gets them all.
@@ -35,7 +25,7 @@ with Service() as service:
             reports = pool.map(service.get, ["/stores/bath/pairings"] * 100)
             assert all(report["receipts"] == 0 for report in reports)
 
-        answered, _, _ = select.select(slow, [], [], 0.5)
+        answered, _, _ = select.select([connection.sock for connection in slow], [], [], 0.5)
         assert not answered, f"those had to wait for one of the {role}'s reports"
         for connection in slow:
             connection.close()

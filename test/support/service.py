@@ -36,7 +36,7 @@ class Service:
         headers = {"Content-Type": "application/json"}
         if token:
             headers["Authorization"] = f"Bearer {token}"
-        connection = http.client.HTTPConnection("127.0.0.1", int(os.environ["PORT"]), timeout=180)
+        connection = connect()
         connection.request(method, path, None if body is None else json.dumps(body), headers)
         reply = connection.getresponse()
         text = reply.read()
@@ -46,6 +46,12 @@ class Service:
 
     def get(self, path, status=200):
         return self.call(status, "GET", path, self.office)
+
+    def start_get(self, path, token):
+        """Sends the request, and returns its connection without waiting for the reply."""
+        connection = connect()
+        connection.request("GET", path, None, {"Authorization": f"Bearer {token}"})
+        return connection
 
     def put(self, path, body, status=200):
         return self.call(status, "PUT", path, self.office, body)
@@ -57,8 +63,9 @@ class Service:
         return self.call(201, "POST", path, self.office, {"label": "front"})["key"]
 
     def add_person(self, name, role, store=None):
+        """Returns their id."""
         form = {"name": name, "password": f"{name} password", "role": role, "store": store}
-        self.call(201, "POST", "/people", self.office, form)
+        return self.call(201, "POST", "/people", self.office, form)["id"]
 
     def log_in(self, name):
         form = {"name": name, "password": f"{name} password"}
@@ -70,6 +77,10 @@ class Service:
         for first in range(0, len(numbers), 200):
             batch = [receipt(number, "2027-01-04", products) for number in numbers[first:][:200]]
             self.call(200, "POST", "/receipts/batch", key, {"receipts": batch})
+
+
+def connect():
+    return http.client.HTTPConnection("127.0.0.1", int(os.environ["PORT"]), timeout=180)
 
 
 def receipt(number, day, products):

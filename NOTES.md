@@ -54,7 +54,7 @@ Reports:
 - A report with over 500,000 frequent products and combinations gets 422 `too_many_combinations`.
   Raise `min_count`, or ask for `size=2`.
 - Two reports run at a time, and just one for each person. Others wait for up to a minute, and then
-  get 429 `busy`.
+  get 429 `busy`. One whose session has ended by its turn gets 401.
 - A report that isn't ready two minutes after it was asked for gets 504.
 
 Setup and people:

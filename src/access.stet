@@ -2,6 +2,8 @@
 import error
 import server/api_keys
 import server/http
+import server/members { Members }
+import server/rules
 import server/saved_state { Tx }
 import ./codes { Code }
 import ./state { Role, Shop, State }
@@ -11,6 +13,13 @@ pub const head_office_role = 1
 
 pub fn role_of(state: State, member_id: Str, library_role: Int) -> Role? {
   if library_role >= head_office_role { :head_office } else { state.roles.get(member_id) }
+}
+
+// A caller is identified as their request arrives, so call this after a wait and before a read.
+pub fn check_still_signed_in(everyone: Members, caller: http.SignedIn<Text>) {
+  if not everyone.list_sessions(rules.caller(caller)).any(session => session.is_current) {
+    fail error.new(401, "this session has ended")
+  }
 }
 
 // A person who is signed in. Only this module can make one.

@@ -84,7 +84,7 @@ fn figures(evidence: Evidence) -> Figures {
 
 // The handlers only pass on their inputs, since the proofs begin at the functions that they call.
 fn for_shop(caller: SignedIn<Text>, request: Request, store: Code, question: Question) -> Report {
-  in_turn(() => database.read(request, state => shop_report(state, caller, store, question)))
+  read_in_turn(request, caller, state => shop_report(state, caller, store, question))
 }
 
 fn for_chain(
@@ -93,7 +93,7 @@ fn for_chain(
   regions: Regions,
   question: Question,
 ) -> Report {
-  in_turn(() => database.read(request, state => chain_report(state, caller, regions, question)))
+  read_in_turn(request, caller, state => chain_report(state, caller, regions, question))
 }
 
 fn compare_regions(
@@ -102,16 +102,22 @@ fn compare_regions(
   regions: Regions,
   question: Question,
 ) -> Comparison {
-  in_turn(
-    () => database.read(request, state => region_comparison(state, caller, regions, question))
-  )
+  read_in_turn(request, caller, state => region_comparison(state, caller, regions, question))
 }
 
 // Mining takes a core and much memory, so reports queue for it and leave room for the registers.
 // Each person is a tenant, and gets one turn at a time, so that they can't hold up everyone else.
-fn in_turn<R>(work: fn() -> R fails error.Error) -> R {
-  slots.run_when_free("reports", () => 2, 60s, max_per_tenant: 1, work)
-    else fail error.new(429, "too many reports are waiting", code: "busy")
+fn read_in_turn<R: Copy + Owned>(
+  request: Request,
+  caller: SignedIn<Text>,
+  work: pure fn(State) -> R fails error.Error,
+) -> R {
+  made = slots.run_when_free("reports", () => 2, 60s, max_per_tenant: 1, () => {
+    access.check_still_signed_in(database.members(), caller)
+    database.read(request, work)
+  })
+
+  made else fail error.new(429, "too many reports are waiting", code: "busy")
 }
 
 // This reads the ledger outside any loop, so that privacy.stet can compare two runs of it.

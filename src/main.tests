@@ -560,6 +560,20 @@ test "a comparison judges a pairing in each region, by that region's receipts" {
   })
 }
 
+test "a comparison isn't refused for combinations that are frequent in no region" {
+  with_server(() => {
+    office = log_in("office")
+    words = List.filled_by(150, i => "p{i}").join(" ")
+    form = batch(List.filled_by(3, i => receipt("{i}", words)))
+    for (store, region) in [("york", "north"), ("bath", "south")] {
+      expect open_store(office, store, region).post("/receipts/batch", form).status() == 200
+    }
+
+    reply = office.get("/comparison")
+    expect reply.status() == 200 and reply.int_at("total") == 0
+  })
+}
+
 // The secret would make the manager's own pair frequent, and comes back in part at their register.
 test "a manager can't tell what another store has sold, or had returned" {
   set_time_limit(5m)

@@ -78,10 +78,10 @@ pub spec fn Analysis.should_list(self, codes: [Text]) -> Bool {
     and (every i in 0..codes.size {
       every j in 0..i { not are_family(@families(), codes[j], codes[i]) }
     })
-    and @sales.count(sale => sale.has_all(codes)) >= @thresholds.min_count
+    and any group: Group { receipts_with(@sales, codes, group, Set()) >= @thresholds.min_count }
 }
 
-// Those that are frequent in all of the groups taken together.
+// Those that are frequent in at least one group.
 pub fn Analysis.combinations(self) -> List<Combination> {
   claim every path: List<Product> {
     (any combination in result { combination.path == path })

@@ -78,7 +78,9 @@ pub spec fn Analysis.should_list(self, codes: [Text]) -> Bool {
     and (every i in 0..codes.size {
       every j in 0..i { not are_family(@families(), codes[j], codes[i]) }
     })
-    and any group: Group { receipts_with(@sales, codes, group, Set()) >= @thresholds.min_count }
+    and any group: Group {
+      receipts_with(@sales, codes, group, Set()) >= @thresholds.min_count
+    }
 }
 
 // Those that are frequent in at least one group.

@@ -4,7 +4,7 @@
 // baskets that have its parent's combination, so it can't outnumber its parent, and nothing below a
 // rare combination is ever looked at. A path goes through families in rising order. That gives each
 // combination one place in the tree, and leaves no place for two products of one family.
-import ./basket { Basket, Product, having, holding }
+import ./basket { Basket, Group, Product, having, holding }
 import ./tally { Tally }
 
 pub const largest_combination = 3
@@ -17,7 +17,7 @@ pub type Tree { tally: Tally, branches: Map<Product, Tree>, pub readonly bounds:
     @branches.has(product)
       == (@bounds.depth > 0
         and product.family > @bounds.last_family
-        and having(@tally.baskets, product).size >= @bounds.min_count)
+        and is_frequent(having(@tally.baskets, product), @bounds.min_count))
   }
   claim every product, child in @branches {
     child.tally.baskets == having(@tally.baskets, product)
@@ -37,18 +37,23 @@ pub spec fn has_rising_families(path: [Product], last_family: Int) -> Bool {
   }
 }
 
+// Groups are judged separately, so one of them has to have enough of the baskets by itself.
+pub spec fn is_frequent(holders: [Basket], min_count: Int) -> Bool {
+  any group: Group { holders.count(basket => basket.group == group) >= min_count }
+}
+
 // The combinations that a tree is meant to have.
 pub spec fn Tree.should_have(self, path: [Product]) -> Bool {
   path.size == 0
     or (path.size <= @bounds.depth
       and has_rising_families(path, @bounds.last_family)
-      and holding(@baskets(), path).size >= @bounds.min_count)
+      and is_frequent(holding(@baskets(), path), @bounds.min_count))
 }
 
 // The tree would have needed more than `max_nodes`.
 pub data TooManyCombinations {}
 
-// Keeps each combination of up to `depth` products that's in at least `min_count` baskets.
+// Keeps each combination of up to `depth` products that's in `min_count` of one group's baskets.
 pub fn Tree.of(baskets: [Basket], min_count: Int, depth: Int, max_nodes: Int) -> Tree {
   require min_count >= 1
 
@@ -85,7 +90,7 @@ fn grow(
         branches.has(other)
           == (not _rest.has(other)
             and other.family > last_family
-            and having(baskets, other).size >= min_count)
+            and is_frequent(having(baskets, other), min_count))
       }
 
       invariant every other, child in branches {
@@ -93,7 +98,7 @@ fn grow(
           and child.bounds == Bounds { min_count, depth: depth - 1, last_family: other.family }
       }
 
-      if holders.size < min_count { continue }
+      if not has_enough(holders, min_count) { continue }
       if room <= 0 { fail TooManyCombinations {} }
       room -= 1
 
@@ -107,6 +112,24 @@ fn grow(
     branches,
     bounds: proof_only(Bounds { min_count, depth, last_family }),
   }
+}
+
+fn has_enough(holders: [read Basket], min_count: Int) -> Bool {
+  require min_count >= 1
+
+  claim result == is_frequent(holders, min_count)
+
+  if holders.size < min_count { return false }
+  var by_group = Map<Group, Int>()
+  for at, basket in holders {
+    invariant every group: Group {
+      (by_group.get(group) else 0) == holders[..at].count(earlier => earlier.group == group)
+    }
+
+    by_group.increment(basket.group)
+  }
+
+  by_group.any((_, count) => count >= min_count)
 }
 
 // The baskets that have each product whose family comes after `last_family`.
@@ -195,6 +218,9 @@ proof fn holding_in_two_steps(baskets: [Basket], path: [Product]) {
   require path.size > 0
 
   claim holding(baskets, path) == holding(having(baskets, path[0]), path[1..])
-  claim holding(baskets, path).size <= having(baskets, path[0]).size
-  claim if path.size == 1 { holding(baskets, path).size == having(baskets, path[0]).size }
+  claim if path.size == 1 { holding(baskets, path) == having(baskets, path[0]) }
+  claim every group: Group {
+    holding(baskets, path).count(basket => basket.group == group)
+      <= having(baskets, path[0]).count(basket => basket.group == group)
+  }
 }

@@ -45,7 +45,8 @@ test "the tree agrees with counting every combination directly" (
     if not (2 <= chosen.size <= 3) { continue }
     path = chosen.map(at => stock[at])
     holders = sales.filter(sale => chosen.all(at => sale.products.has(at)))
-    if holders.size < min_count or (path.has(kibble) and path.has(large_kibble)) {
+    is_rare = [0, 1, 2].all(group => holders.count(sale => sale.group == group) < min_count)
+    if is_rare or (path.has(kibble) and path.has(large_kibble)) {
       expect tree.find(path) is none
       continue
     }

@@ -32,7 +32,6 @@ proof fn counts_agree(
 ) {
   require are_baskets_of(baskets, sales, catalog), catalog.names(codes, path)
 
-  claim holding(baskets, path).size == sales.count(sale => sale.has_all(codes))
   claim support(baskets, path, group, removed) == receipts_with(sales, codes, group, removed)
   decreases sales.size
 
@@ -44,13 +43,33 @@ proof fn counts_agree(
   }
 }
 
+// That goes for every group, so the tree and the receipts agree on what's frequent.
+proof fn groups_agree(analysis: Analysis, codes: [Text], path: [Product]) {
+  require analysis.catalog.names(codes, path)
+
+  claim every group: Group {
+    holding(analysis.tree.baskets(), path).count(basket => basket.group == group)
+      == receipts_with(analysis.sales, codes, group, Set())
+  } by {
+    counts_agree(
+      analysis.tree.baskets(),
+      analysis.sales,
+      analysis.catalog,
+      codes,
+      path,
+      group,
+      Set(),
+    )
+  }
+}
+
 pub proof fn found_is_wanted(analysis: Analysis, combination: Combination) {
   require analysis.has_found(combination)
 
   claim analysis.should_list(combination.products)
 
   Combination { path, products } = combination
-  counts_agree(analysis.tree.baskets(), analysis.sales, analysis.catalog, products, path, 0, Set())
+  groups_agree(analysis, products, path)
   prove every i in 0..products.size {
     every j in 0..i {
       not are_family(analysis.families(), products[j], products[i])
@@ -89,7 +108,7 @@ proof fn wanted_is_found(analysis: Analysis, codes: List<Text>) {
   prove has_rising_families(path, -1)
   prove analysis.catalog.names(codes, products)
   prove analysis.catalog.names(codes, path)
-  counts_agree(analysis.tree.baskets(), analysis.sales, analysis.catalog, codes, path, 0, Set())
+  groups_agree(analysis, codes, path)
 }
 
 proof fn exact_counts_receipts(

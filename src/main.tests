@@ -553,6 +553,8 @@ test "a comparison judges a pairing in each region, by that region's receipts" {
     expect reply.json_at("pairings.0.regions.2.all_weeks")
       == `{"receipts":0,"together":0,"expected":0.00,"lift":null}`
     expect office.get("/comparison?region=south&region=west").int_at("total") == 0
+    expect office.get("/comparison?verdict=rare").json_at("pairings") == reply.json_at("pairings")
+    expect office.get("/comparison?verdict=rare&region=north").int_at("total") == 0
 
     // A store takes its past receipts along to its new region.
     add_store(office, "bath", "north")

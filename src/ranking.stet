@@ -18,12 +18,11 @@ spec fn Filter.passes(self, products: [Text], findings: [Finding]) -> Bool {
   (if @size is some(size) { products.size == size })
     and (if @product is some(product) { products.has(product) })
     and any finding in findings {
-      finding.verdict is not :rare and if @verdict is some(verdict) { finding.verdict == verdict }
+      if @verdict is some(verdict) { finding.verdict == verdict }
     }
 }
 
-// The combinations that pass the filter in a group where they're frequent, each placed by the best
-// such group.
+// The combinations that pass the filter in some group, each placed by the best such group.
 pub fn ranked(analysis: Analysis, groups: Size, filter: Filter) -> List<Combination> {
   // Ranking makes nothing up, and lists nothing twice.
   claim every combination in result { analysis.has_found(combination) }

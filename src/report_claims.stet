@@ -55,6 +55,12 @@ spec fn Basis.allows(self, codes: [Text]) -> Bool {
   }
 }
 
+spec fn Basis.is_frequent(self, codes: [Text], thresholds: Thresholds) -> Bool {
+  any group: Group {
+    sample.receipts_with(@sales, codes, group, Set()) >= thresholds.min_count
+  }
+}
+
 spec fn Figures.show(self, evidence: Evidence) -> Bool {
   @receipts == evidence.receipts
     and @together == evidence.together
@@ -84,6 +90,7 @@ spec fn Pairing.is_true(self, basis: Basis, thresholds: Thresholds) -> Bool {
   opaque
 
   basis.allows(@products)
+    and basis.is_frequent(@products, thresholds)
     and basis.supports(@products, 0, thresholds, @verdict, @all_weeks, @ordinary_weeks)
 }
 
@@ -95,12 +102,15 @@ spec fn Compared.is_true(
 ) -> Bool {
   opaque
 
-  basis.allows(@products) and @regions.size == regions.size and every group, shown in @regions {
-    shown.region == regions[group].name
-      and basis.supports(
-        @products, group, thresholds, shown.verdict, shown.all_weeks, shown.ordinary_weeks,
-      )
-  }
+  basis.allows(@products)
+    and basis.is_frequent(@products, thresholds)
+    and @regions.size == regions.size
+    and every group, shown in @regions {
+      shown.region == regions[group].name
+        and basis.supports(
+          @products, group, thresholds, shown.verdict, shown.all_weeks, shown.ordinary_weeks,
+        )
+    }
 }
 
 // These two say nothing of `total`, of the order, or of which pairings are left off the page.

@@ -136,7 +136,7 @@ def narrow(rng, rows):
     wanted = {name: rng.choice(values) for name, values in choices.items() if rng.random() < 0.5}
     passing = []
     for products, findings in rows:
-        verdicts = set([wanted["verdict"]] if "verdict" in wanted else VERDICTS) - {"rare"}
+        verdicts = [wanted["verdict"]] if "verdict" in wanted else VERDICTS
         ranks = [rank(finding) for finding in findings if finding["verdict"] in verdicts]
         has_product = "product" not in wanted or wanted["product"] in products
         if ranks and has_product and wanted.get("size", len(products)) == len(products):

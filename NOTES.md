@@ -51,6 +51,8 @@ Reports:
   those that survive), and then by their codes. A comparison ranks each by its best region.
 - A comparison lists what's frequent in at least one region. It applies one `min_count` to each
   region, and the default comes from all of their receipts together.
+- In a comparison, `verdict` keeps the pairings that have that verdict in any region, and ranks them
+  by the best of those regions.
 - A report with over 500,000 frequent products and combinations gets 422 `too_many_combinations`.
   Raise `min_count`, or ask for `size=2`.
 - Two reports run at a time, and just one for each person. Others wait for up to a minute, and then

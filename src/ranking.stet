@@ -52,9 +52,8 @@ pub fn ranked(analysis: Analysis, groups: Size, filter: Filter) -> List<Combinat
 
     if filter.size is some(size) and combination.products.size != size { continue }
     if filter.product is some(product) and not combination.products.has(product) { continue }
-    findings = analysis.findings(combination, groups).filter(finding => {
-      finding.verdict is not :rare and (filter.verdict is none or filter.verdict == finding.verdict)
-    })
+    findings = analysis.findings(combination, groups)
+      .filter(finding => filter.verdict is none or filter.verdict == finding.verdict)
 
     if findings.map(finding => rank(finding)).min() is some(best) {
       listed.push(Ranked { rank: best, combination })

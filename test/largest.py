@@ -1,6 +1,7 @@
 #!/usr/bin/env python3
 """Sends the built server the largest request that each route allows, and the worst ones to mine."""
 import sys
+from datetime import date
 
 sys.dont_write_bytecode = True
 from support.service import Service, receipt
@@ -43,4 +44,11 @@ with Service() as service:
 
     # 144 products make 497,784 nodes, which is nearly the most that a tree may have.
     service.call(201, "POST", "/receipts", key, receipt("fits", DAY, longest[:144]))
+    assert service.get("/pairings")["total"] == 497_640
+
+    # A register with a broken clock dates a receipt in each of 100,000 weeks of the promotion.
+    for first in range(0, 100_000, 1_000):
+        days = [date.fromordinal(1 + 7 * week) for week in range(first, first + 1_000)]
+        batch = [receipt(day, day, ["hay"]) for day in days]
+        service.call(200, "POST", "/receipts/batch", key, {"receipts": batch})
     assert service.get("/pairings")["total"] == 497_640

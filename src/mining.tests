@@ -56,3 +56,15 @@ test "a receipt that's all returned isn't counted" {
   sample.add(0, returned)
   expect sample.size() == 0 and verdicts(sample) == []
 }
+
+// A report's time and memory go by these weeks, for each pairing and each promoted product.
+test "only the promotions decide how many weeks are taken out, and not the receipts' dates" (
+  days: List<time.Date>,
+  promotions: List<Promotion>,
+) {
+  var sample = Sample([])
+  for day in days { sample.sell(1, "hay", day) }
+  promoted: List<Text> = promotions.flat_map(promotion => promotion.products else [])
+  weeks = Analysis(sample, promotions, usual, 3).schedule.promotional_weeks(promoted)
+  expect weeks.size <= 2 * promotions.size
+}

@@ -10,7 +10,7 @@ pub type Group = Int
 // It has no quantities, and no product twice, so it can only count once toward a combination.
 pub type Basket {
   pub readonly group: Group,
-  pub readonly week: Week,
+  pub readonly week: Week,  // It stands for its whole period (see calendar.Periods).
   pub readonly products: List<Product>,
 }
   claim every i in 0..@products.size {

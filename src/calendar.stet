@@ -31,6 +31,34 @@ pub spec fn Promotion.covers(self, product: Text) -> Bool {
   }
 }
 
+pub spec fn have_same_promotions(promotions: [Promotion], one: Week, other: Week) -> Bool {
+  every promotion in promotions { promotion.runs_in(one) == promotion.runs_in(other) }
+}
+
+// A period is a run of weeks in which no promotion starts or ends. A report needn't tell those
+// weeks apart, so its cost doesn't grow with the number of dates that registers send.
+pub type Periods { pub readonly promotions: List<Promotion>, starts: List<Week> }
+  claim @starts.is_sorted()
+  claim every promotion in @promotions {
+    @starts.has(week_of(promotion.first_day)) and @starts.has(week_of(promotion.last_day) + 1)
+  }
+
+pub fn Periods.new(take promotions: List<Promotion>) -> Periods {
+  claim result.promotions == old promotions
+
+  starts = promotions.map(promotion => week_of(promotion.first_day))
+    + promotions.map(promotion => week_of(promotion.last_day) + 1)
+  Periods { promotions, starts: starts.sorted() }
+}
+
+// The first week of the period that this one is in.
+pub fn Periods.start_of(self, week: Week) -> Week {
+  claim have_same_promotions(@promotions, result, week)
+
+  begun = @starts.partition_point(start => start <= week)
+  if begun == 0 { Int.min_value() } else { @starts[begun - 1] }
+}
+
 // The promotional weeks of each product.
 pub type Schedule { storewide: Set<Week> = Set(), by_product: Map<Text, Set<Week>> = Map() }
 

@@ -7,7 +7,7 @@ import ./catalog { Catalog, are_family, is_in_order }
 import ./chance { Evidence, Split, Thresholds, Verdict }
 import ./codes { Code }
 import ./prefix_tree { Tree, has_rising_families }
-import ./sample { Sale, Sample, are_baskets_of, is_basket_of, receipts_with }
+import ./sample { Sale, Sample, are_baskets_of, are_dated_like, is_basket_of, receipts_with }
 
 // This bounds a report's memory.
 pub const max_combinations = 500_000
@@ -28,6 +28,7 @@ pub type Analysis {
     }
   }
   claim are_baskets_of(@tree.baskets(), @sales, @catalog)
+  claim are_dated_like(@tree.baskets(), @sales, @promotions)
   claim @tree.bounds.last_family == -1 and @tree.bounds.min_count == @thresholds.min_count
 
 pub spec fn Analysis.families(self) -> [List<Code>] { @catalog.families }
@@ -35,29 +36,24 @@ pub spec fn Analysis.families(self) -> [List<Code>] { @catalog.families }
 pub spec fn Analysis.depth(self) -> Int { @tree.bounds.depth }
 
 // Looks for combinations of up to `depth` products.
-pub fn Analysis.new(
-  take sample: Sample,
-  promotions: [Promotion],
-  thresholds: Thresholds,
-  depth: Int,
-) -> Analysis {
+pub fn Analysis.new(take sample: Sample, thresholds: Thresholds, depth: Int) -> Analysis {
   claim if succeeds {
     result.tree.baskets() == (old sample).baskets
       and result.sales == (old sample).sales
       and result.depth() == depth
       and identical(result.catalog, (old sample).catalog)
       and result.thresholds == thresholds
-      and result.promotions == promotions
+      and result.promotions == (old sample).promotions()
   }
 
   tree = Tree.of(sample.baskets, thresholds.min_count, depth, max_combinations)
-  schedule = Schedule(promotions, sample.weeks.keys())
+  schedule = Schedule(sample.periods.promotions, sample.weeks.keys())
   Analysis {
     tree,
     schedule,
     thresholds,
     sales: sample.sales,
-    promotions: proof_only(promotions),
+    promotions: proof_only(sample.periods.promotions),
     catalog: sample.into_catalog(),
   }
 }
@@ -78,9 +74,7 @@ pub spec fn Analysis.should_list(self, codes: [Text]) -> Bool {
     and (every i in 0..codes.size {
       every j in 0..i { not are_family(@families(), codes[j], codes[i]) }
     })
-    and any group: Group {
-      receipts_with(@sales, codes, group, Set()) >= @thresholds.min_count
-    }
+    and any group: Group { receipts_with(@sales, codes, group) >= @thresholds.min_count }
 }
 
 // Those that are frequent in at least one group.
@@ -238,18 +232,16 @@ pub spec fn counts_receipts(
   sales: [Sale],
   codes: [Text],
   group: Group,
-  removed: Set<Week>,
 ) -> Bool {
   Evidence { receipts, together, likeliest } = evidence
-  receipts == receipts_with(sales, [], group, removed)
-    and together == receipts_with(sales, codes, group, removed)
+  receipts == receipts_with(sales, [], group)
+    and together == receipts_with(sales, codes, group)
     and (any code in codes {
-      likeliest.product == receipts_with(sales, [code], group, removed)
-        and likeliest.rest == receipts_with(sales, others(codes, code), group, removed)
+      likeliest.product == receipts_with(sales, [code], group)
+        and likeliest.rest == receipts_with(sales, others(codes, code), group)
     })
     and every code in codes {
-      receipts_with(sales, [code], group, removed)
-          * receipts_with(sales, others(codes, code), group, removed)
+      receipts_with(sales, [code], group) * receipts_with(sales, others(codes, code), group)
         <= likeliest.product * likeliest.rest
     }
 }
@@ -277,8 +269,8 @@ pub spec fn Finding.counts(
 ) -> Bool {
   opaque
 
-  counts_receipts(@all, sales, codes, group, Set())
-    and counts_receipts(@ordinary, ordinary_sales(sales, promotions, codes), codes, group, Set())
+  counts_receipts(@all, sales, codes, group)
+    and counts_receipts(@ordinary, ordinary_sales(sales, promotions, codes), codes, group)
 }
 
 // A triple never outnumbers a pair inside it, with or without the promotional weeks.

@@ -11,8 +11,8 @@ fn Sample.sell(edit self, times: Int, words: Str, day: time.Date = plain_week) {
   for _ in 0..times { @add(0, Receipt(day, lines(words))) }
 }
 
-fn verdicts(take sample: Sample, promotions: [Promotion] = []) -> List<Text> {
-  analysis = Analysis(sample, promotions, usual, 3)
+fn verdicts(take sample: Sample) -> List<Text> {
+  analysis = Analysis(sample, usual, 3)
   described = analysis.combinations().map(combination => {
     "{combination.products.join("+")} {analysis.findings(combination, 1)[0].verdict.name}"
   })
@@ -21,7 +21,7 @@ fn verdicts(take sample: Sample, promotions: [Promotion] = []) -> List<Text> {
 }
 
 test "a real pairing survives, and a best seller's company is put down to popularity" {
-  var sample = Sample([])
+  var sample = Sample([], [])
   sample.sell(10, "lead collar bag")
   sample.sell(30, "hay bag")
   expect verdicts(sample) == [
@@ -34,24 +34,24 @@ test "a real pairing survives, and a best seller's company is put down to popula
 }
 
 test "a pairing that's only bought while one of its products is promoted doesn't survive" {
-  var sample = Sample([])
+  on_monday = time.Date { year: 2027, month: 1, day: 11 }
+  promotion = Promotion { first_day: on_monday, last_day: on_monday, products: ["chew"] }
+  var sample = Sample([], [promotion])
   sample.sell(10, "chew ball", sale_week)
   sample.sell(10, "lead collar", sale_week)
   for words in ["chew", "ball", "hay"] { sample.sell(5, words) }
-  on_monday = time.Date { year: 2027, month: 1, day: 11 }
-  promotion = Promotion { first_day: on_monday, last_day: on_monday, products: ["chew"] }
-  expect verdicts(sample, [promotion]) == ["ball+chew promotion", "collar+lead survives"]
+  expect verdicts(sample) == ["ball+chew promotion", "collar+lead survives"]
 }
 
 test "products of one family aren't paired, and those in no family are" {
-  var sample = Sample([["small", "large"], ["unsold"]])
+  var sample = Sample([["small", "large"], ["unsold"]], [])
   sample.sell(5, "small large")
   sample.sell(5, "new newer")
   expect verdicts(sample) == ["new+newer survives"]
 }
 
 test "a receipt that's all returned isn't counted" {
-  var sample = Sample([]), returned = Receipt(plain_week, lines("hay bowl"))
+  var sample = Sample([], []), returned = Receipt(plain_week, lines("hay bowl"))
   returned.take_back(receipt.units_by_product(lines("hay bowl")))
   sample.add(0, returned)
   expect sample.size() == 0 and verdicts(sample) == []
@@ -62,9 +62,9 @@ test "only the promotions decide how many weeks are taken out, and not the recei
   days: List<time.Date>,
   promotions: List<Promotion>,
 ) {
-  var sample = Sample([])
+  var sample = Sample([], promotions)
   for day in days { sample.sell(1, "hay", day) }
   promoted: List<Text> = promotions.flat_map(promotion => promotion.products else [])
-  weeks = Analysis(sample, promotions, usual, 3).schedule.promotional_weeks(promoted)
+  weeks = Analysis(sample, usual, 3).schedule.promotional_weeks(promoted)
   expect weeks.size <= 2 * promotions.size
 }

@@ -57,7 +57,7 @@ spec fn Basis.allows(self, codes: [Text]) -> Bool {
 
 spec fn Basis.is_frequent(self, codes: [Text], thresholds: Thresholds) -> Bool {
   any group: Group {
-    sample.receipts_with(@sales, codes, group, Set()) >= thresholds.min_count
+    sample.receipts_with(@sales, codes, group) >= thresholds.min_count
   }
 }
 

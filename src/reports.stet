@@ -127,9 +127,9 @@ pub fn shop_report(state: State, caller: SignedIn<Text>, store: Str, question: Q
   }
 
   permit = access.viewer_for(state, caller).open_shop(state, store)
-  var sample = empty_sample(state.families)
+  var sample = empty_sample(state.families, state.promotions.all().values())
   sample.add_all(0, state.ledger.receipts_between(permit, question.from, question.to))
-  report(analyze(state.promotions.all().values(), sample, question), question)
+  report(analyze(sample, question), question)
 }
 
 pub fn chain_report(
@@ -145,14 +145,14 @@ pub fn chain_report(
   }
 
   regions = access.viewer_for(state, caller).open_regions(state, wanted.region)
-  var sample = empty_sample(state.families)
+  var sample = empty_sample(state.families, state.promotions.all().values())
   for at, region in regions {
     invariant sample.sales == pooled_sales(state, regions[..at], question)
 
     add_region(edit sample, 0, state, region, question)
   }
 
-  report(analyze(state.promotions.all().values(), sample, question), question)
+  report(analyze(sample, question), question)
 }
 
 pub fn region_comparison(
@@ -168,14 +168,14 @@ pub fn region_comparison(
   }
 
   regions = access.viewer_for(state, caller).open_regions(state, wanted.region)
-  var sample = empty_sample(state.families)
+  var sample = empty_sample(state.families, state.promotions.all().values())
   for group, region in regions {
     invariant sample.sales == grouped_sales(state, regions[..group], question)
 
     add_region(edit sample, group, state, region, question)
   }
 
-  comparison(analyze(state.promotions.all().values(), sample, question), regions, question)
+  comparison(analyze(sample, question), regions, question)
 }
 
 fn report(analysis: Analysis, question: Question) -> Report {
@@ -246,10 +246,11 @@ fn comparison(analysis: Analysis, regions: [RegionAccess], question: Question) -
   Comparison { regions: sizes, min_count, min_lift, total, pairings }
 }
 
-fn empty_sample(saved: Families) -> Sample {
+fn empty_sample(saved: Families, take promotions: List<Promotion>) -> Sample {
   claim result.sales.is_empty() and result.families() == saved_families(saved)
+  claim result.promotions() == old promotions
 
-  Sample(saved.all().values().map(family => family.products))
+  Sample(saved.all().values().map(family => family.products), promotions)
 }
 
 fn add_region(
@@ -261,17 +262,18 @@ fn add_region(
 ) {
   claim sample.sales == (old sample).sales + region_sales(state, group, region, question)
   claim sample.families() == (old sample).families()
+  claim sample.promotions() == (old sample).promotions()
 
   for permit in region.shops {
     sample.add_all(group, state.ledger.receipts_between(permit, question.from, question.to))
   }
 }
 
-fn analyze(promotions: [Promotion], take sample: Sample, question: Question) -> Analysis {
+fn analyze(take sample: Sample, question: Question) -> Analysis {
   claim if succeeds {
     result.sales == (old sample).sales
       and result.families() == (old sample).families()
-      and result.promotions == promotions
+      and result.promotions == (old sample).promotions()
       and result.depth() == (question.size else 3)
       and is_asked(result.thresholds, result.sales, question)
   }
@@ -283,7 +285,7 @@ fn analyze(promotions: [Promotion], take sample: Sample, question: Question) -> 
   min_count = question.min_count else default_min_count(sample.size())
   thresholds = Thresholds { min_count, min_lift: question.min_lift }
   depth = question.size else prefix_tree.largest_combination
-  Analysis(sample, promotions, thresholds, depth) catch TooManyCombinations(_) {
+  Analysis(sample, thresholds, depth) catch TooManyCombinations(_) {
     fail error.new(
       422,
       "too many combinations are frequent, so raise min_count or ask for size=2",

@@ -1,6 +1,6 @@
 // Gathers the receipts of one report, and turns each into a basket.
 import ./basket { Basket, Group, Product }
-import ./calendar { Week, week_of }
+import ./calendar { Periods, Promotion, Week, have_same_promotions, week_of }
 import ./catalog { Catalog }
 import ./codes { Code }
 import ./receipt { Receipt }
@@ -12,19 +12,14 @@ pub spec fn Sale.has_all(self, codes: [Text]) -> Bool {
   every code in codes { @receipt.keeps(code) }
 }
 
-// How many of the group's receipts still have all of these products, outside the `removed` weeks.
-pub spec fn receipts_with(sales: [Sale], codes: [Text], group: Group, removed: Set<Week>) -> Int {
-  sales.count(
-    sale => sale.has_all(codes)
-      and sale.group == group
-      and not removed.has(week_of(sale.receipt.day))
-  )
+// How many of the group's receipts still have all of these products.
+pub spec fn receipts_with(sales: [Sale], codes: [Text], group: Group) -> Int {
+  sales.count(sale => sale.has_all(codes) and sale.group == group)
 }
 
-// The basket is in the sale's group and week, and has just the products that the customer kept.
+// The basket is in the sale's group, and has just the products that the customer kept.
 pub spec fn is_basket_of(basket: Basket, sale: Sale, catalog: Catalog) -> Bool {
   basket.group == sale.group
-    and basket.week == week_of(sale.receipt.day)
     and (every code: Text {
       sale.receipt.keeps(code)
         == (catalog.product_of(code) is some(product) and basket.products.has(product))
@@ -39,33 +34,45 @@ pub spec fn are_baskets_of(baskets: [Basket], sales: [Sale], catalog: Catalog) -
     and every at, sale in sales { is_basket_of(baskets[at], sale, catalog) }
 }
 
+// Each basket's week has the same promotions as the week of its sale.
+pub spec fn are_dated_like(baskets: [Basket], sales: [Sale], promotions: [Promotion]) -> Bool {
+  baskets.size == sales.size and every at, sale in sales {
+    have_same_promotions(promotions, baskets[at].week, week_of(sale.receipt.day))
+  }
+}
+
 pub type Sample {
   pub readonly catalog: Catalog,
+  pub readonly periods: Periods,
   pub readonly baskets: List<Basket> = [],
   pub readonly weeks: Set<Week> = Set(),
   pub readonly sales: ProofOnly<List<Sale>> = proof_only([]),
 }
   claim are_baskets_of(@baskets, @sales, @catalog)
+  claim are_dated_like(@baskets, @sales, @periods.promotions)
   claim every basket in @baskets { @weeks.has(basket.week) }
 
-pub fn Sample.new(families: [List<Code>]) -> Sample {
+pub fn Sample.new(families: [List<Code>], take promotions: List<Promotion>) -> Sample {
   claim result.families() == families and result.sales.is_empty()
+  claim result.promotions() == old promotions
 
-  Sample { catalog: Catalog(families) }
+  Sample { catalog: Catalog(families), periods: Periods(promotions) }
 }
 
 pub spec fn Sample.families(self) -> [List<Code>] { @catalog.families }
+
+pub spec fn Sample.promotions(self) -> [Promotion] { @periods.promotions }
 
 // A receipt whose items have all come back is left out, as if the sale had never happened.
 pub fn Sample.add(edit self, group: Group, receipt: Receipt) {
   claim @sales == old @sales + if receipt.keeps_any() { [Sale { group, receipt }] } else { [] }
   claim (old @baskets).is_prefix_of(@baskets)
-  claim @families() == (old self).families()
+  claim @families() == (old self).families() and @promotions() == (old self).promotions()
 
   kept = receipt.kept_products()
   if kept.is_empty() { return }
 
-  week = week_of(receipt.day)
+  week = @periods.start_of(week_of(receipt.day))
   @weeks.add(week)
   @baskets.push(Basket(group, week, @catalog.products_for(kept)))
   @sales = proof_only(@sales + [Sale { group, receipt }])
@@ -77,7 +84,7 @@ pub spec fn sales_of(group: Group, receipts: [Receipt]) -> [Sale] {
 
 pub fn Sample.add_all(edit self, group: Group, receipts: [Receipt]) {
   claim @sales == old @sales + sales_of(group, receipts)
-  claim @families() == (old self).families()
+  claim @families() == (old self).families() and @promotions() == (old self).promotions()
 
   for receipt in receipts { @add(group, receipt) }
 }

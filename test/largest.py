@@ -51,4 +51,4 @@ with Service() as service:
         days = [date.fromordinal(1 + 7 * week) for week in range(first, first + 1_000)]
         batch = [receipt(day, day, ["hay"]) for day in days]
         service.call(200, "POST", "/receipts/batch", key, {"receipts": batch})
-    assert service.get("/pairings")["total"] == 497_640
+    assert service.get("/pairings?min_count=5")["total"] == 497_640

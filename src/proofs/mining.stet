@@ -28,16 +28,15 @@ proof fn counts_agree(
   codes: [Text],
   path: [Product],
   group: Group,
-  removed: Set<Week>,
 ) {
   require are_baskets_of(baskets, sales, catalog), catalog.names(codes, path)
 
-  claim support(baskets, path, group, removed) == receipts_with(sales, codes, group, removed)
+  claim support(baskets, path, group, Set()) == receipts_with(sales, codes, group)
   decreases sales.size
 
   if sales.size > 0 {
     last = sales.size - 1
-    counts_agree(baskets[..last], sales[..last], catalog, codes, path, group, removed)
+    counts_agree(baskets[..last], sales[..last], catalog, codes, path, group)
     prove sales[last].has_all(codes)
       == every product in path { baskets[last].products.has(product) }
   }
@@ -49,17 +48,9 @@ proof fn groups_agree(analysis: Analysis, codes: [Text], path: [Product]) {
 
   claim every group: Group {
     holding(analysis.tree.baskets(), path).count(basket => basket.group == group)
-      == receipts_with(analysis.sales, codes, group, Set())
+      == receipts_with(analysis.sales, codes, group)
   } by {
-    counts_agree(
-      analysis.tree.baskets(),
-      analysis.sales,
-      analysis.catalog,
-      codes,
-      path,
-      group,
-      Set(),
-    )
+    counts_agree(analysis.tree.baskets(), analysis.sales, analysis.catalog, codes, path, group)
   }
 }
 
@@ -116,39 +107,30 @@ proof fn exact_counts_receipts(
   combination: Combination,
   evidence: Evidence,
   group: Group,
-  removed: Set<Week>,
+  baskets: [Basket],
+  sales: [Sale],
 ) {
-  require analysis.is_named(combination)
-  require is_exact(evidence, analysis.tree.baskets(), combination.path, group, removed)
+  require analysis.is_named(combination), are_baskets_of(baskets, sales, analysis.catalog)
+  require is_exact(evidence, baskets, combination.path, group, Set())
 
-  claim counts_receipts(evidence, analysis.sales, combination.products, group, removed)
+  claim counts_receipts(evidence, sales, combination.products, group)
 
   Combination { path, products } = combination
-  baskets = analysis.tree.baskets()
-  counts_agree(baskets, analysis.sales, analysis.catalog, [], [], group, removed)
-  counts_agree(baskets, analysis.sales, analysis.catalog, products, path, group, removed)
+  counts_agree(baskets, sales, analysis.catalog, [], [], group)
+  counts_agree(baskets, sales, analysis.catalog, products, path, group)
   prove every at in 0..path.size {
     every code in products {
       if analysis.catalog.product_of(code) == path[at] {
-        support(baskets, [path[at]], group, removed)
-            == receipts_with(analysis.sales, [code], group, removed)
-          and support(baskets, path[..at] + path[at + 1..], group, removed)
-            == receipts_with(analysis.sales, others(products, code), group, removed)
+        support(baskets, [path[at]], group, Set()) == receipts_with(sales, [code], group)
+          and support(baskets, path[..at] + path[at + 1..], group, Set())
+            == receipts_with(sales, others(products, code), group)
       }
     }
   } by {
     rest = path[..at] + path[at + 1..]
     rest_is_named(analysis, combination, at, code)
-    counts_agree(baskets, analysis.sales, analysis.catalog, [code], [path[at]], group, removed)
-    counts_agree(
-      baskets,
-      analysis.sales,
-      analysis.catalog,
-      others(products, code),
-      rest,
-      group,
-      removed,
-    )
+    counts_agree(baskets, sales, analysis.catalog, [code], [path[at]], group)
+    counts_agree(baskets, sales, analysis.catalog, others(products, code), rest, group)
   }
 }
 
@@ -186,60 +168,74 @@ proof fn finding_counts(
 
   claim finding.counts(analysis.sales, analysis.promotions, combination.products, group)
 
-  exact_counts_receipts(analysis, combination, finding.all, group, Set())
+  baskets = analysis.tree.baskets()
+  exact_counts_receipts(analysis, combination, finding.all, group, baskets, analysis.sales)
 
-  // The same goes for ordinary weeks, and then leaving out those weeks is leaving out their sales.
-  exact_counts_receipts(analysis, combination, finding.ordinary, group, promotional)
-  removal_counts(
-    finding.ordinary, analysis.sales, analysis.promotions, combination.products, group, promotional,
+  // The same goes for the baskets and the sales that are left without the promotional weeks.
+  Combination { path, products } = combination
+  removal_agrees(
+    baskets, analysis.sales, analysis.catalog, analysis.promotions, products, promotional,
   )
+  removal_is_exact(finding.ordinary, baskets, path, group, promotional)
+  sales_left = ordinary_sales(analysis.sales, analysis.promotions, products)
+  baskets_left = outside(baskets, promotional)
+  exact_counts_receipts(analysis, combination, finding.ordinary, group, baskets_left, sales_left)
 }
 
-proof fn removal_counts(
+spec fn outside(baskets: [Basket], weeks: Set<Week>) -> [Basket] {
+  baskets.filter(basket => not weeks.has(basket.week))
+}
+
+proof fn removal_is_exact(
   evidence: Evidence,
-  sales: [Sale],
-  promotions: [Promotion],
-  codes: [Text],
+  baskets: [Basket],
+  path: [Product],
   group: Group,
   weeks: Set<Week>,
 ) {
-  require every sale in sales {
-    weeks.has(calendar.week_of(sale.receipt.day))
-      == is_promotional(promotions, codes, calendar.week_of(sale.receipt.day))
-  }
+  require is_exact(evidence, baskets, path, group, weeks)
 
-  require counts_receipts(evidence, sales, codes, group, weeks)
+  claim is_exact(evidence, outside(baskets, weeks), path, group, Set())
 
-  claim counts_receipts(evidence, ordinary_sales(sales, promotions, codes), codes, group, Set())
-
-  left = ordinary_sales(sales, promotions, codes)
-  removal_agrees(sales, promotions, codes, [], group, weeks)
-
-  // That's the number of receipts. Next is the whole combination, and then each split.
-  removal_agrees(sales, promotions, codes, codes, group, weeks)
-  prove every code in codes {
-    receipts_with(sales, [code], group, weeks) == receipts_with(left, [code], group, Set())
-      and receipts_with(sales, others(codes, code), group, weeks)
-        == receipts_with(left, others(codes, code), group, Set())
+  support_outside(baskets, [], group, weeks)
+  support_outside(baskets, path, group, weeks)
+  prove every at in 0..path.size {
+    rest = path[..at] + path[at + 1..]
+    support(baskets, [path[at]], group, weeks)
+        == support(outside(baskets, weeks), [path[at]], group, Set())
+      and support(baskets, rest, group, weeks)
+        == support(outside(baskets, weeks), rest, group, Set())
   } by {
-    removal_agrees(sales, promotions, codes, [code], group, weeks)
-    removal_agrees(sales, promotions, codes, others(codes, code), group, weeks)
+    support_outside(baskets, [path[at]], group, weeks)
+    support_outside(baskets, path[..at] + path[at + 1..], group, weeks)
   }
 }
 
+proof fn support_outside(baskets: [Basket], path: [Product], group: Group, weeks: Set<Week>) {
+  claim support(baskets, path, group, weeks) == support(outside(baskets, weeks), path, group, Set())
+}
+
+// Leaving out the promotional weeks' baskets is leaving out the promotional weeks' sales.
 proof fn removal_agrees(
+  baskets: [Basket],
   sales: [Sale],
+  catalog: Catalog,
   promotions: [Promotion],
   codes: [Text],
-  counted: [Text],
-  group: Group,
   weeks: Set<Week>,
 ) {
-  require every sale in sales {
-    weeks.has(calendar.week_of(sale.receipt.day))
-      == is_promotional(promotions, codes, calendar.week_of(sale.receipt.day))
+  require are_baskets_of(baskets, sales, catalog), are_dated_like(baskets, sales, promotions)
+  require every basket in baskets {
+    weeks.has(basket.week) == is_promotional(promotions, codes, basket.week)
   }
 
-  claim receipts_with(sales, counted, group, weeks)
-    == receipts_with(ordinary_sales(sales, promotions, codes), counted, group, Set())
+  claim are_baskets_of(outside(baskets, weeks), ordinary_sales(sales, promotions, codes), catalog)
+  decreases sales.size
+
+  if sales.size > 0 {
+    last = sales.size - 1
+    removal_agrees(baskets[..last], sales[..last], catalog, promotions, codes, weeks)
+    prove weeks.has(baskets[last].week)
+      == is_promotional(promotions, codes, calendar.week_of(sales[last].receipt.day))
+  }
 }

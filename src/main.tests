@@ -188,6 +188,16 @@ test "head office issues, lists and revokes a register's key" {
   })
 }
 
+test "a register's key outlasts the person who made it" {
+  with_server(() => {
+    office = log_in("office")
+    hal_id = add_person(office, "hal", `"role":"head_office"`)
+    york = open_store(log_in("hal"), "york")
+    expect office.delete("/people/{hal_id}").status() == 204
+    expect york.post("/receipts", receipt("1", "hay")).status() == 201
+  })
+}
+
 test "a receipt is recorded once, and its id can't be used for another sale" {
   with_server(() => {
     office = log_in("office")
@@ -401,6 +411,23 @@ test "head office keeps the promotion dates" {
     // An empty list could be meant as no products or as all of them.
     no_products = `{"first_day":"2027-01-04","last_day":"2027-01-04","products":[]}`
     expect office.put("/promotions/c", no_products).status() == 400
+  })
+}
+
+test "families and promotions are listed 200 at a time" {
+  with_server(() => {
+    office = log_in("office")
+    for i in 100..=300 {
+      _ = put_family(office, "{i}", "p{i}")
+      _ = put_promotion(office, "{i}", "2027-01-04", "2027-01-04")
+    }
+
+    for list in ["families", "promotions"] {
+      first = office.get("/{list}")
+      last = office.get("/{list}?cursor={first.text_at("next")}")
+      expect first.int_at("{list}.size") == 200 and last.int_at("{list}.size") == 1
+      expect last.text_at("{list}.0.id") == "300" and not last.contains("next")
+    }
   })
 }
 

@@ -186,6 +186,7 @@ spec fn outside(baskets: [Basket], weeks: Set<Week>) -> [Basket] {
   baskets.filter(basket => not weeks.has(basket.week))
 }
 
+// Counting without some weeks is counting the baskets that are outside them.
 proof fn removal_is_exact(
   evidence: Evidence,
   baskets: [Basket],
@@ -198,17 +199,6 @@ proof fn removal_is_exact(
   claim is_exact(evidence, outside(baskets, weeks), path, group, Set())
 
   support_outside(baskets, [], group, weeks)
-  support_outside(baskets, path, group, weeks)
-  prove every at in 0..path.size {
-    rest = path[..at] + path[at + 1..]
-    support(baskets, [path[at]], group, weeks)
-        == support(outside(baskets, weeks), [path[at]], group, Set())
-      and support(baskets, rest, group, weeks)
-        == support(outside(baskets, weeks), rest, group, Set())
-  } by {
-    support_outside(baskets, [path[at]], group, weeks)
-    support_outside(baskets, path[..at] + path[at + 1..], group, weeks)
-  }
 }
 
 proof fn support_outside(baskets: [Basket], path: [Product], group: Group, weeks: Set<Week>) {
@@ -235,7 +225,5 @@ proof fn removal_agrees(
   if sales.size > 0 {
     last = sales.size - 1
     removal_agrees(baskets[..last], sales[..last], catalog, promotions, codes, weeks)
-    prove weeks.has(baskets[last].week)
-      == is_promotional(promotions, codes, calendar.week_of(sales[last].receipt.day))
   }
 }

@@ -11,9 +11,21 @@ The spec is silent on these. Each says what the service does today.
    at random on the receipts that have the other two. Treating all three as independent would make
    every good pair look like a good triple with the best seller added.
 3. **May an item go back to another store?** Yes. So a register can post a return against any
-   store's receipt, if it knows the receipt's number.
+   store's receipt, if it knows or guesses the receipt's number. The reply tells whoever has the key
+   whether that receipt has the product, and a return can't be undone. Refusing `sold_at` would end
+   both.
 4. **What about a product that head office hasn't put in a family?** It's counted, as a family of
    its own, so that no sale is refused while the catalog catches up.
+5. **Should chance allow for where and when a product is sold?** It doesn't: a report pools its
+   stores and weeks. Two products that only one of two equal stores stocks, and that meet there just
+   by chance, get `popularity` in that store but `survives` for the chain, with a lift of 2. Seasonal
+   goods do the same. The alternative is to add up what chance gives in each store and week.
+6. **Should each region of a comparison have its own default `min_count`?** They share one, so a
+   pairing can be `rare` for a region there, and survive in that region's own report.
+7. **What if a product was only ever sold on promotion,** as at a launch? Its pairings that beat
+   chance get `promotion`, if ordinary weeks have any receipt. They could be `inconclusive`.
+8. **Should adding a person need head office's password again?** It doesn't, so a stolen session can
+   add a head office account, and with that make registers' keys.
 
 ## Rules that must always hold
 1. A receipt counts once toward a combination, whatever its quantities and however often it's sent.
@@ -22,7 +34,8 @@ The spec is silent on these. Each says what the service does today.
    stays, and nobody returns more than they bought. A receipt's returned units are those of the
    returns that were saved for it.
 4. A product is never reported as paired with its own family.
-5. A pairing is never said to survive if popularity or a promotion explains it.
+5. A pairing is never said to survive if a promotion explains it, or its products' popularity over
+   the report's receipts as a whole (see question 5).
 6. A store manager sees no other store's results, and can't work them out from a count or a refusal.
 7. A receipt or a return that the service has accepted is never lost.
 
@@ -30,6 +43,8 @@ The spec is silent on these. Each says what the service does today.
 Receipts and returns:
 - A code (of a store, region, product, family, promotion, receipt or return) has 1 to 64 bytes, and
   is compared exactly, so `KIBBLE` and `kibble` are two products.
+- A code in a URL's path gets 400 if it has a control character, or a part that's `.` or `..`, and
+  only a receipt's may have a slash (as `%2F`). A receipt with such an id is still saved and counted.
 - A register's key says which store it posts for, and ids only have to be unique within a store.
 - A new receipt or return gets 201, the same one again gets 200, and a different one with that id
   gets 409 `id_reused`. The order of the lines doesn't matter, and a product's lines are added up.
@@ -57,12 +72,15 @@ Reports:
   Raise `min_count`, or ask for `size=2`.
 - Two reports run at a time, and just one for each person. Others wait for up to a minute, and then
   get 429 `busy`. One whose session has ended by its turn gets 401.
-- A report that isn't ready two minutes after it was asked for gets 504.
+- A report that isn't ready two minutes after it was asked for gets 504. One that needs over 4 GB,
+  or more than the server has free, gets 507 or 503. Ask for fewer days.
 
 Setup and people:
 - A product is in at most one family, and a second gets 409 `in_another_family`.
-- A family or a promotion lists 1 to 10,000 products. A promotion names products, not families.
-- `GET /families` and `GET /promotions` give 200 at a time. Pass the reply's `next` as `cursor`.
+- A family or a promotion lists 1 to 10,000 products in 1 MB. A promotion names products, not
+  families.
+- `GET /families` and `GET /promotions` give 200 at a time, or fewer if they're large. Pass the
+  reply's `next` as `cursor`.
 - A manager has one store. Another store gets 404, and reports on regions get 403.
 - Head office sets each person's first password. If it's lost, remove the person and add them again.
 - Nobody can remove their own account, so head office always has someone.

@@ -95,8 +95,8 @@ verdict is one of these, and a report lists them in this order:
 | `offset`, `limit` (up to 1,000) | 0, 50 |
 
 A report is mined when it's asked for. With a million receipts from 100 stores (slow/year.py), one
-store's takes about 0.06 s and the chain's about 4 s. Under a run of such reports the server peaks
-at about 1.5 GB.
+store's takes about 0.07 s and the chain's about 5 s. Under a run of such reports the server peaks
+at about 1 GB.
 
 ## What's proved, and what isn't
 
@@ -111,12 +111,13 @@ server library's word for how its tables work.
 - A pairing's ordinary weeks leave out just those, Monday to Sunday, in which a saved promotion
   covers one of its products.
 - A triple never outnumbers a pair inside it, in all weeks or in ordinary ones.
-- No pairing has two products of a family that head office saved, and none is listed twice.
+- No pairing has two products of a family that head office saved, and none is listed twice. Each is
+  frequent, and in a comparison that means in at least one region.
 - Each verdict is the one that its counts call for, by the table above, with the thresholds that
   were asked for or the default `min_count`. Nothing survives that was only bought in promotional
   weeks, or no more often than chance. `expected` and `lift` are rounded as NOTES.md says.
 - Mining finds every frequent pair and triple of different families, and ranking drops just what's
-  filtered out or rare. The last step, from that list to `total` and a page, is only tested.
+  filtered out. That a report then shows those, in its `total` and its pages, is only tested.
 
 **Proved of the saved data, for every route.** All but the last are also checked at every write.
 - Only head office changes the stores, families, promotions, and managers' and buyers' roles.
@@ -136,7 +137,8 @@ server library's word for how its tables work.
 - No other store's receipts make any difference to what a manager gets from the three report routes
   or the receipt route, be it a count, the default `min_count` or a refusal (src/privacy.stet). The
   compiler checks that no other route calls the ledger's two readers. This says nothing of timing:
-  all reports share one queue, so a manager can wait, or get 429, while others' are mined.
+  all reports share one queue, so a manager can wait, or get 429, while two other people's are
+  mined.
 
 **Checked as it runs:** a product is in at most one family. The store refuses a write that would
 break that, and a report tests it again, since the proof about families rests on it.
@@ -145,7 +147,11 @@ break that, and a report tests it again, since the proof about families rests on
 - What's outside those functions: signing in, reading a request, passing its values on, and writing
   the JSON. test/model.py compares whole reports with a slow model.
 - A report's order, `total` and paging.
-- That a valid report is made at all, and that mining gives up only when too much is frequent.
+- That a valid report is made at all, and that mining gives up only when too much is frequent. A long
+  one gets its whole two minutes (slow/time_limit.py), and receipts with wild dates don't add to its
+  cost.
+- That one person's reports don't hold up another's, and that a report isn't made for a session that
+  ended while it waited.
 - That requests sent at the same time act one after another, that a batch is saved whole or not at
   all, and that what was accepted outlasts a crash, a power loss or a failed write.
 - That each route lets in just the right callers, and that a manager learns nothing of another

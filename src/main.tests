@@ -143,6 +143,43 @@ test "only head office adds people" {
   })
 }
 
+test "over ten minutes after logging in, adding a person needs the caller's password" {
+  with_server(() => {
+    office = log_in("office")
+    add_store(office, "york", "north")
+    wait(9m)
+    _ = add_person(office, "ben", `"role":"buyer"`)
+    wait(2m)
+    _ = log_in("office")  // The owner's new session doesn't vouch for the old one.
+
+    for at, role in [`"role":"buyer"`, `"role":"head_office"`, `"role":"manager","store":"york"`] {
+      listed = office.get("/people").body
+      form = `{"name":"eve` + "{at}" + `","password":"eve password",` + role
+      for refused in ["", `,"your_password":null`, `,"your_password":"eve password"`] {
+        expect office.post("/people", form + refused + "}").status() == 403
+        expect office.get("/people").body == listed
+      }
+
+      expect office.post("/people", form + `,"your_password":"office password"}`).status() == 201
+      expect anonymous().post("/login", "name=eve{at}&password=eve+password", :form).status() == 200
+    }
+  })
+}
+
+test "adding a person is refused just as making a register's key is" {
+  (age, password) = (each(0m, 11m), each("null", `""`, `"a guess"`))
+  with_server(() => {
+    office = log_in("office")
+    add_store(office, "york", "north")
+    wait(age)
+    key = office.post("/stores/york/registers", `{"label":"front","password":` + password + "}")
+    form = `{"name":"eve","password":"eve password","role":"buyer","your_password":` + password
+    person = office.post("/people", form + "}")
+    expect person.status() == key.status()
+    if key.status() != 201 { expect person.body == key.body }
+  })
+}
+
 test "a person changes their password" {
   with_server(() => {
     reply = log_in("office")

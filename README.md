@@ -3,8 +3,8 @@
 An HTTP service that finds the pairs and triples of products that a pet supply chain's customers buy
 together, and says which of them popularity or a promotion explains. Registers post receipts and
 returns, head office keeps the product families and promotion dates, store managers see their own
-store, and buyers compare regions. SPEC.md is the brief, and NOTES.md has the rules and the open
-questions.
+store, and buyers compare regions. SPEC.md is the brief, and NOTES.md has the rules and any open
+question.
 
 ## Run it
 
@@ -66,9 +66,15 @@ Bodies are JSON, a `?` marks an optional field, and `items` is a list of `{produ
 | | `GET /comparison`, for regions side by side | |
 | Head office | `PUT /stores/:store` | `region` |
 | | `GET`, `POST /stores/:store/registers`, `DELETE …/:id` | `label`, `password?` |
-| | `GET`, `POST /people`, `DELETE /people/:id` | `name`, `password`, `role` (`head_office`, `buyer` or `manager`), `store?` |
+| | `GET`, `POST /people`, `DELETE /people/:id` | `name`, `password`, `role` (`head_office`, `buyer` or `manager`), `store?`, `your_password?` |
 | | `PUT`, `DELETE /families/:id` | `products` |
 | | `PUT`, `DELETE /promotions/:id` | `first_day`, `last_day`, `products?` (storewide without it) |
+
+Over ten minutes after logging in, head office has to send its own password to make a register's key
+(as `password`) or to add a person (as `your_password`).
+
+A register's key is trusted with returns against any store's receipts, and a return can't be undone.
+So revoke a key as soon as it may have leaked.
 
 ## Reports
 
@@ -154,5 +160,7 @@ break that, and a report tests it again, since the proof about families rests on
   ended while it waited.
 - That requests sent at the same time act one after another, that a batch is saved whole or not at
   all, and that what was accepted outlasts a crash, a power loss or a failed write.
+- That a session over ten minutes old can't add a person, or make a register's key, without its
+  owner's password.
 - That each route lets in just the right callers, and that a manager learns nothing of another
   store's receipts from the other routes.

@@ -11,6 +11,10 @@ import ./state { Role, Shop, State }
 // Head office is the server library's staff, so its routes take a `Staff` caller.
 pub const head_office_role = 1
 
+// A register's key or a new person outlasts the session that made it. So once a session is this
+// old, those need its owner's password too.
+pub const password_grace = 10m
+
 pub fn role_of(state: State, member_id: Str, library_role: Int) -> Role? {
   if library_role >= head_office_role { :head_office } else { state.roles.get(member_id) }
 }

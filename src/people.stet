@@ -1,6 +1,7 @@
 // The routes by which head office adds and removes people.
 import error
 import json { Json }
+import server/account
 import server/http { Created, Reply, Request, Response, Staff }
 import server/members { Member }
 import server/verbs { Verbs }
@@ -20,7 +21,14 @@ pub fn add_routes(edit router: http.Router<Text>) {
 
 type RoleName = head_office | buyer | manager
 
-data NewPerson is Json { name: Text, password: Text, role: RoleName, store: Code? }
+data NewPerson is Json {
+  name: Text,
+  password: Text,
+  role: RoleName,
+  store: Code?,
+  your_password: account.Password?,
+}
+
 data Person is Json { id: Text, name: Text, role: RoleName, store: Text? = none }
 data People is Json { people: List<Person> }
 
@@ -56,6 +64,14 @@ fn list(_: Staff<Text>) -> People {
 }
 
 fn add(caller: Staff<Text>, request: Request, form: NewPerson) -> Response {
+  members.confirm_caller(
+    request,
+    http.caller_of_staff(caller),
+    form.your_password,
+    database,
+    grace: access.password_grace,
+  )
+
   password = members.hash_password(form.password, database)
   database.write(request, caller, (state, tx) => {
     role = form.checked_role(state)

@@ -7,6 +7,7 @@ import server/api_keys
 import server/http { Created, Reply, Request, Response, SignedIn, Staff }
 import server/members
 import server/verbs { Verbs }
+import ./access
 import ./codes { Code }
 import ./state { database }
 
@@ -26,8 +27,7 @@ fn list(_: Staff<Text>, store: Code) -> Registers {
   Registers { registers: keys.map(key => Register { id: key.id, label: key.label }) }
 }
 
-// The library adds the key's text to the reply, as "key". A key outlasts a session, so ten minutes
-// after logging in, the caller has to send their password too.
+// The library adds the key's text to the reply, as "key".
 fn add(caller: Staff<Text>, request: Request, store: Code, form: NewRegister) -> Response {
   api_keys.create(
     request,
@@ -35,7 +35,7 @@ fn add(caller: Staff<Text>, request: Request, store: Code, form: NewRegister) ->
     form.password,
     form.label,
     database,
-    password_grace: 10m,
+    password_grace: access.password_grace,
     (state, _, key) => {
       if not state.shops.has(store) { fail error.not_found() }
       Created(Register { id: key.id, label: key.label }).respond()

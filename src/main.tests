@@ -91,6 +91,24 @@ fn summary(report: Reply) -> List<Text> {
   })
 }
 
+// What a report says of one pairing, or a comparison says of it in one region. That's its verdict,
+// and its figures in all weeks and in ordinary ones, as in "survives: 10 5 2.50 2.00, 10 5 2.50
+// 2.00".
+fn finding(report: Reply, words: Str, region: Int? = none) -> Text {
+  wanted = json.encode(words.words().list())
+  listed =
+    List.filled_by(report.int_at("pairings.size"), i => report.json_at("pairings.{i}.products"))
+  var path = "pairings.{listed.find(wanted) else return "not listed"}"
+  if region is some(at) { path += ".regions.{at}" }
+  figures = ["all_weeks", "ordinary_weeks"].map(weeks => {
+    ["receipts", "together", "expected", "lift"]
+      .map(name => report.json_at("{path}.{weeks}.{name}"))
+      .join(" ")
+  })
+
+  "{report.text_at("{path}.verdict")}: {figures.join(", ")}"
+}
+
 test "head office puts a store in a region" {
   with_server(() => {
     office = log_in("office")
@@ -483,6 +501,82 @@ test "a store's report counts receipts and not quantities, and compares them wit
       == `[{"products":["collar","lead"],"verdict":"promotion",`
         + `"all_weeks":{"receipts":20,"together":6,"expected":2.40,"lift":2.50},`
         + `"ordinary_weeks":{"receipts":8,"together":6,"expected":6.00,"lift":1.00}}]`
+  })
+}
+
+// On these 20 receipts, a filter and a net meet just as often as chance gives.
+fn sell_aquatics(register: TestClient) {
+  for words in ["filter net", "filter", "net", "hay"] { sell(register, 5, words) }
+}
+
+test "products that meet by chance in the one store that stocks them don't survive" {
+  with_server(() => {
+    office = log_in("office")
+    sell_aquatics(open_store(office, "york"))
+    sell(open_store(office, "leeds"), 20, "hay")
+    by_chance = "popularity: 40 5 5.00 1.00, 40 5 5.00 1.00"
+    expect finding(office.get("/pairings"), "filter net") == by_chance
+    expect finding(office.get("/comparison"), "filter net", region: 0) == by_chance
+  })
+}
+
+test "chance is worked out for each week, from Monday to Sunday" {
+  (hay_day, answer) = each(
+    ("2027-01-11", "popularity: 40 5 5.00 1.00, 40 5 5.00 1.00"),
+    ("2027-01-10", "survives: 40 5 2.50 2.00, 40 5 2.50 2.00"),
+  )
+
+  with_server(() => {
+    office = log_in("office")
+    york = open_store(office, "york")
+    sell_aquatics(york)
+    sell(york, 20, "hay", hay_day)
+    expect finding(office.get("/pairings"), "filter net") == answer
+    expect finding(office.get("/stores/york/pairings"), "filter net") == answer
+    expect finding(office.get("/comparison"), "filter net", region: 0) == answer
+
+    // A week that's cut short has only the receipts that the report counts.
+    expect finding(office.get("/pairings?to=2027-01-09"), "filter net")
+      == "popularity: 20 5 5.00 1.00, 20 5 5.00 1.00"
+  })
+}
+
+test "ordinary weeks leave out what chance gives in the promotional ones" {
+  with_server(() => {
+    office = log_in("office")
+    york = open_store(office, "york")
+    sell_aquatics(york)
+    sell(open_store(office, "leeds"), 20, "hay")
+    sell(york, 10, "filter net", "2027-01-11")
+    sell(york, 30, "hay", "2027-01-11")
+    _ = put_promotion(office, "nets", "2027-01-11", "2027-01-17", "net")
+    expect finding(office.get("/pairings"), "filter net")
+      == "promotion: 80 15 7.50 2.00, 40 5 5.00 1.00"
+  })
+}
+
+test "each store's part is rounded down, so a pair that's just at the threshold survives" {
+  with_server(() => {
+    office = log_in("office")
+    (york, leeds) = (open_store(office, "york"), open_store(office, "leeds"))
+    for words in ["collar lead", "collar", "hay"] { sell(york, 5, words) }
+    expect finding(office.get("/pairings"), "collar lead")
+      == "survives: 15 5 3.33 1.50, 15 5 3.33 1.50"
+
+    sell(leeds, 2, "collar lead")
+    sell(leeds, 4, "hay")
+    expect finding(office.get("/pairings"), "collar lead")
+      == "survives: 21 7 4.00 1.75, 21 7 4.00 1.75"
+  })
+}
+
+test "chance gives a triple the largest of its three splits' sums" {
+  with_server(() => {
+    office = log_in("office")
+    (york, leeds) = (open_store(office, "york"), open_store(office, "leeds"))
+    for (times, words) in [(5, "a b c"), (5, "a"), (10, "hay")] { sell(york, times, words) }
+    for (times, words) in [(5, "a b c"), (3, "b"), (2, "hay")] { sell(leeds, times, words) }
+    expect finding(office.get("/pairings"), "a b c") == "survives: 30 10 5.25 1.90, 30 10 5.25 1.90"
   })
 }
 

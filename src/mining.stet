@@ -7,7 +7,9 @@ import ./catalog { Catalog, are_family, is_in_order }
 import ./chance { Evidence, Split, Thresholds, Verdict }
 import ./codes { Code }
 import ./prefix_tree { Tree, has_rising_families }
-import ./sample { Sale, Sample, are_baskets_of, are_dated_like, is_basket_of, receipts_with }
+import ./sample {
+  Sale, Sample, are_baskets_of, are_dated_like, is_basket_of, receipts_with, ShopWeek, sales_in,
+}
 
 // This bounds a report's memory.
 pub const max_combinations = 500_000
@@ -247,6 +249,19 @@ pub spec fn counts_receipts(
 }
 
 spec fn others(codes: [Text], code: Text) -> [Text] { codes.filter(other => other != code) }
+
+// In no store and week does one of the products meet the rest more often than chance gives there.
+pub spec fn meet_by_chance(sales: [Sale], codes: [Text], group: Group) -> Bool {
+  opaque
+
+  any code in codes {
+    every shop_week: ShopWeek {
+      there = sales_in(sales, shop_week)
+      receipts_with(there, codes, group) * receipts_with(there, [], group)
+        <= receipts_with(there, [code], group) * receipts_with(there, others(codes, code), group)
+    }
+  }
+}
 
 // The sales that are left once the weeks in which any of these products was promoted are removed.
 pub spec fn ordinary_sales(sales: [Sale], promotions: [Promotion], codes: [Text]) -> [Sale] {

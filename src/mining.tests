@@ -8,7 +8,7 @@ const usual = Thresholds { min_count: 5, min_lift: 1.5 }
 fn lines(words: Str) -> List<Line> { words.words().map(product => Line { product, quantity: 2 }) }
 
 fn Sample.sell(edit self, times: Int, words: Str, day: time.Date = plain_week) {
-  for _ in 0..times { @add(0, Receipt(day, lines(words))) }
+  for _ in 0..times { @add(0, "york", Receipt(day, lines(words))) }
 }
 
 fn verdicts(take sample: Sample) -> List<Text> {
@@ -53,7 +53,7 @@ test "products of one family aren't paired, and those in no family are" {
 test "a receipt that's all returned isn't counted" {
   var sample = Sample([], []), returned = Receipt(plain_week, lines("hay bowl"))
   returned.take_back(receipt.units_by_product(lines("hay bowl")))
-  sample.add(0, returned)
+  sample.add(0, "york", returned)
   expect sample.size() == 0 and verdicts(sample) == []
 }
 

@@ -18,7 +18,7 @@ spec fn saved_families(saved: Families) -> [List<Code>] {
 }
 
 spec fn shop_sales(state: State, group: Group, shop: Text, question: Question) -> [Sale] {
-  sales_of(group, state.ledger.sold(shop, question.from, question.to))
+  sales_of(group, shop, state.ledger.sold(shop, question.from, question.to))
 }
 
 spec fn region_sales(
@@ -69,6 +69,7 @@ spec fn Figures.show(self, evidence: Evidence) -> Bool {
 }
 
 // The figures come from true counts of the group's receipts, and the verdict from those counts.
+// Whatever those are, nothing survives that chance explains in each store and ordinary week.
 spec fn Basis.supports(
   self,
   codes: [Text],
@@ -78,6 +79,8 @@ spec fn Basis.supports(
   all_weeks: Figures,
   ordinary_weeks: Figures,
 ) -> Bool {
+  ordinary = mining.ordinary_sales(@sales, @promotions, codes)
+  if verdict is :survives and mining.meet_by_chance(ordinary, codes, group) { return false }
   any finding: Finding {
     finding.counts(@sales, @promotions, codes, group)
       and verdict == chance.judge(finding.all, finding.ordinary, thresholds)

@@ -128,7 +128,7 @@ pub fn shop_report(state: State, caller: SignedIn<Text>, store: Str, question: Q
 
   permit = access.viewer_for(state, caller).open_shop(state, store)
   var sample = empty_sample(state.families, state.promotions.all().values())
-  sample.add_all(0, state.ledger.receipts_between(permit, question.from, question.to))
+  sample.add_all(0, store, state.ledger.receipts_between(permit, question.from, question.to))
   report(analyze(sample, question), question)
 }
 
@@ -265,7 +265,8 @@ fn add_region(
   claim sample.promotions() == (old sample).promotions()
 
   for permit in region.shops {
-    sample.add_all(group, state.ledger.receipts_between(permit, question.from, question.to))
+    receipts = state.ledger.receipts_between(permit, question.from, question.to)
+    sample.add_all(group, permit.shop, receipts)
   }
 }
 

@@ -6,7 +6,17 @@ import ./codes { Code }
 import ./receipt { Receipt }
 
 // A receipt that a report counts. Only claims use this.
-pub data Sale { group: Group, receipt: Receipt }
+pub data Sale { group: Group, shop: Text, receipt: Receipt }
+
+pub data ShopWeek { shop: Text, week: Week }
+
+pub spec fn Sale.shop_week(self) -> ShopWeek {
+  ShopWeek { shop: @shop, week: week_of(@receipt.day) }
+}
+
+pub spec fn sales_in(sales: [Sale], shop_week: ShopWeek) -> [Sale] {
+  sales.filter(sale => sale.shop_week() == shop_week)
+}
 
 pub spec fn Sale.has_all(self, codes: [Text]) -> Bool {
   every code in codes { @receipt.keeps(code) }
@@ -64,8 +74,9 @@ pub spec fn Sample.families(self) -> [List<Code>] { @catalog.families }
 pub spec fn Sample.promotions(self) -> [Promotion] { @periods.promotions }
 
 // A receipt whose items have all come back is left out, as if the sale had never happened.
-pub fn Sample.add(edit self, group: Group, receipt: Receipt) {
-  claim @sales == old @sales + if receipt.keeps_any() { [Sale { group, receipt }] } else { [] }
+pub fn Sample.add(edit self, group: Group, shop: Str, receipt: Receipt) {
+  claim @sales
+    == old @sales + if receipt.keeps_any() { [Sale { group, shop, receipt }] } else { [] }
   claim (old @baskets).is_prefix_of(@baskets)
   claim @families() == (old self).families() and @promotions() == (old self).promotions()
 
@@ -74,19 +85,46 @@ pub fn Sample.add(edit self, group: Group, receipt: Receipt) {
 
   week = @periods.start_of(week_of(receipt.day))
   @weeks.add(week)
-  @baskets.push(Basket(group, week, @catalog.products_for(kept)))
-  @sales = proof_only(@sales + [Sale { group, receipt }])
+  basket = Basket(group, week, @catalog.products_for(kept))
+  proof one_more_basket(
+    @baskets,
+    @sales,
+    old @catalog,
+    basket,
+    Sale { group, shop, receipt },
+    @catalog,
+  )
+  @baskets.push(basket)
+  @sales = proof_only(@sales + [Sale { group, shop, receipt }])
 }
 
-pub spec fn sales_of(group: Group, receipts: [Receipt]) -> [Sale] {
-  receipts.filter(receipt => receipt.keeps_any()).map(receipt => Sale { group, receipt })
+proof fn one_more_basket(
+  baskets: [Basket],
+  sales: [Sale],
+  before: Catalog,
+  basket: Basket,
+  sale: Sale,
+  after: Catalog,
+) {
+  require are_baskets_of(baskets, sales, before), is_basket_of(basket, sale, after)
+  require every code: Text {
+    if before.product_of(code) is some(known) { after.product_of(code) == known }
+  }
+
+  claim are_baskets_of(baskets + [basket], sales + [sale], after)
+
+  prove every at, earlier in sales { is_basket_of(baskets[at], earlier, after) }
 }
 
-pub fn Sample.add_all(edit self, group: Group, receipts: [Receipt]) {
-  claim @sales == old @sales + sales_of(group, receipts)
+pub spec fn sales_of(group: Group, shop: Text, receipts: [Receipt]) -> [Sale] {
+  receipts.filter(receipt => receipt.keeps_any()).map(receipt => Sale { group, shop, receipt })
+}
+
+pub fn Sample.add_all(edit self, group: Group, shop: Str, receipts: [Receipt]) {
+  claim @sales == old @sales + sales_of(group, shop, receipts)
   claim @families() == (old self).families() and @promotions() == (old self).promotions()
 
-  for receipt in receipts { @add(group, receipt) }
+  for receipt in receipts { @add(group, shop, receipt) }
 }
 
 pub fn Sample.size(self) -> Size {

@@ -7,7 +7,7 @@ test "a basket has each kept product once, in the period of its sale" {
   promotion = Promotion { first_day: sunday, last_day: sunday, products: none }
   var sample = Sample([], [promotion]), receipt = Receipt(sunday, lines)
   receipt.take_back(units_by_product(lines[..2]))
-  sample.add(7, receipt)
+  sample.add(7, "york", receipt)
 
   expect sample.baskets.size == 1
   basket = sample.baskets[0]

@@ -7,7 +7,7 @@ import itertools
 import math
 import random
 import sys
-from collections import Counter
+from collections import Counter, namedtuple
 from datetime import date, timedelta
 from decimal import Decimal
 from fractions import Fraction
@@ -21,18 +21,30 @@ PRODUCTS = ["bag", "ball", "chew", "collar", "hay", "large", "lead", "pump", "sm
 DAYS = [date(2026, 12, 19) + timedelta(n) for n in range(45)]
 VERDICTS = ["survives", "inconclusive", "promotion", "popularity", "rare"]
 
+Basket = namedtuple("Basket", "store week kept")
+
 
 def monday(day):
     return day - timedelta(day.weekday())
 
 
-def figures(baskets, combination):
-    def count(products):
-        return sum(set(products) <= kept for _, kept in baskets)
+def count(baskets, products):
+    return sum(set(products) <= basket.kept for basket in baskets)
 
-    meetings = max(count([one]) * count(set(combination) - {one}) for one in combination)
-    expected = Fraction(meetings, len(baskets) or 1)
-    together = count(combination)
+
+def by_chance(baskets, one, rest):
+    """Adds up a part for each store and week, each rounded down to nine places."""
+    total = 0
+    for store, week in {(basket.store, basket.week) for basket in baskets}:
+        there = [basket for basket in baskets if basket.store == store and basket.week == week]
+        part = Fraction(count(there, [one]) * count(there, rest), len(there))
+        total += Fraction(math.floor(part * 10**9), 10**9)
+    return total
+
+
+def figures(baskets, combination):
+    expected = max(by_chance(baskets, one, set(combination) - {one}) for one in combination)
+    together = count(baskets, combination)
     return {
         "receipts": len(baskets),
         "together": together,
@@ -54,7 +66,7 @@ class Model:
 
     def baskets(self, stores, first, last):
         return [
-            (day, set(+units))
+            Basket(store, monday(day), set(+units))
             for (store, _), (day, units) in self.receipts.items()
             if store in stores and first <= day <= last and +units
         ]
@@ -67,7 +79,7 @@ class Model:
             for day in days
         }
         every = figures(baskets, combination)
-        ordinary = figures([b for b in baskets if monday(b[0]) not in promotional], combination)
+        ordinary = figures([b for b in baskets if b.week not in promotional], combination)
         beats, still_beats = ((shown["lift"] or 0) >= min_lift for shown in (every, ordinary))
         if every["together"] < min_count:
             verdict = "rare"

@@ -10,8 +10,9 @@ None.
    stays, and nobody returns more than they bought. A receipt's returned units are those of the
    returns that were saved for it.
 4. A product is never reported as paired with its own family.
-5. A pairing is never said to survive if a promotion explains it, or its products' popularity over
-   the report's receipts as a whole.
+5. A pairing is never said to survive if a promotion explains it, or its products' popularity. So it
+   never survives if its products meet, in each store and ordinary week, no more often than chance
+   gives there.
 6. A store manager sees no other store's results, and can't work them out from a count or a refusal.
 7. A receipt or a return that the service has accepted is never lost.
 8. A session that's over ten minutes old can't add a person without its owner's password.

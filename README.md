@@ -91,6 +91,14 @@ verdict is one of these, and a report lists them in this order:
 | `popularity` | Its products sell well enough to meet about this often anyway. |
 | `rare` | In a comparison: it's frequent in another region, but not in this one. |
 
+**How chance is worked out.** What chance gives a pair is a sum, with one part for each store and
+week (Monday to Sunday), so products don't survive just for selling in the same stores or season. A
+part is the receipts there that have one product, times those that have the other, divided by all the
+receipts there, rounded down to nine decimal places. Only receipts that the report counts come into
+it, so `from` and `to` can cut a week short. A triple has such a sum for each of its three splits
+into one product and the other two, and gets the largest. `ordinary_weeks` leaves out the parts for
+the pairing's promotional weeks.
+
 | Query | Default |
 |---|---|
 | `from`, `to` (dates, both included) | every date |
@@ -119,9 +127,13 @@ server library's word for how its tables work.
 - A triple never outnumbers a pair inside it, in all weeks or in ordinary ones.
 - No pairing has two products of a family that head office saved, and none is listed twice. Each is
   frequent, and in a comparison that means in at least one region.
-- Each verdict is the one that its counts call for, by the table above, with the thresholds that
-  were asked for or the default `min_count`. Nothing survives that was only bought in promotional
-  weeks, or no more often than chance. `expected` and `lift` are rounded as NOTES.md says.
+- What chance gives is just the sum described above, in all weeks and in ordinary ones. `expected`
+  and `lift` come from it, and are rounded as NOTES.md says.
+- Each verdict is the one that its figures call for, by the table above, with the thresholds that
+  were asked for or the default `min_count`.
+- Nothing survives that was only bought in promotional weeks. Nor does a pair whose products meet,
+  in each store and ordinary week, no more often than chance gives there, or a triple of which that's
+  true for one and the same split.
 - Mining finds every frequent pair and triple of different families, and ranking drops just what's
   filtered out. That a report then shows those, in its `total` and its pages, is only tested.
 
@@ -154,8 +166,8 @@ break that, and a report tests it again, since the proof about families rests on
   the JSON. test/model.py compares whole reports with a slow model.
 - A report's order, `total` and paging.
 - That a valid report is made at all, and that mining gives up only when too much is frequent. A long
-  one gets its whole two minutes (slow/time_limit.py), and receipts with wild dates don't add to its
-  cost.
+  one gets its whole two minutes (slow/time_limit.py), and one on receipts dated in 100,000
+  different weeks is still made.
 - That one person's reports don't hold up another's, and that a report isn't made for a session that
   ended while it waited.
 - That requests sent at the same time act one after another, that a batch is saved whole or not at

@@ -7,23 +7,31 @@ pub data Product { family: Size, number: Size }
 // A report splits its receipts into groups, such as regions, which are judged separately.
 pub type Group = Int
 
+pub data ShopWeek { shop: Text, week: Week }
+
+// Chance is worked out for each store and week. These are a report's, each with the week that
+// stands for its period, and a cell is a position among them.
+pub type Cells = Map<ShopWeek, Week>
+pub type Cell = Int
+
 // It has no quantities, and no product twice, so it can only count once toward a combination.
 pub type Basket {
   pub readonly group: Group,
   pub readonly week: Week,  // It stands for its whole period (see calendar.Periods).
+  pub readonly cell: Cell,
   pub readonly products: List<Product>,
 }
   claim every i in 0..@products.size {
     every j in 0..i { @products[i] != @products[j] }
   }
 
-pub fn Basket.new(group: Group, week: Week, products: [Product]) -> Basket {
-  claim result.group == group and result.week == week
+pub fn Basket.new(group: Group, week: Week, cell: Cell, products: [Product]) -> Basket {
+  claim result.group == group and result.week == week and result.cell == cell
   claim every product: Product { result.products.has(product) == products.has(product) }
 
   var distinct = List<Product>()
   for product in products { distinct.push_unique(product) }
-  Basket { group, week, products: distinct }
+  Basket { group, week, cell, products: distinct }
 }
 
 pub spec fn having(baskets: [Basket], product: Product) -> [Basket] {

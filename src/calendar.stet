@@ -35,8 +35,8 @@ pub spec fn have_same_promotions(promotions: [Promotion], one: Week, other: Week
   every promotion in promotions { promotion.runs_in(one) == promotion.runs_in(other) }
 }
 
-// A period is a run of weeks in which no promotion starts or ends. A report needn't tell those
-// weeks apart, so its cost doesn't grow with the number of dates that registers send.
+// A period is a run of weeks in which no promotion starts or ends. A report takes those weeks out
+// together, so that the cost of doing so doesn't grow with the number of dates that registers send.
 pub type Periods { pub readonly promotions: List<Promotion>, starts: List<Week> }
   claim @starts.is_sorted()
   claim every promotion in @promotions {

@@ -1,5 +1,5 @@
 // Compares a combination with what chance alone would give, and says what explains it. Decisions
-// are made on whole numbers, and only what's shown is rounded.
+// are made on whole billionths of a receipt, and not on the hundredths that are shown.
 import json { Json }
 
 pub type Hundredths = Decimal(2)
@@ -10,45 +10,24 @@ pub type MinCount = Int where it >= 1
 
 pub data Thresholds { min_count: MinCount, min_lift: MinLift }
 
-// A combination, seen as one of its products and the rest: how many receipts have each. If the
-// product landed on receipts at random, the two would meet `product * rest / receipts` times.
-pub data Split { product: Size, rest: Size }
+pub const billion = 1_000_000_000
 
-pub fn Split.meetings(self) -> i128 { i128(@product) * @rest }
-
-// What some receipts say about a combination. It has to beat chance however it's split, so
-// `likeliest` is the split that chance favors most.
-pub data Evidence { receipts: Size, together: Size, likeliest: Split }
-
-pub fn Evidence.of(receipts: Size, together: Size, splits: [Split]) -> Evidence {
-  require not splits.is_empty()
-
-  claim result.receipts == receipts and result.together == together and splits.has(result.likeliest)
-  claim every split in splits {
-    split.product * split.rest <= result.likeliest.product * result.likeliest.rest
-  }
-
-  var likeliest = splits[0]
-  for split in splits {
-    if split.meetings() > likeliest.meetings() { likeliest = split }
-  }
-
-  Evidence { receipts, together, likeliest }
+// What chance gives in one store and week, in billionths of a receipt, rounded down. `product` of
+// its `receipts` have one product of a combination, and `rest` have the others.
+pub spec fn part(product: Int, rest: Int, receipts: Int) -> Int {
+  if receipts == 0 { 0 } else { product * rest * billion / receipts }
 }
 
-// How many receipts would have the combination by chance.
+// What some receipts say about a combination. `by_chance` is how many of them would have it by
+// chance, in billionths.
+pub data Evidence { receipts: Size, together: Size, by_chance: Int }
+  where together <= receipts and by_chance >= 0
+
 pub fn Evidence.expected(self) -> Hundredths {
   // It's the nearest hundredth, and a tie goes up.
-  claim if @receipts > 0 {
-    -@receipts
-      < 2 * (result.units * @receipts - 100 * @likeliest.product * @likeliest.rest)
-      <= @receipts
-  } else {
-    result == 0
-  }
+  claim -billion < 2 * (result.units * billion - 100 * @by_chance) <= billion
 
-  if @receipts == 0 { return 0 }
-  Hundredths.units(Int((@likeliest.meetings() * 100 + @receipts / 2) / @receipts))
+  Hundredths.units(Int((i128(@by_chance) * 100 + billion / 2) / billion))
 }
 
 // How many more receipts have it than chance would give.
@@ -57,22 +36,18 @@ pub fn Evidence.excess(self) -> Hundredths { Hundredths.units(@together * 100) -
 // How many times as often as chance it was bought, or none if chance gives nothing. It's rounded
 // down, so it reaches a threshold only if the exact lift does.
 pub fn Evidence.lift(self) -> Hundredths? {
-  claim (result is none) == (@likeliest.product == 0 or @likeliest.rest == 0)
+  claim (result is none) == (@by_chance == 0)
   claim if result is some(lift) {
-    0
-      <= 100 * @together * @receipts - lift.units * @likeliest.product * @likeliest.rest
-      < @likeliest.product * @likeliest.rest
+    0 <= 100 * @together * billion - lift.units * @by_chance < @by_chance
   }
 
-  meetings = @likeliest.meetings()
-  if meetings == 0 { return none }
-  Hundredths.units(Int(i128(@together) * @receipts * 100 / meetings))
+  if @by_chance == 0 { return none }
+  Hundredths.units(Int(i128(@together) * billion * 100 / @by_chance))
 }
 
 // The combination was bought at least `min_lift` times as often as chance would give.
 pub spec fn Evidence.reaches(self, min_lift: MinLift) -> Bool {
-  meetings = @likeliest.product * @likeliest.rest
-  meetings > 0 and @together * @receipts * 100 >= min_lift.units * meetings
+  @by_chance > 0 and @together * billion * 100 >= min_lift.units * @by_chance
 }
 
 fn Evidence.beats_chance(self, min_lift: MinLift) -> Bool {
@@ -115,10 +90,7 @@ pub fn judge(all: Evidence, ordinary: Evidence, thresholds: Thresholds) -> Verdi
   claim if ordinary.together == 0 { result is not :survives }
 
   // or that was bought no more often than chance would give.
-  claim if ordinary.together * ordinary.receipts
-      <= ordinary.likeliest.product * ordinary.likeliest.rest {
-    result is not :survives
-  }
+  claim if ordinary.together * billion <= ordinary.by_chance { result is not :survives }
 
   // If removing the promotional weeks changed nothing, none is blamed and no doubt is left.
   claim if ordinary == all { result is not :promotion and result is not :inconclusive }

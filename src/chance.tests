@@ -1,7 +1,8 @@
 const usual = Thresholds { min_count: 5, min_lift: 1.5 }
 
 fn pair(receipts: Size, together: Size, first: Size, second: Size) -> Evidence {
-  Evidence.of(receipts, together, [Split { product: first, rest: second }])
+  by_chance = if receipts == 0 { 0 } else { first * second * billion / receipts }
+  Evidence { receipts, together, by_chance }
 }
 
 test "a pair is compared with the product of its shares" {
@@ -9,17 +10,6 @@ test "a pair is compared with the product of its shares" {
   expect evidence.expected() == 6.67 and evidence.excess() == 13.33
   expect evidence.lift() is some(lift) and lift == 3
   expect pair(300, 0, 0, 50).lift() is none and pair(0, 0, 0, 0).expected() == 0
-}
-
-test "a best seller added to a good pair doesn't make a good triple" {
-  // The pair is on 10 receipts of 100, and the best seller is on 80, including 8 of those.
-  splits = [
-    Split { product: 10, rest: 8 },
-    Split { product: 80, rest: 10 },
-    Split { product: 10, rest: 8 },
-  ]
-  evidence = Evidence.of(100, 8, splits)
-  expect evidence.expected() == 8 and judge(evidence, evidence, usual) == :popularity
 }
 
 test "a threshold is met exactly, and not by rounding" {

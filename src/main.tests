@@ -498,8 +498,8 @@ test "a store's report counts receipts and not quantities, and compares them wit
     sell(york, 12, "hay", "2027-01-11")
     _ = put_promotion(office, "winter", "2027-01-17", "2027-01-20", "lead")
     expect office.get("/stores/york/pairings").json_at("pairings")
-      == `[{"products":["collar","lead"],"verdict":"promotion",`
-        + `"all_weeks":{"receipts":20,"together":6,"expected":2.40,"lift":2.50},`
+      == `[{"products":["collar","lead"],"verdict":"popularity",`
+        + `"all_weeks":{"receipts":20,"together":6,"expected":6.00,"lift":1.00},`
         + `"ordinary_weeks":{"receipts":8,"together":6,"expected":6.00,"lift":1.00}}]`
   })
 }

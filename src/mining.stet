@@ -1,15 +1,17 @@
 // From a sample to findings: grows the tree of its baskets, and judges what's in it.
-part proofs/mining
+part proofs/by_chance, proofs/mining
 
-import ./basket { Basket, Group, Product, holding }
+import ./basket { Basket, Cells, Group, Product, ShopWeek, holding }
 import ./calendar { Promotion, Schedule, Week }
 import ./catalog { Catalog, are_family, is_in_order }
-import ./chance { Evidence, Split, Thresholds, Verdict }
+import ./chance { Evidence, Thresholds, Verdict }
 import ./codes { Code }
 import ./prefix_tree { Tree, has_rising_families }
 import ./sample {
-  Sale, Sample, are_baskets_of, are_dated_like, is_basket_of, receipts_with, ShopWeek, sales_in,
+  Sale, Sample, are_baskets_of, are_dated_like, is_basket_of, receipts_with, sales_in,
+  are_placed_like,
 }
+import ./spread { ByChance, Spread, in_cell, is_removed }
 
 // This bounds a report's memory.
 pub const max_combinations = 500_000
@@ -18,6 +20,7 @@ pub type Analysis {
   catalog: Catalog,
   tree: Tree,
   schedule: Schedule,
+  cells: Cells,
   pub readonly thresholds: Thresholds,
   pub readonly sales: ProofOnly<List<Sale>>,
   pub readonly promotions: ProofOnly<List<Promotion>>,
@@ -29,6 +32,14 @@ pub type Analysis {
       }
     }
   }
+  claim every shop_week, week in @cells {
+    every product: Text {
+      @schedule.promotes(product, week) == any promotion in @promotions {
+        promotion.covers(product) and promotion.runs_in(shop_week.week)
+      }
+    }
+  }
+  claim are_placed_like(@tree.baskets(), @sales, @cells)
   claim are_baskets_of(@tree.baskets(), @sales, @catalog)
   claim are_dated_like(@tree.baskets(), @sales, @promotions)
   claim @tree.bounds.last_family == -1 and @tree.bounds.min_count == @thresholds.min_count
@@ -53,6 +64,7 @@ pub fn Analysis.new(take sample: Sample, thresholds: Thresholds, depth: Int) -> 
   Analysis {
     tree,
     schedule,
+    cells: sample.cells,
     thresholds,
     sales: sample.sales,
     promotions: proof_only(sample.periods.promotions),
@@ -151,7 +163,7 @@ pub spec fn support(
   holding(baskets, products).count(basket => basket.group == group and not removed.has(basket.week))
 }
 
-// The evidence has the true counts, and the split that chance favors most.
+// The evidence has the true counts.
 pub spec fn is_exact(
   evidence: Evidence,
   baskets: [Basket],
@@ -159,18 +171,8 @@ pub spec fn is_exact(
   group: Group,
   removed: Set<Week>,
 ) -> Bool {
-  Evidence { receipts, together, likeliest } = evidence
-  receipts == support(baskets, [], group, removed)
-    and together == support(baskets, path, group, removed)
-    and (any at in 0..path.size {
-      likeliest.product == support(baskets, [path[at]], group, removed)
-        and likeliest.rest == support(baskets, path[..at] + path[at + 1..], group, removed)
-    })
-    and every at in 0..path.size {
-      support(baskets, [path[at]], group, removed)
-          * support(baskets, path[..at] + path[at + 1..], group, removed)
-        <= likeliest.product * likeliest.rest
-    }
+  evidence.receipts == support(baskets, [], group, removed)
+    and evidence.together == support(baskets, path, group, removed)
 }
 
 pub spec fn Analysis.is_right(
@@ -195,10 +197,23 @@ pub fn Analysis.findings(self, combination: Combination, groups: Size) -> List<F
     }
   }
 
+  claim every group, finding in result {
+    if @has_found(combination) and finding.verdict is :survives {
+      not meet_by_chance(
+        ordinary_sales(@sales, @promotions, combination.products),
+        combination.products,
+        group,
+      )
+    }
+  } by {
+    chance_never_survives(finding, @sales, @promotions, combination.products, group)
+  }
+
   promotional = @schedule.promotional_weeks(combination.products)
   List.filled_by(groups, group => {
-    all = evidence(@tree, combination.path, group, Set())
-    ordinary = evidence(@tree, combination.path, group, promotional)
+    by_chance = @by_chance(combination, group, promotional)
+    all = evidence(@tree, combination.path, group, Set(), by_chance.all)
+    ordinary = evidence(@tree, combination.path, group, promotional, by_chance.ordinary)
     finding = Finding { verdict: chance.judge(all, ordinary, @thresholds), all, ordinary }
     proof {
       if @has_found(combination) {
@@ -210,15 +225,100 @@ pub fn Analysis.findings(self, combination: Combination, groups: Size) -> List<F
   })
 }
 
-fn evidence(tree: Tree, path: [Product], group: Group, removed: Set<Week>) -> Evidence {
-  claim is_exact(result, tree.baskets(), path, group, removed)
+// A combination has to beat chance however it's split into one product and the rest, so this is the
+// most that any split gives.
+fn Analysis.by_chance(
+  self,
+  combination: Combination,
+  group: Group,
+  promotional: Set<Week>,
+) -> ByChance {
+  spec sales_left = ordinary_sales(@sales, @promotions, combination.products)
+  claim if @is_named(combination) and @are_promotional(promotional, combination.products) {
+    is_chance(result.all, @sales, combination.products, group)
+      and is_chance(result.ordinary, sales_left, combination.products, group)
+  }
 
-  splits = List.filled_by(path.size, at => Split {
-    product: count(tree, [path[at]], group, removed),
-    rest: count(tree, path[..at] + path[at + 1..], group, removed),
-  })
+  path = combination.path
+  by_split = List.filled_by(path.size, at => @split_by_chance(combination, at, group, promotional))
+  (all, ordinary) = (by_split.map(sums => sums.all), by_split.map(sums => sums.ordinary))
+  largest = ByChance {
+    all: all.max() else panic("a combination has products"),
+    ordinary: ordinary.max() else panic("a combination has products"),
+  }
 
-  Evidence.of(count(tree, [], group, removed), count(tree, path, group, removed), splits)
+  proof {
+    if @is_named(combination) and @are_promotional(promotional, combination.products) {
+      largest_is_chance(self, combination, all, largest.all, @sales, group)
+      largest_is_chance(self, combination, ordinary, largest.ordinary, sales_left, group)
+    }
+  }
+
+  largest
+}
+
+fn Analysis.split_by_chance(
+  self,
+  combination: Combination,
+  at: Int,
+  group: Group,
+  promotional: Set<Week>,
+) -> ByChance {
+  require 0 <= at < combination.path.size
+
+  spec sales_left = ordinary_sales(@sales, @promotions, combination.products)
+  claim every code in combination.products {
+    if @is_named(combination)
+        and @are_promotional(promotional, combination.products)
+        and @catalog.product_of(code) == combination.path[at] {
+      result.all == sum_of_parts(@sales, combination.products, code, group)
+        and result.ordinary == sum_of_parts(sales_left, combination.products, code, group)
+    }
+  } by {
+    split_adds_up(self, combination, at, code, group, promotional, result)
+  }
+
+  path = combination.path
+  one = spread_of(@tree, [path[at]])
+  rest = spread_of(@tree, path[..at] + path[at + 1..])
+  sums = spread_of(@tree, []).by_chance(one, rest, group, @cells, promotional)
+  prove sums.adds_up(
+    @cells,
+    promotional,
+    cell => split_part(@tree.baskets(), path, at, group, cell),
+  )
+  sums
+}
+
+spec fn Analysis.are_promotional(self, weeks: Set<Week>, codes: [Text]) -> Bool {
+  every week: Week {
+    weeks.has(week) == any code in codes { @schedule.promotes(code, week) }
+  }
+}
+
+fn spread_of(tree: Tree, path: [Product]) -> read Spread {
+  from tree
+
+  claim result.baskets == holding(tree.baskets(), path)
+
+  tally = tree.find(path) else panic("each part of a frequent combination is frequent too")
+  tally.spread else panic("a part of a combination isn't at the tree's full depth")
+}
+
+fn evidence(
+  tree: Tree,
+  path: [Product],
+  group: Group,
+  removed: Set<Week>,
+  by_chance: Int,
+) -> Evidence {
+  claim is_exact(result, tree.baskets(), path, group, removed) and result.by_chance == by_chance
+
+  Evidence {
+    receipts: count(tree, [], group, removed),
+    together: count(tree, path, group, removed),
+    by_chance,
+  }
 }
 
 fn count(tree: Tree, path: [Product], group: Group, removed: Set<Week>) -> Size {
@@ -235,17 +335,43 @@ pub spec fn counts_receipts(
   codes: [Text],
   group: Group,
 ) -> Bool {
-  Evidence { receipts, together, likeliest } = evidence
-  receipts == receipts_with(sales, [], group)
-    and together == receipts_with(sales, codes, group)
-    and (any code in codes {
-      likeliest.product == receipts_with(sales, [code], group)
-        and likeliest.rest == receipts_with(sales, others(codes, code), group)
-    })
-    and every code in codes {
-      receipts_with(sales, [code], group) * receipts_with(sales, others(codes, code), group)
-        <= likeliest.product * likeliest.rest
-    }
+  evidence.receipts == receipts_with(sales, [], group)
+    and evidence.together == receipts_with(sales, codes, group)
+}
+
+// What chance gives a combination is the largest of its splits' sums.
+pub spec fn is_chance(billionths: Int, sales: [Sale], codes: [Text], group: Group) -> Bool {
+  (any code in codes { billionths == sum_of_parts(sales, codes, code, group) })
+    and every code in codes { sum_of_parts(sales, codes, code, group) <= billionths }
+}
+
+// The sum for the split into `code` and the rest, which has one part for each store and week.
+spec fn sum_of_parts(sales: [Sale], codes: [Text], code: Text, group: Group) -> Int {
+  opaque
+
+  shop_weeks(sales).sum(shop_week => part_of(sales_in(sales, shop_week), codes, code, group))
+}
+
+spec fn part_of(there: [Sale], codes: [Text], code: Text, group: Group) -> Int {
+  opaque
+
+  chance.part(
+    receipts_with(there, [code], group),
+    receipts_with(there, others(codes, code), group),
+    receipts_with(there, [], group),
+  )
+}
+
+// Each store and week that has any of these sales, once.
+spec fn shop_weeks(sales: [Sale]) -> [ShopWeek] {
+  claim result.all_distinct(shop_week => shop_week)
+  claim every shop_week: ShopWeek {
+    result.has(shop_week) == (sales_in(sales, shop_week).size > 0)
+  }
+
+  last = sales.last() else return []
+  earlier = shop_weeks(sales[..sales.size - 1])
+  if earlier.has(last.shop_week()) { earlier } else { earlier + [last.shop_week()] }
 }
 
 spec fn others(codes: [Text], code: Text) -> [Text] { codes.filter(other => other != code) }
@@ -254,12 +380,14 @@ spec fn others(codes: [Text], code: Text) -> [Text] { codes.filter(other => othe
 pub spec fn meet_by_chance(sales: [Sale], codes: [Text], group: Group) -> Bool {
   opaque
 
-  any code in codes {
-    every shop_week: ShopWeek {
-      there = sales_in(sales, shop_week)
-      receipts_with(there, codes, group) * receipts_with(there, [], group)
-        <= receipts_with(there, [code], group) * receipts_with(there, others(codes, code), group)
-    }
+  any code in codes { meets_rest_by_chance(sales, codes, code, group) }
+}
+
+spec fn meets_rest_by_chance(sales: [Sale], codes: [Text], code: Text, group: Group) -> Bool {
+  every shop_week: ShopWeek {
+    there = sales_in(sales, shop_week)
+    receipts_with(there, codes, group) * receipts_with(there, [], group)
+      <= receipts_with(there, [code], group) * receipts_with(there, others(codes, code), group)
   }
 }
 
@@ -274,7 +402,8 @@ spec fn is_promotional(promotions: [Promotion], codes: [Text], week: Week) -> Bo
   }
 }
 
-// Each of its counts is a count of receipts that still have those products.
+// Each of its counts is a count of receipts that still have those products, and chance is worked
+// out from the same receipts.
 pub spec fn Finding.counts(
   self,
   sales: [Sale],
@@ -284,8 +413,11 @@ pub spec fn Finding.counts(
 ) -> Bool {
   opaque
 
+  ordinary = ordinary_sales(sales, promotions, codes)
   counts_receipts(@all, sales, codes, group)
-    and counts_receipts(@ordinary, ordinary_sales(sales, promotions, codes), codes, group)
+    and is_chance(@all.by_chance, sales, codes, group)
+    and counts_receipts(@ordinary, ordinary, codes, group)
+    and is_chance(@ordinary.by_chance, ordinary, codes, group)
 }
 
 // A triple never outnumbers a pair inside it, with or without the promotional weeks.

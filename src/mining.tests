@@ -20,6 +20,12 @@ fn verdicts(take sample: Sample) -> List<Text> {
   described.sorted()
 }
 
+fn finding_for(take sample: Sample, name: Str) -> Finding {
+  analysis = Analysis(sample, usual, 3)
+  named = analysis.combinations().filter(combination => combination.products.join("+") == name)
+  analysis.findings(named[0], 1)[0]
+}
+
 test "a real pairing survives, and a best seller's company is put down to popularity" {
   var sample = Sample([], [])
   sample.sell(10, "lead collar bag")
@@ -31,6 +37,17 @@ test "a real pairing survives, and a best seller's company is put down to popula
     "bag+lead popularity",
     "collar+lead survives",
   ]
+}
+
+test "a best seller added to a good pair doesn't make a good triple" {
+  // The pair is on 10 receipts of 100, and the best seller is on 80, including 8 of those.
+  var sample = Sample([], [])
+  for (times, words) in [(8, "lead collar bag"), (2, "lead collar"), (72, "bag"), (18, "hay")] {
+    sample.sell(times, words)
+  }
+
+  triple = finding_for(sample, "bag+collar+lead")
+  expect triple.all.expected() == 8 and triple.verdict == :popularity
 }
 
 test "a pairing that's only bought while one of its products is promoted doesn't survive" {
@@ -57,7 +74,7 @@ test "a receipt that's all returned isn't counted" {
   expect sample.size() == 0 and verdicts(sample) == []
 }
 
-// A report's time and memory go by these weeks, for each pairing and each promoted product.
+// These weeks cost time for each pairing, and memory for each promoted product.
 test "only the promotions decide how many weeks are taken out, and not the receipts' dates" (
   days: List<time.Date>,
   promotions: List<Promotion>,

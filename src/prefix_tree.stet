@@ -108,7 +108,8 @@ fn grow(
   }
 
   Tree {
-    tally: Tally.of(baskets),
+    // A spread takes much memory, and only a part of a larger combination needs one.
+    tally: Tally.of(baskets, keeps_spread: depth > 0),
     branches,
     bounds: proof_only(Bounds { min_count, depth, last_family }),
   }

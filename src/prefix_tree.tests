@@ -6,7 +6,12 @@ const collar = Product { family: 3, number: 4 }
 const stock = [kibble, large_kibble, bowl, lead, collar]
 
 fn tree_of(lists: [List<Product>], min_count: Int, max_nodes: Int = 100) -> Tree {
-  Tree.of(lists.map(products => Basket(0, 0, products)), min_count, largest_combination, max_nodes)
+  Tree.of(
+    lists.map(products => Basket(0, 0, 0, products)),
+    min_count,
+    largest_combination,
+    max_nodes,
+  )
 }
 
 fn Tree.combinations(self) -> List<List<Product>> { @paths().filter(path => path.size >= 2) }
@@ -37,7 +42,7 @@ test "the tree agrees with counting every combination directly" (
   removed: List<Few>,
 ) {
   min_count = spare + 1
-  baskets = sales.map(sale => Basket(sale.group, sale.week, sale.products.map(at => stock[at])))
+  baskets = sales.map(sale => Basket(sale.group, sale.week, 0, sale.products.map(at => stock[at])))
   tree = Tree.of(baskets, min_count, largest_combination, 100)
   var frequent = 0
   for subset in 0..32 {

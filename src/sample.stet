@@ -1,5 +1,5 @@
 // Gathers the receipts of one report, and turns each into a basket.
-import ./basket { Basket, Group, Product }
+import ./basket { Basket, Cells, Group, Product, ShopWeek }
 import ./calendar { Periods, Promotion, Week, have_same_promotions, week_of }
 import ./catalog { Catalog }
 import ./codes { Code }
@@ -7,8 +7,6 @@ import ./receipt { Receipt }
 
 // A receipt that a report counts. Only claims use this.
 pub data Sale { group: Group, shop: Text, receipt: Receipt }
-
-pub data ShopWeek { shop: Text, week: Week }
 
 pub spec fn Sale.shop_week(self) -> ShopWeek {
   ShopWeek { shop: @shop, week: week_of(@receipt.day) }
@@ -51,16 +49,28 @@ pub spec fn are_dated_like(baskets: [Basket], sales: [Sale], promotions: [Promot
   }
 }
 
+// Each basket's cell is the store and week of its sale.
+pub spec fn are_placed_like(baskets: [Basket], sales: [Sale], cells: Cells) -> Bool {
+  baskets.size == sales.size and every at, sale in sales {
+    cells.entry_list().get(baskets[at].cell) is some(entry) and entry.key == sale.shop_week()
+  }
+}
+
 pub type Sample {
   pub readonly catalog: Catalog,
   pub readonly periods: Periods,
   pub readonly baskets: List<Basket> = [],
   pub readonly weeks: Set<Week> = Set(),
+  pub readonly cells: Cells = Map(),
   pub readonly sales: ProofOnly<List<Sale>> = proof_only([]),
 }
   claim are_baskets_of(@baskets, @sales, @catalog)
   claim are_dated_like(@baskets, @sales, @periods.promotions)
   claim every basket in @baskets { @weeks.has(basket.week) }
+  claim are_placed_like(@baskets, @sales, @cells)
+  claim every shop_week, week in @cells {
+    @weeks.has(week) and have_same_promotions(@periods.promotions, week, shop_week.week)
+  }
 
 pub fn Sample.new(families: [List<Code>], take promotions: List<Promotion>) -> Sample {
   claim result.families() == families and result.sales.is_empty()
@@ -85,7 +95,8 @@ pub fn Sample.add(edit self, group: Group, shop: Str, receipt: Receipt) {
 
   week = @periods.start_of(week_of(receipt.day))
   @weeks.add(week)
-  basket = Basket(group, week, @catalog.products_for(kept))
+  cell = @cells.position_or_insert(ShopWeek { shop, week: week_of(receipt.day) }, week)
+  basket = Basket(group, week, cell, @catalog.products_for(kept))
   proof one_more_basket(
     @baskets,
     @sales,

@@ -1,10 +1,12 @@
 // A count of baskets that remembers their weeks, so that any weeks can be taken out afterward.
 import ./basket { Basket, Group }
 import ./calendar { Week }
+import ./spread { Spread }
 
 pub type Tally {
   by_group: Map<Group, Int>,
   by_week: Map<(Group, Week), Int>,
+  pub readonly spread: Spread?,
   pub readonly baskets: ProofOnly<List<Basket>>,
 }
   claim every group: Group {
@@ -14,8 +16,9 @@ pub type Tally {
     (@by_week.get(key) else 0)
       == @baskets.count(basket => basket.group == key.0 and basket.week == key.1)
   }
+  claim if @spread is some(kept) { kept.baskets == @baskets }
 
-pub fn Tally.of(baskets: [read Basket]) -> Tally {
+pub fn Tally.of(baskets: [read Basket], keeps_spread: Bool) -> Tally {
   claim result.baskets == baskets
 
   var by_group = Map<Group, Int>(), by_week = Map<(Group, Week), Int>()
@@ -24,7 +27,8 @@ pub fn Tally.of(baskets: [read Basket]) -> Tally {
     by_week.increment((basket.group, basket.week))
   }
 
-  Tally { by_group, by_week, baskets: proof_only(baskets) }
+  spread = if keeps_spread { some(Spread.of(baskets)) } else { none }
+  Tally { by_group, by_week, spread, baskets: proof_only(baskets) }
 }
 
 // The group's baskets outside the `removed` weeks.

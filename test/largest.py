@@ -52,3 +52,11 @@ with Service() as service:
         batch = [receipt(day, day, ["hay"]) for day in days]
         service.call(200, "POST", "/receipts/batch", key, {"receipts": batch})
     assert service.get("/pairings?min_count=5")["total"] == 497_640
+
+    # Chance is added up over 30,000 of those weeks, and gives half a receipt in each.
+    for first in range(0, 30_000, 1_000):
+        days = [date.fromordinal(1 + 7 * week) for week in range(first, first + 1_000)]
+        batch = [receipt(f"walk-{day}", day, ["lead", "collar", longest[-1]]) for day in days]
+        service.call(200, "POST", "/receipts/batch", key, {"receipts": batch})
+    pairings = service.get("/pairings?min_count=5&product=lead")["pairings"]
+    assert [pairing["all_weeks"]["expected"] for pairing in pairings] == [15_000] * 3

@@ -158,11 +158,14 @@ proof fn finding_counts(
   promotional: Set<Week>,
 ) {
   require analysis.is_named(combination)
-  require every week: Week {
-    promotional.has(week)
-      == any code in combination.products { analysis.schedule.promotes(code, week) }
-  }
-
+  require analysis.are_promotional(promotional, combination.products)
+  require is_chance(finding.all.by_chance, analysis.sales, combination.products, group)
+  require is_chance(
+    finding.ordinary.by_chance,
+    ordinary_sales(analysis.sales, analysis.promotions, combination.products),
+    combination.products,
+    group,
+  )
   require is_exact(finding.all, analysis.tree.baskets(), combination.path, group, Set())
   require is_exact(finding.ordinary, analysis.tree.baskets(), combination.path, group, promotional)
 

@@ -1,0 +1,279 @@
+// Lemmas that carry a sum over a report's cells over to the stores and weeks of its receipts.
+part of mining
+
+proof fn largest_is_chance(
+  analysis: Analysis,
+  combination: Combination,
+  sums: [Int],
+  largest: Int,
+  sales: [Sale],
+  group: Group,
+) {
+  require analysis.catalog.names(combination.products, combination.path)
+  require sums.size == combination.path.size
+  require sums.has(largest), every sum in sums { sum <= largest }
+  require every at, product in combination.path {
+    every code in combination.products {
+      if analysis.catalog.product_of(code) == product {
+        sums[at] == sum_of_parts(sales, combination.products, code, group)
+      }
+    }
+  }
+
+  claim is_chance(largest, sales, combination.products, group)
+}
+
+// What the spreads give one split is its sum of parts, in all weeks and in ordinary ones.
+proof fn split_adds_up(
+  analysis: Analysis,
+  combination: Combination,
+  at: Int,
+  code: Text,
+  group: Group,
+  promotional: Set<Week>,
+  sums: ByChance,
+) {
+  require analysis.is_named(combination), 0 <= at < combination.path.size
+  require analysis.catalog.product_of(code) == combination.path[at]
+  require analysis.are_promotional(promotional, combination.products)
+  require sums.adds_up(
+    analysis.cells,
+    promotional,
+    cell => split_part(analysis.tree.baskets(), combination.path, at, group, cell),
+  )
+
+  spec ordinary = ordinary_sales(analysis.sales, analysis.promotions, combination.products)
+  claim sums.all == sum_of_parts(analysis.sales, combination.products, code, group)
+  claim sums.ordinary == sum_of_parts(ordinary, combination.products, code, group)
+
+  Combination { path, products } = combination
+  cells = analysis.cells
+  prove every cell in 0..cells.size {
+    split_part(analysis.tree.baskets(), path, at, group, cell)
+      == part_of(sales_at(analysis.sales, cells, cell), products, code, group)
+  } by {
+    parts_agree(analysis, combination, at, code, group, cell)
+  }
+
+  prove every cell in 0..cells.size {
+    part_of(sales_at(ordinary, cells, cell), products, code, group)
+      == if is_removed(cells, cell, promotional) {
+        0
+      } else {
+        part_of(sales_at(analysis.sales, cells, cell), products, code, group)
+      }
+  } by {
+    ordinary_part(analysis, products, code, group, promotional, cell)
+  }
+
+  prove every sale in analysis.sales { cells.has(sale.shop_week()) }
+  sum_over_cells(analysis.sales, cells, products, code, group)
+  sum_over_cells(ordinary, cells, products, code, group)
+}
+
+spec fn split_part(baskets: [Basket], path: [Product], at: Int, group: Group, cell: Int) -> Int {
+  if not (0 <= at < path.size) { return 0 }
+  chance.part(
+    in_cell(holding(baskets, [path[at]]), group, cell),
+    in_cell(holding(baskets, path[..at] + path[at + 1..]), group, cell),
+    in_cell(holding(baskets, []), group, cell),
+  )
+}
+
+spec fn sales_at(sales: [Sale], cells: Cells, cell: Int) -> [Sale] {
+  entry = cells.entry_list().get(cell) else return []
+  sales_in(sales, entry.key)
+}
+
+proof fn parts_agree(
+  analysis: Analysis,
+  combination: Combination,
+  at: Int,
+  code: Text,
+  group: Group,
+  cell: Int,
+) {
+  require analysis.is_named(combination), 0 <= at < combination.path.size
+  require analysis.catalog.product_of(code) == combination.path[at], 0 <= cell < analysis.cells.size
+
+  claim split_part(analysis.tree.baskets(), combination.path, at, group, cell)
+    == part_of(sales_at(analysis.sales, analysis.cells, cell), combination.products, code, group)
+
+  Combination { path, products } = combination
+  (baskets, sales, cells) = (analysis.tree.baskets(), analysis.sales, analysis.cells)
+  rest = path[..at] + path[at + 1..]
+  rest_is_named(analysis, combination, at, code)
+  cell_agrees(baskets, sales, analysis.catalog, cells, [], [], group, cell)
+  cell_agrees(baskets, sales, analysis.catalog, cells, [code], [path[at]], group, cell)
+  cell_agrees(baskets, sales, analysis.catalog, cells, others(products, code), rest, group, cell)
+}
+
+// What `counts_agree` says of a whole group, said of one cell.
+proof fn cell_agrees(
+  baskets: [Basket],
+  sales: [Sale],
+  catalog: Catalog,
+  cells: Cells,
+  codes: [Text],
+  path: [Product],
+  group: Group,
+  cell: Int,
+) {
+  require are_baskets_of(baskets, sales, catalog), catalog.names(codes, path)
+  require are_placed_like(baskets, sales, cells), 0 <= cell < cells.size
+
+  claim in_cell(holding(baskets, path), group, cell)
+    == receipts_with(sales_at(sales, cells, cell), codes, group)
+  decreases sales.size
+
+  if sales.size > 0 {
+    last = sales.size - 1
+    cell_agrees(baskets[..last], sales[..last], catalog, cells, codes, path, group, cell)
+    prove sales[last].has_all(codes)
+      == every product in path { baskets[last].products.has(product) }
+    prove (baskets[last].cell == cell) == (sales[last].shop_week() == cells.entry_list()[cell].key)
+  }
+}
+
+// A cell is all in promotional weeks, or all in ordinary ones.
+proof fn ordinary_part(
+  analysis: Analysis,
+  codes: [Text],
+  code: Text,
+  group: Group,
+  promotional: Set<Week>,
+  cell: Int,
+) {
+  require analysis.are_promotional(promotional, codes), 0 <= cell < analysis.cells.size
+
+  spec ordinary = ordinary_sales(analysis.sales, analysis.promotions, codes)
+  claim part_of(sales_at(ordinary, analysis.cells, cell), codes, code, group)
+    == if is_removed(analysis.cells, cell, promotional) {
+      0
+    } else {
+      part_of(sales_at(analysis.sales, analysis.cells, cell), codes, code, group)
+    }
+
+  shop_week = analysis.cells.entry_list()[cell].key
+  prove is_removed(analysis.cells, cell, promotional)
+    == is_promotional(analysis.promotions, codes, shop_week.week)
+  ordinary_sales_in(analysis.sales, analysis.promotions, codes, shop_week)
+}
+
+proof fn ordinary_sales_in(
+  sales: [Sale],
+  promotions: [Promotion],
+  codes: [Text],
+  shop_week: ShopWeek,
+) {
+  claim sales_in(ordinary_sales(sales, promotions, codes), shop_week)
+    == if is_promotional(promotions, codes, shop_week.week) {
+      []
+    } else {
+      sales_in(sales, shop_week)
+    }
+}
+
+// A cell that has none of the sales adds nothing.
+proof fn sum_over_cells(sales: [Sale], cells: Cells, codes: [Text], code: Text, group: Group) {
+  require every sale in sales { cells.has(sale.shop_week()) }
+
+  claim sum_of_parts(sales, codes, code, group) == range_list(0, cells.size)
+    .sum(cell => part_of(sales_at(sales, cells, cell), codes, code, group))
+
+  all = cells.entry_list().map(entry => entry.key)
+  prove part_of([], codes, code, group) == 0
+  zeros_add_nothing(
+    all,
+    shop_weeks(sales),
+    shop_week => part_of(sales_in(sales, shop_week), codes, code, group),
+  )
+}
+
+proof fn zeros_add_nothing(all: [ShopWeek], kept: [ShopWeek], term: fn(ShopWeek) -> Int) {
+  require all.all_distinct(key => key), kept.all_distinct(key => key)
+  require every key in kept { all.has(key) }
+  require every key in all { kept.has(key) or term(key) == 0 }
+
+  claim all.sum(term) == kept.sum(term)
+  decreases all.size
+
+  if all.last() is some(last) {
+    if kept.find(last) is some(at) {
+      distinct_without(kept, at, key => key)
+      sum_without(kept, at, term)
+      zeros_add_nothing(all[..all.size - 1], kept.without(at), term)
+    } else {
+      zeros_add_nothing(all[..all.size - 1], kept, term)
+    }
+  }
+}
+
+// Counts are whole numbers, so rounding a part down never takes it below a count that it reached.
+proof fn chance_never_survives(
+  finding: Finding,
+  sales: [Sale],
+  promotions: [Promotion],
+  codes: [Text],
+  group: Group,
+) {
+  require finding.counts(sales, promotions, codes, group)
+
+  spec ordinary = ordinary_sales(sales, promotions, codes)
+  claim if meet_by_chance(ordinary, codes, group) {
+    finding.ordinary.together * chance.billion <= finding.ordinary.by_chance
+  }
+
+  prove every code in codes {
+    if meets_rest_by_chance(ordinary, codes, code, group) {
+      receipts_with(ordinary, codes, group) * chance.billion
+        <= sum_of_parts(ordinary, codes, code, group)
+    }
+  } by {
+    sum_reaches_count(ordinary, codes, code, group)
+  }
+}
+
+proof fn sum_reaches_count(sales: [Sale], codes: [Text], code: Text, group: Group) {
+  require meets_rest_by_chance(sales, codes, code, group)
+
+  claim receipts_with(sales, codes, group) * chance.billion
+    <= sum_of_parts(sales, codes, code, group)
+
+  keys = shop_weeks(sales)
+  count_by_shop_week(sales, keys, codes, group)
+  prove every key in keys {
+    receipts_with(sales_in(sales, key), codes, group) * chance.billion
+      <= part_of(sales_in(sales, key), codes, code, group)
+  } by {
+    part_reaches_count(sales_in(sales, key), codes, code, group)
+  }
+
+  sum_le(
+    keys,
+    key => receipts_with(sales_in(sales, key), codes, group) * chance.billion,
+    key => part_of(sales_in(sales, key), codes, code, group),
+  )
+}
+
+proof fn part_reaches_count(there: [Sale], codes: [Text], code: Text, group: Group) {
+  require receipts_with(there, codes, group) * receipts_with(there, [], group)
+    <= receipts_with(there, [code], group) * receipts_with(there, others(codes, code), group)
+
+  claim receipts_with(there, codes, group) * chance.billion <= part_of(there, codes, code, group)
+
+  prove receipts_with(there, codes, group) <= receipts_with(there, [], group)
+}
+
+proof fn count_by_shop_week(sales: [Sale], keys: [ShopWeek], codes: [Text], group: Group) {
+  require keys.all_distinct(key => key)
+
+  claim keys.sum(key => receipts_with(sales_in(sales, key), codes, group) * chance.billion)
+    == receipts_with(sales.filter(sale => keys.has(sale.shop_week())), codes, group)
+      * chance.billion
+  decreases keys.size
+
+  if keys.size > 0 {
+    count_by_shop_week(sales, keys[..keys.size - 1], codes, group)
+  }
+}

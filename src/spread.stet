@@ -2,24 +2,23 @@
 import ./basket { Basket, Cell, Cells, Group }
 import ./calendar { Week }
 import ./chance { billion }
+import ./counts { Counts }
 
 pub spec fn in_cell(baskets: [Basket], group: Group, cell: Int) -> Int {
   baskets.count(basket => basket.group == group and basket.cell == cell)
 }
 
-type Counts = Map<Cell, Int>
-
 pub type Spread { by_group: Map<Group, Counts>, pub readonly baskets: ProofOnly<List<Basket>> }
   claim every group: Group {
     every cell: Cell {
-      (@by_group.get(group)?.get(cell) else 0) == in_cell(@baskets, group, cell)
+      (@by_group.get(group)?.by_cell.get(cell) else 0) == in_cell(@baskets, group, cell)
     }
   }
 
 pub fn Spread.of(baskets: [read Basket]) -> Spread {
   claim result.baskets == baskets
 
-  var by_group = Map<Group, Counts>()
+  var by_group = Map<Group, Map<Cell, Int>>()
   for at, basket in baskets {
     invariant every group: Group {
       every cell: Cell {
@@ -30,7 +29,19 @@ pub fn Spread.of(baskets: [read Basket]) -> Spread {
     by_group.get_or_insert(basket.group, Map()).increment(basket.cell)
   }
 
-  Spread { by_group, baskets: proof_only(baskets) }
+  var counts = Map<Group, Counts>()
+  for group, by_cell in by_group {
+    invariant every other: Group {
+      every cell: Cell {
+        (counts.get(other)?.by_cell.get(cell) else 0)
+          == if _rest.has(other) { 0 } else { in_cell(baskets, other, cell) }
+      }
+    }
+
+    counts[group] = Counts(by_cell)
+  }
+
+  Spread { by_group: counts, baskets: proof_only(baskets) }
 }
 
 // What chance gives, in billionths of a basket, in all weeks and in ordinary ones.
@@ -77,7 +88,7 @@ pub fn Spread.by_chance(
   others = other.by_group.get(group) else return ByChance {}
 
   // Only a cell that has both adds anything, so it's enough to go through the fewer.
-  if ones.size <= others.size {
+  if ones.by_cell.size <= others.by_cell.size {
     add_parts(ones, others, sizes, cells, removed)
   } else {
     add_parts(others, ones, sizes, cells, removed)
@@ -95,15 +106,16 @@ fn add_parts(
   claim result.adds_up(cells, removed, cell => part_at(ones, others, sizes, cell))
 
   var sums = ByChance {}
-  for cell, one in ones {
+  for cell, one in ones.by_cell {
     invariant sums.adds_up(cells, removed, at => if _rest.has(at) {
       0
     } else {
       part_at(ones, others, sizes, at)
     })
 
-    other = others.get(cell) else continue
-    share = Int(i128(one) * other * billion / sizes[cell])
+    other = others.get(cell)
+    if other == 0 { continue }
+    share = Int(i128(one) * other * billion / sizes.get(cell))
     sums.all += share
     if not removed.has(cells.value_at(cell)) { sums.ordinary += share }
   }
@@ -112,5 +124,9 @@ fn add_parts(
 }
 
 spec fn part_at(ones: Counts, others: Counts, sizes: Counts, cell: Int) -> Int {
-  chance.part(ones.get(cell) else 0, others.get(cell) else 0, sizes.get(cell) else 0)
+  chance.part(
+    ones.by_cell.get(cell) else 0,
+    others.by_cell.get(cell) else 0,
+    sizes.by_cell.get(cell) else 0,
+  )
 }

@@ -86,8 +86,8 @@ verdict is one of these, and a report lists them in this order:
 | Verdict | Meaning |
 |---|---|
 | `survives` | It's frequent and beats chance in ordinary weeks. These belong on one shelf. |
-| `inconclusive` | It beats chance, but too little is left in ordinary weeks to tell why. |
-| `promotion` | It beats chance only with its promotional weeks in. |
+| `inconclusive` | It beats chance, but too little is left in ordinary weeks to tell why. Either it beats chance in those too but isn't frequent, or one of its products is on none of their receipts, as at a launch. |
+| `promotion` | It beats chance only with its promotional weeks in, though each of its products is sold in ordinary ones. |
 | `popularity` | Its products sell well enough to meet about this often anyway. |
 | `rare` | In a comparison: it's frequent in another region, but not in this one. |
 
@@ -129,7 +129,7 @@ server library's word for how its tables work.
   frequent, and in a comparison that means in at least one region.
 - What chance gives is just the sum described above, in all weeks and in ordinary ones. `expected`
   and `lift` come from it, and are rounded as NOTES.md says.
-- Each verdict is the one that its figures call for, by the table above, with the thresholds that
+- Each verdict is the one that its receipts call for, by the table above, with the thresholds that
   were asked for or the default `min_count`.
 - Nothing survives that was only bought in promotional weeks. Nor does a pair whose products meet,
   in each store and ordinary week, no more often than chance gives there, or a triple of which that's

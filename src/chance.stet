@@ -19,8 +19,8 @@ pub spec fn part(product: Int, rest: Int, receipts: Int) -> Int {
 }
 
 // What some receipts say about a combination. `by_chance` is how many of them would have it by
-// chance, in billionths.
-pub data Evidence { receipts: Size, together: Size, by_chance: Int }
+// chance, in billionths. `has_each_product` is false if one of its products is on none of them.
+pub data Evidence { receipts: Size, together: Size, by_chance: Int, has_each_product: Bool }
   where together <= receipts and by_chance >= 0
 
 pub fn Evidence.expected(self) -> Hundredths {
@@ -80,11 +80,11 @@ pub fn judge(all: Evidence, ordinary: Evidence, thresholds: Thresholds) -> Verdi
   claim (result is :popularity)
     == (is_frequent and not beats_chance and not (is_still_frequent and still_beats_chance))
   claim (result is :promotion)
-    == (is_frequent and beats_chance and ordinary.receipts > 0 and not still_beats_chance)
+    == (is_frequent and beats_chance and ordinary.has_each_product and not still_beats_chance)
   claim (result is :inconclusive)
     == (is_frequent
       and beats_chance
-      and (ordinary.receipts == 0 or (still_beats_chance and not is_still_frequent)))
+      and if still_beats_chance { not is_still_frequent } else { not ordinary.has_each_product })
 
   // Nothing survives that was only ever bought in promotional weeks,
   claim if ordinary.together == 0 { result is not :survives }
@@ -102,7 +102,7 @@ pub fn judge(all: Evidence, ordinary: Evidence, thresholds: Thresholds) -> Verdi
     :survives
   } else if not all.beats_chance(min_lift) {
     :popularity
-  } else if ordinary.receipts == 0 or ordinary.beats_chance(min_lift) {
+  } else if not ordinary.has_each_product or ordinary.beats_chance(min_lift) {
     :inconclusive
   } else {
     :promotion

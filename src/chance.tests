@@ -2,7 +2,7 @@ const usual = Thresholds { min_count: 5, min_lift: 1.5 }
 
 fn pair(receipts: Size, together: Size, first: Size, second: Size) -> Evidence {
   by_chance = if receipts == 0 { 0 } else { first * second * billion / receipts }
-  Evidence { receipts, together, by_chance }
+  Evidence { receipts, together, by_chance, has_each_product: first > 0 and second > 0 }
 }
 
 test "a pair is compared with the product of its shares" {
@@ -25,7 +25,9 @@ test "what's left without the promotional weeks decides the verdict" {
   strong = pair(1_000, 50, 100, 100)
   expect judge(strong, pair(800, 20, 40, 40), usual) == :survives
   expect judge(strong, pair(800, 6, 70, 70), usual) == :promotion
-  expect judge(strong, pair(800, 0, 0, 0), usual) == :promotion
+  expect judge(strong, pair(800, 0, 1, 70), usual) == :promotion
+  expect judge(strong, pair(800, 0, 0, 70), usual) == :inconclusive
+  expect judge(strong, pair(800, 0, 0, 0), usual) == :inconclusive
   expect judge(strong, pair(80, 4, 8, 8), usual) == :inconclusive
   expect judge(strong, pair(0, 0, 0, 0), usual) == :inconclusive
 }
@@ -36,6 +38,6 @@ test "a pairing that a promotion drowned out survives" {
 
 test "a pairing that's no better than chance in all weeks is put down to popularity" {
   // That's so even if the few receipts left in ordinary weeks beat chance, or none are left.
-  ordinary = each(pair(80, 4, 8, 8), pair(0, 0, 0, 0), pair(800, 6, 70, 70))
+  ordinary = each(pair(80, 4, 8, 8), pair(0, 0, 0, 0), pair(800, 0, 0, 70), pair(800, 6, 70, 70))
   expect judge(pair(1_000, 50, 500, 100), ordinary, usual) == :popularity
 }

@@ -580,6 +580,48 @@ test "chance gives a triple the largest of its three splits' sums" {
   })
 }
 
+// Chews are on promotion in the first week, and aren't sold in the second.
+fn launch_chews(office: TestClient, register: TestClient) {
+  _ = put_promotion(office, "launch", "2027-01-04", "2027-01-10", "chew")
+  for words in ["chew toy", "hay"] { sell(register, 5, words) }
+  for words in ["toy", "hay"] { sell(register, 5, words, "2027-01-11") }
+}
+
+test "a launch is inconclusive until its product is sold in an ordinary week" {
+  with_server(() => {
+    office = log_in("office")
+    york = open_store(office, "york")
+    launch_chews(office, york)
+    at_launch = "inconclusive: 20 5 2.50 2.00, 10 0 0.00 null"
+    expect finding(office.get("/pairings"), "chew toy") == at_launch
+
+    sell(york, 1, "chew", "2027-01-11")
+    expect finding(office.get("/pairings"), "chew toy")
+      == "promotion: 21 5 2.95 1.69, 11 0 0.45 0.00"
+
+    expect york.post("/returns", return_of("r1", "2027-01-11 chew 0", "chew")).status() == 201
+    expect finding(office.get("/pairings"), "chew toy") == at_launch
+
+    // A sale that the report doesn't count makes no difference.
+    sell(york, 1, "chew", "2027-01-12")
+    expect finding(office.get("/pairings?to=2027-01-11"), "chew toy") == at_launch
+  })
+}
+
+test "each region's own receipts say whether a product was only sold on promotion" {
+  with_server(() => {
+    office = log_in("office")
+    launch_chews(office, open_store(office, "york"))
+    launch_chews(office, open_store(office, "bath", "south"))
+
+    // This store sells no toys, so chance still gives the pair nothing in ordinary weeks.
+    sell(open_store(office, "wells", "south"), 1, "chew", "2027-01-11")
+    reply = office.get("/comparison")
+    expect finding(reply, "chew toy", region: 0) == "inconclusive: 20 5 2.50 2.00, 10 0 0.00 null"
+    expect finding(reply, "chew toy", region: 1) == "promotion: 21 5 2.50 2.00, 11 0 0.00 null"
+  })
+}
+
 test "a report follows returns, families and promotions as they change" {
   with_server(() => {
     office = log_in("office")

@@ -173,6 +173,8 @@ pub spec fn is_exact(
 ) -> Bool {
   evidence.receipts == support(baskets, [], group, removed)
     and evidence.together == support(baskets, path, group, removed)
+    and evidence.has_each_product
+      == every product in path { support(baskets, [product], group, removed) > 0 }
 }
 
 pub spec fn Analysis.is_right(
@@ -318,6 +320,7 @@ fn evidence(
     receipts: count(tree, [], group, removed),
     together: count(tree, path, group, removed),
     by_chance,
+    has_each_product: path.all(product => count(tree, [product], group, removed) > 0),
   }
 }
 
@@ -337,6 +340,7 @@ pub spec fn counts_receipts(
 ) -> Bool {
   evidence.receipts == receipts_with(sales, [], group)
     and evidence.together == receipts_with(sales, codes, group)
+    and evidence.has_each_product == every code in codes { receipts_with(sales, [code], group) > 0 }
 }
 
 // What chance gives a combination is the largest of its splits' sums.

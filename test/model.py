@@ -79,7 +79,8 @@ class Model:
             for day in days
         }
         every = figures(baskets, combination)
-        ordinary = figures([b for b in baskets if b.week not in promotional], combination)
+        left = [basket for basket in baskets if basket.week not in promotional]
+        ordinary = figures(left, combination)
         beats, still_beats = ((shown["lift"] or 0) >= min_lift for shown in (every, ordinary))
         if every["together"] < min_count:
             verdict = "rare"
@@ -89,6 +90,8 @@ class Model:
             verdict = "popularity"
         else:
             verdict = "inconclusive" if still_beats or not ordinary["receipts"] else "promotion"
+        if verdict == "promotion" and any(count(left, [one]) == 0 for one in combination):
+            verdict = "inconclusive"
         return {"verdict": verdict, "all_weeks": every, "ordinary_weeks": ordinary}
 
     def rows(self, groups, *thresholds):

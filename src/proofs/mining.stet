@@ -118,19 +118,14 @@ proof fn exact_counts_receipts(
   Combination { path, products } = combination
   counts_agree(baskets, sales, analysis.catalog, [], [], group)
   counts_agree(baskets, sales, analysis.catalog, products, path, group)
-  prove every at in 0..path.size {
+  prove every product in path {
     every code in products {
-      if analysis.catalog.product_of(code) == path[at] {
-        support(baskets, [path[at]], group, Set()) == receipts_with(sales, [code], group)
-          and support(baskets, path[..at] + path[at + 1..], group, Set())
-            == receipts_with(sales, others(products, code), group)
+      if analysis.catalog.product_of(code) == product {
+        support(baskets, [product], group, Set()) == receipts_with(sales, [code], group)
       }
     }
   } by {
-    rest = path[..at] + path[at + 1..]
-    rest_is_named(analysis, combination, at, code)
-    counts_agree(baskets, sales, analysis.catalog, [code], [path[at]], group)
-    counts_agree(baskets, sales, analysis.catalog, others(products, code), rest, group)
+    counts_agree(baskets, sales, analysis.catalog, [code], [product], group)
   }
 }
 

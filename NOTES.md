@@ -1,7 +1,13 @@
 # Notes
 
 ## Open questions
-None.
+The eight earlier ones are settled. This one is new.
+
+1. **Should a triple survive if chance explains it in each store, but by a different split in each?**
+   Today it can, since it gets the largest of its three sums. Say York has 5 receipts of {a, b, c}
+   and 15 of {a}, and Leeds has 5 of {a, b, c} and 15 of {b}. Each store's report says `popularity`,
+   1.00, but the chain's says `survives`, 1.60. Taking the largest part in each store and week before
+   adding would end that, but would change the 5.25 that the owner gave for their own triple to 6.50.
 
 ## Rules that must always hold
 1. A receipt counts once toward a combination, whatever its quantities and however often it's sent.
@@ -12,7 +18,7 @@ None.
 4. A product is never reported as paired with its own family.
 5. A pairing is never said to survive if a promotion explains it, or its products' popularity. So it
    never survives if its products meet, in each store and ordinary week, no more often than chance
-   gives there.
+   gives there. For a triple, that's by one and the same split throughout (see question 1).
 6. A store manager sees no other store's results, and can't work them out from a count or a refusal.
 7. A receipt or a return that the service has accepted is never lost.
 8. A session that's over ten minutes old can't add a person without its owner's password.
@@ -44,7 +50,8 @@ Reports:
   promotion for at least a day. A promotion that names no products is storewide, and removes its
   weeks for all pairings. Promotions are chain-wide.
 - Chance gives a triple the most that any one of its products would give by landing at random on the
-  receipts that have the other two. So a good pair with the best seller added isn't a good triple.
+  receipts that have the other two, within each store and week. So a good pair with the best seller
+  added isn't a good triple.
 - A verdict has no test of significance, only the two thresholds.
 - A pairing that would get `promotion` is `inconclusive` if one of its products is on none of the
   receipts counted in its ordinary weeks, as at a launch. In a comparison, each region goes by its

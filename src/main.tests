@@ -580,6 +580,22 @@ test "chance gives a triple the largest of its three splits' sums" {
   })
 }
 
+// NOTES.md asks the owner about this.
+test "a triple can survive though a different split explains it in each store" {
+  with_server(() => {
+    office = log_in("office")
+    for (store, best_seller) in [("york", "a"), ("leeds", "b")] {
+      register = open_store(office, store)
+      sell(register, 5, "a b c")
+      sell(register, 15, best_seller)
+      expect finding(office.get("/stores/{store}/pairings"), "a b c")
+        == "popularity: 20 5 5.00 1.00, 20 5 5.00 1.00"
+    }
+
+    expect finding(office.get("/pairings"), "a b c") == "survives: 40 10 6.25 1.60, 40 10 6.25 1.60"
+  })
+}
+
 // Chews are on promotion in the first week, and aren't sold in the second.
 fn launch_chews(office: TestClient, register: TestClient) {
   _ = put_promotion(office, "launch", "2027-01-04", "2027-01-10", "chew")

@@ -200,8 +200,6 @@ proof fn zeros_add_nothing(all: [ShopWeek], kept: [ShopWeek], term: fn(ShopWeek)
 
   if all.last() is some(last) {
     if kept.find(last) is some(at) {
-      distinct_without(kept, at, key => key)
-      sum_without(kept, at, term)
       zeros_add_nothing(all[..all.size - 1], kept.without(at), term)
     } else {
       zeros_add_nothing(all[..all.size - 1], kept, term)
@@ -248,12 +246,6 @@ proof fn sum_reaches_count(sales: [Sale], codes: [Text], code: Text, group: Grou
   } by {
     part_reaches_count(sales_in(sales, key), codes, code, group)
   }
-
-  sum_le(
-    keys,
-    key => receipts_with(sales_in(sales, key), codes, group) * chance.billion,
-    key => part_of(sales_in(sales, key), codes, code, group),
-  )
 }
 
 proof fn part_reaches_count(there: [Sale], codes: [Text], code: Text, group: Group) {
@@ -261,8 +253,6 @@ proof fn part_reaches_count(there: [Sale], codes: [Text], code: Text, group: Gro
     <= receipts_with(there, [code], group) * receipts_with(there, others(codes, code), group)
 
   claim receipts_with(there, codes, group) * chance.billion <= part_of(there, codes, code, group)
-
-  prove receipts_with(there, codes, group) <= receipts_with(there, [], group)
 }
 
 proof fn count_by_shop_week(sales: [Sale], keys: [ShopWeek], codes: [Text], group: Group) {

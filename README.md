@@ -109,8 +109,9 @@ the pairing's promotional weeks.
 | `offset`, `limit` (up to 1,000) | 0, 50 |
 
 A report is mined when it's asked for. With a million receipts from 100 stores (slow/year.py), one
-store's takes about 0.07 s and the chain's about 5 s. Under a run of such reports the server peaks
-at about 1 GB.
+store's takes about 0.05 s, a comparison 3 s and the chain's 5 s, or 11 s with `min_count=20`. Under
+a run of such reports the server peaks at about 1.5 GB. Time and memory grow with the number of
+stores and weeks in which each frequent product and pair is sold.
 
 ## What's proved, and what isn't
 

@@ -92,8 +92,7 @@ fn summary(report: Reply) -> List<Text> {
 }
 
 // What a report says of one pairing, or a comparison says of it in one region. That's its verdict,
-// and its figures in all weeks and in ordinary ones, as in "survives: 10 5 2.50 2.00, 10 5 2.50
-// 2.00".
+// and then `receipts`, `together`, `expected` and `lift`, in all weeks and in ordinary ones.
 fn finding(report: Reply, words: Str, region: Int? = none) -> Text {
   wanted = json.encode(words.words().list())
   listed =

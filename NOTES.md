@@ -1,24 +1,22 @@
 # Notes
 
 ## Open questions
-The eight earlier ones are settled. This one is new.
-
-1. **Should a triple survive if chance explains it in each store, but by a different split in each?**
-   Today it can, since it gets the largest of its three sums. Say York has 5 receipts of {a, b, c}
-   and 15 of {a}, and Leeds has 5 of {a, b, c} and 15 of {b}. Each store's report says `popularity`,
-   1.00, but the chain's says `survives`, 1.60. Taking the largest part in each store and week before
-   adding would end that, but would change the 5.25 that the owner gave for their own triple to 6.50.
+None.
 
 ## Rules that must always hold
-1. A receipt counts once toward a combination, whatever its quantities and however often it's sent.
+Each holds by product and by family. A pairing's *members* are products or, by family, saved
+families and the products that are in none.
+
+1. A receipt counts once toward a combination, whatever its quantities, however many of a family's
+   products it has, and however often it's sent.
 2. A triple never outnumbers a pair inside it.
 3. An item that's fully returned drops out of its original receipt. One that's partly returned
    stays, and nobody returns more than they bought. A receipt's returned units are those of the
-   returns that were saved for it.
+   returns that were saved for it. It has a family while it keeps any product of it.
 4. A product is never reported as paired with its own family.
-5. A pairing is never said to survive if a promotion explains it, or its products' popularity. So it
-   never survives if its products meet, in each store and ordinary week, no more often than chance
-   gives there. For a triple, that's by one and the same split throughout (see question 1).
+5. A pairing is never said to survive if a promotion explains it, or its members' popularity. So it
+   never survives if its members meet, in each store and ordinary week, no more often than chance
+   gives there. For a triple, that's by one and the same split throughout.
 6. A store manager sees no other store's results, and can't work them out from a count or a refusal.
 7. A receipt or a return that the service has accepted is never lost.
 8. A session that's over ten minutes old can't add a person without its owner's password.
@@ -47,25 +45,35 @@ Reports:
   moves to another region takes its receipts along.
 - A product that's in no family is counted, as a family of its own.
 - A pairing's promotional weeks are those, Monday to Sunday, in which any of its own products was on
-  promotion for at least a day. A promotion that names no products is storewide, and removes its
-  weeks for all pairings. Promotions are chain-wide.
-- Chance gives a triple the most that any one of its products would give by landing at random on the
+  promotion for at least a day. By family, that's any product that one of its families lists, sold or
+  not. A promotion that names no products is storewide, and removes its weeks for all pairings.
+  Promotions are chain-wide.
+- Chance gives a triple the most that any one of its members would give by landing at random on the
   receipts that have the other two, within each store and week. So a good pair with the best seller
   added isn't a good triple.
-- A verdict has no test of significance, only the two thresholds.
-- A pairing that would get `promotion` is `inconclusive` if one of its products is on none of the
+- A triple keeps the largest of its three sums, so chance explains it only by one and the same split
+  throughout. It can survive in the chain's report though a different split explains it in each store.
+- A pairing that would survive is `tentative` unless, in its ordinary weeks, (`together` −
+  `expected`)² is at least `min_margin`² × `together`, with `expected` as it's shown. In a
+  comparison, each region goes by its own figures.
+- A pairing that would get `promotion` is `inconclusive` if one of its members is on none of the
   receipts counted in its ordinary weeks, as at a launch. In a comparison, each region goes by its
   own receipts.
 - A pairing can survive though it doesn't beat chance in all weeks, since a promotion can hide it.
 - `lift` is rounded down, and is null where chance gives nothing. `expected` is rounded to nearest.
 - Within a verdict, pairings are ranked by their receipts beyond chance (in ordinary weeks, for
-  those that survive), and then by their codes. A comparison ranks each by its best region.
+  `survives` and `tentative`). Ties go by `families` and then by `products`, code by code, with a list
+  before any longer one that it begins. A comparison ranks each by its best region.
+- A family and a product with the same code are different members.
+- A pairing has to pass every filter given, and no filter changes a figure.
+- A `by` or a `min_margin` that isn't allowed gets 400, with that name in `field`. So does a `family`
+  that isn't saved.
 - A comparison lists what's frequent in at least one region. It applies one `min_count` to each
   region, and the default comes from all of their receipts together. So a pairing can be `rare` for
   a region there, and survive in that region's own report.
 - In a comparison, `verdict` keeps the pairings that have that verdict in any region, and ranks them
   by the best of those regions.
-- A report with over 500,000 frequent products and combinations gets 422 `too_many_combinations`.
+- A report with over 500,000 frequent members and combinations gets 422 `too_many_combinations`.
   Raise `min_count`, or ask for `size=2`.
 - Two reports run at a time, and just one for each person. Others wait for up to a minute, and then
   get 429 `busy`. One whose session has ended by its turn gets 401.

@@ -579,7 +579,6 @@ test "chance gives a triple the largest of its three splits' sums" {
   })
 }
 
-// NOTES.md asks the owner about this.
 test "a triple can survive though a different split explains it in each store" {
   with_server(() => {
     office = log_in("office")

@@ -1,5 +1,6 @@
 // Compares a combination with what chance alone would give, and says what explains it. Decisions
-// are made on whole billionths of a receipt, and not on the hundredths that are shown.
+// are made on whole billionths of a receipt, and only the margin goes by the hundredths that are
+// shown.
 import json { Json }
 
 pub type Hundredths = Decimal(2)
@@ -7,8 +8,9 @@ pub type Hundredths = Decimal(2)
 // A lift of 1 is exactly what chance gives, so the bar has to be above that.
 pub type MinLift = Hundredths where 1 < it <= 1_000
 pub type MinCount = Int where it >= 1
+pub type MinMargin = Int where 0 <= it <= 10
 
-pub data Thresholds { min_count: MinCount, min_lift: MinLift }
+pub data Thresholds { min_count: MinCount, min_lift: MinLift, min_margin: MinMargin }
 
 pub const billion = 1_000_000_000
 
@@ -56,9 +58,23 @@ fn Evidence.beats_chance(self, min_lift: MinLift) -> Bool {
   @lift() is some(lift) and lift >= min_lift
 }
 
+// Luck moves a count by about its square root, and the excess is at least `min_margin` of those.
+pub spec fn Evidence.has_margin(self, min_margin: MinMargin) -> Bool {
+  hundredths = 100 * @together - @expected().units
+  hundredths * hundredths >= 100 * 100 * min_margin * min_margin * @together
+}
+
+fn Evidence.may_be_fluke(self, min_margin: MinMargin) -> Bool {
+  claim result == not @has_margin(min_margin)
+
+  (excess, margin) = (i128(@excess().units), i128(100 * min_margin))
+  excess * excess < margin * margin * @together
+}
+
 // In the order that reports list them.
 pub type Verdict =
   | survives      // It's frequent and beats chance with its promotional weeks removed.
+  | tentative     // It would survive, but by so few receipts that it may be a fluke.
   | inconclusive  // It beats chance, but too little is left without those weeks to tell why.
   | promotion     // It beats chance only with those weeks in.
   | popularity    // Its products sell well enough to meet about this often anyway.
@@ -73,10 +89,14 @@ pub fn judge(all: Evidence, ordinary: Evidence, thresholds: Thresholds) -> Verdi
   spec is_still_frequent = ordinary.together >= thresholds.min_count
   spec beats_chance = all.reaches(thresholds.min_lift)
   spec still_beats_chance = ordinary.reaches(thresholds.min_lift)
+  spec has_margin = ordinary.has_margin(thresholds.min_margin)
 
   // No two of these can both be true, so the evidence allows just one verdict.
   claim (result is :rare) == not is_frequent
-  claim (result is :survives) == (is_frequent and is_still_frequent and still_beats_chance)
+  claim (result is :survives)
+    == (is_frequent and is_still_frequent and still_beats_chance and has_margin)
+  claim (result is :tentative)
+    == (is_frequent and is_still_frequent and still_beats_chance and not has_margin)
   claim (result is :popularity)
     == (is_frequent and not beats_chance and not (is_still_frequent and still_beats_chance))
   claim (result is :promotion)
@@ -86,20 +106,29 @@ pub fn judge(all: Evidence, ordinary: Evidence, thresholds: Thresholds) -> Verdi
       and beats_chance
       and if still_beats_chance { not is_still_frequent } else { not ordinary.has_each_product })
 
-  // Nothing survives that was only ever bought in promotional weeks,
-  claim if ordinary.together == 0 { result is not :survives }
+  // Nothing survives, even tentatively, that was only ever bought in promotional weeks,
+  claim if ordinary.together == 0 { result is not :survives | :tentative }
 
   // or that was bought no more often than chance would give.
-  claim if ordinary.together * billion <= ordinary.by_chance { result is not :survives }
+  claim if ordinary.together * billion <= ordinary.by_chance {
+    result is not :survives | :tentative
+  }
+
+  // A margin of 3 lets nothing survive on under 9 receipts, and one of 0 sets nothing apart.
+  claim if result is :survives {
+    ordinary.together >= thresholds.min_margin * thresholds.min_margin
+  }
+
+  claim if thresholds.min_margin == 0 { result is not :tentative }
 
   // If removing the promotional weeks changed nothing, none is blamed and no doubt is left.
   claim if ordinary == all { result is not :promotion and result is not :inconclusive }
 
-  Thresholds { min_count, min_lift } = thresholds
+  Thresholds { min_count, min_lift, min_margin } = thresholds
   if all.together < min_count {
     :rare
   } else if ordinary.together >= min_count and ordinary.beats_chance(min_lift) {
-    :survives
+    if ordinary.may_be_fluke(min_margin) { :tentative } else { :survives }
   } else if not all.beats_chance(min_lift) {
     :popularity
   } else if not ordinary.has_each_product or ordinary.beats_chance(min_lift) {

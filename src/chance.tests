@@ -1,4 +1,4 @@
-const usual = Thresholds { min_count: 5, min_lift: 1.5 }
+const usual = Thresholds { min_count: 5, min_lift: 1.5, min_margin: 0 }
 
 fn pair(receipts: Size, together: Size, first: Size, second: Size) -> Evidence {
   by_chance = if receipts == 0 { 0 } else { first * second * billion / receipts }
@@ -40,4 +40,20 @@ test "a pairing that's no better than chance in all weeks is put down to popular
   // That's so even if the few receipts left in ordinary weeks beat chance, or none are left.
   ordinary = each(pair(80, 4, 8, 8), pair(0, 0, 0, 0), pair(800, 0, 0, 70), pair(800, 6, 70, 70))
   expect judge(pair(1_000, 50, 500, 100), ordinary, usual) == :popularity
+}
+
+const wary = Thresholds { ..usual, min_margin: 3 }
+
+test "a pairing is tentative unless its ordinary weeks have the margin" {
+  (enough, too_few) = (pair(72, 36, 36, 36), pair(70, 35, 35, 35))
+  expect judge(pair(1_000, 40, 200, 200), enough, wary) == :survives
+  expect judge(pair(1_000, 200, 200, 200), too_few, wary) == :tentative
+  expect judge(too_few, too_few, usual) == :survives
+}
+
+test "the margin goes by `expected` as it's shown" {
+  rounded_down = Evidence { ..pair(72, 36, 36, 36), by_chance: 18_004_999_999 }
+  rounded_up = Evidence { ..rounded_down, by_chance: 18_005_000_000 }
+  expect judge(rounded_down, rounded_down, wary) == :survives
+  expect judge(rounded_up, rounded_up, wary) == :tentative
 }

@@ -776,6 +776,35 @@ test "a comparison judges a pairing in each region, by that region's receipts" {
   })
 }
 
+test "a margin sets a pairing apart as tentative, by each region's own figures" {
+  with_server(() => {
+    office = log_in("office")
+    (york, hull) = (open_store(office, "york"), open_store(office, "hull", "south"))
+    for words in ["f1 b1", "hay"] {
+      sell(york, 36, words)
+      sell(hull, 35, words)
+    }
+
+    (plain, wary) = (office.get("/comparison"), office.get("/comparison?min_margin=3"))
+    for reply in [plain, wary] {
+      expect finding(reply, "b1 f1", region: 0) == "survives: 72 36 18.00 2.00, 72 36 18.00 2.00"
+    }
+
+    expect finding(plain, "b1 f1", region: 1) == "survives: 70 35 17.50 2.00, 70 35 17.50 2.00"
+    expect finding(wary, "b1 f1", region: 1) == "tentative: 70 35 17.50 2.00, 70 35 17.50 2.00"
+    expect wary.body.contains(`"min_lift":1.50,"min_margin":3,`)
+      and not plain.contains("min_margin")
+    expect office.get("/comparison?min_margin=0").body == plain.body
+    expect summary(office.get("/stores/hull/pairings?min_margin=3&verdict=tentative"))
+      == ["b1+f1 35 tentative"]
+    expect summary(office.get("/pairings?min_margin=10")) == ["b1+f1 71 tentative"]
+    for bad in ["11", "-1", "1.5", "some"] {
+      reply = office.get("/pairings?min_margin={bad}")
+      expect reply.status() == 400 and reply.text_at("field") == "min_margin"
+    }
+  })
+}
+
 test "a comparison isn't refused for combinations that are frequent in no region" {
   with_server(() => {
     office = log_in("office")

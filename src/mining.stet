@@ -200,7 +200,7 @@ pub fn Analysis.findings(self, combination: Combination, groups: Size) -> List<F
   }
 
   claim every group, finding in result {
-    if @has_found(combination) and finding.verdict is :survives {
+    if @has_found(combination) and finding.verdict is :survives | :tentative {
       not meet_by_chance(
         ordinary_sales(@sales, @promotions, combination.products),
         combination.products,

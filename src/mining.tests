@@ -3,7 +3,7 @@ import ./receipt { Line, Receipt }
 
 const plain_week = time.Date { year: 2027, month: 1, day: 4 }
 const sale_week = time.Date { year: 2027, month: 1, day: 17 }
-const usual = Thresholds { min_count: 5, min_lift: 1.5 }
+const usual = Thresholds { min_count: 5, min_lift: 1.5, min_margin: 0 }
 
 fn lines(words: Str) -> List<Line> { words.words().map(product => Line { product, quantity: 2 }) }
 

@@ -8,7 +8,7 @@ pub data Filter { size: Int? = none, product: Text? = none, verdict: Verdict? = 
 // Lower comes first. Within a verdict, what counts is the receipts beyond chance, and not the lift,
 // which is highest for flukes among products that hardly sell.
 fn rank(finding: Finding) -> (Int, Hundredths) {
-  evidence = if finding.verdict is :survives { finding.ordinary } else { finding.all }
+  evidence = if finding.verdict is :survives | :tentative { finding.ordinary } else { finding.all }
   (Int(finding.verdict), -evidence.excess())
 }
 

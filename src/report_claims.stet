@@ -46,6 +46,7 @@ spec fn grouped_sales(state: State, regions: [RegionAccess], question: Question)
 spec fn is_asked(thresholds: Thresholds, sales: [Sale], question: Question) -> Bool {
   thresholds.min_lift == question.min_lift
     and thresholds.min_count == (question.min_count else max(5, (sales.size + 9_999) / 10_000))
+    and thresholds.min_margin == (question.min_margin else 0)
 }
 
 // It's a pair or a triple, and no two of its products are the same, or of one family.
@@ -69,7 +70,8 @@ spec fn Figures.show(self, evidence: Evidence) -> Bool {
 }
 
 // The figures come from true counts of the group's receipts, and the verdict from those counts.
-// Whatever those are, nothing survives that chance explains in each store and ordinary week.
+// Whatever those are, nothing survives, even tentatively, that chance explains in each store and
+// ordinary week.
 spec fn Basis.supports(
   self,
   codes: [Text],
@@ -80,7 +82,10 @@ spec fn Basis.supports(
   ordinary_weeks: Figures,
 ) -> Bool {
   ordinary = mining.ordinary_sales(@sales, @promotions, codes)
-  if verdict is :survives and mining.meet_by_chance(ordinary, codes, group) { return false }
+  if verdict is :survives | :tentative and mining.meet_by_chance(ordinary, codes, group) {
+    return false
+  }
+
   any finding: Finding {
     finding.counts(@sales, @promotions, codes, group)
       and verdict == chance.judge(finding.all, finding.ordinary, thresholds)
@@ -118,8 +123,14 @@ spec fn Compared.is_true(
 
 // These two say nothing of `total`, of the order, or of which pairings are left off the page.
 spec fn Report.is_true(self, basis: Basis, question: Question) -> Bool {
-  thresholds = Thresholds { min_count: @min_count, min_lift: @min_lift }
+  thresholds = Thresholds {
+    min_count: @min_count,
+    min_lift: @min_lift,
+    min_margin: @min_margin else 0,
+  }
+
   is_asked(thresholds, basis.sales, question)
+    and @min_margin != 0
     and @receipts == basis.sales.count(sale => sale.group == 0)
     and @pairings.all_distinct(pairing => pairing.products)
     and every pairing in @pairings { pairing.is_true(basis, thresholds) }
@@ -131,8 +142,14 @@ spec fn Comparison.is_true(
   regions: [RegionAccess],
   question: Question,
 ) -> Bool {
-  thresholds = Thresholds { min_count: @min_count, min_lift: @min_lift }
+  thresholds = Thresholds {
+    min_count: @min_count,
+    min_lift: @min_lift,
+    min_margin: @min_margin else 0,
+  }
+
   is_asked(thresholds, basis.sales, question)
+    and @min_margin != 0
     and @regions.size == regions.size
     and (every group, shown in @regions {
       shown.region == regions[group].name

@@ -12,7 +12,7 @@ import ./access { RegionAccess }
 import ./basket { Group }
 import ./calendar { Promotion }
 import ./catalog { are_family, is_in_order }
-import ./chance { Evidence, Hundredths, MinCount, MinLift, Thresholds, Verdict }
+import ./chance { Evidence, Hundredths, MinCount, MinLift, MinMargin, Thresholds, Verdict }
 import ./codes { Code }
 import ./mining { Analysis, Combination, Finding }
 import ./prefix_tree { TooManyCombinations }
@@ -38,6 +38,7 @@ pub data Question is http.Query {
   to: time.Date = time.Date { year: 9999, month: 12, day: 31 },
   min_count: MinCount?,
   min_lift: MinLift = 1.5,
+  min_margin: MinMargin?,
   size: CombinationSize?,
   product: Code?,
   verdict: Verdict?,
@@ -57,6 +58,7 @@ pub data Report is Json {
   receipts: Int,
   min_count: MinCount,
   min_lift: MinLift,
+  min_margin: MinMargin?,
   total: Int,
   pairings: List<Pairing>,
 }
@@ -69,6 +71,7 @@ pub data Comparison is Json {
   regions: List<RegionSize>,
   min_count: MinCount,
   min_lift: MinLift,
+  min_margin: MinMargin?,
   total: Int,
   pairings: List<Compared>,
 }
@@ -80,6 +83,10 @@ fn figures(evidence: Evidence) -> Figures {
     expected: evidence.expected(),
     lift: evidence.lift(),
   }
+}
+
+fn unless_zero(min_margin: MinMargin) -> MinMargin? {
+  if min_margin == 0 { none } else { min_margin }
 }
 
 // The handlers only pass on their inputs, since the proofs begin at the functions that they call.
@@ -185,8 +192,15 @@ fn report(analysis: Analysis, question: Question) -> Report {
 
   (total, page) = select(analysis, 1, question)
   pairings = page.map(combination => to_pairing(analysis, combination))
-  Thresholds { min_count, min_lift } = analysis.thresholds
-  Report { receipts: analysis.receipts(0), min_count, min_lift, total, pairings }
+  Thresholds { min_count, min_lift, min_margin } = analysis.thresholds
+  Report {
+    receipts: analysis.receipts(0),
+    min_count,
+    min_lift,
+    min_margin: unless_zero(min_margin),
+    total,
+    pairings,
+  }
 }
 
 fn to_pairing(analysis: Analysis, combination: Combination) -> Pairing {
@@ -242,8 +256,15 @@ fn comparison(analysis: Analysis, regions: [RegionAccess], question: Question) -
     receipts: analysis.receipts(group),
   })
 
-  Thresholds { min_count, min_lift } = analysis.thresholds
-  Comparison { regions: sizes, min_count, min_lift, total, pairings }
+  Thresholds { min_count, min_lift, min_margin } = analysis.thresholds
+  Comparison {
+    regions: sizes,
+    min_count,
+    min_lift,
+    min_margin: unless_zero(min_margin),
+    total,
+    pairings,
+  }
 }
 
 fn empty_sample(saved: Families, take promotions: List<Promotion>) -> Sample {
@@ -284,7 +305,8 @@ fn analyze(take sample: Sample, question: Question) -> Analysis {
   }
 
   min_count = question.min_count else default_min_count(sample.size())
-  thresholds = Thresholds { min_count, min_lift: question.min_lift }
+  min_margin = question.min_margin else 0
+  thresholds = Thresholds { min_count, min_lift: question.min_lift, min_margin }
   depth = question.size else prefix_tree.largest_combination
   Analysis(sample, thresholds, depth) catch TooManyCombinations(_) {
     fail error.new(

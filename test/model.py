@@ -19,7 +19,7 @@ from support.service import Service
 REGION_OF = {"york": "north", "york2": "north", "bath": "south", "ely": "east"}
 PRODUCTS = ["bag", "ball", "chew", "collar", "hay", "large", "lead", "pump", "small", "tank"]
 DAYS = [date(2026, 12, 19) + timedelta(n) for n in range(45)]
-VERDICTS = ["survives", "inconclusive", "promotion", "popularity", "rare"]
+VERDICTS = ["survives", "tentative", "inconclusive", "promotion", "popularity", "rare"]
 
 Basket = namedtuple("Basket", "store week kept")
 
@@ -54,7 +54,8 @@ def figures(baskets, combination):
 
 
 def rank(finding):
-    shown = finding["ordinary_weeks" if finding["verdict"] == "survives" else "all_weeks"]
+    would_survive = finding["verdict"] in ("survives", "tentative")
+    shown = finding["ordinary_weeks" if would_survive else "all_weeks"]
     return VERDICTS.index(finding["verdict"]), shown["expected"] - shown["together"]
 
 
@@ -71,7 +72,7 @@ class Model:
             if store in stores and first <= day <= last and +units
         ]
 
-    def finding(self, baskets, combination, min_count, min_lift):
+    def finding(self, baskets, combination, min_count, min_lift, min_margin):
         promotional = {
             monday(day)
             for days, products in self.promotions.values()
@@ -85,7 +86,9 @@ class Model:
         if every["together"] < min_count:
             verdict = "rare"
         elif still_beats and ordinary["together"] >= min_count:
-            verdict = "survives"
+            excess = ordinary["together"] - ordinary["expected"]
+            has_margin = excess**2 >= min_margin**2 * ordinary["together"]
+            verdict = "survives" if has_margin else "tentative"
         elif not beats:
             verdict = "popularity"
         else:
@@ -171,10 +174,10 @@ def compare_pages(service, path, rows):
         assert (report["total"], listed) == (total, page), f"{path}&{query}"
 
 
-def compare(service, model, rng, seen):
+def compare(service, model, rng, seen, options="", min_margin=0):
     first, last = rng.choice(DAYS[:12]), rng.choice(DAYS[-20:])
-    thresholds = rng.randint(1, 5), Decimal(rng.choice(["1.01", "1.5", "2"]))
-    query = f"from={first}&to={last}&min_count={thresholds[0]}&min_lift={thresholds[1]}"
+    thresholds = rng.randint(1, 5), Decimal(rng.choice(["1.01", "1.5", "2"])), min_margin
+    query = f"from={first}&to={last}&min_count={thresholds[0]}&min_lift={thresholds[1]}{options}"
     regions = sorted(set(REGION_OF.values()))
     stores_of = {name: [s for s in REGION_OF if REGION_OF[s] == name] for name in regions}
 
@@ -208,5 +211,7 @@ with Service() as service:
         if round_number % 5 == 4:
             service.crash_and_restart()
         compare(service, model, rng, seen)
+        margin, other_rng = round_number % 4, random.Random(round_number)
+        compare(service, model, other_rng, seen, f"&min_margin={margin}", margin)
 
     assert seen == set(itertools.product((2, 3), VERDICTS)), f"only reached {seen}"

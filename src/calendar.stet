@@ -1,6 +1,7 @@
 // Weeks, and the promotions that run in them.
 import time
 import ./codes { Code }
+import ./grouping { Member }
 
 // A week runs from Monday to Sunday. Week 0 is the one that 1970 began in, on a Thursday.
 pub type Week = Int
@@ -24,10 +25,10 @@ pub fn Promotion.runs_in(self, week: Week) -> Bool {
   week_of(@first_day) <= week <= week_of(@last_day)
 }
 
-pub spec fn Promotion.covers(self, product: Text) -> Bool {
+pub spec fn Promotion.covers(self, member: Member) -> Bool {
   match @products {
     none => true
-    some(codes) => any code in codes { code == product }
+    some(codes) => any code in codes { code == member.code }
   }
 }
 
@@ -59,20 +60,20 @@ pub fn Periods.start_of(self, week: Week) -> Week {
   if begun == 0 { Int.min_value() } else { @starts[begun - 1] }
 }
 
-// The promotional weeks of each product.
-pub type Schedule { storewide: Set<Week> = Set(), by_product: Map<Text, Set<Week>> = Map() }
+// The promotional weeks of each member.
+pub type Schedule { storewide: Set<Week> = Set(), by_member: Map<Member, Set<Week>> = Map() }
 
-pub spec fn Schedule.promotes(self, product: Text, week: Week) -> Bool {
-  @storewide.has(week) or (@by_product.get(product) is some(own) and own.has(week))
+pub spec fn Schedule.promotes(self, member: Member, week: Week) -> Bool {
+  @storewide.has(week) or (@by_member.get(member) is some(own) and own.has(week))
 }
 
 // It has only the given `weeks`, so a promotion that runs for centuries costs no more than another.
 pub fn Schedule.new(promotions: [Promotion], weeks: [Week]) -> Schedule {
-  claim every product: Text {
+  claim every member: Member {
     every week: Week {
-      result.promotes(product, week)
+      result.promotes(member, week)
         == (weeks.has(week)
-          and any promotion in promotions { promotion.covers(product) and promotion.runs_in(week) })
+          and any promotion in promotions { promotion.covers(member) and promotion.runs_in(week) })
     }
   }
 
@@ -85,13 +86,13 @@ pub fn Schedule.new(promotions: [Promotion], weeks: [Week]) -> Schedule {
 }
 
 fn Schedule.add(edit self, products: List<Code>?, weeks: Set<Week>) {
-  claim every product: Text {
+  claim every member: Member {
     every week: Week {
-      @promotes(product, week)
-        == ((old self).promotes(product, week)
+      @promotes(member, week)
+        == ((old self).promotes(member, week)
           or (weeks.has(week) and match products {
             none => true
-            some(codes) => any code in codes { code == product }
+            some(codes) => any code in codes { code == member.code }
           }))
     }
   }
@@ -99,33 +100,33 @@ fn Schedule.add(edit self, products: List<Code>?, weeks: Set<Week>) {
   if weeks.is_empty() { return }
   codes = products else return @storewide.add_all(weeks)
   for at, code in codes {
-    invariant every product: Text {
+    invariant every member: Member {
       every week: Week {
-        @promotes(product, week)
-          == ((old self).promotes(product, week)
-            or (weeks.has(week) and any i in 0..at { codes[i] == product }))
+        @promotes(member, week)
+          == ((old self).promotes(member, week)
+            or (weeks.has(week) and any i in 0..at { codes[i] == member.code }))
       }
     }
 
-    @by_product.get_or_insert(code, Set()).add_all(weeks)
+    @by_member.get_or_insert(Member.product(code), Set()).add_all(weeks)
   }
 }
 
-// The weeks in which any of these products was on promotion.
-pub fn Schedule.promotional_weeks(self, products: [Text]) -> Set<Week> {
-  claim if products.size > 0 {
+// The weeks in which any of these members was on promotion.
+pub fn Schedule.promotional_weeks(self, members: [Member]) -> Set<Week> {
+  claim if members.size > 0 {
     every week: Week {
-      result.has(week) == any product in products { @promotes(product, week) }
+      result.has(week) == any member in members { @promotes(member, week) }
     }
   }
 
   var weeks = copy @storewide
-  for at, product in products {
+  for at, member in members {
     invariant every week: Week {
-      weeks.has(week) == (@storewide.has(week) or any i in 0..at { @promotes(products[i], week) })
+      weeks.has(week) == (@storewide.has(week) or any i in 0..at { @promotes(members[i], week) })
     }
 
-    if @by_product.get(product) is some(own) { weeks.add_all(own) }
+    if @by_member.get(member) is some(own) { weeks.add_all(own) }
   }
 
   weeks

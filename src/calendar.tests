@@ -1,5 +1,7 @@
 fn date(text: Str) -> time.Date { time.Date.read(text) else panic("that's a date") }
 
+fn products(words: Str) -> List<Member> { words.words().map(code => Member.product(code)) }
+
 test "a new week begins on each Monday, and on no other day" (day: time.Date) {
   next = day.plus_days(1) else return
   expect week_of(next) == week_of(day) + if next.weekday() == 1 { 1 } else { 0 }
@@ -25,7 +27,7 @@ test "a combination loses the weeks of its own products' promotions, and of stor
 
   week = week_of(date("2027-01-04"))
   schedule = Schedule(promotions, [week + 1, week, week - 1, week - 2])
-  expect schedule.promotional_weeks(["lead", "collar"]) == Set.of([week - 2])
-  expect schedule.promotional_weeks(["lead", "hay"]) == Set.of([week - 2, week])
-  expect schedule.promotional_weeks(["bowl", "hay"]) == Set.of([week - 2, week, week + 1])
+  expect schedule.promotional_weeks(products("lead collar")) == Set.of([week - 2])
+  expect schedule.promotional_weeks(products("lead hay")) == Set.of([week - 2, week])
+  expect schedule.promotional_weeks(products("bowl hay")) == Set.of([week - 2, week, week + 1])
 }

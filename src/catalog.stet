@@ -1,11 +1,12 @@
-// Numbers the products of one report, so that mining compares numbers and not codes.
+// Numbers the members of one report, so that mining compares numbers and not codes.
 import ./basket { Product }
 import ./codes { Code }
+import ./grouping { Member }
 
 // Some family lists both products. Each list has the products of one family.
-pub spec fn are_family(families: [List<Code>], first: Text, second: Text) -> Bool {
+pub spec fn are_family(families: [List<Code>], first: Member, second: Member) -> Bool {
   any family in 0..families.size {
-    is_listed(families, family, first) and is_listed(families, family, second)
+    is_listed(families, family, first.code) and is_listed(families, family, second.code)
   }
 }
 
@@ -17,18 +18,18 @@ pub type Catalog {
   pub readonly families: ProofOnly<List<List<Code>>>,
   family_of: Map<Text, Size>,
   family_count: Size,
-  products: Map<Text, Product> = Map(),
+  products: Map<Member, Product> = Map(),
 }
   claim @family_count == @families.size
   claim every code, family in @family_of { is_listed(@families, family, code) }
   claim every family, codes in @families {
     every code in codes { @family_of.get(code) == family }
   }
-  // A product's number is its position, and one that isn't in any family has one of its own.
-  claim every code, product in @products {
+  // A member's number is its position, and one that isn't in any family has one of its own.
+  claim every member, product in @products {
     @products.entry_list().get(product.number) is some(entry)
-      and entry.key == code
-      and product.family == (@family_of.get(code) else (@family_count + product.number))
+      and entry.key == member
+      and product.family == (@family_of.get(member.code) else (@family_count + product.number))
   }
 
 pub fn Catalog.new(families: [List<Code>]) -> Catalog {
@@ -46,52 +47,54 @@ pub fn Catalog.new(families: [List<Code>]) -> Catalog {
   Catalog { families: proof_only(families), family_of, family_count: families.size }
 }
 
-pub spec fn Catalog.product_of(self, code: Text) -> Product? { @products.get(code) }
+pub spec fn Catalog.product_of(self, member: Member) -> Product? { @products.get(member) }
 
-// A code that it hasn't seen gets a new number.
-fn Catalog.product(edit self, code: Str) -> Product {
-  claim @product_of(code) == result and @families == old @families
-  claim if (old self).product_of(code) is some(known) { result == known }
-  claim every other: Text {
-    other == code or @product_of(other) == (old self).product_of(other)
+// A member that it hasn't seen gets a new number.
+fn Catalog.product(edit self, member: Member) -> Product {
+  claim @product_of(member) == result and @families == old @families
+  claim if (old self).product_of(member) is some(known) { result == known }
+  claim every other: Member {
+    other == member or @product_of(other) == (old self).product_of(other)
   }
 
-  if @products.get(code) is some(known) { return known }
+  if @products.get(member) is some(known) { return known }
   number = @products.size
-  product = Product { family: @family_of.get(code) else (@family_count + number), number }
-  @products[code] = product
+  product = Product { family: @family_of.get(member.code) else (@family_count + number), number }
+  @products[member] = product
   product
 }
 
-pub fn Catalog.products_for(edit self, codes: [Text]) -> List<Product> {
-  claim result.size == codes.size and @families == old @families
-  claim every at, code in codes { @product_of(code) == result[at] }
-  claim every code: Text {
-    if (old self).product_of(code) is some(known) { @product_of(code) == known }
+pub fn Catalog.products_for(edit self, members: [Member]) -> List<Product> {
+  claim result.size == members.size and @families == old @families
+  claim every at, member in members { @product_of(member) == result[at] }
+  claim every member: Member {
+    if (old self).product_of(member) is some(known) { @product_of(member) == known }
   }
 
-  codes.map(code => @product(code))
+  members.map(member => @product(member))
 }
 
-// The codes and the products stand for each other, in any order.
-pub spec fn Catalog.names(self, codes: [Text], products: [Product]) -> Bool {
-  (every code in codes { @product_of(code) is some(product) and products.has(product) })
+// The members and the products stand for each other, in any order.
+pub spec fn Catalog.names(self, members: [Member], products: [Product]) -> Bool {
+  (every member in members {
+    @product_of(member) is some(product) and products.has(product)
+  })
     and every product in products {
-      any code in codes { @product_of(code) == product }
+      any member in members { @product_of(member) == product }
     }
 }
 
-// Each code comes after the one before, so none is repeated.
-pub spec fn is_in_order(codes: [Text]) -> Bool { codes.strictly_sorted((a, b) => a < b) }
+// Each member comes after the one before, so none is repeated.
+pub spec fn is_in_order(members: [Member]) -> Bool { members.strictly_sorted((a, b) => a < b) }
 
-pub fn Catalog.sorted_codes(self, products: [Product]) -> List<Text> {
+pub fn Catalog.sorted_members(self, products: [Product]) -> List<Member> {
   claim result.size == products.size and @names(result, products)
   claim if products.all_distinct(product => product) { is_in_order(result) }
 
-  products.map(product => copy @code(product)).sorted()
+  products.map(product => copy @member(product)).sorted()
 }
 
-pub fn Catalog.code(self, product: Product) -> Str {
+pub fn Catalog.member(self, product: Product) -> read Member {
   require @products.value_at(product.number) == product
 
   claim @product_of(result) == product
@@ -99,8 +102,8 @@ pub fn Catalog.code(self, product: Product) -> Str {
   @products.key_at(product.number)
 }
 
-// Two codes never share a number, and they share a family's number just if a family lists both.
-pub proof fn tells_apart(catalog: Catalog, first: Text, second: Text) {
+// Two members never share a number, and they share a family's number just if a family lists both.
+pub proof fn tells_apart(catalog: Catalog, first: Member, second: Member) {
   require first != second
 
   claim if catalog.product_of(first) is some(one) and catalog.product_of(second) is some(other) {

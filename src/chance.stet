@@ -21,8 +21,8 @@ pub spec fn part(product: Int, rest: Int, receipts: Int) -> Int {
 }
 
 // What some receipts say about a combination. `by_chance` is how many of them would have it by
-// chance, in billionths. `has_each_product` is false if one of its products is on none of them.
-pub data Evidence { receipts: Size, together: Size, by_chance: Int, has_each_product: Bool }
+// chance, in billionths. `has_each_member` is false if one of its members is on none of them.
+pub data Evidence { receipts: Size, together: Size, by_chance: Int, has_each_member: Bool }
   where together <= receipts and by_chance >= 0
 
 pub fn Evidence.expected(self) -> Hundredths {
@@ -77,7 +77,7 @@ pub type Verdict =
   | tentative     // It would survive, but by so few receipts that it may be a fluke.
   | inconclusive  // It beats chance, but too little is left without those weeks to tell why.
   | promotion     // It beats chance only with those weeks in.
-  | popularity    // Its products sell well enough to meet about this often anyway.
+  | popularity    // Its members sell well enough to meet about this often anyway.
   | rare          // It isn't frequent here, though it may be in another region.
 
 pub Verdict is Json
@@ -100,11 +100,11 @@ pub fn judge(all: Evidence, ordinary: Evidence, thresholds: Thresholds) -> Verdi
   claim (result is :popularity)
     == (is_frequent and not beats_chance and not (is_still_frequent and still_beats_chance))
   claim (result is :promotion)
-    == (is_frequent and beats_chance and ordinary.has_each_product and not still_beats_chance)
+    == (is_frequent and beats_chance and ordinary.has_each_member and not still_beats_chance)
   claim (result is :inconclusive)
     == (is_frequent
       and beats_chance
-      and if still_beats_chance { not is_still_frequent } else { not ordinary.has_each_product })
+      and if still_beats_chance { not is_still_frequent } else { not ordinary.has_each_member })
 
   // Nothing survives, even tentatively, that was only ever bought in promotional weeks,
   claim if ordinary.together == 0 { result is not :survives | :tentative }
@@ -131,7 +131,7 @@ pub fn judge(all: Evidence, ordinary: Evidence, thresholds: Thresholds) -> Verdi
     if ordinary.may_be_fluke(min_margin) { :tentative } else { :survives }
   } else if not all.beats_chance(min_lift) {
     :popularity
-  } else if not ordinary.has_each_product or ordinary.beats_chance(min_lift) {
+  } else if not ordinary.has_each_member or ordinary.beats_chance(min_lift) {
     :inconclusive
   } else {
     :promotion

@@ -2,7 +2,7 @@ const usual = Thresholds { min_count: 5, min_lift: 1.5, min_margin: 0 }
 
 fn pair(receipts: Size, together: Size, first: Size, second: Size) -> Evidence {
   by_chance = if receipts == 0 { 0 } else { first * second * billion / receipts }
-  Evidence { receipts, together, by_chance, has_each_product: first > 0 and second > 0 }
+  Evidence { receipts, together, by_chance, has_each_member: first > 0 and second > 0 }
 }
 
 test "a pair is compared with the product of its shares" {

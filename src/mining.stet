@@ -6,6 +6,7 @@ import ./calendar { Promotion, Schedule, Week }
 import ./catalog { Catalog, are_family, is_in_order }
 import ./chance { Evidence, Thresholds, Verdict }
 import ./codes { Code }
+import ./grouping { Member }
 import ./prefix_tree { Tree, has_rising_families }
 import ./sample {
   Sale, Sample, are_baskets_of, are_dated_like, is_basket_of, receipts_with, sales_in,
@@ -26,16 +27,16 @@ pub type Analysis {
   pub readonly promotions: ProofOnly<List<Promotion>>,
 }
   claim every basket in @tree.baskets() {
-    every product: Text {
-      @schedule.promotes(product, basket.week) == any promotion in @promotions {
-        promotion.covers(product) and promotion.runs_in(basket.week)
+    every member: Member {
+      @schedule.promotes(member, basket.week) == any promotion in @promotions {
+        promotion.covers(member) and promotion.runs_in(basket.week)
       }
     }
   }
   claim every shop_week, week in @cells {
-    every product: Text {
-      @schedule.promotes(product, week) == any promotion in @promotions {
-        promotion.covers(product) and promotion.runs_in(shop_week.week)
+    every member: Member {
+      @schedule.promotes(member, week) == any promotion in @promotions {
+        promotion.covers(member) and promotion.runs_in(shop_week.week)
       }
     }
   }
@@ -48,7 +49,7 @@ pub spec fn Analysis.families(self) -> [List<Code>] { @catalog.families }
 
 pub spec fn Analysis.depth(self) -> Int { @tree.bounds.depth }
 
-// Looks for combinations of up to `depth` products.
+// Looks for combinations of up to `depth` members.
 pub fn Analysis.new(take sample: Sample, thresholds: Thresholds, depth: Int) -> Analysis {
   claim if succeeds {
     result.tree.baskets() == (old sample).baskets
@@ -78,17 +79,19 @@ pub fn Analysis.receipts(self, group: Group) -> Size {
   count(@tree, [], group, Set())
 }
 
-// A pair or a triple, with its product codes in order.
-pub type Combination { path: List<Product>, pub readonly products: List<Text> }
+// A pair or a triple, with its members in order.
+pub type Combination { path: List<Product>, pub readonly members: List<Member> }
 
 // What a report is meant to find, in terms of the receipts and the families alone.
-pub spec fn Analysis.should_list(self, codes: [Text]) -> Bool {
-  2 <= codes.size <= @depth()
-    and is_in_order(codes)
-    and (every i in 0..codes.size {
-      every j in 0..i { not are_family(@families(), codes[j], codes[i]) }
+pub spec fn Analysis.should_list(self, members: [Member]) -> Bool {
+  2 <= members.size <= @depth()
+    and is_in_order(members)
+    and (every i in 0..members.size {
+      every j in 0..i { not are_family(@families(), members[j], members[i]) }
     })
-    and any group: Group { receipts_with(@sales, codes, group) >= @thresholds.min_count }
+    and any group: Group {
+      receipts_with(@sales, members, group) >= @thresholds.min_count
+    }
 }
 
 // Those that are frequent in at least one group.
@@ -99,16 +102,16 @@ pub fn Analysis.combinations(self) -> List<Combination> {
   }
 
   claim every combination in result { @has_found(combination) }
-  claim every codes: List<Text> {
-    (any combination in result { combination.products == codes }) == @should_list(codes)
+  claim every members: List<Member> {
+    (any combination in result { combination.members == members }) == @should_list(members)
   } by {
-    if result.first_where(combination => combination.products == codes) is some(combination) {
+    if result.first_where(combination => combination.members == members) is some(combination) {
       found_is_wanted(self, combination)
     }
 
-    if @should_list(codes) {
-      wanted_is_found(self, codes)
-      spec wanted = Combination { path: path_of(@catalog, codes), products: codes }
+    if @should_list(members) {
+      wanted_is_found(self, members)
+      spec wanted = Combination { path: path_of(@catalog, members), members }
       if result.first_where(combination => combination.path == wanted.path) is some(combination) {
         has_one_name(self, combination, wanted)
       }
@@ -116,21 +119,21 @@ pub fn Analysis.combinations(self) -> List<Combination> {
   }
 
   // None is listed twice. That goes for another order too, since `is_named` allows just one.
-  claim result.all_distinct(combination => combination.products)
+  claim result.all_distinct(combination => combination.members)
 
   // No product is paired with its own family.
   claim every combination in result {
-    every first in combination.products {
-      every second in combination.products {
+    every first in combination.members {
+      every second in combination.members {
         first == second or not are_family(@families(), first, second)
       }
     }
   }
 
   paths = @tree.paths().filter(path => path.size >= 2)
-  found = paths.map(path => Combination { path, products: @catalog.sorted_codes(path) })
+  found = paths.map(path => Combination { path, members: @catalog.sorted_members(path) })
   prove every i in 0..found.size {
-    every j in 0..i { found[i].products != found[j].products }
+    every j in 0..i { found[i].members != found[j].members }
   } by {
     has_one_name(self, found[i], found[j])
   }
@@ -142,13 +145,13 @@ pub spec fn Analysis.has_found(self, combination: Combination) -> Bool {
   combination.path.size >= 2 and @tree.should_have(combination.path) and @is_named(combination)
 }
 
-// The combination's codes are those of its path, in order.
+// The combination's members are those of its path, in order.
 spec fn Analysis.is_named(self, combination: Combination) -> Bool {
-  Combination { path, products } = combination
+  Combination { path, members } = combination
   has_rising_families(path, -1)
-    and is_in_order(products)
-    and products.size == path.size
-    and @catalog.names(products, path)
+    and is_in_order(members)
+    and members.size == path.size
+    and @catalog.names(members, path)
 }
 
 pub data Finding { verdict: Verdict, all: Evidence, ordinary: Evidence }
@@ -173,7 +176,7 @@ pub spec fn is_exact(
 ) -> Bool {
   evidence.receipts == support(baskets, [], group, removed)
     and evidence.together == support(baskets, path, group, removed)
-    and evidence.has_each_product
+    and evidence.has_each_member
       == every product in path { support(baskets, [product], group, removed) > 0 }
 }
 
@@ -183,7 +186,7 @@ pub spec fn Analysis.is_right(
   combination: Combination,
   group: Group,
 ) -> Bool {
-  promotional = @schedule.promotional_weeks(combination.products)
+  promotional = @schedule.promotional_weeks(combination.members)
   is_exact(finding.all, @tree.baskets(), combination.path, group, Set())
     and is_exact(finding.ordinary, @tree.baskets(), combination.path, group, promotional)
     and finding.verdict == chance.judge(finding.all, finding.ordinary, @thresholds)
@@ -195,23 +198,23 @@ pub fn Analysis.findings(self, combination: Combination, groups: Size) -> List<F
   claim every group, finding in result { @is_right(finding, combination, group) }
   claim if @has_found(combination) {
     every group, finding in result {
-      finding.counts(@sales, @promotions, combination.products, group)
+      finding.counts(@sales, @promotions, combination.members, group)
     }
   }
 
   claim every group, finding in result {
     if @has_found(combination) and finding.verdict is :survives | :tentative {
       not meet_by_chance(
-        ordinary_sales(@sales, @promotions, combination.products),
-        combination.products,
+        ordinary_sales(@sales, @promotions, combination.members),
+        combination.members,
         group,
       )
     }
   } by {
-    chance_never_survives(finding, @sales, @promotions, combination.products, group)
+    chance_never_survives(finding, @sales, @promotions, combination.members, group)
   }
 
-  promotional = @schedule.promotional_weeks(combination.products)
+  promotional = @schedule.promotional_weeks(combination.members)
   List.filled_by(groups, group => {
     by_chance = @by_chance(combination, group, promotional)
     all = evidence(@tree, combination.path, group, Set(), by_chance.all)
@@ -227,7 +230,7 @@ pub fn Analysis.findings(self, combination: Combination, groups: Size) -> List<F
   })
 }
 
-// A combination has to beat chance however it's split into one product and the rest, so this is the
+// A combination has to beat chance however it's split into one member and the rest, so this is the
 // most that any split gives.
 fn Analysis.by_chance(
   self,
@@ -235,10 +238,10 @@ fn Analysis.by_chance(
   group: Group,
   promotional: Set<Week>,
 ) -> ByChance {
-  spec sales_left = ordinary_sales(@sales, @promotions, combination.products)
-  claim if @is_named(combination) and @are_promotional(promotional, combination.products) {
-    is_chance(result.all, @sales, combination.products, group)
-      and is_chance(result.ordinary, sales_left, combination.products, group)
+  spec sales_left = ordinary_sales(@sales, @promotions, combination.members)
+  claim if @is_named(combination) and @are_promotional(promotional, combination.members) {
+    is_chance(result.all, @sales, combination.members, group)
+      and is_chance(result.ordinary, sales_left, combination.members, group)
   }
 
   path = combination.path
@@ -250,7 +253,7 @@ fn Analysis.by_chance(
   }
 
   proof {
-    if @is_named(combination) and @are_promotional(promotional, combination.products) {
+    if @is_named(combination) and @are_promotional(promotional, combination.members) {
       largest_is_chance(self, combination, all, largest.all, @sales, group)
       largest_is_chance(self, combination, ordinary, largest.ordinary, sales_left, group)
     }
@@ -268,16 +271,16 @@ fn Analysis.split_by_chance(
 ) -> ByChance {
   require 0 <= at < combination.path.size
 
-  spec sales_left = ordinary_sales(@sales, @promotions, combination.products)
-  claim every code in combination.products {
+  spec sales_left = ordinary_sales(@sales, @promotions, combination.members)
+  claim every member in combination.members {
     if @is_named(combination)
-        and @are_promotional(promotional, combination.products)
-        and @catalog.product_of(code) == combination.path[at] {
-      result.all == sum_of_parts(@sales, combination.products, code, group)
-        and result.ordinary == sum_of_parts(sales_left, combination.products, code, group)
+        and @are_promotional(promotional, combination.members)
+        and @catalog.product_of(member) == combination.path[at] {
+      result.all == sum_of_parts(@sales, combination.members, member, group)
+        and result.ordinary == sum_of_parts(sales_left, combination.members, member, group)
     }
   } by {
-    split_adds_up(self, combination, at, code, group, promotional, result)
+    split_adds_up(self, combination, at, member, group, promotional, result)
   }
 
   path = combination.path
@@ -292,9 +295,9 @@ fn Analysis.split_by_chance(
   sums
 }
 
-spec fn Analysis.are_promotional(self, weeks: Set<Week>, codes: [Text]) -> Bool {
+spec fn Analysis.are_promotional(self, weeks: Set<Week>, members: [Member]) -> Bool {
   every week: Week {
-    weeks.has(week) == any code in codes { @schedule.promotes(code, week) }
+    weeks.has(week) == any member in members { @schedule.promotes(member, week) }
   }
 }
 
@@ -320,7 +323,7 @@ fn evidence(
     receipts: count(tree, [], group, removed),
     together: count(tree, path, group, removed),
     by_chance,
-    has_each_product: path.all(product => count(tree, [product], group, removed) > 0),
+    has_each_member: path.all(product => count(tree, [product], group, removed) > 0),
   }
 }
 
@@ -331,37 +334,38 @@ fn count(tree: Tree, path: [Product], group: Group, removed: Set<Week>) -> Size 
   tally.count(group, removed)
 }
 
-// What `is_exact` says of baskets, said of the receipts and their product codes.
+// What `is_exact` says of baskets, said of the receipts and their members.
 pub spec fn counts_receipts(
   evidence: Evidence,
   sales: [Sale],
-  codes: [Text],
+  members: [Member],
   group: Group,
 ) -> Bool {
   evidence.receipts == receipts_with(sales, [], group)
-    and evidence.together == receipts_with(sales, codes, group)
-    and evidence.has_each_product == every code in codes { receipts_with(sales, [code], group) > 0 }
+    and evidence.together == receipts_with(sales, members, group)
+    and evidence.has_each_member
+      == every member in members { receipts_with(sales, [member], group) > 0 }
 }
 
 // What chance gives a combination is the largest of its splits' sums.
-pub spec fn is_chance(billionths: Int, sales: [Sale], codes: [Text], group: Group) -> Bool {
-  (any code in codes { billionths == sum_of_parts(sales, codes, code, group) })
-    and every code in codes { sum_of_parts(sales, codes, code, group) <= billionths }
+pub spec fn is_chance(billionths: Int, sales: [Sale], members: [Member], group: Group) -> Bool {
+  (any member in members { billionths == sum_of_parts(sales, members, member, group) })
+    and every member in members { sum_of_parts(sales, members, member, group) <= billionths }
 }
 
-// The sum for the split into `code` and the rest, which has one part for each store and week.
-spec fn sum_of_parts(sales: [Sale], codes: [Text], code: Text, group: Group) -> Int {
+// The sum for the split into `member` and the rest, which has one part for each store and week.
+spec fn sum_of_parts(sales: [Sale], members: [Member], member: Member, group: Group) -> Int {
   opaque
 
-  shop_weeks(sales).sum(shop_week => part_of(sales_in(sales, shop_week), codes, code, group))
+  shop_weeks(sales).sum(shop_week => part_of(sales_in(sales, shop_week), members, member, group))
 }
 
-spec fn part_of(there: [Sale], codes: [Text], code: Text, group: Group) -> Int {
+spec fn part_of(there: [Sale], members: [Member], member: Member, group: Group) -> Int {
   opaque
 
   chance.part(
-    receipts_with(there, [code], group),
-    receipts_with(there, others(codes, code), group),
+    receipts_with(there, [member], group),
+    receipts_with(there, others(members, member), group),
     receipts_with(there, [], group),
   )
 }
@@ -378,50 +382,58 @@ spec fn shop_weeks(sales: [Sale]) -> [ShopWeek] {
   if earlier.has(last.shop_week()) { earlier } else { earlier + [last.shop_week()] }
 }
 
-spec fn others(codes: [Text], code: Text) -> [Text] { codes.filter(other => other != code) }
+spec fn others(members: [Member], member: Member) -> [Member] {
+  members.filter(other => other != member)
+}
 
-// In no store and week does one of the products meet the rest more often than chance gives there.
-pub spec fn meet_by_chance(sales: [Sale], codes: [Text], group: Group) -> Bool {
+// In no store and week does one of the members meet the rest more often than chance gives there.
+pub spec fn meet_by_chance(sales: [Sale], members: [Member], group: Group) -> Bool {
   opaque
 
-  any code in codes { meets_rest_by_chance(sales, codes, code, group) }
+  any member in members { meets_rest_by_chance(sales, members, member, group) }
 }
 
-spec fn meets_rest_by_chance(sales: [Sale], codes: [Text], code: Text, group: Group) -> Bool {
+spec fn meets_rest_by_chance(
+  sales: [Sale],
+  members: [Member],
+  member: Member,
+  group: Group,
+) -> Bool {
   every shop_week: ShopWeek {
     there = sales_in(sales, shop_week)
-    receipts_with(there, codes, group) * receipts_with(there, [], group)
-      <= receipts_with(there, [code], group) * receipts_with(there, others(codes, code), group)
+    receipts_with(there, members, group) * receipts_with(there, [], group)
+      <= receipts_with(there, [member], group)
+        * receipts_with(there, others(members, member), group)
   }
 }
 
-// The sales that are left once the weeks in which any of these products was promoted are removed.
-pub spec fn ordinary_sales(sales: [Sale], promotions: [Promotion], codes: [Text]) -> [Sale] {
-  sales.filter(sale => not is_promotional(promotions, codes, calendar.week_of(sale.receipt.day)))
+// The sales that are left once the weeks in which any of these members was promoted are removed.
+pub spec fn ordinary_sales(sales: [Sale], promotions: [Promotion], members: [Member]) -> [Sale] {
+  sales.filter(sale => not is_promotional(promotions, members, calendar.week_of(sale.receipt.day)))
 }
 
-spec fn is_promotional(promotions: [Promotion], codes: [Text], week: Week) -> Bool {
-  any code in codes {
-    any promotion in promotions { promotion.covers(code) and promotion.runs_in(week) }
+spec fn is_promotional(promotions: [Promotion], members: [Member], week: Week) -> Bool {
+  any member in members {
+    any promotion in promotions { promotion.covers(member) and promotion.runs_in(week) }
   }
 }
 
-// Each of its counts is a count of receipts that still have those products, and chance is worked
+// Each of its counts is a count of receipts that still have those members, and chance is worked
 // out from the same receipts.
 pub spec fn Finding.counts(
   self,
   sales: [Sale],
   promotions: [Promotion],
-  codes: [Text],
+  members: [Member],
   group: Group,
 ) -> Bool {
   opaque
 
-  ordinary = ordinary_sales(sales, promotions, codes)
-  counts_receipts(@all, sales, codes, group)
-    and is_chance(@all.by_chance, sales, codes, group)
-    and counts_receipts(@ordinary, ordinary, codes, group)
-    and is_chance(@ordinary.by_chance, ordinary, codes, group)
+  ordinary = ordinary_sales(sales, promotions, members)
+  counts_receipts(@all, sales, members, group)
+    and is_chance(@all.by_chance, sales, members, group)
+    and counts_receipts(@ordinary, ordinary, members, group)
+    and is_chance(@ordinary.by_chance, ordinary, members, group)
 }
 
 // A triple never outnumbers a pair inside it, with or without the promotional weeks.
@@ -434,15 +446,15 @@ pub proof fn triple_never_outnumbers_pair(
   of_triple: Finding,
 ) {
   require analysis.is_right(of_pair, pair, group) and analysis.is_right(of_triple, triple, group)
-  require pair.products.size > 0
+  require pair.members.size > 0
   require every product in pair.path { triple.path.has(product) }
-  require every code in pair.products { triple.products.has(code) }
+  require every member in pair.members { triple.members.has(member) }
 
   claim of_triple.all.together <= of_pair.all.together
 
   // The condition only leaves out a run that has no memory left for the weeks.
-  claim if analysis.schedule.promotional_weeks(pair.products) returns _
-      and analysis.schedule.promotional_weeks(triple.products) returns _ {
+  claim if analysis.schedule.promotional_weeks(pair.members) returns _
+      and analysis.schedule.promotional_weeks(triple.members) returns _ {
     of_triple.ordinary.together <= of_pair.ordinary.together
   }
 
@@ -452,8 +464,8 @@ pub proof fn triple_never_outnumbers_pair(
     pair.path,
     triple.path,
     group,
-    analysis.schedule.promotional_weeks(pair.products),
-    analysis.schedule.promotional_weeks(triple.products),
+    analysis.schedule.promotional_weeks(pair.members),
+    analysis.schedule.promotional_weeks(triple.members),
   )
 }
 

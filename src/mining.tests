@@ -11,10 +11,12 @@ fn Sample.sell(edit self, times: Int, words: Str, day: time.Date = plain_week) {
   for _ in 0..times { @add(0, "york", Receipt(day, lines(words))) }
 }
 
+fn Combination.name(self) -> Text { @members.map(member => member.code).join("+") }
+
 fn verdicts(take sample: Sample) -> List<Text> {
   analysis = Analysis(sample, usual, 3)
   described = analysis.combinations().map(combination => {
-    "{combination.products.join("+")} {analysis.findings(combination, 1)[0].verdict.name}"
+    "{combination.name()} {analysis.findings(combination, 1)[0].verdict.name}"
   })
 
   described.sorted()
@@ -22,7 +24,7 @@ fn verdicts(take sample: Sample) -> List<Text> {
 
 fn finding_for(take sample: Sample, name: Str) -> Finding {
   analysis = Analysis(sample, usual, 3)
-  named = analysis.combinations().filter(combination => combination.products.join("+") == name)
+  named = analysis.combinations().filter(combination => combination.name() == name)
   analysis.findings(named[0], 1)[0]
 }
 
@@ -82,6 +84,7 @@ test "only the promotions decide how many weeks are taken out, and not the recei
   var sample = Sample([], promotions)
   for day in days { sample.sell(1, "hay", day) }
   promoted: List<Text> = promotions.flat_map(promotion => promotion.products else [])
-  weeks = Analysis(sample, usual, 3).schedule.promotional_weeks(promoted)
+  weeks = Analysis(sample, usual, 3).schedule
+    .promotional_weeks(promoted.map(code => Member.product(code)))
   expect weeks.size <= 2 * promotions.size
 }

@@ -1,9 +1,10 @@
 // Which combinations a report lists, and in what order.
 import ./chance { Hundredths, Verdict }
+import ./grouping { Member }
 import ./mining { Analysis, Combination, Finding }
 
 // A field that's none lets everything through.
-pub data Filter { size: Int? = none, product: Text? = none, verdict: Verdict? = none }
+pub data Filter { size: Int? = none, member: Member? = none, verdict: Verdict? = none }
 
 // Lower comes first. Within a verdict, what counts is the receipts beyond chance, and not the lift,
 // which is highest for flukes among products that hardly sell.
@@ -14,9 +15,9 @@ fn rank(finding: Finding) -> (Int, Hundredths) {
 
 data Ranked { rank: (Int, Hundredths), combination: Combination }
 
-spec fn Filter.passes(self, products: [Text], findings: [Finding]) -> Bool {
-  (if @size is some(size) { products.size == size })
-    and (if @product is some(product) { products.has(product) })
+spec fn Filter.passes(self, members: [Member], findings: [Finding]) -> Bool {
+  (if @size is some(size) { members.size == size })
+    and (if @member is some(member) { members.has(member) })
     and any finding in findings {
       if @verdict is some(verdict) { finding.verdict == verdict }
     }
@@ -26,12 +27,12 @@ spec fn Filter.passes(self, products: [Text], findings: [Finding]) -> Bool {
 pub fn ranked(analysis: Analysis, groups: Size, filter: Filter) -> List<Combination> {
   // Ranking makes nothing up, and lists nothing twice.
   claim every combination in result { analysis.has_found(combination) }
-  claim result.all_distinct(combination => combination.products)
+  claim result.all_distinct(combination => combination.members)
 
   // It leaves out just what the filter does.
   claim every combination in analysis.combinations() {
     if analysis.findings(combination, groups) returns findings {
-      result.has(combination) == filter.passes(combination.products, findings)
+      result.has(combination) == filter.passes(combination.members, findings)
     }
   }
 
@@ -43,15 +44,15 @@ pub fn ranked(analysis: Analysis, groups: Size, filter: Filter) -> List<Combinat
       any i in 0..at { all[i] == row.combination }
     }
 
-    invariant listed.all_distinct(row => row.combination.products)
+    invariant listed.all_distinct(row => row.combination.members)
     invariant every i in 0..at {
       if analysis.findings(all[i], groups) returns given {
-        (any row in listed { row.combination == all[i] }) == filter.passes(all[i].products, given)
+        (any row in listed { row.combination == all[i] }) == filter.passes(all[i].members, given)
       }
     }
 
-    if filter.size is some(size) and combination.products.size != size { continue }
-    if filter.product is some(product) and not combination.products.has(product) { continue }
+    if filter.size is some(size) and combination.members.size != size { continue }
+    if filter.member is some(member) and not combination.members.has(member) { continue }
     findings = analysis.findings(combination, groups)
       .filter(finding => filter.verdict is none or filter.verdict == finding.verdict)
 
@@ -60,6 +61,6 @@ pub fn ranked(analysis: Analysis, groups: Size, filter: Filter) -> List<Combinat
     }
   }
 
-  listed.sort_by(row => (row.rank, row.combination.products[..]))
+  listed.sort_by(row => (row.rank, row.combination.members[..]))
   listed.map(row => row.combination)
 }

@@ -49,16 +49,16 @@ spec fn is_asked(thresholds: Thresholds, sales: [Sale], question: Question) -> B
     and thresholds.min_margin == (question.min_margin else 0)
 }
 
-// It's a pair or a triple, and no two of its products are the same, or of one family.
-spec fn Basis.allows(self, codes: [Text]) -> Bool {
-  codes.size >= 2 and is_in_order(codes) and every i in 0..codes.size {
-    every j in 0..i { not are_family(@families, codes[j], codes[i]) }
+// It's a pair or a triple, and no two of its members are the same, or of one family.
+spec fn Basis.allows(self, members: [Member]) -> Bool {
+  members.size >= 2 and is_in_order(members) and every i in 0..members.size {
+    every j in 0..i { not are_family(@families, members[j], members[i]) }
   }
 }
 
-spec fn Basis.is_frequent(self, codes: [Text], thresholds: Thresholds) -> Bool {
+spec fn Basis.is_frequent(self, members: [Member], thresholds: Thresholds) -> Bool {
   any group: Group {
-    sample.receipts_with(@sales, codes, group) >= thresholds.min_count
+    sample.receipts_with(@sales, members, group) >= thresholds.min_count
   }
 }
 
@@ -74,32 +74,38 @@ spec fn Figures.show(self, evidence: Evidence) -> Bool {
 // ordinary week.
 spec fn Basis.supports(
   self,
-  codes: [Text],
+  members: [Member],
   group: Group,
   thresholds: Thresholds,
   verdict: Verdict,
   all_weeks: Figures,
   ordinary_weeks: Figures,
 ) -> Bool {
-  ordinary = mining.ordinary_sales(@sales, @promotions, codes)
-  if verdict is :survives | :tentative and mining.meet_by_chance(ordinary, codes, group) {
+  ordinary = mining.ordinary_sales(@sales, @promotions, members)
+  if verdict is :survives | :tentative and mining.meet_by_chance(ordinary, members, group) {
     return false
   }
 
   any finding: Finding {
-    finding.counts(@sales, @promotions, codes, group)
+    finding.counts(@sales, @promotions, members, group)
       and verdict == chance.judge(finding.all, finding.ordinary, thresholds)
       and all_weeks.show(finding.all)
       and ordinary_weeks.show(finding.ordinary)
   }
 }
 
+spec fn Pairing.members(self) -> [Member] { members_shown(@products) }
+
+spec fn Compared.members(self) -> [Member] { members_shown(@products) }
+
+spec fn members_shown(products: [Text]) -> [Member] { products.map(code => Member.product(code)) }
+
 spec fn Pairing.is_true(self, basis: Basis, thresholds: Thresholds) -> Bool {
   opaque
 
-  basis.allows(@products)
-    and basis.is_frequent(@products, thresholds)
-    and basis.supports(@products, 0, thresholds, @verdict, @all_weeks, @ordinary_weeks)
+  basis.allows(@members())
+    and basis.is_frequent(@members(), thresholds)
+    and basis.supports(@members(), 0, thresholds, @verdict, @all_weeks, @ordinary_weeks)
 }
 
 spec fn Compared.is_true(
@@ -110,13 +116,18 @@ spec fn Compared.is_true(
 ) -> Bool {
   opaque
 
-  basis.allows(@products)
-    and basis.is_frequent(@products, thresholds)
+  basis.allows(@members())
+    and basis.is_frequent(@members(), thresholds)
     and @regions.size == regions.size
     and every group, shown in @regions {
       shown.region == regions[group].name
         and basis.supports(
-          @products, group, thresholds, shown.verdict, shown.all_weeks, shown.ordinary_weeks,
+          @members(),
+          group,
+          thresholds,
+          shown.verdict,
+          shown.all_weeks,
+          shown.ordinary_weeks,
         )
     }
 }
@@ -132,7 +143,7 @@ spec fn Report.is_true(self, basis: Basis, question: Question) -> Bool {
   is_asked(thresholds, basis.sales, question)
     and @min_margin != 0
     and @receipts == basis.sales.count(sale => sale.group == 0)
-    and @pairings.all_distinct(pairing => pairing.products)
+    and @pairings.all_distinct(pairing => pairing.members())
     and every pairing in @pairings { pairing.is_true(basis, thresholds) }
 }
 
@@ -155,6 +166,6 @@ spec fn Comparison.is_true(
       shown.region == regions[group].name
         and shown.receipts == basis.sales.count(sale => sale.group == group)
     })
-    and @pairings.all_distinct(pairing => pairing.products)
+    and @pairings.all_distinct(pairing => pairing.members())
     and every pairing in @pairings { pairing.is_true(basis, regions, thresholds) }
 }

@@ -14,6 +14,7 @@ import ./calendar { Promotion }
 import ./catalog { are_family, is_in_order }
 import ./chance { Evidence, Hundredths, MinCount, MinLift, MinMargin, Thresholds, Verdict }
 import ./codes { Code }
+import ./grouping { Member }
 import ./mining { Analysis, Combination, Finding }
 import ./prefix_tree { TooManyCombinations }
 import ./ranking { Filter }
@@ -204,7 +205,7 @@ fn report(analysis: Analysis, question: Question) -> Report {
 }
 
 fn to_pairing(analysis: Analysis, combination: Combination) -> Pairing {
-  claim result.products == combination.products
+  claim result.members() == combination.members
   claim if analysis.has_found(combination) {
     result.is_true(basis_in(analysis), analysis.thresholds)
   }
@@ -215,7 +216,7 @@ fn to_pairing(analysis: Analysis, combination: Combination) -> Pairing {
 
   finding = analysis.findings(combination, 1)[0]
   Pairing {
-    products: combination.products,
+    products: combination.members.map(member => member.code),
     verdict: finding.verdict,
     all_weeks: figures(finding.all),
     ordinary_weeks: figures(finding.ordinary),
@@ -224,7 +225,7 @@ fn to_pairing(analysis: Analysis, combination: Combination) -> Pairing {
 
 // Each region is judged by its own receipts, and has figures even for a pairing that's rare there.
 fn to_compared(analysis: Analysis, combination: Combination, regions: [RegionAccess]) -> Compared {
-  claim result.products == combination.products
+  claim result.members() == combination.members
   claim if analysis.has_found(combination) {
     result.is_true(basis_in(analysis), regions, analysis.thresholds)
   }
@@ -241,7 +242,7 @@ fn to_compared(analysis: Analysis, combination: Combination, regions: [RegionAcc
     ordinary_weeks: figures(findings[group].ordinary),
   })
 
-  Compared { products: combination.products, regions: by_region }
+  Compared { products: combination.members.map(member => member.code), regions: by_region }
 }
 
 fn comparison(analysis: Analysis, regions: [RegionAccess], question: Question) -> Comparison {
@@ -323,9 +324,10 @@ fn default_min_count(receipts: Size) -> MinCount { max(5, receipts.ceil_div(10_0
 // Returns how many combinations pass the question's filters, and the page of them that it wants.
 fn select(analysis: Analysis, groups: Size, question: Question) -> (Int, List<Combination>) {
   claim every combination in result.1 { analysis.has_found(combination) }
-  claim result.1.all_distinct(combination => combination.products)
+  claim result.1.all_distinct(combination => combination.members)
 
   Question { size, product, verdict, offset, limit, .. } = question
-  all = ranking.ranked(analysis, groups, Filter { size, product, verdict })
+  member = product.map(code => Member.product(code))
+  all = ranking.ranked(analysis, groups, Filter { size, member, verdict })
   (all.size, copy all[min(offset, all.size)..].first_items(limit))
 }

@@ -3,6 +3,7 @@ import ./basket { Basket, Cells, Group, Product, ShopWeek }
 import ./calendar { Periods, Promotion, Week, have_same_promotions, week_of }
 import ./catalog { Catalog }
 import ./codes { Code }
+import ./grouping { Member }
 import ./receipt { Receipt }
 
 // A receipt that a report counts. Only claims use this.
@@ -16,24 +17,26 @@ pub spec fn sales_in(sales: [Sale], shop_week: ShopWeek) -> [Sale] {
   sales.filter(sale => sale.shop_week() == shop_week)
 }
 
-pub spec fn Sale.has_all(self, codes: [Text]) -> Bool {
-  every code in codes { @receipt.keeps(code) }
+pub spec fn Sale.has(self, member: Member) -> Bool { @receipt.keeps(member.code) }
+
+pub spec fn Sale.has_all(self, members: [Member]) -> Bool {
+  every member in members { @has(member) }
 }
 
-// How many of the group's receipts still have all of these products.
-pub spec fn receipts_with(sales: [Sale], codes: [Text], group: Group) -> Int {
-  sales.count(sale => sale.has_all(codes) and sale.group == group)
+// How many of the group's receipts still have all of these members.
+pub spec fn receipts_with(sales: [Sale], members: [Member], group: Group) -> Int {
+  sales.count(sale => sale.has_all(members) and sale.group == group)
 }
 
-// The basket is in the sale's group, and has just the products that the customer kept.
+// The basket is in the sale's group, and has just the members that the customer kept.
 pub spec fn is_basket_of(basket: Basket, sale: Sale, catalog: Catalog) -> Bool {
   basket.group == sale.group
-    and (every code: Text {
-      sale.receipt.keeps(code)
-        == (catalog.product_of(code) is some(product) and basket.products.has(product))
+    and (every member: Member {
+      sale.has(member)
+        == (catalog.product_of(member) is some(product) and basket.products.has(product))
     })
     and every product in basket.products {
-      any code: Text { catalog.product_of(code) == product }
+      any member: Member { catalog.product_of(member) == product }
     }
 }
 
@@ -96,7 +99,7 @@ pub fn Sample.add(edit self, group: Group, shop: Str, receipt: Receipt) {
   week = @periods.start_of(week_of(receipt.day))
   @weeks.add(week)
   cell = @cells.position_or_insert(ShopWeek { shop, week: week_of(receipt.day) }, week)
-  basket = Basket(group, week, cell, @catalog.products_for(kept))
+  basket = Basket(group, week, cell, @catalog.products_for(kept.map(code => Member.product(code))))
   proof one_more_basket(
     @baskets,
     @sales,
@@ -118,8 +121,8 @@ proof fn one_more_basket(
   after: Catalog,
 ) {
   require are_baskets_of(baskets, sales, before), is_basket_of(basket, sale, after)
-  require every code: Text {
-    if before.product_of(code) is some(known) { after.product_of(code) == known }
+  require every member: Member {
+    if before.product_of(member) is some(known) { after.product_of(member) == known }
   }
 
   claim are_baskets_of(baskets + [basket], sales + [sale], after)

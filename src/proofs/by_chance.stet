@@ -9,18 +9,18 @@ proof fn largest_is_chance(
   sales: [Sale],
   group: Group,
 ) {
-  require analysis.catalog.names(combination.products, combination.path)
+  require analysis.catalog.names(combination.members, combination.path)
   require sums.size == combination.path.size
   require sums.has(largest), every sum in sums { sum <= largest }
   require every at, product in combination.path {
-    every code in combination.products {
-      if analysis.catalog.product_of(code) == product {
-        sums[at] == sum_of_parts(sales, combination.products, code, group)
+    every member in combination.members {
+      if analysis.catalog.product_of(member) == product {
+        sums[at] == sum_of_parts(sales, combination.members, member, group)
       }
     }
   }
 
-  claim is_chance(largest, sales, combination.products, group)
+  claim is_chance(largest, sales, combination.members, group)
 }
 
 // What the spreads give one split is its sum of parts, in all weeks and in ordinary ones.
@@ -28,47 +28,47 @@ proof fn split_adds_up(
   analysis: Analysis,
   combination: Combination,
   at: Int,
-  code: Text,
+  member: Member,
   group: Group,
   promotional: Set<Week>,
   sums: ByChance,
 ) {
   require analysis.is_named(combination), 0 <= at < combination.path.size
-  require analysis.catalog.product_of(code) == combination.path[at]
-  require analysis.are_promotional(promotional, combination.products)
+  require analysis.catalog.product_of(member) == combination.path[at]
+  require analysis.are_promotional(promotional, combination.members)
   require sums.adds_up(
     analysis.cells,
     promotional,
     cell => split_part(analysis.tree.baskets(), combination.path, at, group, cell),
   )
 
-  spec ordinary = ordinary_sales(analysis.sales, analysis.promotions, combination.products)
-  claim sums.all == sum_of_parts(analysis.sales, combination.products, code, group)
-  claim sums.ordinary == sum_of_parts(ordinary, combination.products, code, group)
+  spec ordinary = ordinary_sales(analysis.sales, analysis.promotions, combination.members)
+  claim sums.all == sum_of_parts(analysis.sales, combination.members, member, group)
+  claim sums.ordinary == sum_of_parts(ordinary, combination.members, member, group)
 
-  Combination { path, products } = combination
+  Combination { path, members } = combination
   cells = analysis.cells
   prove every cell in 0..cells.size {
     split_part(analysis.tree.baskets(), path, at, group, cell)
-      == part_of(sales_at(analysis.sales, cells, cell), products, code, group)
+      == part_of(sales_at(analysis.sales, cells, cell), members, member, group)
   } by {
-    parts_agree(analysis, combination, at, code, group, cell)
+    parts_agree(analysis, combination, at, member, group, cell)
   }
 
   prove every cell in 0..cells.size {
-    part_of(sales_at(ordinary, cells, cell), products, code, group)
+    part_of(sales_at(ordinary, cells, cell), members, member, group)
       == if is_removed(cells, cell, promotional) {
         0
       } else {
-        part_of(sales_at(analysis.sales, cells, cell), products, code, group)
+        part_of(sales_at(analysis.sales, cells, cell), members, member, group)
       }
   } by {
-    ordinary_part(analysis, products, code, group, promotional, cell)
+    ordinary_part(analysis, members, member, group, promotional, cell)
   }
 
   prove every sale in analysis.sales { cells.has(sale.shop_week()) }
-  sum_over_cells(analysis.sales, cells, products, code, group)
-  sum_over_cells(ordinary, cells, products, code, group)
+  sum_over_cells(analysis.sales, cells, members, member, group)
+  sum_over_cells(ordinary, cells, members, member, group)
 }
 
 spec fn split_part(baskets: [Basket], path: [Product], at: Int, group: Group, cell: Int) -> Int {
@@ -89,23 +89,24 @@ proof fn parts_agree(
   analysis: Analysis,
   combination: Combination,
   at: Int,
-  code: Text,
+  member: Member,
   group: Group,
   cell: Int,
 ) {
   require analysis.is_named(combination), 0 <= at < combination.path.size
-  require analysis.catalog.product_of(code) == combination.path[at], 0 <= cell < analysis.cells.size
+  require analysis.catalog.product_of(member) == combination.path[at],
+    0 <= cell < analysis.cells.size
 
   claim split_part(analysis.tree.baskets(), combination.path, at, group, cell)
-    == part_of(sales_at(analysis.sales, analysis.cells, cell), combination.products, code, group)
+    == part_of(sales_at(analysis.sales, analysis.cells, cell), combination.members, member, group)
 
-  Combination { path, products } = combination
+  Combination { path, members } = combination
   (baskets, sales, cells) = (analysis.tree.baskets(), analysis.sales, analysis.cells)
   rest = path[..at] + path[at + 1..]
-  rest_is_named(analysis, combination, at, code)
+  rest_is_named(analysis, combination, at, member)
   cell_agrees(baskets, sales, analysis.catalog, cells, [], [], group, cell)
-  cell_agrees(baskets, sales, analysis.catalog, cells, [code], [path[at]], group, cell)
-  cell_agrees(baskets, sales, analysis.catalog, cells, others(products, code), rest, group, cell)
+  cell_agrees(baskets, sales, analysis.catalog, cells, [member], [path[at]], group, cell)
+  cell_agrees(baskets, sales, analysis.catalog, cells, others(members, member), rest, group, cell)
 }
 
 // What `counts_agree` says of a whole group, said of one cell.
@@ -114,22 +115,22 @@ proof fn cell_agrees(
   sales: [Sale],
   catalog: Catalog,
   cells: Cells,
-  codes: [Text],
+  members: [Member],
   path: [Product],
   group: Group,
   cell: Int,
 ) {
-  require are_baskets_of(baskets, sales, catalog), catalog.names(codes, path)
+  require are_baskets_of(baskets, sales, catalog), catalog.names(members, path)
   require are_placed_like(baskets, sales, cells), 0 <= cell < cells.size
 
   claim in_cell(holding(baskets, path), group, cell)
-    == receipts_with(sales_at(sales, cells, cell), codes, group)
+    == receipts_with(sales_at(sales, cells, cell), members, group)
   decreases sales.size
 
   if sales.size > 0 {
     last = sales.size - 1
-    cell_agrees(baskets[..last], sales[..last], catalog, cells, codes, path, group, cell)
-    prove sales[last].has_all(codes)
+    cell_agrees(baskets[..last], sales[..last], catalog, cells, members, path, group, cell)
+    prove sales[last].has_all(members)
       == every product in path { baskets[last].products.has(product) }
     prove (baskets[last].cell == cell) == (sales[last].shop_week() == cells.entry_list()[cell].key)
   }
@@ -138,36 +139,36 @@ proof fn cell_agrees(
 // A cell is all in promotional weeks, or all in ordinary ones.
 proof fn ordinary_part(
   analysis: Analysis,
-  codes: [Text],
-  code: Text,
+  members: [Member],
+  member: Member,
   group: Group,
   promotional: Set<Week>,
   cell: Int,
 ) {
-  require analysis.are_promotional(promotional, codes), 0 <= cell < analysis.cells.size
+  require analysis.are_promotional(promotional, members), 0 <= cell < analysis.cells.size
 
-  spec ordinary = ordinary_sales(analysis.sales, analysis.promotions, codes)
-  claim part_of(sales_at(ordinary, analysis.cells, cell), codes, code, group)
+  spec ordinary = ordinary_sales(analysis.sales, analysis.promotions, members)
+  claim part_of(sales_at(ordinary, analysis.cells, cell), members, member, group)
     == if is_removed(analysis.cells, cell, promotional) {
       0
     } else {
-      part_of(sales_at(analysis.sales, analysis.cells, cell), codes, code, group)
+      part_of(sales_at(analysis.sales, analysis.cells, cell), members, member, group)
     }
 
   shop_week = analysis.cells.entry_list()[cell].key
   prove is_removed(analysis.cells, cell, promotional)
-    == is_promotional(analysis.promotions, codes, shop_week.week)
-  ordinary_sales_in(analysis.sales, analysis.promotions, codes, shop_week)
+    == is_promotional(analysis.promotions, members, shop_week.week)
+  ordinary_sales_in(analysis.sales, analysis.promotions, members, shop_week)
 }
 
 proof fn ordinary_sales_in(
   sales: [Sale],
   promotions: [Promotion],
-  codes: [Text],
+  members: [Member],
   shop_week: ShopWeek,
 ) {
-  claim sales_in(ordinary_sales(sales, promotions, codes), shop_week)
-    == if is_promotional(promotions, codes, shop_week.week) {
+  claim sales_in(ordinary_sales(sales, promotions, members), shop_week)
+    == if is_promotional(promotions, members, shop_week.week) {
       []
     } else {
       sales_in(sales, shop_week)
@@ -175,18 +176,24 @@ proof fn ordinary_sales_in(
 }
 
 // A cell that has none of the sales adds nothing.
-proof fn sum_over_cells(sales: [Sale], cells: Cells, codes: [Text], code: Text, group: Group) {
+proof fn sum_over_cells(
+  sales: [Sale],
+  cells: Cells,
+  members: [Member],
+  member: Member,
+  group: Group,
+) {
   require every sale in sales { cells.has(sale.shop_week()) }
 
-  claim sum_of_parts(sales, codes, code, group) == range_list(0, cells.size)
-    .sum(cell => part_of(sales_at(sales, cells, cell), codes, code, group))
+  claim sum_of_parts(sales, members, member, group) == range_list(0, cells.size)
+    .sum(cell => part_of(sales_at(sales, cells, cell), members, member, group))
 
   all = cells.entry_list().map(entry => entry.key)
-  prove part_of([], codes, code, group) == 0
+  prove part_of([], members, member, group) == 0
   zeros_add_nothing(
     all,
     shop_weeks(sales),
-    shop_week => part_of(sales_in(sales, shop_week), codes, code, group),
+    shop_week => part_of(sales_in(sales, shop_week), members, member, group),
   )
 }
 
@@ -212,58 +219,59 @@ proof fn chance_never_survives(
   finding: Finding,
   sales: [Sale],
   promotions: [Promotion],
-  codes: [Text],
+  members: [Member],
   group: Group,
 ) {
-  require finding.counts(sales, promotions, codes, group)
+  require finding.counts(sales, promotions, members, group)
 
-  spec ordinary = ordinary_sales(sales, promotions, codes)
-  claim if meet_by_chance(ordinary, codes, group) {
+  spec ordinary = ordinary_sales(sales, promotions, members)
+  claim if meet_by_chance(ordinary, members, group) {
     finding.ordinary.together * chance.billion <= finding.ordinary.by_chance
   }
 
-  prove every code in codes {
-    if meets_rest_by_chance(ordinary, codes, code, group) {
-      receipts_with(ordinary, codes, group) * chance.billion
-        <= sum_of_parts(ordinary, codes, code, group)
+  prove every member in members {
+    if meets_rest_by_chance(ordinary, members, member, group) {
+      receipts_with(ordinary, members, group) * chance.billion
+        <= sum_of_parts(ordinary, members, member, group)
     }
   } by {
-    sum_reaches_count(ordinary, codes, code, group)
+    sum_reaches_count(ordinary, members, member, group)
   }
 }
 
-proof fn sum_reaches_count(sales: [Sale], codes: [Text], code: Text, group: Group) {
-  require meets_rest_by_chance(sales, codes, code, group)
+proof fn sum_reaches_count(sales: [Sale], members: [Member], member: Member, group: Group) {
+  require meets_rest_by_chance(sales, members, member, group)
 
-  claim receipts_with(sales, codes, group) * chance.billion
-    <= sum_of_parts(sales, codes, code, group)
+  claim receipts_with(sales, members, group) * chance.billion
+    <= sum_of_parts(sales, members, member, group)
 
   keys = shop_weeks(sales)
-  count_by_shop_week(sales, keys, codes, group)
+  count_by_shop_week(sales, keys, members, group)
   prove every key in keys {
-    receipts_with(sales_in(sales, key), codes, group) * chance.billion
-      <= part_of(sales_in(sales, key), codes, code, group)
+    receipts_with(sales_in(sales, key), members, group) * chance.billion
+      <= part_of(sales_in(sales, key), members, member, group)
   } by {
-    part_reaches_count(sales_in(sales, key), codes, code, group)
+    part_reaches_count(sales_in(sales, key), members, member, group)
   }
 }
 
-proof fn part_reaches_count(there: [Sale], codes: [Text], code: Text, group: Group) {
-  require receipts_with(there, codes, group) * receipts_with(there, [], group)
-    <= receipts_with(there, [code], group) * receipts_with(there, others(codes, code), group)
+proof fn part_reaches_count(there: [Sale], members: [Member], member: Member, group: Group) {
+  require receipts_with(there, members, group) * receipts_with(there, [], group)
+    <= receipts_with(there, [member], group) * receipts_with(there, others(members, member), group)
 
-  claim receipts_with(there, codes, group) * chance.billion <= part_of(there, codes, code, group)
+  claim receipts_with(there, members, group) * chance.billion
+    <= part_of(there, members, member, group)
 }
 
-proof fn count_by_shop_week(sales: [Sale], keys: [ShopWeek], codes: [Text], group: Group) {
+proof fn count_by_shop_week(sales: [Sale], keys: [ShopWeek], members: [Member], group: Group) {
   require keys.all_distinct(key => key)
 
-  claim keys.sum(key => receipts_with(sales_in(sales, key), codes, group) * chance.billion)
-    == receipts_with(sales.filter(sale => keys.has(sale.shop_week())), codes, group)
+  claim keys.sum(key => receipts_with(sales_in(sales, key), members, group) * chance.billion)
+    == receipts_with(sales.filter(sale => keys.has(sale.shop_week())), members, group)
       * chance.billion
   decreases keys.size
 
   if keys.size > 0 {
-    count_by_shop_week(sales, keys[..keys.size - 1], codes, group)
+    count_by_shop_week(sales, keys[..keys.size - 1], members, group)
   }
 }

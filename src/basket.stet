@@ -1,7 +1,8 @@
 // A receipt, reduced to what mining needs.
 import ./calendar { Week }
 
-// A product and its family, as numbers that mean something only within one report.
+// A product and its family, as numbers that mean something only within one report. By family, a
+// whole family is mined as one product.
 pub data Product { family: Size, number: Size }
 
 // A report splits its receipts into groups, such as regions, which are judged separately.

@@ -1,7 +1,7 @@
 // Weeks, and the promotions that run in them.
 import time
 import ./codes { Code }
-import ./grouping { Member }
+import ./grouping { Grouper, Grouping, Member }
 
 // A week runs from Monday to Sunday. Week 0 is the one that 1970 began in, on a Thursday.
 pub type Week = Int
@@ -25,10 +25,13 @@ pub fn Promotion.runs_in(self, week: Week) -> Bool {
   week_of(@first_day) <= week <= week_of(@last_day)
 }
 
-pub spec fn Promotion.covers(self, member: Member) -> Bool {
+// A family is on promotion when any product that it lists is.
+pub spec fn Promotion.covers(self, member: Member, grouping: Grouping) -> Bool {
+  opaque
+
   match @products {
     none => true
-    some(codes) => any code in codes { code == member.code }
+    some(codes) => any code in codes { grouping.member_of(code) == member }
   }
 }
 
@@ -68,47 +71,46 @@ pub spec fn Schedule.promotes(self, member: Member, week: Week) -> Bool {
 }
 
 // It has only the given `weeks`, so a promotion that runs for centuries costs no more than another.
-pub fn Schedule.new(promotions: [Promotion], weeks: [Week]) -> Schedule {
+pub fn Schedule.new(promotions: [Promotion], weeks: [Week], grouper: Grouper) -> Schedule {
   claim every member: Member {
     every week: Week {
       result.promotes(member, week)
-        == (weeks.has(week)
-          and any promotion in promotions { promotion.covers(member) and promotion.runs_in(week) })
+        == (weeks.has(week) and any promotion in promotions {
+          promotion.covers(member, grouper.grouping) and promotion.runs_in(week)
+        })
     }
   }
 
   var schedule = Schedule {}
   for promotion in promotions {
-    schedule.add(promotion.products, Set.of(weeks.filter(week => promotion.runs_in(week))))
+    schedule.add(promotion, Set.of(weeks.filter(week => promotion.runs_in(week))), grouper)
   }
 
   schedule
 }
 
-fn Schedule.add(edit self, products: List<Code>?, weeks: Set<Week>) {
+fn Schedule.add(edit self, promotion: Promotion, weeks: Set<Week>, grouper: Grouper) {
   claim every member: Member {
     every week: Week {
       @promotes(member, week)
         == ((old self).promotes(member, week)
-          or (weeks.has(week) and match products {
-            none => true
-            some(codes) => any code in codes { code == member.code }
-          }))
+          or (weeks.has(week) and promotion.covers(member, grouper.grouping)))
     }
   }
 
   if weeks.is_empty() { return }
-  codes = products else return @storewide.add_all(weeks)
+  codes = promotion.products else return @storewide.add_all(weeks)
   for at, code in codes {
     invariant every member: Member {
       every week: Week {
         @promotes(member, week)
           == ((old self).promotes(member, week)
-            or (weeks.has(week) and any i in 0..at { codes[i] == member.code }))
+            or (weeks.has(week)
+              and any i in 0..at { grouper.grouping.member_of(codes[i]) == member }))
       }
     }
 
-    @by_member.get_or_insert(Member.product(code), Set()).add_all(weeks)
+    @by_member.get_or_insert(grouper.member_of(code), Set()).add_all(weeks)
   }
 }
 

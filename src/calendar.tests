@@ -26,7 +26,7 @@ test "a combination loses the weeks of its own products' promotions, and of stor
   ]
 
   week = week_of(date("2027-01-04"))
-  schedule = Schedule(promotions, [week + 1, week, week - 1, week - 2])
+  schedule = Schedule(promotions, [week + 1, week, week - 1, week - 2], Grouper(Grouping {}))
   expect schedule.promotional_weeks(products("lead collar")) == Set.of([week - 2])
   expect schedule.promotional_weeks(products("lead hay")) == Set.of([week - 2, week])
   expect schedule.promotional_weeks(products("bowl hay")) == Set.of([week - 2, week, week + 1])

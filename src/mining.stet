@@ -3,10 +3,9 @@ part proofs/by_chance, proofs/mining
 
 import ./basket { Basket, Cells, Group, Product, ShopWeek, holding }
 import ./calendar { Promotion, Schedule, Week }
-import ./catalog { Catalog, are_family, is_in_order }
+import ./catalog { Catalog, is_in_order }
 import ./chance { Evidence, Thresholds, Verdict }
-import ./codes { Code }
-import ./grouping { Member }
+import ./grouping { Grouping, Member }
 import ./prefix_tree { Tree, has_rising_families }
 import ./sample {
   Sale, Sample, are_baskets_of, are_dated_like, is_basket_of, receipts_with, sales_in,
@@ -29,14 +28,14 @@ pub type Analysis {
   claim every basket in @tree.baskets() {
     every member: Member {
       @schedule.promotes(member, basket.week) == any promotion in @promotions {
-        promotion.covers(member) and promotion.runs_in(basket.week)
+        promotion.covers(member, @catalog.grouping()) and promotion.runs_in(basket.week)
       }
     }
   }
   claim every shop_week, week in @cells {
     every member: Member {
       @schedule.promotes(member, week) == any promotion in @promotions {
-        promotion.covers(member) and promotion.runs_in(shop_week.week)
+        promotion.covers(member, @catalog.grouping()) and promotion.runs_in(shop_week.week)
       }
     }
   }
@@ -45,7 +44,7 @@ pub type Analysis {
   claim are_dated_like(@tree.baskets(), @sales, @promotions)
   claim @tree.bounds.last_family == -1 and @tree.bounds.min_count == @thresholds.min_count
 
-pub spec fn Analysis.families(self) -> [List<Code>] { @catalog.families }
+pub spec fn Analysis.grouping(self) -> Grouping { @catalog.grouping() }
 
 pub spec fn Analysis.depth(self) -> Int { @tree.bounds.depth }
 
@@ -61,7 +60,7 @@ pub fn Analysis.new(take sample: Sample, thresholds: Thresholds, depth: Int) -> 
   }
 
   tree = Tree.of(sample.baskets, thresholds.min_count, depth, max_combinations)
-  schedule = Schedule(sample.periods.promotions, sample.weeks.keys())
+  schedule = Schedule(sample.periods.promotions, sample.weeks.keys(), sample.catalog.grouper)
   Analysis {
     tree,
     schedule,
@@ -87,7 +86,7 @@ pub spec fn Analysis.should_list(self, members: [Member]) -> Bool {
   2 <= members.size <= @depth()
     and is_in_order(members)
     and (every i in 0..members.size {
-      every j in 0..i { not are_family(@families(), members[j], members[i]) }
+      every j in 0..i { not @grouping().are_family(members[j], members[i]) }
     })
     and any group: Group {
       receipts_with(@sales, members, group) >= @thresholds.min_count
@@ -125,7 +124,7 @@ pub fn Analysis.combinations(self) -> List<Combination> {
   claim every combination in result {
     every first in combination.members {
       every second in combination.members {
-        first == second or not are_family(@families(), first, second)
+        first == second or not @grouping().are_family(first, second)
       }
     }
   }
@@ -409,12 +408,21 @@ spec fn meets_rest_by_chance(
 
 // The sales that are left once the weeks in which any of these members was promoted are removed.
 pub spec fn ordinary_sales(sales: [Sale], promotions: [Promotion], members: [Member]) -> [Sale] {
-  sales.filter(sale => not is_promotional(promotions, members, calendar.week_of(sale.receipt.day)))
+  sales.filter(sale => {
+    not is_promotional(promotions, sale.grouping, members, calendar.week_of(sale.receipt.day))
+  })
 }
 
-spec fn is_promotional(promotions: [Promotion], members: [Member], week: Week) -> Bool {
+spec fn is_promotional(
+  promotions: [Promotion],
+  grouping: Grouping,
+  members: [Member],
+  week: Week,
+) -> Bool {
   any member in members {
-    any promotion in promotions { promotion.covers(member) and promotion.runs_in(week) }
+    any promotion in promotions {
+      promotion.covers(member, grouping) and promotion.runs_in(week)
+    }
   }
 }
 

@@ -1,9 +1,15 @@
 import time
+import ./grouping { Family }
 import ./receipt { Line, Receipt }
 
 const plain_week = time.Date { year: 2027, month: 1, day: 4 }
 const sale_week = time.Date { year: 2027, month: 1, day: 17 }
 const usual = Thresholds { min_count: 5, min_lift: 1.5, min_margin: 0 }
+
+const families: List<Family> = [
+  Family { id: "kibble", products: ["small", "medium", "large"] },
+  Family { id: "spare", products: ["unsold"] },
+]
 
 fn lines(words: Str) -> List<Line> { words.words().map(product => Line { product, quantity: 2 }) }
 
@@ -29,7 +35,7 @@ fn finding_for(take sample: Sample, name: Str) -> Finding {
 }
 
 test "a real pairing survives, and a best seller's company is put down to popularity" {
-  var sample = Sample([], [])
+  var sample = Sample(Grouping {}, [])
   sample.sell(10, "lead collar bag")
   sample.sell(30, "hay bag")
   expect verdicts(sample) == [
@@ -43,7 +49,7 @@ test "a real pairing survives, and a best seller's company is put down to popula
 
 test "a best seller added to a good pair doesn't make a good triple" {
   // The pair is on 10 receipts of 100, and the best seller is on 80, including 8 of those.
-  var sample = Sample([], [])
+  var sample = Sample(Grouping {}, [])
   for (times, words) in [(8, "lead collar bag"), (2, "lead collar"), (72, "bag"), (18, "hay")] {
     sample.sell(times, words)
   }
@@ -55,7 +61,7 @@ test "a best seller added to a good pair doesn't make a good triple" {
 test "a pairing that's only bought while one of its products is promoted doesn't survive" {
   on_monday = time.Date { year: 2027, month: 1, day: 11 }
   promotion = Promotion { first_day: on_monday, last_day: on_monday, products: ["chew"] }
-  var sample = Sample([], [promotion])
+  var sample = Sample(Grouping {}, [promotion])
   sample.sell(10, "chew ball", sale_week)
   sample.sell(10, "lead collar", sale_week)
   for words in ["chew", "ball", "hay"] { sample.sell(5, words) }
@@ -63,14 +69,31 @@ test "a pairing that's only bought while one of its products is promoted doesn't
 }
 
 test "products of one family aren't paired, and those in no family are" {
-  var sample = Sample([["small", "large"], ["unsold"]], [])
+  var sample = Sample(Grouping { families }, [])
   sample.sell(5, "small large")
   sample.sell(5, "new newer")
   expect verdicts(sample) == ["new+newer survives"]
 }
 
+test "by family, a receipt counts once, however many of a family's products it has" {
+  var sample = Sample(Grouping { by: :family, families }, [])
+  for words in ["small bowl", "large bowl", "small large bowl"] { sample.sell(2, words) }
+  sample.sell(6, "hay")
+  expect finding_for(sample, "bowl+kibble").all.together == 6
+  expect verdicts(sample) == ["bowl+kibble survives"]
+}
+
+test "a family is on promotion when a product that it lists is, and not one that has its code" {
+  (product, verdict) = each(("medium", "promotion"), ("kibble", "survives"), ("unsold", "survives"))
+  promotion = Promotion { first_day: sale_week, last_day: sale_week, products: [product] }
+  var sample = Sample(Grouping { by: :family, families }, [promotion])
+  for words in ["small bowl", "hay"] { sample.sell(10, words, sale_week) }
+  for words in ["large", "bowl"] { sample.sell(1, words) }
+  expect verdicts(sample) == ["bowl+kibble {verdict}"]
+}
+
 test "a receipt that's all returned isn't counted" {
-  var sample = Sample([], []), returned = Receipt(plain_week, lines("hay bowl"))
+  var sample = Sample(Grouping {}, []), returned = Receipt(plain_week, lines("hay bowl"))
   returned.take_back(receipt.units_by_product(lines("hay bowl")))
   sample.add(0, "york", returned)
   expect sample.size() == 0 and verdicts(sample) == []
@@ -81,7 +104,7 @@ test "only the promotions decide how many weeks are taken out, and not the recei
   days: List<time.Date>,
   promotions: List<Promotion>,
 ) {
-  var sample = Sample([], promotions)
+  var sample = Sample(Grouping {}, promotions)
   for day in days { sample.sell(1, "hay", day) }
   promoted: List<Text> = promotions.flat_map(promotion => promotion.products else [])
   weeks = Analysis(sample, usual, 3).schedule

@@ -2,23 +2,25 @@
 part of reports
 
 // All that a report is drawn from.
-spec data Basis { sales: List<Sale>, families: List<List<Code>>, promotions: List<Promotion> }
+spec data Basis { sales: List<Sale>, grouping: Grouping, promotions: List<Promotion> }
 
 spec fn basis_of(state: State, sales: [Sale]) -> Basis {
   promotions = state.promotions.entries().map(((_, promotion)) => promotion)
-  Basis { sales, families: saved_families(state.families), promotions }
+  Basis { sales, grouping: grouping_of(state.families), promotions }
 }
 
 spec fn basis_in(analysis: Analysis) -> Basis {
-  Basis { sales: analysis.sales, families: analysis.families(), promotions: analysis.promotions }
+  Basis { sales: analysis.sales, grouping: analysis.grouping(), promotions: analysis.promotions }
 }
 
-spec fn saved_families(saved: Families) -> [List<Code>] {
-  saved.entries().map(((_, family)) => family.products)
+spec fn grouping_of(saved: Families) -> Grouping {
+  families = saved.entries().map(((id, family)) => Family { id, products: family.products })
+  Grouping { by: :product, families }
 }
 
 spec fn shop_sales(state: State, group: Group, shop: Text, question: Question) -> [Sale] {
-  sales_of(group, shop, state.ledger.sold(shop, question.from, question.to))
+  receipts = state.ledger.sold(shop, question.from, question.to)
+  sales_of(group, shop, receipts, grouping_of(state.families))
 }
 
 spec fn region_sales(
@@ -52,7 +54,7 @@ spec fn is_asked(thresholds: Thresholds, sales: [Sale], question: Question) -> B
 // It's a pair or a triple, and no two of its members are the same, or of one family.
 spec fn Basis.allows(self, members: [Member]) -> Bool {
   members.size >= 2 and is_in_order(members) and every i in 0..members.size {
-    every j in 0..i { not are_family(@families, members[j], members[i]) }
+    every j in 0..i { not @grouping.are_family(members[j], members[i]) }
   }
 }
 

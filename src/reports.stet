@@ -11,10 +11,10 @@ import server/verbs { Verbs }
 import ./access { RegionAccess }
 import ./basket { Group }
 import ./calendar { Promotion }
-import ./catalog { are_family, is_in_order }
+import ./catalog { is_in_order }
 import ./chance { Evidence, Hundredths, MinCount, MinLift, MinMargin, Thresholds, Verdict }
 import ./codes { Code }
-import ./grouping { Member }
+import ./grouping { Family, Grouping, Member }
 import ./mining { Analysis, Combination, Finding }
 import ./prefix_tree { TooManyCombinations }
 import ./ranking { Filter }
@@ -269,10 +269,11 @@ fn comparison(analysis: Analysis, regions: [RegionAccess], question: Question) -
 }
 
 fn empty_sample(saved: Families, take promotions: List<Promotion>) -> Sample {
-  claim result.sales.is_empty() and result.families() == saved_families(saved)
+  claim result.sales.is_empty() and result.grouping() == grouping_of(saved)
   claim result.promotions() == old promotions
 
-  Sample(saved.all().values().map(family => family.products), promotions)
+  families = saved.all().to_list().map(((id, family)) => Family { id, products: family.products })
+  Sample(Grouping { by: :product, families }, promotions)
 }
 
 fn add_region(
@@ -283,7 +284,7 @@ fn add_region(
   question: Question,
 ) {
   claim sample.sales == (old sample).sales + region_sales(state, group, region, question)
-  claim sample.families() == (old sample).families()
+  claim sample.grouping() == (old sample).grouping()
   claim sample.promotions() == (old sample).promotions()
 
   for permit in region.shops {
@@ -295,7 +296,7 @@ fn add_region(
 fn analyze(take sample: Sample, question: Question) -> Analysis {
   claim if succeeds {
     result.sales == (old sample).sales
-      and result.families() == (old sample).families()
+      and result.grouping() == (old sample).grouping()
       and result.promotions == (old sample).promotions()
       and result.depth() == (question.size else 3)
       and is_asked(result.thresholds, result.sales, question)

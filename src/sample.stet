@@ -2,12 +2,11 @@
 import ./basket { Basket, Cells, Group, Product, ShopWeek }
 import ./calendar { Periods, Promotion, Week, have_same_promotions, week_of }
 import ./catalog { Catalog }
-import ./codes { Code }
-import ./grouping { Member }
+import ./grouping { Grouping, Member }
 import ./receipt { Receipt }
 
 // A receipt that a report counts. Only claims use this.
-pub data Sale { group: Group, shop: Text, receipt: Receipt }
+pub data Sale { group: Group, shop: Text, receipt: Receipt, grouping: Grouping }
 
 pub spec fn Sale.shop_week(self) -> ShopWeek {
   ShopWeek { shop: @shop, week: week_of(@receipt.day) }
@@ -17,7 +16,14 @@ pub spec fn sales_in(sales: [Sale], shop_week: ShopWeek) -> [Sale] {
   sales.filter(sale => sale.shop_week() == shop_week)
 }
 
-pub spec fn Sale.has(self, member: Member) -> Bool { @receipt.keeps(member.code) }
+// A receipt has a family while it keeps any product of it.
+pub spec fn Sale.has(self, member: Member) -> Bool {
+  opaque
+
+  any product: Text {
+    @receipt.keeps(product) and @grouping.member_of(product) == member
+  }
+}
 
 pub spec fn Sale.has_all(self, members: [Member]) -> Bool {
   every member in members { @has(member) }
@@ -31,6 +37,7 @@ pub spec fn receipts_with(sales: [Sale], members: [Member], group: Group) -> Int
 // The basket is in the sale's group, and has just the members that the customer kept.
 pub spec fn is_basket_of(basket: Basket, sale: Sale, catalog: Catalog) -> Bool {
   basket.group == sale.group
+    and sale.grouping == catalog.grouping()
     and (every member: Member {
       sale.has(member)
         == (catalog.product_of(member) is some(product) and basket.products.has(product))
@@ -75,23 +82,23 @@ pub type Sample {
     @weeks.has(week) and have_same_promotions(@periods.promotions, week, shop_week.week)
   }
 
-pub fn Sample.new(families: [List<Code>], take promotions: List<Promotion>) -> Sample {
-  claim result.families() == families and result.sales.is_empty()
+pub fn Sample.new(take grouping: Grouping, take promotions: List<Promotion>) -> Sample {
+  claim result.grouping() == old grouping and result.sales.is_empty()
   claim result.promotions() == old promotions
 
-  Sample { catalog: Catalog(families), periods: Periods(promotions) }
+  Sample { catalog: Catalog(grouping), periods: Periods(promotions) }
 }
 
-pub spec fn Sample.families(self) -> [List<Code>] { @catalog.families }
+pub spec fn Sample.grouping(self) -> Grouping { @catalog.grouping() }
 
 pub spec fn Sample.promotions(self) -> [Promotion] { @periods.promotions }
 
 // A receipt whose items have all come back is left out, as if the sale had never happened.
 pub fn Sample.add(edit self, group: Group, shop: Str, receipt: Receipt) {
-  claim @sales
-    == old @sales + if receipt.keeps_any() { [Sale { group, shop, receipt }] } else { [] }
+  spec sale = Sale { group, shop, receipt, grouping: (old self).grouping() }
+  claim @sales == old @sales + if receipt.keeps_any() { [sale] } else { [] }
   claim (old @baskets).is_prefix_of(@baskets)
-  claim @families() == (old self).families() and @promotions() == (old self).promotions()
+  claim @grouping() == (old self).grouping() and @promotions() == (old self).promotions()
 
   kept = receipt.kept_products()
   if kept.is_empty() { return }
@@ -99,17 +106,10 @@ pub fn Sample.add(edit self, group: Group, shop: Str, receipt: Receipt) {
   week = @periods.start_of(week_of(receipt.day))
   @weeks.add(week)
   cell = @cells.position_or_insert(ShopWeek { shop, week: week_of(receipt.day) }, week)
-  basket = Basket(group, week, cell, @catalog.products_for(kept.map(code => Member.product(code))))
-  proof one_more_basket(
-    @baskets,
-    @sales,
-    old @catalog,
-    basket,
-    Sale { group, shop, receipt },
-    @catalog,
-  )
+  basket = Basket(group, week, cell, @catalog.products_for(kept))
+  proof one_more_basket(@baskets, @sales, old @catalog, basket, sale, @catalog)
   @baskets.push(basket)
-  @sales = proof_only(@sales + [Sale { group, shop, receipt }])
+  @sales = proof_only(@sales + [sale])
 }
 
 proof fn one_more_basket(
@@ -121,6 +121,7 @@ proof fn one_more_basket(
   after: Catalog,
 ) {
   require are_baskets_of(baskets, sales, before), is_basket_of(basket, sale, after)
+  require after.grouping() == before.grouping()
   require every member: Member {
     if before.product_of(member) is some(known) { after.product_of(member) == known }
   }
@@ -130,13 +131,15 @@ proof fn one_more_basket(
   prove every at, earlier in sales { is_basket_of(baskets[at], earlier, after) }
 }
 
-pub spec fn sales_of(group: Group, shop: Text, receipts: [Receipt]) -> [Sale] {
-  receipts.filter(receipt => receipt.keeps_any()).map(receipt => Sale { group, shop, receipt })
+pub spec fn sales_of(group: Group, shop: Text, receipts: [Receipt], grouping: Grouping) -> [Sale] {
+  receipts
+    .filter(receipt => receipt.keeps_any())
+    .map(receipt => Sale { group, shop, receipt, grouping })
 }
 
 pub fn Sample.add_all(edit self, group: Group, shop: Str, receipts: [Receipt]) {
-  claim @sales == old @sales + sales_of(group, shop, receipts)
-  claim @families() == (old self).families() and @promotions() == (old self).promotions()
+  claim @sales == old @sales + sales_of(group, shop, receipts, @grouping())
+  claim @grouping() == (old self).grouping() and @promotions() == (old self).promotions()
 
   for receipt in receipts { @add(group, shop, receipt) }
 }

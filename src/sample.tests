@@ -5,7 +5,7 @@ test "a basket has each kept product once, in the period of its sale" {
   sunday = time.Date { year: 2027, month: 1, day: 10 }
   lines = ["hay", "bowl", "hay", "lead"].map(product => Line { product, quantity: 2 })
   promotion = Promotion { first_day: sunday, last_day: sunday, products: none }
-  var sample = Sample([], [promotion]), receipt = Receipt(sunday, lines)
+  var sample = Sample(Grouping {}, [promotion]), receipt = Receipt(sunday, lines)
   receipt.take_back(units_by_product(lines[..2]))
   sample.add(7, "york", receipt)
 

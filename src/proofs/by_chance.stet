@@ -157,18 +157,21 @@ proof fn ordinary_part(
 
   shop_week = analysis.cells.entry_list()[cell].key
   prove is_removed(analysis.cells, cell, promotional)
-    == is_promotional(analysis.promotions, members, shop_week.week)
-  ordinary_sales_in(analysis.sales, analysis.promotions, members, shop_week)
+    == is_promotional(analysis.promotions, analysis.grouping(), members, shop_week.week)
+  ordinary_sales_in(analysis.sales, analysis.promotions, analysis.grouping(), members, shop_week)
 }
 
 proof fn ordinary_sales_in(
   sales: [Sale],
   promotions: [Promotion],
+  grouping: Grouping,
   members: [Member],
   shop_week: ShopWeek,
 ) {
+  require every sale in sales { sale.grouping == grouping }
+
   claim sales_in(ordinary_sales(sales, promotions, members), shop_week)
-    == if is_promotional(promotions, members, shop_week.week) {
+    == if is_promotional(promotions, grouping, members, shop_week.week) {
       []
     } else {
       sales_in(sales, shop_week)

@@ -58,11 +58,12 @@ pub proof fn found_is_wanted(analysis: Analysis, combination: Combination) {
   require analysis.has_found(combination)
 
   claim analysis.should_list(combination.members)
+  claim every member in combination.members { analysis.grouping().has_member(member) }
 
   Combination { path, members } = combination
   groups_agree(analysis, members, path)
   prove every i in 0..members.size {
-    every j in 0..i { not are_family(analysis.families(), members[j], members[i]) }
+    every j in 0..i { not analysis.grouping().are_family(members[j], members[i]) }
   } by {
     catalog.tells_apart(analysis.catalog, members[j], members[i])
   }
@@ -212,7 +213,7 @@ proof fn removal_agrees(
 ) {
   require are_baskets_of(baskets, sales, catalog), are_dated_like(baskets, sales, promotions)
   require every basket in baskets {
-    weeks.has(basket.week) == is_promotional(promotions, members, basket.week)
+    weeks.has(basket.week) == is_promotional(promotions, catalog.grouping(), members, basket.week)
   }
 
   claim are_baskets_of(outside(baskets, weeks), ordinary_sales(sales, promotions, members), catalog)

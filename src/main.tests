@@ -83,21 +83,27 @@ fn sell(register: TestClient, times: Int, words: Str, date: Str = "2027-01-04") 
   expect register.post("/receipts/batch", batch(receipts)).int_at("recorded") == times
 }
 
+// The members of a report's pairing, with each family in brackets.
+fn members_at(report: Reply, at: Int) -> List<Text> {
+  shown = json.decode<ShownCodes>(report.json_at("pairings.{at}"))
+  shown.families.map(id => "[{id}]") + shown.products
+}
+
+data ShownCodes is json.Json { families: List<Text> = [], products: List<Text> }
+
 // A report's pairings, each as in "collar+lead 5 survives".
 fn summary(report: Reply) -> List<Text> {
   List.filled_by(report.int_at("pairings.size"), i => {
-    products = json.decode<List<Text>>(report.json_at("pairings.{i}.products")).join("+")
-    "{products} {report.int_at("pairings.{i}.all_weeks.together")} {report.text_at("pairings.{i}.verdict")}"
+    name = members_at(report, i).join("+")
+    "{name} {report.int_at("pairings.{i}.all_weeks.together")} {report.text_at("pairings.{i}.verdict")}"
   })
 }
 
 // What a report says of one pairing, or a comparison says of it in one region. That's its verdict,
 // and then `receipts`, `together`, `expected` and `lift`, in all weeks and in ordinary ones.
 fn finding(report: Reply, words: Str, region: Int? = none) -> Text {
-  wanted = json.encode(words.words().list())
-  listed =
-    List.filled_by(report.int_at("pairings.size"), i => report.json_at("pairings.{i}.products"))
-  var path = "pairings.{listed.find(wanted) else return "not listed"}"
+  listed = List.filled_by(report.int_at("pairings.size"), i => members_at(report, i).join(" "))
+  var path = "pairings.{listed.find(words) else return "not listed"}"
   if region is some(at) { path += ".regions.{at}" }
   figures = ["all_weeks", "ordinary_weeks"].map(weeks => {
     ["receipts", "together", "expected", "lift"]
@@ -819,6 +825,155 @@ test "a comparison isn't refused for combinations that are frequent in no region
   })
 }
 
+const by_family = "/pairings?by=family&min_margin=0"
+
+// Gives the scene head office, and the registers of York in the north and Hull in the south.
+fn with_families(scene: fn(TestClient, TestClient, TestClient)) {
+  with_server(() => {
+    office = log_in("office")
+    _ = put_family(office, "food", "f1 f2")
+    _ = put_family(office, "bowls", "b1 b2")
+    scene(office, open_store(office, "york"), open_store(office, "hull", "south"))
+  })
+}
+
+// Food and bowls meet on six receipts, but no two of their products are frequent together.
+fn sell_food_and_bowls(register: TestClient) {
+  for words in ["f1 b1", "f2 b2", "f1 f2 b1"] { sell(register, 2, words) }
+  sell(register, 6, "hay")
+}
+
+test "a report by family finds a pairing that its products split into rare ones" {
+  with_families((office, york, _) => {
+    sell_food_and_bowls(york)
+    expect office.get(by_family).body
+      == `{"receipts":12,"min_count":5,"min_lift":1.50,"total":1,"pairings":[`
+        + `{"families":["bowls","food"],"products":[],"verdict":"survives",`
+        + `"all_weeks":{"receipts":12,"together":6,"expected":3.00,"lift":2.00},`
+        + `"ordinary_weeks":{"receipts":12,"together":6,"expected":3.00,"lift":2.00}}]}`
+
+    wary = office.get("/pairings?by=family")
+    expect summary(wary) == ["[bowls]+[food] 6 tentative"] and wary.int_at("min_margin") == 3
+    for path in ["/pairings", "/pairings?by=product"] {
+      expect office.get(path).body
+        == `{"receipts":12,"min_count":5,"min_lift":1.50,"total":0,"pairings":[]}`
+    }
+  })
+}
+
+test "a receipt has a family while it keeps any product of it" {
+  with_families((office, york, _) => {
+    sell_food_and_bowls(york)
+    expect york.post("/returns", return_of("r1", "2027-01-04 f1 f2 b1 0", "f1")).status() == 201
+    expect finding(office.get(by_family), "[bowls] [food]")
+      == "survives: 12 6 3.00 2.00, 12 6 3.00 2.00"
+
+    expect york.post("/returns", return_of("r2", "2027-01-04 f1 f2 b1 0", "f2")).status() == 201
+    expect finding(office.get(by_family), "[bowls] [food]")
+      == "survives: 12 5 2.50 2.00, 12 5 2.50 2.00"
+  })
+}
+
+test "a family and a product with the same code are different members" {
+  with_families((office, york, _) => {
+    for words in ["f1 food", "b1 b2"] { sell(york, 5, words) }
+    reply = office.get(by_family)
+    expect reply.int_at("total") == 1
+    expect finding(reply, "[food] food") == "survives: 10 5 2.50 2.00, 10 5 2.50 2.00"
+
+    _ = put_family(office, "food", "f1 f2 food")
+    expect office.get(by_family).int_at("total") == 0
+  })
+}
+
+test "a family's promotional weeks include those of a product that's never sold" {
+  with_families((office, york, _) => {
+    sell_food_and_bowls(york)
+    _ = put_family(office, "food", "f1 f2 f3")
+    _ = put_promotion(office, "new", "2027-01-06", "2027-01-06", "f3")
+    expect finding(office.get(by_family), "[bowls] [food]")
+      == "inconclusive: 12 6 3.00 2.00, 0 0 0.00 null"
+
+    for words in ["f2", "b1"] { sell(york, 1, words, "2027-01-11") }
+    expect finding(office.get(by_family), "[bowls] [food]")
+      == "promotion: 14 6 3.50 1.71, 2 0 0.50 0.00"
+  })
+}
+
+test "ties are ranked by families and then by products, and a product asks for its family" {
+  with_families((office, york, _) => {
+    for words in ["f1 b1 mat", "hay"] { sell(york, 5, words) }
+    reply = office.get(by_family)
+    names = ["[bowls] mat", "[bowls] [food]", "[bowls] [food] mat", "[food] mat"]
+    all = summary(reply)
+    expect all == names.map(name => "{name.replace(" ", "+")} 5 survives")
+    for name in names {
+      expect finding(reply, name) == "survives: 10 5 2.50 2.00, 10 5 2.50 2.00"
+    }
+
+    expect summary(office.get("{by_family}&product=f2")) == all[1..]
+    expect summary(office.get("{by_family}&product=mat")) == [all[0], all[2], all[3]]
+    expect summary(office.get("{by_family}&product=food")) == []
+    expect summary(office.get("{by_family}&size=2&offset=1")) == [all[1], all[3]]
+  })
+}
+
+test "a comparison by family gives each region the margin of its own figures" {
+  with_families((office, york, hull) => {
+    for words in ["f1 b1", "hay"] {
+      sell(york, 36, words)
+      sell(hull, 35, words)
+    }
+
+    reply = office.get("/comparison?by=family")
+    expect finding(reply, "[bowls] [food]", region: 0)
+      == "survives: 72 36 18.00 2.00, 72 36 18.00 2.00"
+    expect finding(reply, "[bowls] [food]", region: 1)
+      == "tentative: 70 35 17.50 2.00, 70 35 17.50 2.00"
+  })
+}
+
+test "a tentative pairing comes after those that survive, even with more receipts beyond chance" {
+  with_families((office, york, hull) => {
+    for words in ["f1 b1", "hay"] { sell(york, 35, words) }
+    for (times, words) in [(12, "collar lead"), (132, "hay")] { sell(hull, times, words) }
+    reply = office.get("/pairings?by=family")
+    expect summary(reply) == ["collar+lead 12 survives", "[bowls]+[food] 35 tentative"]
+    expect reply.json_at("pairings.0.families") == "[]"
+    expect finding(reply, "collar lead") == "survives: 214 12 1.00 12.00, 214 12 1.00 12.00"
+    expect finding(reply, "[bowls] [food]") == "tentative: 214 35 17.50 2.00, 214 35 17.50 2.00"
+    expect summary(office.get("/pairings?by=family&verdict=tentative")) == summary(reply)[1..]
+  })
+}
+
+test "popularity can explain two families whose products survive, and a manager sees just their own" {
+  with_families((office, york, hull) => {
+    for words in ["f1 b1", "f2", "b2", "hay"] { sell(york, 5, words) }
+    sell(hull, 20, "hay")
+    expect finding(office.get(by_family), "[bowls] [food]")
+      == "popularity: 40 5 5.00 1.00, 40 5 5.00 1.00"
+    expect finding(office.get("/pairings"), "b1 f1") == "survives: 40 5 1.25 4.00, 40 5 1.25 4.00"
+
+    _ = add_person(office, "mia", manager_of("york"))
+    mia = log_in("mia")
+    expect finding(mia.get("/stores/york/pairings?by=family"), "[bowls] [food]")
+      == "popularity: 20 5 5.00 1.00, 20 5 5.00 1.00"
+    expect mia.get("/stores/hull/pairings?by=family").status() == 404
+    for path in ["/pairings", "/comparison"] { expect mia.get("{path}?by=family").status() == 403 }
+  })
+}
+
+test "each report names the option that it refuses" {
+  with_families((office, _, _) => {
+    for path in ["/stores/york/pairings", "/pairings", "/comparison"] {
+      for bad in ["by=brand", "by=", "min_margin=11"] {
+        reply = office.get("{path}?{bad}")
+        expect reply.status() == 400 and reply.text_at("field") == bad.cut('=').0
+      }
+    }
+  })
+}
+
 // The secret would make the manager's own pair frequent, and comes back in part at their register.
 test "a manager can't tell what another store has sold, or had returned" {
   set_time_limit(5m)
@@ -828,6 +983,7 @@ test "a manager can't tell what another store has sold, or had returned" {
     sell(york, 4, "lead collar")
     sell(york, 5, "hay bowl")
     _ = york.post("/receipts", receipt("own", "hay"))
+    _ = put_family(office, "walking", "lead tank")
     _ = add_person(office, "mia", manager_of("york"))
     _ = worlds.secretly(owner: office, outsiders: [log_in("mia")], () => {
       sell(york2, 6, "lead collar tank")
@@ -842,6 +998,7 @@ test "a manager can't tell what another store has sold, or had returned" {
     worlds.also_get([
       "/stores/york/pairings?min_count=1",
       "/stores/york/pairings?product=tank",
+      "/stores/york/pairings?by=family&min_count=1&product=tank",
       "/stores/york2/pairings?from=2027-01-05&to=2027-01-04",
       "/stores/york/receipts/own",
       "/stores/york/receipts/secret",

@@ -5,7 +5,7 @@ import ./basket { Basket, Cells, Group, Product, ShopWeek, holding }
 import ./calendar { Promotion, Schedule, Week }
 import ./catalog { Catalog, is_in_order }
 import ./chance { Evidence, Thresholds, Verdict }
-import ./grouping { Grouping, Member }
+import ./grouping { By, Grouping, Member }
 import ./prefix_tree { Tree, has_rising_families }
 import ./sample {
   Sale, Sample, are_baskets_of, are_dated_like, is_basket_of, receipts_with, sales_in,
@@ -71,6 +71,10 @@ pub fn Analysis.new(take sample: Sample, thresholds: Thresholds, depth: Int) -> 
     catalog: sample.into_catalog(),
   }
 }
+
+pub fn Analysis.by(self) -> By { @catalog.grouper.grouping.by }
+
+pub fn Analysis.member_of(self, product: Str) -> Member { @catalog.grouper.member_of(product) }
 
 pub fn Analysis.receipts(self, group: Group) -> Size {
   claim result == @sales.count(sale => sale.group == group)

@@ -13,7 +13,12 @@ fn rank(finding: Finding) -> (Int, Hundredths) {
   (Int(finding.verdict), -evidence.excess())
 }
 
-data Ranked { rank: (Int, Hundredths), combination: Combination }
+data Ranked { rank: (Int, Hundredths), combination: Combination, product_count: Size }
+
+// Ties go by the families and then by the products, which come first among the members.
+fn Ranked.key(self) -> ((Int, Hundredths), [Member], [Member]) {
+  (@rank, @combination.members[@product_count..], @combination.members[..@product_count])
+}
 
 spec fn Filter.passes(self, members: [Member], findings: [Finding]) -> Bool {
   (if @size is some(size) { members.size == size })
@@ -57,10 +62,11 @@ pub fn ranked(analysis: Analysis, groups: Size, filter: Filter) -> List<Combinat
       .filter(finding => filter.verdict is none or filter.verdict == finding.verdict)
 
     if findings.map(finding => rank(finding)).min() is some(best) {
-      listed.push(Ranked { rank: best, combination })
+      product_count = combination.members.count(member => not member.is_family)
+      listed.push(Ranked { rank: best, combination, product_count })
     }
   }
 
-  listed.sort_by(row => (row.rank, row.combination.members[..]))
+  listed.sort_by(row => row.key())
   listed.map(row => row.combination)
 }

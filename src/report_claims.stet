@@ -4,23 +4,23 @@ part of reports
 // All that a report is drawn from.
 spec data Basis { sales: List<Sale>, grouping: Grouping, promotions: List<Promotion> }
 
-spec fn basis_of(state: State, sales: [Sale]) -> Basis {
+spec fn basis_of(state: State, sales: [Sale], question: Question) -> Basis {
   promotions = state.promotions.entries().map(((_, promotion)) => promotion)
-  Basis { sales, grouping: grouping_of(state.families), promotions }
+  Basis { sales, grouping: grouping_of(state.families, question.by), promotions }
 }
 
 spec fn basis_in(analysis: Analysis) -> Basis {
   Basis { sales: analysis.sales, grouping: analysis.grouping(), promotions: analysis.promotions }
 }
 
-spec fn grouping_of(saved: Families) -> Grouping {
+spec fn grouping_of(saved: Families, by: By) -> Grouping {
   families = saved.entries().map(((id, family)) => Family { id, products: family.products })
-  Grouping { by: :product, families }
+  Grouping { by, families }
 }
 
 spec fn shop_sales(state: State, group: Group, shop: Text, question: Question) -> [Sale] {
   receipts = state.ledger.sold(shop, question.from, question.to)
-  sales_of(group, shop, receipts, grouping_of(state.families))
+  sales_of(group, shop, receipts, grouping_of(state.families, question.by))
 }
 
 spec fn region_sales(
@@ -48,14 +48,18 @@ spec fn grouped_sales(state: State, regions: [RegionAccess], question: Question)
 spec fn is_asked(thresholds: Thresholds, sales: [Sale], question: Question) -> Bool {
   thresholds.min_lift == question.min_lift
     and thresholds.min_count == (question.min_count else max(5, (sales.size + 9_999) / 10_000))
-    and thresholds.min_margin == (question.min_margin else 0)
+    and thresholds.min_margin
+      == (question.min_margin else if question.by is :family { 3 } else { 0 })
 }
 
-// It's a pair or a triple, and no two of its members are the same, or of one family.
+// It's a pair or a triple of the report's members, and no two are the same, or of one family.
 spec fn Basis.allows(self, members: [Member]) -> Bool {
-  members.size >= 2 and is_in_order(members) and every i in 0..members.size {
-    every j in 0..i { not @grouping.are_family(members[j], members[i]) }
-  }
+  members.size >= 2
+    and is_in_order(members)
+    and (every member in members { @grouping.has_member(member) })
+    and every i in 0..members.size {
+      every j in 0..i { not @grouping.are_family(members[j], members[i]) }
+    }
 }
 
 spec fn Basis.is_frequent(self, members: [Member], thresholds: Thresholds) -> Bool {
@@ -96,16 +100,21 @@ spec fn Basis.supports(
   }
 }
 
-spec fn Pairing.members(self) -> [Member] { members_shown(@products) }
+spec fn Pairing.members(self) -> [Member] { members_shown(@families, @products) }
 
-spec fn Compared.members(self) -> [Member] { members_shown(@products) }
+spec fn Compared.members(self) -> [Member] { members_shown(@families, @products) }
 
-spec fn members_shown(products: [Text]) -> [Member] { products.map(code => Member.product(code)) }
+spec fn members_shown(families: List<Text>?, products: [Text]) -> [Member] {
+  opaque
+
+  products.map(code => Member.product(code)) + (families else []).map(id => Member.family(id))
+}
 
 spec fn Pairing.is_true(self, basis: Basis, thresholds: Thresholds) -> Bool {
   opaque
 
   basis.allows(@members())
+    and (@families is none) == (basis.grouping.by is :product)
     and basis.is_frequent(@members(), thresholds)
     and basis.supports(@members(), 0, thresholds, @verdict, @all_weeks, @ordinary_weeks)
 }
@@ -119,6 +128,7 @@ spec fn Compared.is_true(
   opaque
 
   basis.allows(@members())
+    and (@families is none) == (basis.grouping.by is :product)
     and basis.is_frequent(@members(), thresholds)
     and @regions.size == regions.size
     and every group, shown in @regions {

@@ -14,7 +14,7 @@ import ./calendar { Promotion }
 import ./catalog { is_in_order }
 import ./chance { Evidence, Hundredths, MinCount, MinLift, MinMargin, Thresholds, Verdict }
 import ./codes { Code }
-import ./grouping { Family, Grouping, Member }
+import ./grouping { By, Family, Grouping, Member }
 import ./mining { Analysis, Combination, Finding }
 import ./prefix_tree { TooManyCombinations }
 import ./ranking { Filter }
@@ -37,6 +37,7 @@ type Offset = Int where it >= 0
 pub data Question is http.Query {
   from: time.Date = time.Date { year: 0, month: 1, day: 1 },
   to: time.Date = time.Date { year: 9999, month: 12, day: 31 },
+  by: By = :product,
   min_count: MinCount?,
   min_lift: MinLift = 1.5,
   min_margin: MinMargin?,
@@ -53,7 +54,14 @@ pub data Regions is http.Query { region: List<Code> = [] }
 data Figures { receipts: Int, together: Int, expected: Hundredths, lift: Hundredths? }
 Figures is Json { writes_null = true }
 
-data Pairing { products: List<Text>, verdict: Verdict, all_weeks: Figures, ordinary_weeks: Figures }
+// By product, a pairing has no `families`.
+data Pairing {
+  families: List<Text>?,
+  products: List<Text>,
+  verdict: Verdict,
+  all_weeks: Figures,
+  ordinary_weeks: Figures,
+}
 
 pub data Report is Json {
   receipts: Int,
@@ -66,7 +74,7 @@ pub data Report is Json {
 
 data RegionSize { region: Text, receipts: Int }
 data InRegion { region: Text, verdict: Verdict, all_weeks: Figures, ordinary_weeks: Figures }
-data Compared { products: List<Text>, regions: List<InRegion> }
+data Compared { families: List<Text>?, products: List<Text>, regions: List<InRegion> }
 
 pub data Comparison is Json {
   regions: List<RegionSize>,
@@ -131,11 +139,11 @@ fn read_in_turn<R: Copy + Owned>(
 // This reads the ledger outside any loop, so that privacy.stet can compare two runs of it.
 pub fn shop_report(state: State, caller: SignedIn<Text>, store: Str, question: Question) -> Report {
   claim if succeeds {
-    result.is_true(basis_of(state, shop_sales(state, 0, store, question)), question)
+    result.is_true(basis_of(state, shop_sales(state, 0, store, question), question), question)
   }
 
   permit = access.viewer_for(state, caller).open_shop(state, store)
-  var sample = empty_sample(state.families, state.promotions.all().values())
+  var sample = empty_sample(state.families, state.promotions.all().values(), question.by)
   sample.add_all(0, store, state.ledger.receipts_between(permit, question.from, question.to))
   report(analyze(sample, question), question)
 }
@@ -149,11 +157,11 @@ pub fn chain_report(
   claim if succeeds
       and access.viewer_for(state, caller) returns viewer
       and viewer.open_regions(state, wanted.region) returns opened {
-    result.is_true(basis_of(state, pooled_sales(state, opened, question)), question)
+    result.is_true(basis_of(state, pooled_sales(state, opened, question), question), question)
   }
 
   regions = access.viewer_for(state, caller).open_regions(state, wanted.region)
-  var sample = empty_sample(state.families, state.promotions.all().values())
+  var sample = empty_sample(state.families, state.promotions.all().values(), question.by)
   for at, region in regions {
     invariant sample.sales == pooled_sales(state, regions[..at], question)
 
@@ -172,11 +180,15 @@ pub fn region_comparison(
   claim if succeeds
       and access.viewer_for(state, caller) returns viewer
       and viewer.open_regions(state, wanted.region) returns opened {
-    result.is_true(basis_of(state, grouped_sales(state, opened, question)), opened, question)
+    result.is_true(
+      basis_of(state, grouped_sales(state, opened, question), question),
+      opened,
+      question,
+    )
   }
 
   regions = access.viewer_for(state, caller).open_regions(state, wanted.region)
-  var sample = empty_sample(state.families, state.promotions.all().values())
+  var sample = empty_sample(state.families, state.promotions.all().values(), question.by)
   for group, region in regions {
     invariant sample.sales == grouped_sales(state, regions[..group], question)
 
@@ -204,8 +216,20 @@ fn report(analysis: Analysis, question: Question) -> Report {
   }
 }
 
+// A pairing's `families` and `products`.
+fn codes_shown(analysis: Analysis, combination: Combination) -> (List<Text>?, List<Text>) {
+  claim (result.0 is none) == (analysis.by() is :product)
+  claim if analysis.has_found(combination) {
+    members_shown(result.0, result.1) == combination.members
+  }
+
+  families = combination.members.filter(member => member.is_family).map(member => member.code)
+  products = combination.members.filter(member => not member.is_family).map(member => member.code)
+  (if analysis.by() is :family { some(families) } else { none }, products)
+}
+
 fn to_pairing(analysis: Analysis, combination: Combination) -> Pairing {
-  claim result.members() == combination.members
+  claim if analysis.has_found(combination) { result.members() == combination.members }
   claim if analysis.has_found(combination) {
     result.is_true(basis_in(analysis), analysis.thresholds)
   }
@@ -215,8 +239,10 @@ fn to_pairing(analysis: Analysis, combination: Combination) -> Pairing {
   }
 
   finding = analysis.findings(combination, 1)[0]
+  (families, products) = codes_shown(analysis, combination)
   Pairing {
-    products: combination.members.map(member => member.code),
+    families,
+    products,
     verdict: finding.verdict,
     all_weeks: figures(finding.all),
     ordinary_weeks: figures(finding.ordinary),
@@ -225,7 +251,7 @@ fn to_pairing(analysis: Analysis, combination: Combination) -> Pairing {
 
 // Each region is judged by its own receipts, and has figures even for a pairing that's rare there.
 fn to_compared(analysis: Analysis, combination: Combination, regions: [RegionAccess]) -> Compared {
-  claim result.members() == combination.members
+  claim if analysis.has_found(combination) { result.members() == combination.members }
   claim if analysis.has_found(combination) {
     result.is_true(basis_in(analysis), regions, analysis.thresholds)
   }
@@ -242,7 +268,8 @@ fn to_compared(analysis: Analysis, combination: Combination, regions: [RegionAcc
     ordinary_weeks: figures(findings[group].ordinary),
   })
 
-  Compared { products: combination.members.map(member => member.code), regions: by_region }
+  (families, products) = codes_shown(analysis, combination)
+  Compared { families, products, regions: by_region }
 }
 
 fn comparison(analysis: Analysis, regions: [RegionAccess], question: Question) -> Comparison {
@@ -268,12 +295,12 @@ fn comparison(analysis: Analysis, regions: [RegionAccess], question: Question) -
   }
 }
 
-fn empty_sample(saved: Families, take promotions: List<Promotion>) -> Sample {
-  claim result.sales.is_empty() and result.grouping() == grouping_of(saved)
+fn empty_sample(saved: Families, take promotions: List<Promotion>, by: By) -> Sample {
+  claim result.sales.is_empty() and result.grouping() == grouping_of(saved, by)
   claim result.promotions() == old promotions
 
   families = saved.all().to_list().map(((id, family)) => Family { id, products: family.products })
-  Sample(Grouping { by: :product, families }, promotions)
+  Sample(Grouping { by, families }, promotions)
 }
 
 fn add_region(
@@ -307,7 +334,7 @@ fn analyze(take sample: Sample, question: Question) -> Analysis {
   }
 
   min_count = question.min_count else default_min_count(sample.size())
-  min_margin = question.min_margin else 0
+  min_margin = question.min_margin else default_min_margin(question.by)
   thresholds = Thresholds { min_count, min_lift: question.min_lift, min_margin }
   depth = question.size else prefix_tree.largest_combination
   Analysis(sample, thresholds, depth) catch TooManyCombinations(_) {
@@ -322,13 +349,18 @@ fn analyze(take sample: Sample, question: Question) -> Analysis {
 // One receipt in 10,000, and never fewer than 5.
 fn default_min_count(receipts: Size) -> MinCount { max(5, receipts.ceil_div(10_000)) }
 
+table default_min_margin(by: By) -> MinMargin {
+  :product => 0
+  :family  => 3
+}
+
 // Returns how many combinations pass the question's filters, and the page of them that it wants.
 fn select(analysis: Analysis, groups: Size, question: Question) -> (Int, List<Combination>) {
   claim every combination in result.1 { analysis.has_found(combination) }
   claim result.1.all_distinct(combination => combination.members)
 
   Question { size, product, verdict, offset, limit, .. } = question
-  member = product.map(code => Member.product(code))
+  member = product.map(code => analysis.member_of(code))
   all = ranking.ranked(analysis, groups, Filter { size, member, verdict })
   (all.size, copy all[min(offset, all.size)..].first_items(limit))
 }

@@ -67,7 +67,7 @@ Reports:
 - A family and a product with the same code are different members.
 - A pairing has to pass every filter given, and no filter changes a figure.
 - A `by` or a `min_margin` that isn't allowed gets 400, with that name in `field`. So does a `family`
-  that isn't saved.
+  that isn't saved. An empty `min_margin` or `family` counts as left out, like an empty `min_count`.
 - A comparison lists what's frequent in at least one region. It applies one `min_count` to each
   region, and the default comes from all of their receipts together. So a pairing can be `rare` for
   a region there, and survive in that region's own report.

@@ -918,6 +918,26 @@ test "ties are ranked by families and then by products, and a product asks for i
   })
 }
 
+test "a family keeps the pairings that have it, or one of its products" {
+  with_families((office, york, _) => {
+    for words in ["f1 b1 mat", "hay"] { sell(york, 5, words) }
+    expect summary(office.get("{by_family}&family=bowls&product=mat"))
+      == ["[bowls]+mat 5 survives", "[bowls]+[food]+mat 5 survives"]
+
+    reply = office.get("/pairings?family=food")
+    expect summary(reply) == ["b1+f1 5 survives", "b1+f1+mat 5 survives", "f1+mat 5 survives"]
+    expect finding(reply, "f1 mat") == "survives: 10 5 2.50 2.00, 10 5 2.50 2.00"
+    expect not reply.contains("families")
+
+    // The product mat isn't in the family mat.
+    _ = put_family(office, "mat", "rug")
+    for by in ["product", "family"] {
+      expect office.get("/comparison?by={by}&family=mat").int_at("total") == 0
+      expect office.get("/comparison?by={by}&family=food").int_at("total") == 3
+    }
+  })
+}
+
 test "a comparison by family gives each region the margin of its own figures" {
   with_families((office, york, hull) => {
     for words in ["f1 b1", "hay"] {
@@ -946,7 +966,7 @@ test "a tentative pairing comes after those that survive, even with more receipt
   })
 }
 
-test "popularity can explain two families whose products survive, and a manager sees just their own" {
+test "popularity can explain families whose products survive, in a manager's own report too" {
   with_families((office, york, hull) => {
     for words in ["f1 b1", "f2", "b2", "hay"] { sell(york, 5, words) }
     sell(hull, 20, "hay")
@@ -959,6 +979,7 @@ test "popularity can explain two families whose products survive, and a manager 
     expect finding(mia.get("/stores/york/pairings?by=family"), "[bowls] [food]")
       == "popularity: 20 5 5.00 1.00, 20 5 5.00 1.00"
     expect mia.get("/stores/hull/pairings?by=family").status() == 404
+    expect mia.get("/stores/hull/pairings?family=mat").status() == 404
     for path in ["/pairings", "/comparison"] { expect mia.get("{path}?by=family").status() == 403 }
   })
 }
@@ -966,7 +987,7 @@ test "popularity can explain two families whose products survive, and a manager 
 test "each report names the option that it refuses" {
   with_families((office, _, _) => {
     for path in ["/stores/york/pairings", "/pairings", "/comparison"] {
-      for bad in ["by=brand", "by=", "min_margin=11"] {
+      for bad in ["by=brand", "by=", "min_margin=11", "family=mat", "family=f1&by=family"] {
         reply = office.get("{path}?{bad}")
         expect reply.status() == 400 and reply.text_at("field") == bad.cut('=').0
       }
@@ -999,6 +1020,7 @@ test "a manager can't tell what another store has sold, or had returned" {
       "/stores/york/pairings?min_count=1",
       "/stores/york/pairings?product=tank",
       "/stores/york/pairings?by=family&min_count=1&product=tank",
+      "/stores/york/pairings?family=walking",
       "/stores/york2/pairings?from=2027-01-05&to=2027-01-04",
       "/stores/york/receipts/own",
       "/stores/york/receipts/secret",

@@ -74,8 +74,6 @@ pub fn Analysis.new(take sample: Sample, thresholds: Thresholds, depth: Int) -> 
 
 pub fn Analysis.by(self) -> By { @catalog.grouper.grouping.by }
 
-pub fn Analysis.member_of(self, product: Str) -> Member { @catalog.grouper.member_of(product) }
-
 pub fn Analysis.receipts(self, group: Group) -> Size {
   claim result == @sales.count(sale => sale.group == group)
 

@@ -3,8 +3,13 @@ import ./chance { Hundredths, Verdict }
 import ./grouping { Member }
 import ./mining { Analysis, Combination, Finding }
 
-// A field that's none lets everything through.
-pub data Filter { size: Int? = none, member: Member? = none, verdict: Verdict? = none }
+// A field that's none lets everything through. A combination needs just one of `family`'s members.
+pub data Filter {
+  size: Int? = none,
+  member: Member? = none,
+  family: Set<Member>? = none,
+  verdict: Verdict? = none,
+}
 
 // Lower comes first. Within a verdict, what counts is the receipts beyond chance, and not the lift,
 // which is highest for flukes among products that hardly sell.
@@ -23,6 +28,9 @@ fn Ranked.key(self) -> ((Int, Hundredths), [Member], [Member]) {
 spec fn Filter.passes(self, members: [Member], findings: [Finding]) -> Bool {
   (if @size is some(size) { members.size == size })
     and (if @member is some(member) { members.has(member) })
+    and (if @family is some(family) {
+      any member in members { family.has(member) }
+    })
     and any finding in findings {
       if @verdict is some(verdict) { finding.verdict == verdict }
     }
@@ -58,6 +66,10 @@ pub fn ranked(analysis: Analysis, groups: Size, filter: Filter) -> List<Combinat
 
     if filter.size is some(size) and combination.members.size != size { continue }
     if filter.member is some(member) and not combination.members.has(member) { continue }
+    if filter.family is some(family) and not combination.members.any(member => family.has(member)) {
+      continue
+    }
+
     findings = analysis.findings(combination, groups)
       .filter(finding => filter.verdict is none or filter.verdict == finding.verdict)
 

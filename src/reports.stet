@@ -14,7 +14,7 @@ import ./calendar { Promotion }
 import ./catalog { is_in_order }
 import ./chance { Evidence, Hundredths, MinCount, MinLift, MinMargin, Thresholds, Verdict }
 import ./codes { Code }
-import ./grouping { By, Family, Grouping, Member }
+import ./grouping { By, Family, Grouper, Grouping, Member }
 import ./mining { Analysis, Combination, Finding }
 import ./prefix_tree { TooManyCombinations }
 import ./ranking { Filter }
@@ -43,6 +43,7 @@ pub data Question is http.Query {
   min_margin: MinMargin?,
   size: CombinationSize?,
   product: Code?,
+  family: Code?,
   verdict: Verdict?,
   offset: Offset = 0,
   limit: PageSize = 50,
@@ -144,8 +145,9 @@ pub fn shop_report(state: State, caller: SignedIn<Text>, store: Str, question: Q
 
   permit = access.viewer_for(state, caller).open_shop(state, store)
   var sample = empty_sample(state.families, state.promotions.all().values(), question.by)
+  filter = filter_for(sample.catalog.grouper, question)
   sample.add_all(0, store, state.ledger.receipts_between(permit, question.from, question.to))
-  report(analyze(sample, question), question)
+  report(analyze(sample, question), filter, question)
 }
 
 pub fn chain_report(
@@ -162,13 +164,14 @@ pub fn chain_report(
 
   regions = access.viewer_for(state, caller).open_regions(state, wanted.region)
   var sample = empty_sample(state.families, state.promotions.all().values(), question.by)
+  filter = filter_for(sample.catalog.grouper, question)
   for at, region in regions {
     invariant sample.sales == pooled_sales(state, regions[..at], question)
 
     add_region(edit sample, 0, state, region, question)
   }
 
-  report(analyze(sample, question), question)
+  report(analyze(sample, question), filter, question)
 }
 
 pub fn region_comparison(
@@ -189,21 +192,22 @@ pub fn region_comparison(
 
   regions = access.viewer_for(state, caller).open_regions(state, wanted.region)
   var sample = empty_sample(state.families, state.promotions.all().values(), question.by)
+  filter = filter_for(sample.catalog.grouper, question)
   for group, region in regions {
     invariant sample.sales == grouped_sales(state, regions[..group], question)
 
     add_region(edit sample, group, state, region, question)
   }
 
-  comparison(analyze(sample, question), regions, question)
+  comparison(analyze(sample, question), regions, filter, question)
 }
 
-fn report(analysis: Analysis, question: Question) -> Report {
+fn report(analysis: Analysis, filter: Filter, question: Question) -> Report {
   claim if is_asked(analysis.thresholds, analysis.sales, question) {
     result.is_true(basis_in(analysis), question)
   }
 
-  (total, page) = select(analysis, 1, question)
+  (total, page) = select(analysis, 1, filter, question)
   pairings = page.map(combination => to_pairing(analysis, combination))
   Thresholds { min_count, min_lift, min_margin } = analysis.thresholds
   Report {
@@ -272,12 +276,17 @@ fn to_compared(analysis: Analysis, combination: Combination, regions: [RegionAcc
   Compared { families, products, regions: by_region }
 }
 
-fn comparison(analysis: Analysis, regions: [RegionAccess], question: Question) -> Comparison {
+fn comparison(
+  analysis: Analysis,
+  regions: [RegionAccess],
+  filter: Filter,
+  question: Question,
+) -> Comparison {
   claim if is_asked(analysis.thresholds, analysis.sales, question) {
     result.is_true(basis_in(analysis), regions, question)
   }
 
-  (total, page) = select(analysis, regions.size, question)
+  (total, page) = select(analysis, regions.size, filter, question)
   pairings = page.map(combination => to_compared(analysis, combination, regions))
   sizes = List.filled_by(regions.size, group => RegionSize {
     region: regions[group].name,
@@ -301,6 +310,20 @@ fn empty_sample(saved: Families, take promotions: List<Promotion>, by: By) -> Sa
 
   families = saved.all().to_list().map(((id, family)) => Family { id, products: family.products })
   Sample(Grouping { by, families }, promotions)
+}
+
+fn filter_for(grouper: Grouper, question: Question) -> Filter {
+  Filter {
+    size: question.size,
+    member: question.product.map(code => grouper.member_of(code)),
+    family: question.family.map(id => saved_family(grouper.grouping, id).members()),
+    verdict: question.verdict,
+  }
+}
+
+fn saved_family(grouping: Grouping, id: Str) -> Family {
+  grouping.families.first_where(family => family.id == id)
+    else fail error.with_field(error.bad_request("no such family"), "family")
 }
 
 fn add_region(
@@ -355,12 +378,16 @@ table default_min_margin(by: By) -> MinMargin {
 }
 
 // Returns how many combinations pass the question's filters, and the page of them that it wants.
-fn select(analysis: Analysis, groups: Size, question: Question) -> (Int, List<Combination>) {
+fn select(
+  analysis: Analysis,
+  groups: Size,
+  filter: Filter,
+  question: Question,
+) -> (Int, List<Combination>) {
   claim every combination in result.1 { analysis.has_found(combination) }
   claim result.1.all_distinct(combination => combination.members)
 
-  Question { size, product, verdict, offset, limit, .. } = question
-  member = product.map(code => analysis.member_of(code))
-  all = ranking.ranked(analysis, groups, Filter { size, member, verdict })
+  Question { offset, limit, .. } = question
+  all = ranking.ranked(analysis, groups, filter)
   (all.size, copy all[min(offset, all.size)..].first_items(limit))
 }

@@ -7,7 +7,7 @@ import itertools
 import math
 import random
 import sys
-from collections import Counter, namedtuple
+from collections import Counter, defaultdict, namedtuple
 from datetime import date, timedelta
 from decimal import Decimal
 from fractions import Fraction
@@ -22,21 +22,24 @@ DAYS = [date(2026, 12, 19) + timedelta(n) for n in range(45)]
 VERDICTS = ["survives", "tentative", "inconclusive", "promotion", "popularity", "rare"]
 
 Basket = namedtuple("Basket", "store week kept")
+Member = namedtuple("Member", "shown_in code")  # It's shown in "families" or in "products".
 
 
 def monday(day):
     return day - timedelta(day.weekday())
 
 
-def count(baskets, products):
-    return sum(set(products) <= basket.kept for basket in baskets)
+def count(baskets, members):
+    wanted = set(members)
+    return sum(wanted <= basket.kept for basket in baskets)
 
 
 def by_chance(baskets, one, rest):
     """Adds up a part for each store and week, each rounded down to nine places."""
-    total = 0
-    for store, week in {(basket.store, basket.week) for basket in baskets}:
-        there = [basket for basket in baskets if basket.store == store and basket.week == week]
+    total, by_place = 0, defaultdict(list)
+    for basket in baskets:
+        by_place[basket.store, basket.week].append(basket)
+    for there in by_place.values():
         part = Fraction(count(there, [one]) * count(there, rest), len(there))
         total += Fraction(math.floor(part * 10**9), 10**9)
     return total
@@ -59,24 +62,46 @@ def rank(finding):
     return VERDICTS.index(finding["verdict"]), shown["expected"] - shown["together"]
 
 
+def codes(members, by):
+    lists = ["families", "products"] if by == "family" else ["products"]
+    return {name: sorted(code for shown_in, code in members if shown_in == name) for name in lists}
+
+
+def place(members, findings):
+    return min(map(rank, findings)), *codes(members, "family").values()
+
+
 class Model:
     def __init__(self):
         self.receipts = {}  # (store, id): (day, the units that the customer still has)
         self.families = {}
         self.promotions = {}  # id: (its days, its products or None)
 
-    def baskets(self, stores, first, last):
+    def member_of(self, product, by):
+        for name, products in self.families.items():
+            if by == "family" and product in products:
+                return Member("families", name)
+        return Member("products", product)
+
+    def products_in(self, member):
+        return self.families[member.code] if member.shown_in == "families" else [member.code]
+
+    def is_of_family(self, member, name):
+        return any(product in self.families[name] for product in self.products_in(member))
+
+    def baskets(self, stores, first, last, by):
         return [
-            Basket(store, monday(day), set(+units))
+            Basket(store, monday(day), {self.member_of(product, by) for product in +units})
             for (store, _), (day, units) in self.receipts.items()
             if store in stores and first <= day <= last and +units
         ]
 
     def finding(self, baskets, combination, min_count, min_lift, min_margin):
+        own = {product for member in combination for product in self.products_in(member)}
         promotional = {
             monday(day)
             for days, products in self.promotions.values()
-            if products is None or set(products) & set(combination)
+            if products is None or set(products) & own
             for day in days
         }
         every = figures(baskets, combination)
@@ -97,17 +122,17 @@ class Model:
             verdict = "inconclusive"
         return {"verdict": verdict, "all_weeks": every, "ordinary_weeks": ordinary}
 
-    def rows(self, groups, *thresholds):
+    def rows(self, groups, by, *thresholds):
         """Returns each listed combination with its finding in each group, in a report's order."""
         rows = []
         for size in (2, 3):
-            for products in itertools.combinations(PRODUCTS, size):
-                if any(len(set(family) & set(products)) > 1 for family in self.families.values()):
+            for members in itertools.combinations({self.member_of(p, by) for p in PRODUCTS}, size):
+                if any(sum(self.is_of_family(m, f) for m in members) > 1 for f in self.families):
                     continue
-                findings = [self.finding(baskets, products, *thresholds) for baskets in groups]
+                findings = [self.finding(baskets, members, *thresholds) for baskets in groups]
                 if any(finding["verdict"] != "rare" for finding in findings):
-                    rows.append((list(products), findings))
-        return sorted(rows, key=lambda row: (min(map(rank, row[1])), row[0]))
+                    rows.append((members, findings))
+        return sorted(rows, key=lambda row: place(*row))
 
 
 def trade(service, keys, model, rng, round_number):
@@ -135,7 +160,7 @@ def trade(service, keys, model, rng, round_number):
 
 
 def maintain(service, model, rng):
-    name = rng.choice("ab")
+    name = rng.choice(["hay", "food"])  # One has the code of a product.
     taken = [p for other, family in model.families.items() if other != name for p in family]
     model.families[name] = rng.sample([p for p in PRODUCTS if p not in taken], rng.randint(1, 3))
     service.put(f"/families/{name}", {"products": model.families[name]})
@@ -148,36 +173,42 @@ def maintain(service, model, rng):
     service.put(f"/promotions/{name}", form)
 
 
-def narrow(rng, rows):
-    """Returns a query with some filters and a page, how many rows pass, and that page's products."""
-    choices = {"size": [2, 3], "product": PRODUCTS, "verdict": VERDICTS}
-    wanted = {name: rng.choice(values) for name, values in choices.items() if rng.random() < 0.5}
+def narrow(rng, model, by, rows):
+    """Returns a query with some filters and a page, and the positions of the rows that pass."""
+    choices = {"size": [2, 3], "product": PRODUCTS, "family": [*model.families], "verdict": VERDICTS}
+    wanted = {name: rng.choice(values) for name, values in choices.items() if rng.random() < 0.4}
     passing = []
-    for products, findings in rows:
+    for at, (members, findings) in enumerate(rows):
         verdicts = [wanted["verdict"]] if "verdict" in wanted else VERDICTS
-        ranks = [rank(finding) for finding in findings if finding["verdict"] in verdicts]
-        has_product = "product" not in wanted or wanted["product"] in products
-        if ranks and has_product and wanted.get("size", len(products)) == len(products):
-            passing.append((min(ranks), products))
+        kept = [finding for finding in findings if finding["verdict"] in verdicts]
+        if "product" in wanted and model.member_of(wanted["product"], by) not in members:
+            continue
+        if "family" in wanted and not any(model.is_of_family(m, wanted["family"]) for m in members):
+            continue
+        if kept and wanted.get("size", len(members)) == len(members):
+            passing.append((place(members, kept), at))
 
-    offset, limit = rng.randint(0, 3), rng.randint(1, 8)
-    page = [products for _, products in sorted(passing)[offset : offset + limit]]
-    return urlencode({**wanted, "offset": offset, "limit": limit}), len(passing), page
+    page = {"offset": rng.randint(0, 3), "limit": rng.randint(1, 8)}
+    return {**wanted, **page}, [at for _, at in sorted(passing)]
 
 
-def compare_pages(service, path, rows):
+def compare_pages(service, path, model, by, rows, expected):
+    assert service.get(f"{path}&limit=1000")["pairings"] == expected, path
     rng = random.Random(path)
-    for _ in range(5):
-        query, total, page = narrow(rng, rows)
-        report = service.get(f"{path}&{query}")
-        listed = [pairing["products"] for pairing in report["pairings"]]
-        assert (report["total"], listed) == (total, page), f"{path}&{query}"
+    for _ in range(10):
+        query, passing = narrow(rng, model, by, rows)
+        report = service.get(f"{path}&{urlencode(query)}")
+        page = [expected[at] for at in passing[query["offset"] :][: query["limit"]]]
+        assert (report["total"], report["pairings"]) == (len(passing), page), (path, query)
 
 
-def compare(service, model, rng, seen, options="", min_margin=0):
+def compare(service, model, rng, seen, **options):
+    by = options.get("by", "product")
+    min_margin = options.get("min_margin", 3 if by == "family" else 0)
     first, last = rng.choice(DAYS[:12]), rng.choice(DAYS[-20:])
     thresholds = rng.randint(1, 5), Decimal(rng.choice(["1.01", "1.5", "2"])), min_margin
-    query = f"from={first}&to={last}&min_count={thresholds[0]}&min_lift={thresholds[1]}{options}"
+    asked = {"from": first, "to": last, "min_count": thresholds[0], "min_lift": thresholds[1]}
+    query = urlencode({**asked, **options})
     regions = sorted(set(REGION_OF.values()))
     stores_of = {name: [s for s in REGION_OF if REGION_OF[s] == name] for name in regions}
 
@@ -187,19 +218,18 @@ def compare(service, model, rng, seen, options="", min_margin=0):
         "/pairings?": list(REGION_OF),
     }
     for path, stores in scopes.items():
-        rows = model.rows([model.baskets(stores, first, last)], *thresholds)
-        expected = [{"products": products, **finding} for products, (finding,) in rows]
-        assert service.get(f"{path}{query}&limit=1000")["pairings"] == expected, path + query
-        compare_pages(service, path + query, rows)
+        rows = model.rows([model.baskets(stores, first, last, by)], by, *thresholds)
+        expected = [{**codes(members, by), **finding} for members, (finding,) in rows]
+        compare_pages(service, path + query, model, by, rows, expected)
 
-    rows = model.rows([model.baskets(stores_of[name], first, last) for name in regions], *thresholds)
+    groups = [model.baskets(stores_of[name], first, last, by) for name in regions]
+    rows = model.rows(groups, by, *thresholds)
     expected = [
-        {"products": products, "regions": [{"region": r, **f} for r, f in zip(regions, findings)]}
-        for products, findings in rows
+        {**codes(members, by), "regions": [{"region": r, **f} for r, f in zip(regions, findings)]}
+        for members, findings in rows
     ]
-    assert service.get(f"/comparison?{query}&limit=1000")["pairings"] == expected, query
-    compare_pages(service, "/comparison?" + query, rows)
-    seen.update((len(products), f["verdict"]) for products, findings in rows for f in findings)
+    compare_pages(service, "/comparison?" + query, model, by, rows, expected)
+    seen.update((by, len(members), f["verdict"]) for members, findings in rows for f in findings)
 
 
 with Service() as service:
@@ -211,7 +241,9 @@ with Service() as service:
         if round_number % 5 == 4:
             service.crash_and_restart()
         compare(service, model, rng, seen)
-        margin, other_rng = round_number % 4, random.Random(round_number)
-        compare(service, model, other_rng, seen, f"&min_margin={margin}", margin)
+        margin, other_rng = {"min_margin": round_number % 4}, random.Random(round_number)
+        for options in [margin, {"by": "family"}, {"by": "family", **margin}]:
+            compare(service, model, other_rng, seen, **options)
 
-    assert seen == set(itertools.product((2, 3), VERDICTS)), f"only reached {seen}"
+    missed = set(itertools.product(("product", "family"), (2, 3), VERDICTS)) - seen
+    assert not missed, f"never reached {missed}"

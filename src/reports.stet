@@ -1,6 +1,6 @@
 // The routes that report pairings. Each report is mined afresh from the data as it is at one
 // moment, so it always reflects the latest returns, families and promotions.
-part report_claims
+part proofs/reports, report_claims
 
 import error
 import json { Json }
@@ -139,12 +139,15 @@ fn read_in_turn<R: Copy + Owned>(
 
 // This reads the ledger outside any loop, so that privacy.stet can compare two runs of it.
 pub fn shop_report(state: State, caller: SignedIn<Text>, store: Str, question: Question) -> Report {
-  claim if succeeds {
-    result.is_true(basis_of(state, shop_sales(state, 0, store, question), question), question)
+  claim if succeeds and saved_grouping(state.families, question.by) returns grouping {
+    result.is_true(
+      basis_of(state, grouping, shop_sales(state, grouping, 0, store, question)),
+      question,
+    )
   }
 
   permit = access.viewer_for(state, caller).open_shop(state, store)
-  var sample = empty_sample(state.families, state.promotions.all().values(), question.by)
+  var sample = Sample(saved_grouping(state.families, question.by), state.promotions.all().values())
   filter = filter_for(sample.catalog.grouper, question)
   sample.add_all(0, store, state.ledger.receipts_between(permit, question.from, question.to))
   report(analyze(sample, question), filter, question)
@@ -158,15 +161,19 @@ pub fn chain_report(
 ) -> Report {
   claim if succeeds
       and access.viewer_for(state, caller) returns viewer
-      and viewer.open_regions(state, wanted.region) returns opened {
-    result.is_true(basis_of(state, pooled_sales(state, opened, question), question), question)
+      and viewer.open_regions(state, wanted.region) returns opened
+      and saved_grouping(state.families, question.by) returns grouping {
+    result.is_true(
+      basis_of(state, grouping, pooled_sales(state, grouping, opened, question)),
+      question,
+    )
   }
 
   regions = access.viewer_for(state, caller).open_regions(state, wanted.region)
-  var sample = empty_sample(state.families, state.promotions.all().values(), question.by)
+  var sample = Sample(saved_grouping(state.families, question.by), state.promotions.all().values())
   filter = filter_for(sample.catalog.grouper, question)
   for at, region in regions {
-    invariant sample.sales == pooled_sales(state, regions[..at], question)
+    invariant sample.sales == pooled_sales(state, sample.grouping(), regions[..at], question)
 
     add_region(edit sample, 0, state, region, question)
   }
@@ -182,19 +189,20 @@ pub fn region_comparison(
 ) -> Comparison {
   claim if succeeds
       and access.viewer_for(state, caller) returns viewer
-      and viewer.open_regions(state, wanted.region) returns opened {
+      and viewer.open_regions(state, wanted.region) returns opened
+      and saved_grouping(state.families, question.by) returns grouping {
     result.is_true(
-      basis_of(state, grouped_sales(state, opened, question), question),
+      basis_of(state, grouping, grouped_sales(state, grouping, opened, question)),
       opened,
       question,
     )
   }
 
   regions = access.viewer_for(state, caller).open_regions(state, wanted.region)
-  var sample = empty_sample(state.families, state.promotions.all().values(), question.by)
+  var sample = Sample(saved_grouping(state.families, question.by), state.promotions.all().values())
   filter = filter_for(sample.catalog.grouper, question)
   for group, region in regions {
-    invariant sample.sales == grouped_sales(state, regions[..group], question)
+    invariant sample.sales == grouped_sales(state, sample.grouping(), regions[..group], question)
 
     add_region(edit sample, group, state, region, question)
   }
@@ -225,6 +233,9 @@ fn codes_shown(analysis: Analysis, combination: Combination) -> (List<Text>?, Li
   claim (result.0 is none) == (analysis.by() is :product)
   claim if analysis.has_found(combination) {
     members_shown(result.0, result.1) == combination.members
+  } by {
+    mining.found_is_wanted(analysis, combination)
+    products_come_first(combination.members)
   }
 
   families = combination.members.filter(member => member.is_family).map(member => member.code)
@@ -304,12 +315,11 @@ fn comparison(
   }
 }
 
-fn empty_sample(saved: Families, take promotions: List<Promotion>, by: By) -> Sample {
-  claim result.sales.is_empty() and result.grouping() == grouping_of(saved, by)
-  claim result.promotions() == old promotions
+fn saved_grouping(saved: Families, by: By) -> Grouping {
+  claim result.by == by and result.families == saved_families(saved)
 
   families = saved.all().to_list().map(((id, family)) => Family { id, products: family.products })
-  Sample(Grouping { by, families }, promotions)
+  Grouping { by, families }
 }
 
 fn filter_for(grouper: Grouper, question: Question) -> Filter {
@@ -333,7 +343,8 @@ fn add_region(
   region: RegionAccess,
   question: Question,
 ) {
-  claim sample.sales == (old sample).sales + region_sales(state, group, region, question)
+  claim sample.sales
+    == (old sample).sales + region_sales(state, sample.grouping(), group, region, question)
   claim sample.grouping() == (old sample).grouping()
   claim sample.promotions() == (old sample).promotions()
 

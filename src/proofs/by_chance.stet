@@ -66,7 +66,6 @@ proof fn split_adds_up(
     ordinary_part(analysis, members, member, group, promotional, cell)
   }
 
-  prove every sale in analysis.sales { cells.has(sale.shop_week()) }
   sum_over_cells(analysis.sales, cells, members, member, group)
   sum_over_cells(ordinary, cells, members, member, group)
 }

@@ -11,11 +11,5 @@ proof fn products_come_first(members: [Member]) {
 
   decreases members.size
 
-  if members.last() is some(last) {
-    products_come_first(members[..members.size - 1])
-    if not last.is_family {
-      prove every member in members { not member.is_family }
-      prove families.size == 0
-    }
-  }
+  if members.last() is some(last) { products_come_first(members[..members.size - 1]) }
 }

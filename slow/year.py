@@ -51,10 +51,22 @@ def promote(name, week, products):
     service.put(f"/promotions/{name}", {**days, "products": products})
 
 
+def put_families(count):
+    for family in range(count):
+        service.put(f"/families/{family}", {"products": PRODUCTS[family::count]})
+
+
+def time_by_family(count):
+    for path in ["/pairings?by=family", "/comparison?by=family"]:
+        started = time.monotonic()
+        report = timed(f"{path}, with {count:,} families", lambda: service.get(path))
+        assert time.monotonic() - started < 60
+        assert report["pairings"][0]["products"] == ["collar", "lead"]
+
+
 with Service() as service:
     keys = [service.open_store(f"store-{n}", f"region-{n % 10}") for n in range(100)]
-    for family in range(2_000):
-        service.put(f"/families/{family}", {"products": PRODUCTS[family::2_000]})
+    put_families(2_000)
     for week in range(51):
         promote(week, week, rng.sample(PRODUCTS, 400))
     promote("chew", 0, ["chew"])
@@ -65,6 +77,8 @@ with Service() as service:
 
     assert service.get("/pairings")["pairings"][0]["products"] == ["collar", "lead"]
     assert service.get("/pairings?verdict=promotion")["pairings"][0]["products"] == ["ball", "chew"]
+
+    time_by_family(2_000)
 
     # The registers have to get through while buyers keep the server busy.
     with ThreadPoolExecutor(6) as pool:
@@ -78,6 +92,12 @@ with Service() as service:
             time.sleep(0.02)
         assert all(report.result()["total"] > 0 for report in reports)
     print(f"{max(waits):6.2f} s  the slowest of {len(waits)} receipts during six comparisons")
+
+    # With a few large families, nearly every triple of them is frequent.
+    for family in range(2_000):
+        service.call(204, "DELETE", f"/families/{family}", service.office)
+    put_families(100)
+    time_by_family(100)
 
     status = Path(f"/proc/{service.process.pid}/status").read_text().splitlines()
     print(*(line for line in status if line.startswith(("VmHWM", "VmRSS"))), sep="\n")

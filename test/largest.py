@@ -60,3 +60,13 @@ with Service() as service:
         service.call(200, "POST", "/receipts/batch", key, {"receipts": batch})
     pairings = service.get("/pairings?min_count=5&product=lead")["pairings"]
     assert [pairing["all_weeks"]["expected"] for pairing in pairings] == [15_000] * 3
+
+    # By family, the promotion covers 500 families, and each has one product of the longest receipt.
+    promoted = codes(10_000, "p")
+    for at, name in enumerate(codes(500, "n")):
+        service.put(f"/families/{name}", {"products": promoted[at::500]})
+    for path in ["/stores/york/pairings", "/pairings", "/comparison"]:
+        assert service.get(path + "?by=family&min_count=4", 422)["error"] == "too_many_combinations"
+        report = service.get(path + "?by=family&min_count=5&min_margin=10&limit=1000")
+        assert report["total"] == 497_644 and len(report["pairings"]) == 1_000
+    assert service.get("/pairings?min_count=5&family=all")["total"] == 0

@@ -110,7 +110,13 @@ fn Schedule.add(edit self, promotion: Promotion, weeks: Set<Week>, grouper: Grou
       }
     }
 
-    @by_member.get_or_insert(grouper.member_of(code), Set()).add_all(weeks)
+    // `get_or_insert` would copy the member again.
+    promoted = grouper.member_of(code)
+    if edit @by_member.get(promoted) is some(own) {
+      own.add_all(weeks)
+    } else {
+      @by_member[promoted] = weeks
+    }
   }
 }
 

@@ -80,5 +80,7 @@ pub fn ranked(analysis: Analysis, groups: Size, filter: Filter) -> List<Combinat
   }
 
   listed.sort_by(row => row.key())
-  listed.map(row => row.combination)
+  var in_order = List<Combination>()
+  for row in take listed { in_order.push(row.combination) }
+  in_order
 }

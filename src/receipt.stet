@@ -86,7 +86,7 @@ pub fn Receipt.kept_products(self) -> List<Text> {
   claim every product: Text { result.has(product) == @keeps(product) }
   claim result.is_empty() == not @keeps_any()
 
-  @items.filter(item => item.returned < item.bought).map(item => item.product)
+  @items.filter_map(item => if item.returned < item.bought { item.product } else { none })
 }
 
 // A return of more than the customer still has, or of something that they never bought.

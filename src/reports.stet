@@ -318,7 +318,11 @@ fn comparison(
 fn saved_grouping(saved: Families, by: By) -> Grouping {
   claim result.by == by and result.families == saved_families(saved)
 
-  families = saved.all().to_list().map(((id, family)) => Family { id, products: family.products })
+  var families = List<Family>()
+  for (id, family) in take saved.all().to_list() {
+    families.push(Family { id, products: family.products })
+  }
+
   Grouping { by, families }
 }
 

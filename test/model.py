@@ -175,7 +175,7 @@ def maintain(service, model, rng):
 
 def narrow(rng, model, by, rows):
     """Returns a query with some filters and a page, and the positions of the rows that pass."""
-    choices = {"size": [2, 3], "product": PRODUCTS, "family": [*model.families], "verdict": VERDICTS}
+    choices = dict(size=[2, 3], product=PRODUCTS, family=list(model.families), verdict=VERDICTS)
     wanted = {name: rng.choice(values) for name, values in choices.items() if rng.random() < 0.4}
     passing = []
     for at, (members, findings) in enumerate(rows):

@@ -46,6 +46,24 @@ The last reply says that a collar and a lead were on 5 of the 10 receipts, where
    "ordinary_weeks":{"receipts":10,"together":5,"expected":2.50,"lift":2.00}}]}
 ```
 
+Sizes and flavors can split a real pairing into pieces too small to be listed, so a report can also
+count whole families:
+
+```sh
+send "$office" PUT /families/leads '{"products":["lead","long-lead"]}'
+send "$office" GET '/stores/york/pairings?by=family'
+```
+
+```json
+{"receipts":10,"min_count":5,"min_lift":1.50,"min_margin":3,"total":1,"pairings":[
+  {"families":["leads"],"products":["collar"],"verdict":"tentative",
+   "all_weeks":{"receipts":10,"together":5,"expected":2.50,"lift":2.00},
+   "ordinary_weeks":{"receipts":10,"together":5,"expected":2.50,"lift":2.00}}]}
+```
+
+`tentative` tells a buyer that the pairing looks good, but on so few receipts that it could be luck.
+Don't move a shelf for it yet. Look at more weeks or more stores first.
+
 ## Routes
 
 Bodies are JSON, a `?` marks an optional field, and `items` is a list of `{product, quantity}`.
@@ -85,7 +103,8 @@ verdict is one of these, and a report lists them in this order:
 
 | Verdict | Meaning |
 |---|---|
-| `survives` | It's frequent and beats chance in ordinary weeks. These belong on one shelf. |
+| `survives` | It's frequent and beats chance in ordinary weeks, by any margin that's asked for. These belong on one shelf. |
+| `tentative` | It would survive, but lacks the margin, so it may be a fluke. |
 | `inconclusive` | It beats chance, but too little is left in ordinary weeks to tell why. Either it beats chance in those too but isn't frequent, or one of its products is on none of their receipts, as at a launch. |
 | `promotion` | It beats chance only with its promotional weeks in, though each of its products is sold in ordinary ones. |
 | `popularity` | Its products sell well enough to meet about this often anyway. |
@@ -99,42 +118,60 @@ it, so `from` and `to` can cut a week short. A triple has such a sum for each of
 into one product and the other two, and gets the largest. `ordinary_weeks` leaves out the parts for
 the pairing's promotional weeks.
 
+**The margin.** Luck alone moves a count by about its square root, and `min_margin` is how many of
+those a pairing has to be above chance. So it's `tentative` unless, in its ordinary weeks,
+(`together` − `expected`)² is at least `min_margin`² × `together`. With a margin of 3, a lift of 2
+needs 36 receipts. A reply shows `min_margin` unless it's 0.
+
+**By family,** read *members* for products in all of the above. A member is a saved family, which a
+pairing shows in `families`, or a product that's in none. A receipt has a family while it keeps any
+product of it, and a family is on promotion when any product that it lists is. `product` then keeps
+the pairings that have that product's family, or the product itself if it has none. `family` keeps
+those that have the family or, by product, one of its products.
+
 | Query | Default |
 |---|---|
+| `by` (`product` or `family`) | `product` |
 | `from`, `to` (dates, both included) | every date |
 | `region` (may be repeated; not for a store's report) | every region |
 | `min_count` | one receipt in 10,000, and at least 5 |
 | `min_lift` (above 1) | 1.5 |
-| `size` (2 or 3), `product`, `verdict` | no filter |
+| `min_margin` (0 to 10) | 3 by family, and 0 by product |
+| `size` (2 or 3), `product`, `family`, `verdict` | no filter |
 | `offset`, `limit` (up to 1,000) | 0, 50 |
 
 A report is mined when it's asked for. With a million receipts from 100 stores (slow/year.py), one
-store's takes about 0.05 s, a comparison 3 s and the chain's 5 s, or 11 s with `min_count=20`. Under
-a run of such reports the server peaks at about 1.5 GB. Time and memory grow with the number of
-stores and weeks in which each frequent product and pair is sold.
+store's takes about 0.1 s, a comparison 7 s and the chain's 13 s, or 27 s with `min_count=20`. By
+family, a comparison and the chain's take 7 s and 14 s with 2,000 families, or 15 s and 32 s with 100
+large ones. Under a run of such reports the server peaks at about 1.7 GB. Time and memory grow with
+the number of stores and weeks in which each frequent member and pair is sold.
 
 ## What's proved, and what isn't
 
 The proofs are about calls that return, so they don't rule out a panic or a limit. They take the
 server library's word for how its tables work.
 
-**Proved of each report that's made** (src/report_claims.stet says it exactly)
+**Proved of each report that's made,** by product or by family (src/report_claims.stet says it
+exactly)
 - It's drawn from just the saved receipts of its store or regions, in the dates asked for, each
   once. A region has just the stores that are in it now.
-- Each count is exact. A receipt counts once if it still has all of the products, whatever their
-  quantities, and one that's all returned doesn't count at all.
+- Each count is exact. A receipt counts once if it still has all of the members, whatever its
+  quantities and however many of a family's products it has. One that's all returned doesn't count
+  at all.
 - A pairing's ordinary weeks leave out just those, Monday to Sunday, in which a saved promotion
-  covers one of its products.
+  covers one of its products, or a product that one of its families lists.
 - A triple never outnumbers a pair inside it, in all weeks or in ordinary ones.
 - No pairing has two products of a family that head office saved, and none is listed twice. Each is
   frequent, and in a comparison that means in at least one region.
+- By family, `families` has only saved families, and `products` only products that are in none, so
+  no product is paired with its own family. Both lists are sorted.
 - What chance gives is just the sum described above, in all weeks and in ordinary ones. `expected`
   and `lift` come from it, and are rounded as NOTES.md says.
 - Each verdict is the one that its receipts call for, by the table above, with the thresholds that
-  were asked for or the default `min_count`.
-- Nothing survives that was only bought in promotional weeks. Nor does a pair whose products meet,
-  in each store and ordinary week, no more often than chance gives there, or a triple of which that's
-  true for one and the same split.
+  were asked for or the default `min_count` and `min_margin`. With a margin of 0, none is `tentative`.
+- Nothing survives, even tentatively, that was only bought in promotional weeks. Nor does a pair
+  whose members meet, in each store and ordinary week, no more often than chance gives there, or a
+  triple of which that's true for one and the same split.
 - Mining finds every frequent pair and triple of different families, and ranking drops just what's
   filtered out. That a report then shows those, in its `total` and its pages, is only tested.
 
@@ -165,7 +202,7 @@ break that, and a report tests it again, since the proof about families rests on
 **Only tested**
 - What's outside those functions: signing in, reading a request, passing its values on, and writing
   the JSON. test/model.py compares whole reports with a slow model.
-- A report's order, `total` and paging.
+- A report's order, `total` and paging, and that a `family` that isn't saved is refused.
 - That a valid report is made at all, and that mining gives up only when too much is frequent. A long
   one gets its whole two minutes (slow/time_limit.py), and one on receipts dated in 100,000
   different weeks is still made.

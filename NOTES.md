@@ -5,7 +5,8 @@ None.
 
 ## Rules that must always hold
 Each holds by product and by family. A pairing's *members* are products or, by family, saved
-families and the products that are in none.
+families, the products that are in none, and any product that the report names as `separate`. That
+one's family then goes by its other products, on receipts and in promotions.
 
 1. A receipt counts once toward a combination, whatever its quantities, however many of a family's
    products it has, and however often it's sent.
@@ -13,7 +14,8 @@ families and the products that are in none.
 3. An item that's fully returned drops out of its original receipt. One that's partly returned
    stays, and nobody returns more than they bought. A receipt's returned units are those of the
    returns that were saved for it. It has a family while it keeps any product of it.
-4. A product is never reported as paired with its own family.
+4. A product is never reported as paired with its own family. So no pair or triple has both a
+   `separate` product and the family that lists it, though each is a member.
 5. A pairing is never said to survive if a promotion explains it, or its members' popularity. So it
    never survives if its members meet, in each store and ordinary week, no more often than chance
    gives there. For a triple, that's by one and the same split throughout.
@@ -68,6 +70,8 @@ Reports:
 - A pairing has to pass every filter given, and no filter changes a figure.
 - A `by` or a `min_margin` that isn't allowed gets 400, with that name in `field`. So does a `family`
   that isn't saved. An empty `min_margin` or `family` counts as left out, like an empty `min_count`.
+- `separate` gets 400, with its name in `field`, without `by=family` or if it's given twice. An empty
+  one counts as left out. Naming a product that's in no family, sold or not, changes nothing.
 - A comparison lists what's frequent in at least one region. It applies one `min_count` to each
   region, and the default comes from all of their receipts together. So a pairing can be `rare` for
   a region there, and survive in that region's own report.

@@ -9,7 +9,7 @@ pub type Catalog { pub readonly grouper: Grouper, products: Map<Member, Product>
     @products.entry_list().get(product.number) is some(entry)
       and entry.key == member
       and product.family
-        == (@grouper.listed_by(member) else (@grouper.grouping.families.size + product.number))
+        == (@grouper.shared_family(member) else (@grouper.grouping.families.size + product.number))
   }
 
 pub fn Catalog.new(take grouping: Grouping) -> Catalog {
@@ -22,7 +22,7 @@ pub spec fn Catalog.grouping(self) -> Grouping { @grouper.grouping }
 
 pub spec fn Catalog.product_of(self, member: Member) -> Product? { @products.get(member) }
 
-// A member that it hasn't seen gets a new number, and a family of its own if none lists it.
+// A member that it hasn't seen gets a new number, and a family of its own if it shares none.
 fn Catalog.product(edit self, code: Str) -> Product {
   spec wanted = (old self).grouping().member_of(code)
   claim @product_of(wanted) == result and @grouping() == (old self).grouping()
@@ -34,7 +34,7 @@ fn Catalog.product(edit self, code: Str) -> Product {
   member = @grouper.member_of(code)
   if @products.get(member) is some(known) { return known }
   number = @products.size
-  family = @grouper.listed_by(member) else (@grouper.grouping.families.size + number)
+  family = @grouper.shared_family(member) else (@grouper.grouping.families.size + number)
   product = Product { family, number }
   @products[member] = product
   product
@@ -79,7 +79,8 @@ pub fn Catalog.member(self, product: Product) -> read Member {
   @products.key_at(product.number)
 }
 
-// Two members never share a number, and they share a family's number just if a family lists both.
+// Two members never share a number, and they share a family's number just if a family includes
+// both.
 pub proof fn tells_apart(catalog: Catalog, first: Member, second: Member) {
   require first != second
 

@@ -24,7 +24,7 @@ pub spec fn Family.includes(self, member: Member) -> Bool {
   if member.is_family { member.code == @id } else { @lists(member.code) }
 }
 
-// The family itself and its products. A report has the one or the others.
+// The family itself and its products, whichever of them a report has as members.
 pub fn Family.members(self) -> Set<Member> {
   claim every member: Member { result.has(member) == @includes(member) }
 
@@ -33,22 +33,27 @@ pub fn Family.members(self) -> Set<Member> {
   members
 }
 
-pub data Grouping { by: By = :product, families: List<Family> = [] }
+// By family, the `separate` product is a member by itself, and its family goes by the others.
+pub data Grouping { by: By = :product, families: List<Family> = [], separate: Text? = none }
 
 pub spec fn Grouping.member_of(self, product: Text) -> Member {
   opaque
 
-  if @by is :family and @families.first_where(family => family.lists(product)) is some(own) {
+  if @by is :family
+      and @separate != product
+      and @families.first_where(family => family.lists(product)) is some(own) {
     Member.family(own.id)
   } else {
     Member.product(product)
   }
 }
 
-// By product, every product is a member. By family, it's the families and the products in none.
+// By product, every product is a member. By family, it's the families, the products in none and the
+// separate one.
 pub spec fn Grouping.has_member(self, member: Member) -> Bool {
   opaque
 
+  if not member.is_family and @separate == member.code { return true }
   member.is_family == (@by is :family and any family in @families { family.includes(member) })
 }
 
@@ -86,28 +91,35 @@ pub fn Grouper.new(take grouping: Grouping) -> Grouper {
 pub fn Grouper.member_of(self, product: Str) -> Member {
   claim result == @grouping.member_of(product) and @grouping.has_member(result)
 
-  if @grouping.by is :family and @family_of.get(product) is some(at) {
+  if @grouping.by is :family
+      and @grouping.separate != product
+      and @family_of.get(product) is some(at) {
     Member.family(@grouping.families[at].id)
   } else {
     Member.product(product)
   }
 }
 
-// The position of the family that lists this member. A whole family is listed by none.
-pub fn Grouper.listed_by(self, member: Member) -> Size? {
+// The position of the family that this member may share with another, which it mustn't be paired
+// with. A whole family can only share with the separate product.
+pub fn Grouper.shared_family(self, member: Member) -> Size? {
   claim if result is some(at) { at < @grouping.families.size }
 
-  if member.is_family { none } else { @family_of.get(member.code) }
+  if not member.is_family { return @family_of.get(member.code) }
+  at = try @family_of.get(try @grouping.separate)
+  if @grouping.families[at].id == member.code { at } else { none }
 }
 
-// A family gets the sales and promotions of just the products that it lists, and any other member
-// gets just its own.
+// A family gets the sales and promotions of just the products that it lists, apart from the
+// separate one, and any other member gets just its own.
 pub proof fn counts_toward(grouper: Grouper, product: Text, member: Member) {
   require grouper.grouping.has_member(member)
 
   claim (grouper.grouping.member_of(product) == member)
     == if member.is_family {
-      any family in grouper.grouping.families { family.id == member.code and family.lists(product) }
+      grouper.grouping.separate != product and any family in grouper.grouping.families {
+        family.id == member.code and family.lists(product)
+      }
     } else {
       member.code == product
     }

@@ -92,6 +92,33 @@ test "a family is on promotion when a product that it lists is, and not one that
   expect verdicts(sample) == ["bowl+kibble {verdict}"]
 }
 
+test "a separate product is a member by itself, and its family goes by the others" {
+  var sample = Sample(Grouping { by: :family, families, separate: "small" }, [])
+  for (times, words) in [(5, "small bowl"), (6, "large bowl"), (1, "small medium large bowl")] {
+    sample.sell(times, words)
+  }
+
+  expect finding_for(sample, "bowl+small").all.together == 6
+  expect finding_for(sample, "bowl+kibble").all.together == 7
+}
+
+test "a separate product is never paired with its own family, even in a triple" {
+  var sample = Sample(Grouping { by: :family, families, separate: "small" }, [])
+  for words in ["small large bowl", "hay"] { sample.sell(5, words) }
+  expect verdicts(sample) == ["bowl+kibble survives", "bowl+small survives"]
+}
+
+test "a separate product and the rest of its family each have their own promotions" {
+  (product, of_family, of_small) =
+    each(("small", "survives", "promotion"), ("medium", "promotion", "survives"))
+
+  promotion = Promotion { first_day: sale_week, last_day: sale_week, products: [product] }
+  var sample = Sample(Grouping { by: :family, families, separate: "small" }, [promotion])
+  for words in ["small large bowl", "hay"] { sample.sell(10, words, sale_week) }
+  for words in ["small", "large", "bowl"] { sample.sell(1, words) }
+  expect verdicts(sample) == ["bowl+kibble {of_family}", "bowl+small {of_small}"]
+}
+
 test "a receipt that's all returned isn't counted" {
   var sample = Sample(Grouping {}, []), returned = Receipt(plain_week, lines("hay bowl"))
   returned.take_back(receipt.units_by_product(lines("hay bowl")))

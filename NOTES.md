@@ -71,7 +71,8 @@ Reports:
 - A `by` or a `min_margin` that isn't allowed gets 400, with that name in `field`. So does a `family`
   that isn't saved. An empty `min_margin` or `family` counts as left out, like an empty `min_count`.
 - `separate` gets 400, with its name in `field`, without `by=family` or if it's given twice. An empty
-  one counts as left out. Naming a product that's in no family, sold or not, changes nothing.
+  one counts as left out, unless a code is given beside it, which gets that 400, as for `product`.
+  Naming a product that's in no family, sold or not, changes nothing.
 - A comparison lists what's frequent in at least one region. It applies one `min_count` to each
   region, and the default comes from all of their receipts together. So a pairing can be `rare` for
   a region there, and survive in that region's own report.

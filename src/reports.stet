@@ -38,6 +38,7 @@ pub data Question is http.Query {
   from: time.Date = time.Date { year: 0, month: 1, day: 1 },
   to: time.Date = time.Date { year: 9999, month: 12, day: 31 },
   by: By = :product,
+  separate: Code?,
   min_count: MinCount?,
   min_lift: MinLift = 1.5,
   min_margin: MinMargin?,
@@ -139,7 +140,7 @@ fn read_in_turn<R: Copy + Owned>(
 
 // This reads the ledger outside any loop, so that privacy.stet can compare two runs of it.
 pub fn shop_report(state: State, caller: SignedIn<Text>, store: Str, question: Question) -> Report {
-  claim if succeeds and saved_grouping(state.families, question.by) returns grouping {
+  claim if succeeds and saved_grouping(state.families, question) returns grouping {
     result.is_true(
       basis_of(state, grouping, shop_sales(state, grouping, 0, store, question)),
       question,
@@ -147,7 +148,7 @@ pub fn shop_report(state: State, caller: SignedIn<Text>, store: Str, question: Q
   }
 
   permit = access.viewer_for(state, caller).open_shop(state, store)
-  var sample = Sample(saved_grouping(state.families, question.by), state.promotions.all().values())
+  var sample = Sample(saved_grouping(state.families, question), state.promotions.all().values())
   filter = filter_for(sample.catalog.grouper, question)
   sample.add_all(0, store, state.ledger.receipts_between(permit, question.from, question.to))
   report(analyze(sample, question), filter, question)
@@ -162,7 +163,7 @@ pub fn chain_report(
   claim if succeeds
       and access.viewer_for(state, caller) returns viewer
       and viewer.open_regions(state, wanted.region) returns opened
-      and saved_grouping(state.families, question.by) returns grouping {
+      and saved_grouping(state.families, question) returns grouping {
     result.is_true(
       basis_of(state, grouping, pooled_sales(state, grouping, opened, question)),
       question,
@@ -170,7 +171,7 @@ pub fn chain_report(
   }
 
   regions = access.viewer_for(state, caller).open_regions(state, wanted.region)
-  var sample = Sample(saved_grouping(state.families, question.by), state.promotions.all().values())
+  var sample = Sample(saved_grouping(state.families, question), state.promotions.all().values())
   filter = filter_for(sample.catalog.grouper, question)
   for at, region in regions {
     invariant sample.sales == pooled_sales(state, sample.grouping(), regions[..at], question)
@@ -190,7 +191,7 @@ pub fn region_comparison(
   claim if succeeds
       and access.viewer_for(state, caller) returns viewer
       and viewer.open_regions(state, wanted.region) returns opened
-      and saved_grouping(state.families, question.by) returns grouping {
+      and saved_grouping(state.families, question) returns grouping {
     result.is_true(
       basis_of(state, grouping, grouped_sales(state, grouping, opened, question)),
       opened,
@@ -199,7 +200,7 @@ pub fn region_comparison(
   }
 
   regions = access.viewer_for(state, caller).open_regions(state, wanted.region)
-  var sample = Sample(saved_grouping(state.families, question.by), state.promotions.all().values())
+  var sample = Sample(saved_grouping(state.families, question), state.promotions.all().values())
   filter = filter_for(sample.catalog.grouper, question)
   for group, region in regions {
     invariant sample.sales == grouped_sales(state, sample.grouping(), regions[..group], question)
@@ -315,15 +316,25 @@ fn comparison(
   }
 }
 
-fn saved_grouping(saved: Families, by: By) -> Grouping {
-  claim result.by == by and result.families == saved_families(saved)
+fn saved_grouping(saved: Families, question: Question) -> Grouping {
+  claim fails == (question.separate is not none and question.by is not :family)
+  claim if succeeds {
+    result.by == question.by
+      and result.families == saved_families(saved)
+      and result.separate == question.separate
+  }
+
+  Question { by, separate, .. } = question
+  if separate is not none and by is not :family {
+    fail error.with_field(error.bad_request("`separate` needs by=family"), "separate")
+  }
 
   var families = List<Family>()
   for (id, family) in take saved.all().to_list() {
     families.push(Family { id, products: family.products })
   }
 
-  Grouping { by, families }
+  Grouping { by, families, separate }
 }
 
 fn filter_for(grouper: Grouper, question: Question) -> Filter {

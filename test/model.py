@@ -23,6 +23,7 @@ VERDICTS = ["survives", "tentative", "inconclusive", "promotion", "popularity", 
 
 Basket = namedtuple("Basket", "store week kept")
 Member = namedtuple("Member", "shown_in code")  # It's shown in "families" or in "products".
+Grouping = namedtuple("Grouping", "by separate")
 
 
 def monday(day):
@@ -36,13 +37,12 @@ def count(baskets, members):
 
 def by_chance(baskets, one, rest):
     """Adds up a part for each store and week, each rounded down to nine places."""
-    total, by_place = 0, defaultdict(list)
+    billionths, by_place = 0, defaultdict(list)
     for basket in baskets:
         by_place[basket.store, basket.week].append(basket)
     for there in by_place.values():
-        part = Fraction(count(there, [one]) * count(there, rest), len(there))
-        total += Fraction(math.floor(part * 10**9), 10**9)
-    return total
+        billionths += count(there, [one]) * count(there, rest) * 10**9 // len(there)
+    return Fraction(billionths, 10**9)
 
 
 def figures(baskets, combination):
@@ -77,9 +77,9 @@ class Model:
         self.families = {}
         self.promotions = {}  # id: (its days, its products or None)
 
-    def member_of(self, product, by):
+    def member_of(self, product, grouping):
         for name, products in self.families.items():
-            if by == "family" and product in products:
+            if grouping.by == "family" and product in products and product != grouping.separate:
                 return Member("families", name)
         return Member("products", product)
 
@@ -89,15 +89,19 @@ class Model:
     def is_of_family(self, member, name):
         return any(product in self.families[name] for product in self.products_in(member))
 
-    def baskets(self, stores, first, last, by):
+    def goes_by(self, member, grouping):
+        apart = {grouping.separate} if member.shown_in == "families" else set()
+        return set(self.products_in(member)) - apart
+
+    def baskets(self, stores, first, last, grouping):
         return [
-            Basket(store, monday(day), {self.member_of(product, by) for product in +units})
+            Basket(store, monday(day), {self.member_of(product, grouping) for product in +units})
             for (store, _), (day, units) in self.receipts.items()
             if store in stores and first <= day <= last and +units
         ]
 
-    def finding(self, baskets, combination, min_count, min_lift, min_margin):
-        own = {product for member in combination for product in self.products_in(member)}
+    def finding(self, baskets, combination, grouping, min_count, min_lift, min_margin):
+        own = {product for member in combination for product in self.goes_by(member, grouping)}
         promotional = {
             monday(day)
             for days, products in self.promotions.values()
@@ -122,14 +126,14 @@ class Model:
             verdict = "inconclusive"
         return {"verdict": verdict, "all_weeks": every, "ordinary_weeks": ordinary}
 
-    def rows(self, groups, by, *thresholds):
+    def rows(self, groups, grouping, *thresholds):
         """Returns each listed combination with its finding in each group, in a report's order."""
-        rows = []
+        rows, all_members = [], {self.member_of(product, grouping) for product in PRODUCTS}
         for size in (2, 3):
-            for members in itertools.combinations({self.member_of(p, by) for p in PRODUCTS}, size):
+            for members in itertools.combinations(all_members, size):
                 if any(sum(self.is_of_family(m, f) for m in members) > 1 for f in self.families):
                     continue
-                findings = [self.finding(baskets, members, *thresholds) for baskets in groups]
+                findings = [self.finding(group, members, grouping, *thresholds) for group in groups]
                 if any(finding["verdict"] != "rare" for finding in findings):
                     rows.append((members, findings))
         return sorted(rows, key=lambda row: place(*row))
@@ -173,7 +177,7 @@ def maintain(service, model, rng):
     service.put(f"/promotions/{name}", form)
 
 
-def narrow(rng, model, by, rows):
+def narrow(rng, model, grouping, rows):
     """Returns a query with some filters and a page, and the positions of the rows that pass."""
     choices = dict(size=[2, 3], product=PRODUCTS, family=list(model.families), verdict=VERDICTS)
     wanted = {name: rng.choice(values) for name, values in choices.items() if rng.random() < 0.4}
@@ -181,7 +185,7 @@ def narrow(rng, model, by, rows):
     for at, (members, findings) in enumerate(rows):
         verdicts = [wanted["verdict"]] if "verdict" in wanted else VERDICTS
         kept = [finding for finding in findings if finding["verdict"] in verdicts]
-        if "product" in wanted and model.member_of(wanted["product"], by) not in members:
+        if "product" in wanted and model.member_of(wanted["product"], grouping) not in members:
             continue
         if "family" in wanted and not any(model.is_of_family(m, wanted["family"]) for m in members):
             continue
@@ -192,11 +196,11 @@ def narrow(rng, model, by, rows):
     return {**wanted, **page}, [at for _, at in sorted(passing)]
 
 
-def compare_pages(service, path, model, by, rows, expected):
+def compare_pages(service, path, model, grouping, rows, expected):
     assert service.get(f"{path}&limit=1000")["pairings"] == expected, path
     rng = random.Random(path)
     for _ in range(10):
-        query, passing = narrow(rng, model, by, rows)
+        query, passing = narrow(rng, model, grouping, rows)
         report = service.get(f"{path}&{urlencode(query)}")
         page = [expected[at] for at in passing[query["offset"] :][: query["limit"]]]
         assert (report["total"], report["pairings"]) == (len(passing), page), (path, query)
@@ -204,6 +208,7 @@ def compare_pages(service, path, model, by, rows, expected):
 
 def compare(service, model, rng, seen, **options):
     by = options.get("by", "product")
+    grouping = Grouping(by, options.get("separate"))
     min_margin = options.get("min_margin", 3 if by == "family" else 0)
     first, last = rng.choice(DAYS[:12]), rng.choice(DAYS[-20:])
     thresholds = rng.randint(1, 5), Decimal(rng.choice(["1.01", "1.5", "2"])), min_margin
@@ -218,18 +223,21 @@ def compare(service, model, rng, seen, **options):
         "/pairings?": list(REGION_OF),
     }
     for path, stores in scopes.items():
-        rows = model.rows([model.baskets(stores, first, last, by)], by, *thresholds)
+        rows = model.rows([model.baskets(stores, first, last, grouping)], grouping, *thresholds)
         expected = [{**codes(members, by), **finding} for members, (finding,) in rows]
-        compare_pages(service, path + query, model, by, rows, expected)
+        compare_pages(service, path + query, model, grouping, rows, expected)
 
-    groups = [model.baskets(stores_of[name], first, last, by) for name in regions]
-    rows = model.rows(groups, by, *thresholds)
+    groups = [model.baskets(stores_of[name], first, last, grouping) for name in regions]
+    rows = model.rows(groups, grouping, *thresholds)
     expected = [
         {**codes(members, by), "regions": [{"region": r, **f} for r, f in zip(regions, findings)]}
         for members, findings in rows
     ]
-    compare_pages(service, "/comparison?" + query, model, by, rows, expected)
-    seen.update((by, len(members), f["verdict"]) for members, findings in rows for f in findings)
+    compare_pages(service, "/comparison?" + query, model, grouping, rows, expected)
+    for members, findings in rows:
+        if not grouping.separate or Member("products", grouping.separate) in members:
+            kind = "separate" if grouping.separate else by
+            seen.update((kind, len(members), finding["verdict"]) for finding in findings)
 
 
 with Service() as service:
@@ -244,6 +252,9 @@ with Service() as service:
         margin, other_rng = {"min_margin": round_number % 4}, random.Random(round_number)
         for options in [margin, {"by": "family"}, {"by": "family", **margin}]:
             compare(service, model, other_rng, seen, **options)
+        for products in [*model.families.values(), PRODUCTS]:
+            separate = other_rng.choice(products)
+            compare(service, model, other_rng, seen, by="family", separate=separate, **margin)
 
-    missed = set(itertools.product(("product", "family"), (2, 3), VERDICTS)) - seen
+    missed = set(itertools.product(("product", "family", "separate"), (2, 3), VERDICTS)) - seen
     assert not missed, f"never reached {missed}"

@@ -57,7 +57,8 @@ def put_families(count):
 
 
 def time_by_family(count):
-    for path in ["/pairings?by=family", "/comparison?by=family"]:
+    paths = ["/pairings?by=family", "/comparison?by=family"]
+    for path in paths + [f"{path}&separate={PRODUCTS[0]}" for path in paths]:
         started = time.monotonic()
         report = timed(f"{path}, with {count:,} families", lambda: service.get(path))
         assert time.monotonic() - started < 60

@@ -70,3 +70,12 @@ with Service() as service:
         report = service.get(path + "?by=family&min_count=5&min_margin=10&limit=1000")
         assert report["total"] == 497_644 and len(report["pairings"]) == 1_000
     assert service.get("/pairings?min_count=5&family=all")["total"] == 0
+
+    # One product of the largest family is on 1,000 receipts with the rest of it, and never paired.
+    own = f"?by=family&min_count=6&separate={codes(1, 'f')[0]}"
+    assert service.get("/pairings" + own + "&family=all")["total"] == 0
+
+    # A separate product is in 143 pairs and 10,153 triples of that nearly full tree.
+    apart = f"?by=family&min_count=5&separate={longest[0]}&product={longest[0]}"
+    for path in ["/stores/york/pairings", "/pairings", "/comparison"]:
+        assert service.get(path + apart)["total"] == 10_296

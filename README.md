@@ -64,6 +64,16 @@ send "$office" GET '/stores/york/pairings?by=family'
 `tentative` tells a buyer that the pairing looks good, but on so few receipts that it could be luck.
 Don't move a shelf for it yet. Look at more weeks or more stores first.
 
+To see which families one product goes with, when the rest of its family would drown it, name it as
+`separate`. Add `product` to list only its own pairings:
+
+```sh
+send "$office" PUT /families/collars '{"products":["collar","wide-collar"]}'
+send "$office" GET '/stores/york/pairings?by=family&separate=lead&product=lead'
+```
+
+The pairing now has `"families":["collars"]` and `"products":["lead"]`.
+
 ## Routes
 
 Bodies are JSON, a `?` marks an optional field, and `items` is a list of `{product, quantity}`.
@@ -129,9 +139,15 @@ product of it, and a family is on promotion when any product that it lists is. `
 the pairings that have that product's family, or the product itself if it has none. `family` keeps
 those that have the family or, by product, one of its products.
 
+**With `separate`,** that one product is a member by itself, with its own promotional weeks, and is
+shown in `products`. Its family goes by the other products that it lists, both on receipts and in
+promotions, and the two are never paired with each other. `product` with that code keeps the pairings
+that have the product itself, and `family` with its family's keeps those that have either.
+
 | Query | Default |
 |---|---|
 | `by` (`product` or `family`) | `product` |
+| `separate` (one product, and only with `by=family`) | none |
 | `from`, `to` (dates, both included) | every date |
 | `region` (may be repeated; not for a store's report) | every region |
 | `min_count` | one receipt in 10,000, and at least 5 |
@@ -143,16 +159,17 @@ those that have the family or, by product, one of its products.
 A report is mined when it's asked for. With a million receipts from 100 stores (slow/year.py), one
 store's takes about 0.1 s, a comparison 7 s and the chain's 13 s, or 27 s with `min_count=20`. By
 family, a comparison and the chain's take 7 s and 14 s with 2,000 families, or 15 s and 32 s with 100
-large ones. Under a run of such reports the server peaks at about 1.7 GB. Time and memory grow with
-the number of stores and weeks in which each frequent member and pair is sold.
+large ones, with or without `separate`. Under a run of such reports the server peaks at about 1.7 GB.
+Time and memory grow with the number of stores and weeks in which each frequent member and pair is
+sold.
 
 ## What's proved, and what isn't
 
 The proofs are about calls that return, so they don't rule out a panic or a limit. They take the
 server library's word for how its tables work.
 
-**Proved of each report that's made,** by product or by family (src/report_claims.stet says it
-exactly)
+**Proved of each report that's made,** by product or by family, with or without `separate`
+(src/report_claims.stet says it exactly)
 - It's drawn from just the saved receipts of its store or regions, in the dates asked for, each
   once. A region has just the stores that are in it now.
 - Each count is exact. A receipt counts once if it still has all of the members, whatever its
@@ -160,11 +177,12 @@ exactly)
   at all.
 - A pairing's ordinary weeks leave out just those, Monday to Sunday, in which a saved promotion
   covers one of its products, or a product that one of its families lists.
+- A separate product's receipts and promotions count toward it alone, and not toward its family.
 - A triple never outnumbers a pair inside it, in all weeks or in ordinary ones.
 - No pairing has two products of a family that head office saved, and none is listed twice. Each is
   frequent, and in a comparison that means in at least one region.
-- By family, `families` has only saved families, and `products` only products that are in none, so
-  no product is paired with its own family. Both lists are sorted.
+- By family, `families` has only saved families, and `products` only products that are in none, or
+  the separate one. No product is paired with its own family, even that one. Both lists are sorted.
 - What chance gives is just the sum described above, in all weeks and in ordinary ones. `expected`
   and `lift` come from it, and are rounded as NOTES.md says.
 - Each verdict is the one that its receipts call for, by the table above, with the thresholds that

@@ -165,11 +165,12 @@ sold.
 
 ## What's proved, and what isn't
 
-The proofs are about calls that return, so they don't rule out a panic or a limit. They take the
-server library's word for how its tables work.
+The proofs cover the answers that are given, so they don't rule out a request that crashes, or runs
+out of time or memory. They take the server library's word for how its tables work.
 
 **Proved of each report that's made,** by product or by family, with or without `separate`
-(src/report_claims.stet says it exactly)
+(src/report_claims.stet says it exactly). The pairings that it shows follow these rules. That it
+shows the right ones, with none missing, is only tested.
 - It's drawn from just the saved receipts of its store or regions, in the dates asked for, each
   once. A region has just the stores that are in it now.
 - Each count is exact. A receipt counts once if it still has all of the members, whatever its
@@ -188,21 +189,25 @@ server library's word for how its tables work.
 - Each verdict is the one that its receipts call for, by the table above, with the thresholds that
   were asked for or the default `min_count` and `min_margin`. With a margin of 0, none is `tentative`.
 - Nothing survives, even tentatively, that was only bought in promotional weeks. Nor does a pair
-  whose members meet, in each store and ordinary week, no more often than chance gives there, or a
-  triple of which that's true for one and the same split.
-- Mining finds every frequent pair and triple of different families, and ranking drops just what's
-  filtered out. That a report then shows those, in its `total` and its pages, is only tested.
+  whose members meet, in each store and ordinary week, no more often than chance gives there. The
+  same goes for a triple, if one of its members never meets the other two more often than that.
+- Before filters and paging, every frequent pair and triple is found, unless two of its members are
+  of one family.
+
+This doesn't prove that the products of a surviving pairing are related. The sum for chance doesn't
+allow for the size of a basket, so where sizes vary widely, thousands of unrelated pairings can
+survive (REVIEWS.md).
 
 **Proved of the saved data, for every route.** All but the last are also checked at every write.
 - Only head office changes the stores, families, promotions, and managers' and buyers' roles.
 - No sale or return is ever removed or rewritten.
-- A write moves a receipt's returned units by just those of the returns that it saves for it.
-- So they're always the total of that receipt's returns, in data that began empty.
+- A receipt's returned units change only when a return is saved for it, and by just that much.
+- So they're always the total of that receipt's returns, if only this service has written the data.
 
 **Proved of recording a sale or a return**
 - A receipt has just the products of its lines, each once, with their quantities added up.
-- A new receipt is accepted. A new return is accepted just if that much is left on its receipt, and
-  takes back all of its units or none.
+- A valid receipt with a new id is accepted. A new return is accepted if that much is left on its
+  receipt, and refused otherwise. It takes back all of its units or none.
 - The same receipt or return again changes nothing, and a different one with its id is refused.
 
 **Proved of access**
@@ -212,15 +217,19 @@ server library's word for how its tables work.
   or the receipt route, be it a count, the default `min_count` or a refusal (src/privacy.stet). The
   compiler checks that no other route calls the ledger's two readers. This says nothing of timing:
   all reports share one queue, so a manager can wait, or get 429, while two other people's are
-  mined.
+  mined. Nor does it cover a manager who has a register's key: by posting returns, they can learn
+  what's on another store's receipts.
 
-**Checked as it runs:** a product is in at most one family. The store refuses a write that would
+**Checked as it runs:** a product is in at most one family. The database refuses a write that would
 break that, and a report tests it again, since the proof about families rests on it.
 
 **Only tested**
-- What's outside those functions: signing in, reading a request, passing its values on, and writing
-  the JSON. test/model.py compares whole reports with a slow model.
-- A report's order, `total` and paging, and that a `family` that isn't saved is refused.
+- Signing in, reading a request, passing its values to the proved code, and writing the JSON.
+  test/model.py compares whole reports with a slow model.
+- Which pairings a report shows: what its filters keep (such as `product` and `family` with
+  `separate`), its order, its `total` and its pages. Also that a `family` that isn't saved is refused.
+- That a register's key posts for its own store, and that only head office makes a key or another
+  head office account.
 - That a valid report is made at all, and that mining gives up only when too much is frequent. A long
   one gets its whole two minutes (slow/time_limit.py), and one on receipts dated in 100,000
   different weeks is still made.

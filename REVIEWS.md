@@ -52,3 +52,53 @@ still so: Hull's key learned what a York receipt had, and its return took a pair
 - **Size:** five million receipts (38 s for the chain, 47 s by family), 100 regions, receipts posted
   during reports, a caller who hangs up, and one core with little memory. On a million receipts in 50
   regions, `GET /comparison?by=family&min_count=5` gets the 507 that NOTES.md describes.
+
+## 2027-01-08, at d44bff1 (a second review of the same code)
+
+**No bug was found.** This one looked where the first didn't. Its five questions are still open.
+
+### For the owner to decide
+Each was seen in the built program, and the worst is first. The numbers go on from those above.
+
+6. **Should a report by family still be made once the chain has years of receipts?** A report covers
+   every date by default, and receipts can't be deleted, so the plain request stops working in time.
+   - Input: a million receipts a year, drawn by popularity as in slow/year.py, with its 100 stores,
+     100 large families and steady promotions.
+   - `GET /pairings?by=family` takes 33 s after one year and 79 s after two. After three it works for
+     36 s and gets 507 `over_memory`. After four, so does the comparison by family.
+   - On those four years, `from` for just the last year (38 s), `size=2` (27 s) and the report by
+     product (52 s) all work. It isn't listed as a bug, since NOTES.md says to ask for fewer days.
+   - Even one million receipts take 71 s by family if they're from 400 stores over three years.
+7. **Should a promotion that lists a family's id be refused?** It's saved without a warning and
+   removes no week, so a pairing that it explains `survives`.
+   - Input: the family food is {f1, f2}. On 4 January 2027 York has 40 of {f1, bowl} and 160 of {hay}.
+     On the 11th it has 40 of {f1}, 10 of {bowl} and 150 of {hay}. A promotion runs from the 4th to
+     the 10th.
+   - With `"products":["f1"]`, the verdict is `promotion`. With `["food"]`, or the typo `["F1"]`, the
+     `PUT` gets 200 and the verdict is `survives`, with a lift of 4.00, by product and by family.
+   - NOTES.md says that a promotion names products, and a product may share a family's code. But the
+     slip is easy to make, and the reply to the `PUT` doesn't say that a code matches nothing.
+
+### Smaller things
+- A store can have 100 register keys, and the next gets 409 `too_many_keys`. No page says so.
+- A `GET` that's sent just before its caller is removed, with its body held back, can still read the
+  promotions or the people, and for head office a receipt. It worked after 2 s, and got 503 after 4 s.
+  Reports and writes that were held in this way got 401.
+- If the data folder is swapped for a copy under a running server, one more receipt gets 201 and is
+  missing from the copy. Later ones get 503.
+
+### What was tried
+- **Older builds:** 80,000 receipts and 500 returns saved by 98936a9 were read, and counted as repeats
+  when they were sent again. Fifteen reports without `separate` gave the same replies as 903d681, in
+  the same time.
+- **Callers:** requests in flight across a removal, a logout, a new password and a revoked key; one
+  `Idempotency-Key` from several registers; a key revoked through another store; a name used again in
+  a lower role; restarts with a removed or another `ADMIN_NAME`; and 41,000 wrong logins while a
+  register posted. No password, session or key was in the log or the data folder.
+- **Input:** fractions and exponents, repeated JSON names, broken UTF-8, receipt ids that differ by a
+  slash or an escape, a region with a comma, empty options, and one id twice in a batch.
+- **Data:** a file size limit in place of a full disk gave 507, lost nothing, and writes went on once
+  it was lifted. Under four memory limits, two reports at once ran out and no receipt was refused.
+- **Size:** 100,000 returns, then 59 stores each posting a 2 MB batch at once (under 2 s), and 60
+  returns of 500 lines; five years of weekly promotions; and a full queue, which gave 429 at 60 s and
+  504 at 120 s, as NOTES.md says.

@@ -546,6 +546,102 @@ test "chance is worked out for each week, from Monday to Sunday" {
   })
 }
 
+// Posts receipts that are brought up to `size` products, two of each, with fillers that are on no
+// other receipt. Their ids are the words, the size and a number from 0. Returns the fillers.
+fn sell_filled(register: TestClient, times: Int, words: Str, size: Int) -> List<Text> {
+  var receipts = List<Text>(), all_fillers = List<Text>()
+  named: List<Text> = words.words().map(word => "{word}")
+  for i in 0..times {
+    fillers = List.filled_by(size - named.size, n => "{named.join("")}-{size}-{i}-{n}")
+    lines = (named + fillers).map(product => "{product}:2")
+    receipts.push(receipt("{words} {size} {i}", lines.join(" ")))
+    all_fillers.append(fillers)
+  }
+
+  expect register.post("/receipts/batch", batch(receipts)).int_at("recorded") == times
+  all_fillers
+}
+
+// On these 20 receipts of one size, a and b meet just as often as chance gives.
+fn sell_unrelated(register: TestClient, size: Int) -> List<Text> {
+  ["a b", "a", "b", "c"].flat_map(words => sell_filled(register, 5, words, size))
+}
+
+const sizes_apart = "popularity: 40 5 5.00 1.00, 40 5 5.00 1.00"
+const sizes_pooled = "survives: 40 5 2.50 2.00, 40 5 2.50 2.00"
+
+test "products that meet by chance on the larger receipts don't survive, in any report" {
+  with_server(() => {
+    office = log_in("office")
+    york = open_store(office, "york")
+    _ = sell_unrelated(york, 5)
+    sell(york, 20, "hay:2")
+    expect finding(office.get("/pairings"), "a b") == sizes_apart
+    expect finding(office.get("/stores/york/pairings"), "a b") == sizes_apart
+    expect finding(office.get("/comparison"), "a b", region: 0) == sizes_apart
+  })
+}
+
+test "a receipt is small with 1 to 4 products, medium with 5 to 9, and large with more" {
+  (size, hay_size, answer) = each(
+    (5, 4, sizes_apart),
+    (9, 10, sizes_apart),
+    (4, 1, sizes_pooled),
+    (5, 9, sizes_pooled),
+    (10, 30, sizes_pooled),
+  )
+
+  with_server(() => {
+    office = log_in("office")
+    york = open_store(office, "york")
+    _ = sell_unrelated(york, size)
+    _ = sell_filled(york, 20, "hay", hay_size)
+    expect finding(office.get("/pairings"), "a b") == answer
+  })
+}
+
+test "a receipt's size goes by the products that it still has" {
+  with_server(() => {
+    office = log_in("office")
+    york = open_store(office, "york")
+    _ = sell_unrelated(york, 5)
+    sell(york, 20, "hay:2")
+    for unit, answer in [sizes_apart, "popularity: 40 5 6.67 0.75, 40 5 6.67 0.75"] {
+      for i in 0..5 {
+        expect york.post("/returns", return_of("r{unit}-{i}", "c 5 {i}", "c")).status() == 201
+      }
+
+      expect finding(office.get("/pairings"), "a b") == answer
+    }
+  })
+}
+
+test "by family, a receipt's size still counts its products" {
+  with_server(() => {
+    office = log_in("office")
+    york = open_store(office, "york")
+    fillers = sell_unrelated(york, 5)
+    sell(york, 20, "hay:2")
+    expect put_family(office, "misc", fillers.join(" ")).status() == 200
+    for path in [by_family, "{by_family}&separate={fillers[0]}"] {
+      expect finding(office.get(path), "a b") == sizes_apart
+    }
+  })
+}
+
+test "a pair that beats chance in each class of size survives, though pooling would hide it" {
+  with_server(() => {
+    office = log_in("office")
+    york = open_store(office, "york")
+    for (times, words) in [(3, "a b"), (17, "a"), (20, "hay")] { sell(york, times, words) }
+    for (times, words) in [(3, "a b"), (17, "b"), (20, "hay")] {
+      _ = sell_filled(york, times, words, 5)
+    }
+
+    expect finding(office.get("/pairings"), "a b") == "survives: 80 6 3.00 2.00, 80 6 3.00 2.00"
+  })
+}
+
 test "ordinary weeks leave out what chance gives in the promotional ones" {
   with_server(() => {
     office = log_in("office")

@@ -17,8 +17,8 @@ one's family then goes by its other products, on receipts and in promotions.
 4. A product is never reported as paired with its own family. So no pair or triple has both a
    `separate` product and the family that lists it, though each is a member.
 5. A pairing is never said to survive if a promotion explains it, or its members' popularity. So it
-   never survives if its members meet, in each store and ordinary week, no more often than chance
-   gives there. For a triple, that's by one and the same split throughout.
+   never survives if its members meet, in each store, ordinary week and class of size, no more often
+   than chance gives there. For a triple, that's by one and the same split throughout.
 6. A store manager sees no other store's results, and can't work them out from a count or a refusal.
 7. A receipt or a return that the service has accepted is never lost.
 8. A session that's over ten minutes old can't add a person without its owner's password.
@@ -51,8 +51,8 @@ Reports:
   not. A promotion that names no products is storewide, and removes its weeks for all pairings.
   Promotions are chain-wide.
 - Chance gives a triple the most that any one of its members would give by landing at random on the
-  receipts that have the other two, within each store and week. So a good pair with the best seller
-  added isn't a good triple.
+  receipts that have the other two, within each store, week and class of size. So a good pair with
+  the best seller added isn't a good triple.
 - A triple keeps the largest of its three sums, so chance explains it only by one and the same split
   throughout. It can survive in the chain's report though a different split explains it in each store.
 - A pairing that would survive is `tentative` unless, in its ordinary weeks, (`together` −

@@ -7,6 +7,7 @@ import ./catalog { Catalog, is_in_order }
 import ./chance { Evidence, Thresholds, Verdict }
 import ./grouping { By, Grouping, Member }
 import ./prefix_tree { Tree, has_rising_families }
+import ./receipt { SizeClass }
 import ./sample {
   Sale, Sample, are_baskets_of, are_dated_like, is_basket_of, receipts_with, sales_in,
   are_placed_like,
@@ -387,7 +388,8 @@ spec fn others(members: [Member], member: Member) -> [Member] {
   members.filter(other => other != member)
 }
 
-// In no store and week does one of the members meet the rest more often than chance gives there.
+// In no store, week and class of size does one of the members meet the rest more often than chance
+// gives there.
 pub spec fn meet_by_chance(sales: [Sale], members: [Member], group: Group) -> Bool {
   opaque
 
@@ -401,10 +403,12 @@ spec fn meets_rest_by_chance(
   group: Group,
 ) -> Bool {
   every shop_week: ShopWeek {
-    there = sales_in(sales, shop_week)
-    receipts_with(there, members, group) * receipts_with(there, [], group)
-      <= receipts_with(there, [member], group)
-        * receipts_with(there, others(members, member), group)
+    every size: SizeClass {
+      there = sales_in(sales, shop_week).filter(sale => sale.receipt.size_class() == size)
+      receipts_with(there, members, group) * receipts_with(there, [], group)
+        <= receipts_with(there, [member], group)
+          * receipts_with(there, others(members, member), group)
+    }
   }
 }
 

@@ -34,6 +34,16 @@ pub spec fn Receipt.keeps_any(self) -> Bool {
   any item in @items { item.returned != item.bought }
 }
 
+pub type SizeClass = small | medium | large
+
+// It goes by the different products that the customer still has, whatever their families.
+pub spec fn Receipt.size_class(self) -> SizeClass {
+  opaque
+
+  size = @items.count(item => item.returned != item.bought)
+  if size >= 10 { :large } else if size >= 5 { :medium } else { :small }
+}
+
 pub spec fn Receipt.units_returned(self, product: Text) -> Int {
   @items.sum(item => if item.product == product { item.returned } else { 0 })
 }

@@ -93,8 +93,8 @@ spec fn Figures.show(self, evidence: Evidence) -> Bool {
 }
 
 // The figures come from true counts of the group's receipts, and the verdict from those counts.
-// Whatever those are, nothing survives, even tentatively, that chance explains in each store and
-// ordinary week.
+// Whatever those are, nothing survives, even tentatively, that chance explains in each store,
+// ordinary week and class of size.
 spec fn Basis.supports(
   self,
   members: [Member],

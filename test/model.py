@@ -17,11 +17,11 @@ sys.dont_write_bytecode = True
 from support.service import Service
 
 REGION_OF = {"york": "north", "york2": "north", "bath": "south", "ely": "east"}
-PRODUCTS = ["bag", "ball", "chew", "collar", "hay", "large", "lead", "pump", "small", "tank"]
+PRODUCTS = ["bag", "ball", "chew", "collar", "hay", "large", "lead", "net", "pump", "small", "tank"]
 DAYS = [date(2026, 12, 19) + timedelta(n) for n in range(45)]
 VERDICTS = ["survives", "tentative", "inconclusive", "promotion", "popularity", "rare"]
 
-Basket = namedtuple("Basket", "store week kept")
+Basket = namedtuple("Basket", "store week size kept")
 Member = namedtuple("Member", "shown_in code")  # It's shown in "families" or in "products".
 Grouping = namedtuple("Grouping", "by separate")
 
@@ -30,16 +30,20 @@ def monday(day):
     return day - timedelta(day.weekday())
 
 
+def size_class(products):
+    return "small" if len(products) <= 4 else "medium" if len(products) <= 9 else "large"
+
+
 def count(baskets, members):
     wanted = set(members)
     return sum(wanted <= basket.kept for basket in baskets)
 
 
 def by_chance(baskets, one, rest):
-    """Adds up a part for each store and week, each rounded down to nine places."""
+    """Adds up a part for each store, week and class of size, each rounded down to nine places."""
     billionths, by_place = 0, defaultdict(list)
     for basket in baskets:
-        by_place[basket.store, basket.week].append(basket)
+        by_place[basket.store, basket.week, basket.size].append(basket)
     for there in by_place.values():
         billionths += count(there, [one]) * count(there, rest) * 10**9 // len(there)
     return Fraction(billionths, 10**9)
@@ -95,9 +99,9 @@ class Model:
 
     def baskets(self, stores, first, last, grouping):
         return [
-            Basket(store, monday(day), {self.member_of(product, grouping) for product in +units})
+            Basket(store, monday(day), size_class(kept), {self.member_of(p, grouping) for p in kept})
             for (store, _), (day, units) in self.receipts.items()
-            if store in stores and first <= day <= last and +units
+            if store in stores and first <= day <= last and (kept := +units)
         ]
 
     def finding(self, baskets, combination, grouping, min_count, min_lift, min_margin):
@@ -145,8 +149,10 @@ def trade(service, keys, model, rng, round_number):
 
     for number in range(40):
         store, day = rng.choice(list(keys)), rng.choice(DAYS)
-        products = rng.choices(PRODUCTS, weights=[6] + [1] * 9, k=rng.randint(1, 4))
+        products = rng.choices(PRODUCTS, weights=[6] + [1] * 10, k=rng.randint(1, 4))
         products += rng.choice([[], [], ["lead", "collar"], ["tank", "pump", "small"]])
+        if rng.random() < 0.15:
+            products += rng.sample(PRODUCTS, rng.randint(8, 10))
         form = {"id": f"{round_number}-{number}", "date": str(day), "items": lines(products)}
         service.call(201, "POST", "/receipts", keys[store], form)
         service.call(200, "POST", "/receipts", keys[store], form)

@@ -1,5 +1,6 @@
 // A receipt, reduced to what mining needs.
 import ./calendar { Week }
+import ./receipt { SizeClass }
 
 // A product and its family, as numbers that mean something only within one report. By family, a
 // whole family is mined as one product.
@@ -8,11 +9,12 @@ pub data Product { family: Size, number: Size }
 // A report splits its receipts into groups, such as regions, which are judged separately.
 pub type Group = Int
 
-pub data ShopWeek { shop: Text, week: Week }
+// Chance is worked out for each store, week and class of size.
+pub data Stratum { shop: Text, week: Week, size_class: SizeClass }
 
-// Chance is worked out for each store and week. These are a report's, each with the week that
-// stands for its period, and a cell is a position among them.
-pub type Cells = Map<ShopWeek, Week>
+// A report's strata, each with the week that stands for its period. A cell is a position among
+// them.
+pub type Cells = Map<Stratum, Week>
 pub type Cell = Int
 
 // It has no quantities, and no product twice, so it can only count once toward a combination.

@@ -14,7 +14,7 @@ pub data Thresholds { min_count: MinCount, min_lift: MinLift, min_margin: MinMar
 
 pub const billion = 1_000_000_000
 
-// What chance gives in one store and week, in billionths of a receipt, rounded down. `product` of
+// What chance gives in one stratum, in billionths of a receipt, rounded down. `product` of
 // its `receipts` have one product of a combination, and `rest` have the others.
 pub spec fn part(product: Int, rest: Int, receipts: Int) -> Int {
   if receipts == 0 { 0 } else { product * rest * billion / receipts }

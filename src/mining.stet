@@ -1,13 +1,12 @@
 // From a sample to findings: grows the tree of its baskets, and judges what's in it.
 part proofs/by_chance, proofs/mining
 
-import ./basket { Basket, Cells, Group, Product, ShopWeek, holding }
+import ./basket { Basket, Cells, Group, Product, Stratum, holding }
 import ./calendar { Promotion, Schedule, Week }
 import ./catalog { Catalog, is_in_order }
 import ./chance { Evidence, Thresholds, Verdict }
 import ./grouping { By, Grouping, Member }
 import ./prefix_tree { Tree, has_rising_families }
-import ./receipt { SizeClass }
 import ./sample {
   Sale, Sample, are_baskets_of, are_dated_like, is_basket_of, receipts_with, sales_in,
   are_placed_like,
@@ -33,10 +32,10 @@ pub type Analysis {
       }
     }
   }
-  claim every shop_week, week in @cells {
+  claim every stratum, week in @cells {
     every member: Member {
       @schedule.promotes(member, week) == any promotion in @promotions {
-        promotion.covers(member, @catalog.grouping()) and promotion.runs_in(shop_week.week)
+        promotion.covers(member, @catalog.grouping()) and promotion.runs_in(stratum.week)
       }
     }
   }
@@ -355,11 +354,11 @@ pub spec fn is_chance(billionths: Int, sales: [Sale], members: [Member], group: 
     and every member in members { sum_of_parts(sales, members, member, group) <= billionths }
 }
 
-// The sum for the split into `member` and the rest, which has one part for each store and week.
+// The sum for the split into `member` and the rest, which has one part for each stratum.
 spec fn sum_of_parts(sales: [Sale], members: [Member], member: Member, group: Group) -> Int {
   opaque
 
-  shop_weeks(sales).sum(shop_week => part_of(sales_in(sales, shop_week), members, member, group))
+  strata(sales).sum(stratum => part_of(sales_in(sales, stratum), members, member, group))
 }
 
 spec fn part_of(there: [Sale], members: [Member], member: Member, group: Group) -> Int {
@@ -372,16 +371,14 @@ spec fn part_of(there: [Sale], members: [Member], member: Member, group: Group) 
   )
 }
 
-// Each store and week that has any of these sales, once.
-spec fn shop_weeks(sales: [Sale]) -> [ShopWeek] {
-  claim result.all_distinct(shop_week => shop_week)
-  claim every shop_week: ShopWeek {
-    result.has(shop_week) == (sales_in(sales, shop_week).size > 0)
-  }
+// Each stratum that has any of these sales, once.
+spec fn strata(sales: [Sale]) -> [Stratum] {
+  claim result.all_distinct(stratum => stratum)
+  claim every stratum: Stratum { result.has(stratum) == (sales_in(sales, stratum).size > 0) }
 
   last = sales.last() else return []
-  earlier = shop_weeks(sales[..sales.size - 1])
-  if earlier.has(last.shop_week()) { earlier } else { earlier + [last.shop_week()] }
+  earlier = strata(sales[..sales.size - 1])
+  if earlier.has(last.stratum()) { earlier } else { earlier + [last.stratum()] }
 }
 
 spec fn others(members: [Member], member: Member) -> [Member] {
@@ -402,13 +399,11 @@ spec fn meets_rest_by_chance(
   member: Member,
   group: Group,
 ) -> Bool {
-  every shop_week: ShopWeek {
-    every size: SizeClass {
-      there = sales_in(sales, shop_week).filter(sale => sale.receipt.size_class() == size)
-      receipts_with(there, members, group) * receipts_with(there, [], group)
-        <= receipts_with(there, [member], group)
-          * receipts_with(there, others(members, member), group)
-    }
+  every stratum: Stratum {
+    there = sales_in(sales, stratum)
+    receipts_with(there, members, group) * receipts_with(there, [], group)
+      <= receipts_with(there, [member], group)
+        * receipts_with(there, others(members, member), group)
   }
 }
 

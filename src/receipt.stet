@@ -36,6 +36,12 @@ pub spec fn Receipt.keeps_any(self) -> Bool {
 
 pub type SizeClass = small | medium | large
 
+pub table class_of_size(products: Size) -> SizeClass {
+  0..=4 => :small
+  5..=9 => :medium
+  else  => :large
+}
+
 // It goes by the different products that the customer still has, whatever their families.
 pub spec fn Receipt.size_class(self) -> SizeClass {
   opaque
@@ -95,6 +101,7 @@ fn Receipt.as_sold(self) -> List<Item> { @items.map(item => Item { ..item, retur
 pub fn Receipt.kept_products(self) -> List<Text> {
   claim every product: Text { result.has(product) == @keeps(product) }
   claim result.is_empty() == not @keeps_any()
+  claim class_of_size(result.size) == @size_class()
 
   @items.filter_map(item => if item.returned < item.bought { item.product } else { none })
 }

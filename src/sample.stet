@@ -1,19 +1,19 @@
 // Gathers the receipts of one report, and turns each into a basket.
-import ./basket { Basket, Cells, Group, Product, ShopWeek }
+import ./basket { Basket, Cells, Group, Product, Stratum }
 import ./calendar { Periods, Promotion, Week, have_same_promotions, week_of }
 import ./catalog { Catalog }
 import ./grouping { Grouping, Member }
-import ./receipt { Receipt }
+import ./receipt { Receipt, class_of_size }
 
 // A receipt that a report counts. Only claims use this.
 pub data Sale { group: Group, shop: Text, receipt: Receipt, grouping: Grouping }
 
-pub spec fn Sale.shop_week(self) -> ShopWeek {
-  ShopWeek { shop: @shop, week: week_of(@receipt.day) }
+pub spec fn Sale.stratum(self) -> Stratum {
+  Stratum { shop: @shop, week: week_of(@receipt.day), size_class: @receipt.size_class() }
 }
 
-pub spec fn sales_in(sales: [Sale], shop_week: ShopWeek) -> [Sale] {
-  sales.filter(sale => sale.shop_week() == shop_week)
+pub spec fn sales_in(sales: [Sale], stratum: Stratum) -> [Sale] {
+  sales.filter(sale => sale.stratum() == stratum)
 }
 
 // A receipt has a family while it keeps any product of it.
@@ -62,7 +62,7 @@ pub spec fn are_dated_like(baskets: [Basket], sales: [Sale], promotions: [Promot
 // Each basket's cell is the store and week of its sale.
 pub spec fn are_placed_like(baskets: [Basket], sales: [Sale], cells: Cells) -> Bool {
   baskets.size == sales.size and every at, sale in sales {
-    cells.entry_list().get(baskets[at].cell) is some(entry) and entry.key == sale.shop_week()
+    cells.entry_list().get(baskets[at].cell) is some(entry) and entry.key == sale.stratum()
   }
 }
 
@@ -78,8 +78,8 @@ pub type Sample {
   claim are_dated_like(@baskets, @sales, @periods.promotions)
   claim every basket in @baskets { @weeks.has(basket.week) }
   claim are_placed_like(@baskets, @sales, @cells)
-  claim every shop_week, week in @cells {
-    @weeks.has(week) and have_same_promotions(@periods.promotions, week, shop_week.week)
+  claim every stratum, week in @cells {
+    @weeks.has(week) and have_same_promotions(@periods.promotions, week, stratum.week)
   }
 
 pub fn Sample.new(take grouping: Grouping, take promotions: List<Promotion>) -> Sample {
@@ -105,7 +105,8 @@ pub fn Sample.add(edit self, group: Group, shop: Str, receipt: Receipt) {
 
   week = @periods.start_of(week_of(receipt.day))
   @weeks.add(week)
-  cell = @cells.position_or_insert(ShopWeek { shop, week: week_of(receipt.day) }, week)
+  stratum = Stratum { shop, week: week_of(receipt.day), size_class: class_of_size(kept.size) }
+  cell = @cells.position_or_insert(stratum, week)
   basket = Basket(group, week, cell, @catalog.products_for(kept))
   proof one_more_basket(@baskets, @sales, old @catalog, basket, sale, @catalog)
   @baskets.push(basket)

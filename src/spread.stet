@@ -1,4 +1,4 @@
-// How some baskets are spread over stores and weeks, which decides how often chance has them meet.
+// How some baskets are spread over a report's cells, which decides how often chance has them meet.
 import ./basket { Basket, Cell, Cells, Group }
 import ./calendar { Week }
 import ./chance { billion }

@@ -1,4 +1,4 @@
-// Lemmas that carry a sum over a report's cells over to the stores and weeks of its receipts.
+// Lemmas that carry a sum over a report's cells over to the strata of its receipts.
 part of mining
 
 proof fn largest_is_chance(
@@ -131,7 +131,7 @@ proof fn cell_agrees(
     cell_agrees(baskets[..last], sales[..last], catalog, cells, members, path, group, cell)
     prove sales[last].has_all(members)
       == every product in path { baskets[last].products.has(product) }
-    prove (baskets[last].cell == cell) == (sales[last].shop_week() == cells.entry_list()[cell].key)
+    prove (baskets[last].cell == cell) == (sales[last].stratum() == cells.entry_list()[cell].key)
   }
 }
 
@@ -154,10 +154,10 @@ proof fn ordinary_part(
       part_of(sales_at(analysis.sales, analysis.cells, cell), members, member, group)
     }
 
-  shop_week = analysis.cells.entry_list()[cell].key
+  stratum = analysis.cells.entry_list()[cell].key
   prove is_removed(analysis.cells, cell, promotional)
-    == is_promotional(analysis.promotions, analysis.grouping(), members, shop_week.week)
-  ordinary_sales_in(analysis.sales, analysis.promotions, analysis.grouping(), members, shop_week)
+    == is_promotional(analysis.promotions, analysis.grouping(), members, stratum.week)
+  ordinary_sales_in(analysis.sales, analysis.promotions, analysis.grouping(), members, stratum)
 }
 
 proof fn ordinary_sales_in(
@@ -165,15 +165,15 @@ proof fn ordinary_sales_in(
   promotions: [Promotion],
   grouping: Grouping,
   members: [Member],
-  shop_week: ShopWeek,
+  stratum: Stratum,
 ) {
   require every sale in sales { sale.grouping == grouping }
 
-  claim sales_in(ordinary_sales(sales, promotions, members), shop_week)
-    == if is_promotional(promotions, grouping, members, shop_week.week) {
+  claim sales_in(ordinary_sales(sales, promotions, members), stratum)
+    == if is_promotional(promotions, grouping, members, stratum.week) {
       []
     } else {
-      sales_in(sales, shop_week)
+      sales_in(sales, stratum)
     }
 }
 
@@ -185,7 +185,7 @@ proof fn sum_over_cells(
   member: Member,
   group: Group,
 ) {
-  require every sale in sales { cells.has(sale.shop_week()) }
+  require every sale in sales { cells.has(sale.stratum()) }
 
   claim sum_of_parts(sales, members, member, group) == range_list(0, cells.size)
     .sum(cell => part_of(sales_at(sales, cells, cell), members, member, group))
@@ -194,12 +194,12 @@ proof fn sum_over_cells(
   prove part_of([], members, member, group) == 0
   zeros_add_nothing(
     all,
-    shop_weeks(sales),
-    shop_week => part_of(sales_in(sales, shop_week), members, member, group),
+    strata(sales),
+    stratum => part_of(sales_in(sales, stratum), members, member, group),
   )
 }
 
-proof fn zeros_add_nothing(all: [ShopWeek], kept: [ShopWeek], term: fn(ShopWeek) -> Int) {
+proof fn zeros_add_nothing(all: [Stratum], kept: [Stratum], term: fn(Stratum) -> Int) {
   require all.all_distinct(key => key), kept.all_distinct(key => key)
   require every key in kept { all.has(key) }
   require every key in all { kept.has(key) or term(key) == 0 }
@@ -247,8 +247,8 @@ proof fn sum_reaches_count(sales: [Sale], members: [Member], member: Member, gro
   claim receipts_with(sales, members, group) * chance.billion
     <= sum_of_parts(sales, members, member, group)
 
-  keys = shop_weeks(sales)
-  count_by_shop_week(sales, keys, members, group)
+  keys = strata(sales)
+  count_by_stratum(sales, keys, members, group)
   prove every key in keys {
     receipts_with(sales_in(sales, key), members, group) * chance.billion
       <= part_of(sales_in(sales, key), members, member, group)
@@ -265,15 +265,15 @@ proof fn part_reaches_count(there: [Sale], members: [Member], member: Member, gr
     <= part_of(there, members, member, group)
 }
 
-proof fn count_by_shop_week(sales: [Sale], keys: [ShopWeek], members: [Member], group: Group) {
+proof fn count_by_stratum(sales: [Sale], keys: [Stratum], members: [Member], group: Group) {
   require keys.all_distinct(key => key)
 
   claim keys.sum(key => receipts_with(sales_in(sales, key), members, group) * chance.billion)
-    == receipts_with(sales.filter(sale => keys.has(sale.shop_week())), members, group)
+    == receipts_with(sales.filter(sale => keys.has(sale.stratum())), members, group)
       * chance.billion
   decreases keys.size
 
   if keys.size > 0 {
-    count_by_shop_week(sales, keys[..keys.size - 1], members, group)
+    count_by_stratum(sales, keys[..keys.size - 1], members, group)
   }
 }

@@ -12,6 +12,7 @@ import ./sample {
   are_placed_like,
 }
 import ./spread { ByChance, Spread, in_cell, is_removed }
+import ./week_set { WeekSet }
 
 // This bounds a report's memory.
 pub const max_combinations = 500_000
@@ -215,15 +216,15 @@ pub fn Analysis.findings(self, combination: Combination, groups: Size) -> List<F
     chance_never_survives(finding, @sales, @promotions, combination.members, group)
   }
 
-  promotional = @schedule.promotional_weeks(combination.members)
+  promotional = WeekSet(@schedule.promotional_weeks(combination.members))
   List.filled_by(groups, group => {
     by_chance = @by_chance(combination, group, promotional)
     all = evidence(@tree, combination.path, group, Set(), by_chance.all)
-    ordinary = evidence(@tree, combination.path, group, promotional, by_chance.ordinary)
+    ordinary = evidence(@tree, combination.path, group, promotional.weeks, by_chance.ordinary)
     finding = Finding { verdict: chance.judge(all, ordinary, @thresholds), all, ordinary }
     proof {
       if @has_found(combination) {
-        finding_counts(self, combination, finding, group, promotional)
+        finding_counts(self, combination, finding, group, promotional.weeks)
       }
     }
 
@@ -237,10 +238,10 @@ fn Analysis.by_chance(
   self,
   combination: Combination,
   group: Group,
-  promotional: Set<Week>,
+  promotional: WeekSet,
 ) -> ByChance {
   spec sales_left = ordinary_sales(@sales, @promotions, combination.members)
-  claim if @is_named(combination) and @are_promotional(promotional, combination.members) {
+  claim if @is_named(combination) and @are_promotional(promotional.weeks, combination.members) {
     is_chance(result.all, @sales, combination.members, group)
       and is_chance(result.ordinary, sales_left, combination.members, group)
   }
@@ -254,7 +255,7 @@ fn Analysis.by_chance(
   }
 
   proof {
-    if @is_named(combination) and @are_promotional(promotional, combination.members) {
+    if @is_named(combination) and @are_promotional(promotional.weeks, combination.members) {
       largest_is_chance(self, combination, all, largest.all, @sales, group)
       largest_is_chance(self, combination, ordinary, largest.ordinary, sales_left, group)
     }
@@ -268,20 +269,20 @@ fn Analysis.split_by_chance(
   combination: Combination,
   at: Int,
   group: Group,
-  promotional: Set<Week>,
+  promotional: WeekSet,
 ) -> ByChance {
   require 0 <= at < combination.path.size
 
   spec sales_left = ordinary_sales(@sales, @promotions, combination.members)
   claim every member in combination.members {
     if @is_named(combination)
-        and @are_promotional(promotional, combination.members)
+        and @are_promotional(promotional.weeks, combination.members)
         and @catalog.product_of(member) == combination.path[at] {
       result.all == sum_of_parts(@sales, combination.members, member, group)
         and result.ordinary == sum_of_parts(sales_left, combination.members, member, group)
     }
   } by {
-    split_adds_up(self, combination, at, member, group, promotional, result)
+    split_adds_up(self, combination, at, member, group, promotional.weeks, result)
   }
 
   path = combination.path
@@ -290,7 +291,7 @@ fn Analysis.split_by_chance(
   sums = spread_of(@tree, []).by_chance(one, rest, group, @cells, promotional)
   prove sums.adds_up(
     @cells,
-    promotional,
+    promotional.weeks,
     cell => split_part(@tree.baskets(), path, at, group, cell),
   )
   sums

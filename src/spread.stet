@@ -3,6 +3,7 @@ import ./basket { Basket, Cell, Cells, Group }
 import ./calendar { Week }
 import ./chance { billion }
 import ./counts { Counts }
+import ./week_set { WeekSet }
 
 pub spec fn in_cell(baskets: [Basket], group: Group, cell: Int) -> Int {
   baskets.count(basket => basket.group == group and basket.cell == cell)
@@ -71,11 +72,11 @@ pub fn Spread.by_chance(
   other: Spread,
   group: Group,
   cells: Cells,
-  removed: Set<Week>,
+  removed: WeekSet,
 ) -> ByChance {
   claim result.adds_up(
     cells,
-    removed,
+    removed.weeks,
     cell => chance.part(
       in_cell(one.baskets, group, cell),
       in_cell(other.baskets, group, cell),
@@ -101,13 +102,13 @@ fn add_parts(
   others: Counts,
   sizes: Counts,
   cells: Cells,
-  removed: Set<Week>,
+  removed: WeekSet,
 ) -> ByChance {
-  claim result.adds_up(cells, removed, cell => part_at(ones, others, sizes, cell))
+  claim result.adds_up(cells, removed.weeks, cell => part_at(ones, others, sizes, cell))
 
   var sums = ByChance {}
   for cell, one in ones.by_cell {
-    invariant sums.adds_up(cells, removed, at => if _rest.has(at) {
+    invariant sums.adds_up(cells, removed.weeks, at => if _rest.has(at) {
       0
     } else {
       part_at(ones, others, sizes, at)
@@ -117,7 +118,7 @@ fn add_parts(
     if other == 0 { continue }
     share = Int(i128(one) * other * billion / sizes.get(cell))
     sums.all += share
-    if not removed.has(cells.value_at(cell)) { sums.ordinary += share }
+    sums.ordinary += if removed.has(cells.value_at(cell)) { 0 } else { share }
   }
 
   sums

@@ -996,6 +996,52 @@ test "a family's promotional weeks include those of a product that's never sold"
   })
 }
 
+test "a promotion that lists a family's id is refused, and changes nothing" {
+  with_families((office, york, _) => {
+    for (times, words) in [(40, "f1 bowl"), (160, "hay")] { sell(york, times, words) }
+    for (times, words) in [(40, "f1"), (10, "bowl"), (150, "hay")] {
+      sell(york, times, words, "2027-01-11")
+    }
+
+    expect put_promotion(office, "p", "2027-01-04", "2027-01-10", "f1").status() == 200
+    saved = office.get("/promotions").body
+    for words in ["food", "f1 food", "f1 food bowls"] {
+      reply = put_promotion(office, "p", "2027-01-04", "2027-01-10", words)
+      expect reply.status() == 400 and reply.text_at("field") == "products"
+      expect reply.text_at("message").contains("food") and not reply.contains("bowls")
+      expect office.get("/promotions").body == saved
+      expect summary(office.get("/pairings")) == ["bowl+f1 40 promotion"]
+    }
+
+    expect put_promotion(office, "p", "2027-01-04", "2027-01-10", "f1 never-sold").status() == 200
+  })
+}
+
+test "a product that shares a family's id can be promoted once any family lists it" {
+  with_families((office, _, _) => {
+    _ = put_family(office, "hay", "hay")
+    _ = put_family(office, "treats", "chew food")
+    for code in ["hay", "food", "Bowls"] {
+      expect put_promotion(office, "p", "2027-01-04", "2027-01-10", code).status() == 200
+    }
+  })
+}
+
+test "a promotion is checked against just the families that are saved at that moment" {
+  with_server(() => {
+    office = log_in("office")
+    expect put_promotion(office, "p", "2027-01-04", "2027-01-10", "toys").status() == 200
+    saved = office.get("/promotions").body
+    expect put_family(office, "toys", "ball").status() == 200
+    expect office.get("/promotions").body == saved
+    expect put_promotion(office, "q", "2027-01-04", "2027-01-10", "ball").status() == 200
+    expect put_promotion(office, "p", "2027-01-04", "2027-01-10", "toys").status() == 400
+
+    expect office.delete("/families/toys").status() == 204
+    expect put_promotion(office, "p", "2027-01-04", "2027-01-10", "toys").status() == 200
+  })
+}
+
 test "ties are ranked by families and then by products, and a product asks for its family" {
   with_families((office, york, _) => {
     for words in ["f1 b1 mat", "hay"] { sell(york, 5, words) }

@@ -88,7 +88,10 @@ Reports:
 Setup and people:
 - A product is in at most one family, and a second gets 409 `in_another_family`.
 - A family or a promotion lists 1 to 10,000 products in 1 MB. A promotion names products, not
-  families.
+  families. So it gets 400, with `products` in `field`, if one of its codes is a saved family's id
+  and no family lists a product with that code. The message names the first such code.
+- Only the families saved at that moment count for that. Saving a family is never refused over a
+  promotion, and leaves it as it is, though sending that promotion again may then get the 400.
 - `GET /families` and `GET /promotions` give 200 at a time, or fewer if they're large. Pass the
   reply's `next` as `cursor`.
 - A manager has one store. Another store gets 404, and reports on regions get 403.

@@ -13,11 +13,20 @@ pub data Shop { region: Code }
 pub type Role = head_office | buyer | manager(Code)
 
 pub data Family { products: List<Code> }
+
+pub spec fn Family.lists(self, product: Text) -> Bool {
+  any code in @products { code == product }
+}
+
 pub data FamilyIndexes { product: store.Index<Text> }
 
 pub FamilyIndexes is store.Indexes<Text, Family> {
   // No product is in two families.
   fn add_keys(edit self, _id: Text, family: Family) {
+    claim every code: Text {
+      @product.has(code) == ((old self).product.has(code) or family.lists(code))
+    }
+
     for product in family.products { @product.add_unique(product) }
   }
 }
@@ -34,6 +43,16 @@ pub type State {
 }
 
 pub State is store.Tables
+
+// Whether this is a family's id, and no family lists a product with the same code.
+pub fn State.names_only_a_family(self, code: Text) -> Bool {
+  claim result
+    == (@families.row(code) is not none and every id: Text {
+      if @families.row(id) is some(family) { not family.lists(code) }
+    })
+
+  @families.has(code) and @families.count_by(it => it.product, code) == 0
+}
 
 pub const database = saved_state.Database<State>.new()
 
@@ -54,6 +73,16 @@ pub State is saved_state.Stored {
       is_untouched or tx.role >= access.head_office_role,
     )
     proved require kept_setup
+
+    // It doesn't look at changes to families, since a later one may take any id.
+    kept_promotions = tx.keeps_rule(
+      "a promotion is saved with products, and not families",
+      promotions.all_changes(before.promotions, (_, _, later) => {
+        listed = later?.products else return true
+        not listed.any(code => after.names_only_a_family(code))
+      }),
+    )
+    proved require kept_promotions
 
     kept_sales =
       tx.keeps_rule("a sale is never removed or rewritten", ledger.keeps_sales(before.ledger))

@@ -1,5 +1,5 @@
-// This breaks the first rule in `State.rules` on purpose, and ledger.tests breaks the others. The
-// routes never do, so nothing else would notice if a rule were weakened.
+// This breaks the first two rules in `State.rules` on purpose, and ledger.tests breaks the others.
+// The routes never do, so nothing else would notice if a rule were weakened.
 
 import time
 
@@ -25,4 +25,20 @@ test "only head office changes the chain's setup" {
   })
 
   expect was_allowed == (role == access.head_office_role)
+}
+
+test "a promotion is saved with products, and not families" {
+  (code, is_product) = each(("food", false), ("f1", true), ("hay", true), ("never-sold", true))
+  day = time.date(Moment.epoch())
+  was_allowed = is_allowed(access.head_office_role, state => {
+    state.families.put("food", Family { products: ["f1", "hay"] })
+    state.families.put("hay", Family { products: ["hay-1kg"] })
+    state.promotions.put("sale", Promotion {
+      first_day: day,
+      last_day: day,
+      products: ["f2", code],
+    })
+  })
+
+  expect was_allowed == is_product
 }

@@ -1017,6 +1017,16 @@ test "a promotion that lists a family's id is refused, and changes nothing" {
   })
 }
 
+test "the refusal of a promoted family has its id just as it was saved" {
+  with_server(() => {
+    office = log_in("office")
+    _ = put_family(office, "12%22-bowls", "b1")
+    reply = put_promotion(office, "p", "2027-01-04", "2027-01-10", `12"-bowls`)
+    expect reply.text_at("error") == "bad_request"
+    expect reply.text_at("message") == `products: 12"-bowls is a family, so list its products`
+  })
+}
+
 test "a product that shares a family's id can be promoted once any family lists it" {
   with_families((office, _, _) => {
     _ = put_family(office, "hay", "hay")

@@ -55,9 +55,24 @@ fn save(caller: Staff<Text>, request: Request, id: Code, form: PromotionForm) ->
   }
 
   database.write(request, caller, (state, _) => {
+    // Any other code is accepted, since a typo can't be told from a product that isn't on sale yet.
+    if promotion.products is some(listed)
+        and listed.first_where(code => state.names_only_a_family(code)) is some(family) {
+      return refuse_family(family)
+    }
+
     state.promotions.put(id, promotion)
     http.json_of(200, describe(id, promotion))
   })
+}
+
+// It has the form of `http.coded_errors`, but an Error's message can't hold what the client wrote.
+fn refuse_family(id: Str) -> Response {
+  refusal = json.object()
+    .put("error", "bad_request")
+    .put("message", "products: {id} is a family, so list its products")
+    .put("field", "products")
+  http.json(400, refusal.finish())
 }
 
 fn remove(caller: Staff<Text>, request: Request, id: Code) -> Response {

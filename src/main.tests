@@ -1147,6 +1147,27 @@ test "each report names the option that it refuses" {
   })
 }
 
+test "a report refuses a misspelled option, and names the first" {
+  with_families((office, _, _) => {
+    for (path, name) in [
+      ("/pairings?regions=north", "regions"),
+      ("/comparison?by=family&seperate=a&form=2027-01-04", "seperate"),
+      ("/pairings?By=family", "By"),
+      ("/pairings?x=", "x"),
+      ("/pairings?min_count=0&x", "x"),
+      ("/pairings?min+count=1", "min count"),
+      ("/stores/york/pairings?region=north", "region"),
+    ] {
+      reply = office.get(path)
+      expect reply.status() == 400 and reply.text_at("field") == name
+    }
+
+    expect office.get("/pairings?region=north&region=north&min_count=").status() == 200
+    expect office.get("/pairings?&min%5Fcount=7&").int_at("min_count") == 7
+    expect anonymous().get("/pairings?regions=north").status() == 401
+  })
+}
+
 const f1_apart = "/pairings?by=family&min_margin=0&separate=f1"
 const f2_apart = "/pairings?by=family&min_margin=0&separate=f2"
 

@@ -68,6 +68,9 @@ Reports:
   before any longer one that it begins. A comparison ranks each by its best region.
 - A family and a product with the same code are different members.
 - A pairing has to pass every filter given, and no filter changes a figure.
+- A name in a report's query that it doesn't take gets 400, even with an empty value or none. The
+  first is in `field`, ahead of any bad value. Names are compared exactly, once decoded. Other routes
+  ignore such names.
 - A `by` or a `min_margin` that isn't allowed gets 400, with that name in `field`. So does a `family`
   that isn't saved. An empty `min_margin` or `family` counts as left out, like an empty `min_count`.
 - `separate` gets 400, with its name in `field`, without `by=family` or if it's given twice. An empty

@@ -1,5 +1,6 @@
 // These tests run the real server on a simulated network, disk and clock.
 import json
+import sim
 import tasks
 import server/access_test { Customer }
 import server/request_search
@@ -1165,6 +1166,32 @@ test "a report refuses a misspelled option, and names the first" {
     expect office.get("/pairings?region=north&region=north&min_count=").status() == 200
     expect office.get("/pairings?&min%5Fcount=7&").int_at("min_count") == 7
     expect anonymous().get("/pairings?regions=north").status() == 401
+  })
+}
+
+// Each option in README.md, with a value that it allows.
+const report_options: List<Text> = [
+  "by=family", "separate=f1", "from=2027-01-04", "to=2027-01-10", "region=north", "min_count=1",
+  "min_lift=2", "min_margin=1", "size=2", "product=f1", "family=food", "verdict=rare", "offset=1",
+  "limit=1",
+]
+
+test "each report takes its own options, and no other name" (drawn: Text, position: u8) {
+  with_families((office, _, _) => {
+    known = report_options[position % report_options.size].cut('=').0
+    names: List<Text> = [drawn, "{known}{drawn}", known[1..], known.upper_ascii(), "region"]
+    for path in ["/stores/york/pairings", "/pairings", "/comparison"] {
+      own = report_options.filter(option => option != "region=north" or not path.contains("york"))
+      expect office.get("{path}?{own.join("&")}").status() == 200
+      expect office.get("{path}?=north").status() == 400
+      for name in names {
+        if name == "" or own.any(option => option.cut('=').0 == name) { continue }
+        var sent = copy own
+        sent.insert(Sim.below(own.size + 1), name.percent_encode() + ["", "=", "=1"][Sim.below(3)])
+        reply = office.get("{path}?{sent.join("&")}")
+        expect reply.status() == 400 and reply.text_at("field") == name
+      }
+    }
   })
 }
 

@@ -3,9 +3,11 @@
 part proofs/reports, report_claims
 
 import error
+import format
 import json { Json }
 import time
-import server/http { Request, SignedIn }
+import url
+import server/http { Later, Request, SignedIn }
 import server/slots
 import server/verbs { Verbs }
 import ./access { RegionAccess }
@@ -52,6 +54,13 @@ pub data Question is http.Query {
 
 // With none given, it's every region.
 pub data Regions is http.Query { region: List<Code> = [] }
+
+const shop_options = names_in<Question>()
+const chain_options = shop_options + names_in<Regions>()
+
+fn names_in<T: http.Query>() -> List<Text> {
+  format.names_of<T, http.InQuery>().map(name => "{name}")
+}
 
 data Figures { receipts: Int, together: Int, expected: Hundredths, lift: Hundredths? }
 Figures is Json { writes_null = true }
@@ -101,26 +110,45 @@ fn unless_zero(min_margin: MinMargin) -> MinMargin? {
 }
 
 // The handlers only pass on their inputs, since the proofs begin at the functions that they call.
-fn for_shop(caller: SignedIn<Text>, request: Request, store: Code, question: Question) -> Report {
+fn for_shop(
+  caller: SignedIn<Text>,
+  request: Request,
+  store: Code,
+  asked: Later<Question>,
+) -> Report {
+  check_names(request, shop_options)
+  question = asked.read()
   read_in_turn(request, caller, state => shop_report(state, caller, store, question))
 }
 
 fn for_chain(
   caller: SignedIn<Text>,
   request: Request,
-  regions: Regions,
-  question: Question,
+  wanted: Later<Regions>,
+  asked: Later<Question>,
 ) -> Report {
+  check_names(request, chain_options)
+  (regions, question) = (wanted.read(), asked.read())
   read_in_turn(request, caller, state => chain_report(state, caller, regions, question))
 }
 
 fn compare_regions(
   caller: SignedIn<Text>,
   request: Request,
-  regions: Regions,
-  question: Question,
+  wanted: Later<Regions>,
+  asked: Later<Question>,
 ) -> Comparison {
+  check_names(request, chain_options)
+  (regions, question) = (wanted.read(), asked.read())
   read_in_turn(request, caller, state => region_comparison(state, caller, regions, question))
+}
+
+// The library ignores a name that it doesn't know, so a misspelled one would give another report.
+fn check_names(request: Request, options: [Text]) {
+  query = request.target().cut('?').1 else return
+  if url.parse_query(query).first_where(param => not options.has(param.name)) is some(unknown) {
+    fail error.with_field(error.bad_request("this report has no such option"), unknown.name)
+  }
 }
 
 // Mining takes a core and much memory, so reports queue for it and leave room for the registers.

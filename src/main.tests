@@ -204,6 +204,62 @@ test "adding a person is refused just as making a register's key is" {
   })
 }
 
+// Adds a buyer, and a store with a register. Returns them, and the paths that remove them.
+fn add_callers(office: TestClient, name: Str) -> (TestClient, TestClient, List<Text>) {
+  person_id = add_person(office, name, `"role":"buyer"`)
+  register = open_store(office, name)
+  key_id = office.get("/stores/{name}/registers").text_at("registers.0.id")
+  (log_in(name), register, ["/people/{person_id}", "/stores/{name}/registers/{key_id}"])
+}
+
+test "over ten minutes after logging in, removing a person or a key needs the caller's password" {
+  with_server(() => {
+    office = log_in("office")
+    (_, _, first_paths) = add_callers(office, "hull")
+    (buyer, register, paths) = add_callers(office, "york")
+    wait(9m)
+    for path in first_paths { expect office.delete(path).status() == 204 }
+    wait(2m)
+    _ = log_in("office")  // The owner's new session doesn't vouch for the old one.
+
+    for path in paths {
+      for body in ["", "\{}", `{"your_password":"york password"}`] {
+        reply = office.call("DELETE", path, body)
+        expect reply.status() == 403 and reply.text_at("error") == "bad_password"
+      }
+    }
+
+    expect buyer.get("/pairings").status() == 200
+    expect register.post("/receipts", receipt("1", "hay")).status() == 201
+    for path in paths {
+      expect office.call("DELETE", path, `{"your_password":"office password"}`).status() == 204
+    }
+
+    expect buyer.get("/pairings").status() == 401
+    expect register.post("/receipts", receipt("2", "hay")).status() == 401
+  })
+}
+
+test "removing a person or a key is refused just as adding a person is" {
+  (age, password) = (each(0m, 11m), each("null", `""`, `"a guess"`, "7"))
+  with_server(() => {
+    office = log_in("office")
+    (_, _, paths) = add_callers(office, "york")
+    wait(age)
+    field = `"your_password":` + password + "}"
+    added =
+      office.post("/people", `{"name":"eve","password":"eve password","role":"buyer",` + field)
+    for path in paths {
+      removed = office.call("DELETE", path, "\{" + field)
+      if added.status() == 201 {
+        expect removed.status() == 204
+      } else {
+        expect removed.status() == added.status() and removed.body == added.body
+      }
+    }
+  })
+}
+
 test "a person changes their password" {
   with_server(() => {
     reply = log_in("office")

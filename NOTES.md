@@ -21,7 +21,8 @@ one's family then goes by its other products, on receipts and in promotions.
    than chance gives there. For a triple, that's by one and the same split throughout.
 6. A store manager sees no other store's results, and can't work them out from a count or a refusal.
 7. A receipt or a return that the service has accepted is never lost.
-8. A session that's over ten minutes old can't add a person without its owner's password.
+8. A session that's over ten minutes old can't add or remove a person or a register's key without
+   its owner's password.
 
 ## Other rules
 Receipts and returns:

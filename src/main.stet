@@ -3,6 +3,7 @@
 import cores
 import settings
 import system
+import server/api_keys
 import server/auth
 import server/config
 import server/http
@@ -29,6 +30,22 @@ claim never uses ledger.Ledger.receipts_between except [
   reports.chain_report,
   reports.region_comparison,
 ]
+
+// A session that's over ten minutes old can't add or remove a person or a register's key without
+// its owner's password.
+claim before members.add_account inside people.add { members.confirm_caller returned _ }
+claim before members.remove_account inside people.remove { members.confirm_caller returned _ }
+
+claim before api_keys.revoke inside registers.revoke, api_keys.create {
+  members.confirm_caller returned _
+}
+
+claim before members.confirm_caller(grace: grace) { grace <= 10m }
+claim before api_keys.create(password_grace: grace) { grace <= 10m }
+
+// These are the library's other ways to add or remove a key.
+claim never uses api_keys.add except [api_keys.create]
+claim never uses api_keys.revoke_team_keys
 
 fn add_routes(edit router: http.Router<Text>) {
   accounts.add_routes(edit router)

@@ -102,6 +102,9 @@ Setup and people:
 - Head office sets each person's first password. If it's lost, remove the person and add them again.
 - Adding a person of any role over ten minutes after logging in needs `your_password`, the caller's
   own. The refusals are those for making a register's key, and a refused request adds nobody.
+- So does removing a person or revoking a key, with the same refusals, which come before a 404 or a
+  409. The body may be left out, but one that's sent has to be valid. Since these requests may hold a
+  password, a repeat with the same `Idempotency-Key` gets 409 `already_done`, as for adding.
 - Nobody can remove their own account, so head office always has someone.
 - A register's key is shown once, and outlasts the person who made it. Making one over ten minutes
   after logging in needs the password again.

@@ -1,19 +1,33 @@
 // Who may do what. Handlers don't test the caller themselves.
 import error
+import json { Json }
+import server/account { Password }
 import server/api_keys
 import server/http
 import server/members { Members }
 import server/rules
 import server/saved_state { Tx }
 import ./codes { Code }
-import ./state { Role, Shop, State }
+import ./state { database, Role, Shop, State }
 
 // Head office is the server library's staff, so its routes take a `Staff` caller.
 pub const head_office_role = 1
 
-// A register's key or a new person outlasts the session that made it. So once a session is this
-// old, those need its owner's password too.
+// Adding or removing a person or a register's key outlasts the session that did it. So once a
+// session is this old, those need its owner's password too.
 pub const password_grace = 10m
+
+// This may hash the password, so its route has to be under `members.slow`.
+pub fn confirm_owner(request: http.Request, caller: http.Staff<Text>, password: Password?) {
+  members.confirm_caller(request, http.caller_of_staff(caller), password, database, password_grace)
+}
+
+// The body of a removal, which may be left out.
+pub data Removal is Json { your_password: Password? }
+
+pub fn password_in(body: http.Body, removal: http.Later<Removal>) -> Password? {
+  if body.bytes.is_empty() { none } else { removal.read().your_password }
+}
 
 pub fn role_of(state: State, member_id: Str, library_role: Int) -> Role? {
   if library_role >= head_office_role { :head_office } else { state.roles.get(member_id) }

@@ -260,6 +260,18 @@ test "removing a person or a key is refused just as adding a person is" {
   })
 }
 
+test "a removal may hold a password, so it isn't kept for a repeat" {
+  with_server(() => {
+    office = log_in("office")
+    (_, _, paths) = add_callers(office, "york")
+    for at, path in paths {
+      keyed = office.with_header("idempotency-key", "removal-{at}")
+      expect keyed.delete(path).status() == 204
+      expect keyed.delete(path).text_at("error") == "already_done"
+    }
+  })
+}
+
 test "a person changes their password" {
   with_server(() => {
     reply = log_in("office")

@@ -2,20 +2,20 @@
 import error
 import json { Json }
 import server/account
-import server/http { Created, Reply, Request, Response, Staff }
+import server/http { Body, Created, Later, Reply, Request, Response, Staff }
 import server/members { Member }
 import server/verbs { Verbs }
-import ./access
+import ./access { Removal }
 import ./codes { Code }
 import ./state { database, Role, State }
 
 pub fn add_routes(edit router: http.Router<Text>) {
   router.read("GET /people", list)
-  router.write("DELETE /people/:id", remove)
 
-  // This hashes a password, and the request that holds it mustn't be kept for a repeat.
+  // These hash a password, and a request that holds one mustn't be kept for a repeat.
   router.with(http.Options { ..members.slow, sensitive: true }, group => {
     group.write("POST /people", add)
+    group.write("DELETE /people/:id", remove)
   })
 }
 
@@ -64,14 +64,7 @@ fn list(_: Staff<Text>) -> People {
 }
 
 fn add(caller: Staff<Text>, request: Request, form: NewPerson) -> Response {
-  members.confirm_caller(
-    request,
-    http.caller_of_staff(caller),
-    form.your_password,
-    database,
-    grace: access.password_grace,
-  )
-
+  access.confirm_owner(request, caller, form.your_password)
   password = members.hash_password(form.password, database)
   database.write(request, caller, (state, tx) => {
     role = form.checked_role(state)
@@ -93,7 +86,14 @@ fn add(caller: Staff<Text>, request: Request, form: NewPerson) -> Response {
 }
 
 // Anyone at head office may remove anyone but themselves, so one of them is always left.
-fn remove(caller: Staff<Text>, request: Request, id: Str) -> Response {
+fn remove(
+  caller: Staff<Text>,
+  request: Request,
+  id: Str,
+  body: Body,
+  form: Later<Removal>,
+) -> Response {
+  access.confirm_owner(request, caller, access.password_in(body, form))
   database.write(request, caller, (state, tx) => {
     if id == tx.user_id {
       fail error.conflict("you can't remove yourself", code: "own_account")

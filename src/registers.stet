@@ -4,17 +4,19 @@ import error
 import json { Json }
 import server/account
 import server/api_keys
-import server/http { Created, Reply, Request, Response, SignedIn, Staff }
+import server/http { Body, Created, Later, Reply, Request, Response, SignedIn, Staff }
 import server/members
 import server/verbs { Verbs }
-import ./access
+import ./access { Removal }
 import ./codes { Code }
 import ./state { database }
 
 pub fn add_routes(edit router: http.Router<Text>) {
   router.read("GET /stores/:store/registers", list)
-  router.write("DELETE /stores/:store/registers/:id", revoke)
-  router.with(members.slow, group => group.write("POST /stores/:store/registers", add))
+  router.with(members.slow, group => {
+    group.write("POST /stores/:store/registers", add)
+    group.write("DELETE /stores/:store/registers/:id", revoke)
+  })
 }
 
 data NewRegister is Json { label: Code, password: account.Password? }
@@ -44,7 +46,15 @@ fn add(caller: Staff<Text>, request: Request, store: Code, form: NewRegister) ->
   )
 }
 
-fn revoke(caller: Staff<Text>, request: Request, store: Code, id: Str) -> Response {
+fn revoke(
+  caller: Staff<Text>,
+  request: Request,
+  store: Code,
+  id: Str,
+  body: Body,
+  form: Later<Removal>,
+) -> Response {
+  access.confirm_owner(request, caller, access.password_in(body, form))
   database.write(request, caller, (_, tx) => {
     api_keys.revoke(edit tx, :team(store), id)
     http.empty(204)

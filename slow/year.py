@@ -79,6 +79,10 @@ with Service() as service:
     assert service.get("/pairings")["pairings"][0]["products"] == ["collar", "lead"]
     assert service.get("/pairings?verdict=promotion")["pairings"][0]["products"] == ["ball", "chew"]
 
+    # Every other product is drawn by its popularity alone, onto receipts of any size.
+    for by in ["product", "family"]:
+        assert service.get(f"/pairings?verdict=survives&by={by}")["total"] == 1
+
     time_by_family(2_000)
 
     # The registers have to get through while buyers keep the server busy.

@@ -4,7 +4,7 @@ import sys
 from datetime import date
 
 sys.dont_write_bytecode = True
-from support.service import Service, receipt
+from support.service import ADMIN, Service, receipt
 
 DAY = "2027-01-04"
 
@@ -79,3 +79,25 @@ with Service() as service:
     apart = f"?by=family&min_count=5&separate={longest[0]}&product={longest[0]}"
     for path in ["/stores/york/pairings", "/pairings", "/comparison"]:
         assert service.get(path + apart)["total"] == 10_296
+
+    # Each code of the longest promotion is a family's id, and only the last isn't a product too.
+    for at, name in enumerate(codes(9_999, "f")):
+        service.put(f"/families/{name}", {"products": [f"own-{at}"]})
+    family = codes(1, "n")[0]
+    form = {**for_ever, "products": codes(9_999, "f") + [family]}
+    assert family in service.put("/promotions/ids", form, 400)["message"]
+    service.put("/promotions/ids", {**for_ever, "products": codes(10_000, "f")})
+
+    # A misspelled option is found at the end of nearly the longest query.
+    for path in ["/pairings", "/comparison"]:
+        assert service.get(f"{path}?{'region=north&' * 2_400}form", 400)["field"] == "form"
+    assert service.get("/stores/york/pairings?" + "x&" * 15_000, 400)["field"] == "x"
+
+    # A store has at most 100 keys, and the password revokes them all, one after another.
+    registers = "/stores/york/registers"
+    for status in [201] * 99 + [409]:
+        service.call(status, "POST", registers, service.office, {"label": "more"})
+    form = {"your_password": ADMIN["password"]}
+    for register in service.get(registers)["registers"]:
+        service.call(204, "DELETE", f"{registers}/{register['id']}", service.office, form)
+    service.call(401, "POST", "/receipts", key, receipt("late", DAY, ["hay"]))

@@ -93,16 +93,23 @@ Bodies are JSON, a `?` marks an optional field, and `items` is a list of `{produ
 | Buyers, head office | `GET /pairings`, for regions taken together | |
 | | `GET /comparison`, for regions side by side | |
 | Head office | `PUT /stores/:store` | `region` |
-| | `GET`, `POST /stores/:store/registers`, `DELETE …/:id` | `label`, `password?` |
-| | `GET`, `POST /people`, `DELETE /people/:id` | `name`, `password`, `role` (`head_office`, `buyer` or `manager`), `store?`, `your_password?` |
+| | `GET`, `POST /stores/:store/registers` | `label`, `password?` |
+| | `GET`, `POST /people` | `name`, `password`, `role` (`head_office`, `buyer` or `manager`), `store?`, `your_password?` |
+| | `DELETE /stores/:store/registers/:id`, `DELETE /people/:id` | `your_password?`, or no body |
 | | `PUT`, `DELETE /families/:id` | `products` |
 | | `PUT`, `DELETE /promotions/:id` | `first_day`, `last_day`, `products?` (storewide without it) |
 
 Over ten minutes after logging in, head office has to send its own password to make a register's key
-(as `password`) or to add a person (as `your_password`).
+(as `password`), or to revoke one or add or remove a person (as `your_password`). Without it, the
+reply is 403 `bad_password`. A store has at most 100 register keys, and the next gets 409
+`too_many_keys`.
 
 A register's key is trusted with returns against any store's receipts, and a return can't be undone.
 So revoke a key as soon as it may have leaked.
+
+A promotion lists products, and gets 400 if it lists a family's id. So a product that shares a
+family's id has to be in a family before it can be promoted. Any other code is accepted, since it may
+not be on sale yet. Check your spelling: a mistyped product removes no week.
 
 ## Reports
 
@@ -120,24 +127,29 @@ verdict is one of these, and a report lists them in this order:
 | `popularity` | Its products sell well enough to meet about this often anyway. |
 | `rare` | In a comparison: it's frequent in another region, but not in this one. |
 
-**How chance is worked out.** What chance gives a pair is a sum, with one part for each store and
-week (Monday to Sunday), so products don't survive just for selling in the same stores or season. A
-part is the receipts there that have one product, times those that have the other, divided by all the
-receipts there, rounded down to nine decimal places. Only receipts that the report counts come into
-it, so `from` and `to` can cut a week short. A triple has such a sum for each of its three splits
-into one product and the other two, and gets the largest. `ordinary_weeks` leaves out the parts for
-the pairing's promotional weeks.
+**How chance is worked out.** What chance gives a pair is a sum, with one part for each store, week
+(Monday to Sunday) and class of size, so products don't survive just for selling in the same stores
+or season, or to customers who buy a lot. A part is the receipts there that have one product, times
+those that have the other, divided by all the receipts there, rounded down to nine decimal places.
+Only receipts that the report counts come into it, so `from` and `to` can cut a week short. A triple
+has such a sum for each of its three splits into one product and the other two, and gets the largest.
+`ordinary_weeks` leaves out the parts for the pairing's promotional weeks.
+
+**A receipt's size** is the number of different products that it still has after returns. It's small
+with 1 to 4, medium with 5 to 9, and large with 10 or more. Sizes within one class aren't told apart,
+so unrelated products can still survive if they share receipts of 50 where most large ones have 10.
 
 **The margin.** Luck alone moves a count by about its square root, and `min_margin` is how many of
 those a pairing has to be above chance. So it's `tentative` unless, in its ordinary weeks,
 (`together` − `expected`)² is at least `min_margin`² × `together`. With a margin of 3, a lift of 2
 needs 36 receipts. A reply shows `min_margin` unless it's 0.
 
-**By family,** read *members* for products in all of the above. A member is a saved family, which a
-pairing shows in `families`, or a product that's in none. A receipt has a family while it keeps any
-product of it, and a family is on promotion when any product that it lists is. `product` then keeps
-the pairings that have that product's family, or the product itself if it has none. `family` keeps
-those that have the family or, by product, one of its products.
+**By family,** read *members* for products in all of the above but a receipt's size, which always
+counts products. A member is a saved family, which a pairing shows in `families`, or a product that's
+in none. A receipt has a family while it keeps any product of it, and a family is on promotion when
+any product that it lists is. `product` then keeps the pairings that have that product's family, or
+the product itself if it has none. `family` keeps those that have the family or, by product, one of
+its products.
 
 **With `separate`,** that one product is a member by itself, with its own promotional weeks, and is
 shown in `products`. Its family goes by the other products that it lists, both on receipts and in
@@ -156,12 +168,15 @@ that have the product itself, and `family` with its family's keeps those that ha
 | `size` (2 or 3), `product`, `family`, `verdict` | no filter |
 | `offset`, `limit` (up to 1,000) | 0, 50 |
 
+Any other name gets 400, and is shown in the reply's `field`. So does `region` in a store's report.
+
 A report is mined when it's asked for. With a million receipts from 100 stores (slow/year.py), one
-store's takes about 0.1 s, a comparison 7 s and the chain's 13 s, or 27 s with `min_count=20`. By
-family, a comparison and the chain's take 7 s and 14 s with 2,000 families, or 15 s and 32 s with 100
-large ones, with or without `separate`. Under a run of such reports the server peaks at about 1.7 GB.
-Time and memory grow with the number of stores and weeks in which each frequent member and pair is
-sold.
+store's takes under 0.1 s, a comparison 3 s and the chain's 7 s, or 13 s with `min_count=20`. By
+family, a comparison and the chain's take 4 s and 7 s with 2,000 families, or 9 s and 20 s with 100
+large ones, with or without `separate`. A slower machine may take twice that. Under a run of such
+reports the server peaks at about 1.9 GB. Time and memory grow with the number of stores, weeks and
+classes of size in which each frequent member and pair is sold. With 100 large families, a report by
+family on three million receipts runs out of memory (507), and needs `from`.
 
 ## What's proved, and what isn't
 
@@ -184,22 +199,25 @@ shows the right ones, with none missing, is only tested.
   frequent, and in a comparison that means in at least one region.
 - By family, `families` has only saved families, and `products` only products that are in none, or
   the separate one. No product is paired with its own family, even that one. Both lists are sorted.
-- What chance gives is just the sum described above, in all weeks and in ordinary ones. `expected`
-  and `lift` come from it, and are rounded as NOTES.md says.
+- What chance gives is just the sum described above, in all weeks and in ordinary ones, with each
+  receipt in the class of its size after returns. `expected` and `lift` come from it, and are rounded
+  as NOTES.md says.
 - Each verdict is the one that its receipts call for, by the table above, with the thresholds that
   were asked for or the default `min_count` and `min_margin`. With a margin of 0, none is `tentative`.
 - Nothing survives, even tentatively, that was only bought in promotional weeks. Nor does a pair
-  whose members meet, in each store and ordinary week, no more often than chance gives there. The
-  same goes for a triple, if one of its members never meets the other two more often than that.
+  whose members meet, in each store, ordinary week and class of size, no more often than chance gives
+  there. The same goes for a triple, if one of its members never meets the other two more often than
+  that.
 - Before filters and paging, every frequent pair and triple is found, unless two of its members are
   of one family.
 
-This doesn't prove that the products of a surviving pairing are related. The sum for chance doesn't
-allow for the size of a basket, so where sizes vary widely, thousands of unrelated pairings can
-survive (REVIEWS.md).
+This doesn't prove that the products of a surviving pairing are related, since the sum for chance
+allows for nothing but the store, the week and the class of size.
 
 **Proved of the saved data, for every route.** All but the last are also checked at every write.
 - Only head office changes the stores, families, promotions, and managers' and buyers' roles.
+- No promotion is added or changed to list a saved family's id, unless a family then lists a product
+  with that code.
 - No sale or return is ever removed or rewritten.
 - A receipt's returned units change only when a return is saved for it, and by just that much.
 - So they're always the total of that receipt's returns, if only this service has written the data.
@@ -219,6 +237,10 @@ survive (REVIEWS.md).
   all reports share one queue, so a manager can wait, or get 429, while two other people's are
   mined. Nor does it cover a manager who has a register's key: by posting returns, they can learn
   what's on another store's receipts.
+- A route adds or removes a person, or revokes a register's key, only after the server library has
+  confirmed a caller, with a grace of at most ten minutes. Keys are made with no longer a grace. That
+  the library is given the request's own caller and password, and refuses as it should, is only
+  tested.
 
 **Checked as it runs:** a product is in at most one family. The database refuses a write that would
 break that, and a report tests it again, since the proof about families rests on it.
@@ -237,7 +259,9 @@ break that, and a report tests it again, since the proof about families rests on
   ended while it waited.
 - That requests sent at the same time act one after another, that a batch is saved whole or not at
   all, and that what was accepted outlasts a crash, a power loss or a failed write.
-- That a session over ten minutes old can't add a person, or make a register's key, without its
+- That a session over ten minutes old can't add or remove a person or a register's key without its
   owner's password.
+- That a promotion of a family gets its 400, and that any other code is accepted.
+- That each report takes its own options, and refuses any other name.
 - That each route lets in just the right callers, and that a manager learns nothing of another
   store's receipts from the other routes.

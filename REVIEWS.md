@@ -1,5 +1,8 @@
 # Reviews
 
+The owner has settled every point below, so none is open. Questions 1, 3, 5 and 7 were faults and are
+fixed, and the rest stay as built. Each review describes the program as it was then.
+
 ## 2027-01-08, at 49d80d6 (after `separate`)
 
 **No bug was found.** Every answer followed README.md and NOTES.md. But see the first question below,

@@ -178,9 +178,13 @@ def maintain(service, model, rng):
     name, start = rng.choice("abc"), rng.randrange(len(DAYS))
     days = DAYS[start : start + rng.randint(1, 16)]
     products = rng.sample(PRODUCTS, 2) if rng.random() < 0.75 else None
-    model.promotions[name] = (days, products)
     form = {"first_day": str(days[0]), "last_day": str(days[-1]), "products": products}
-    service.put(f"/promotions/{name}", form)
+    only_families = set(model.families).difference(*model.families.values())
+    if only_families.intersection(products or []):
+        assert service.put(f"/promotions/{name}", form, 400)["field"] == "products"
+    else:
+        service.put(f"/promotions/{name}", form)
+        model.promotions[name] = (days, products)
 
 
 def narrow(rng, model, grouping, rows):

@@ -59,7 +59,7 @@ pub spec fn are_dated_like(baskets: [Basket], sales: [Sale], promotions: [Promot
   }
 }
 
-// Each basket's cell is the store and week of its sale.
+// Each basket's cell is the stratum of its sale.
 pub spec fn are_placed_like(baskets: [Basket], sales: [Sale], cells: Cells) -> Bool {
   baskets.size == sales.size and every at, sale in sales {
     cells.entry_list().get(baskets[at].cell) is some(entry) and entry.key == sale.stratum()

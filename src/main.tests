@@ -1399,6 +1399,140 @@ test "only a report by family takes a separate product, and only one" {
   })
 }
 
+// Six faults of a query, each with the name that its refusal gives, in the order of those refusals.
+const query_faults: List<(Text, Text)> = [
+  ("x=1", "x"),
+  ("size=4", "size"),
+  ("region=mars", "region"),
+  ("separate=a", "separate"),
+  ("family=none", "family"),
+  ("from=2027-01-05&to=2027-01-04", "to"),
+]
+
+test "a query with several faults is refused for the same one, in whatever order it's written" {
+  with_server(() => {
+    office = log_in("office")
+    add_store(office, "york", "north")
+    for path in ["/stores/york/pairings", "/pairings", "/comparison"] {
+      faults = query_faults.filter(((_, name)) => name != "region" or not path.contains("york"))
+      for at, (fault, name) in faults {
+        left = faults[at..].map(((query, _)) => query).join("&")
+        for query in [fault, left, left.split('&').list().reversed().join("&")] {
+          reply = office.get("{path}?{query}")
+          expect reply.status() == 400 and reply.text_at("field") == name
+        }
+      }
+    }
+  })
+}
+
+test "a manager is refused a report after its query is read, and before its other faults" {
+  with_server(() => {
+    office = log_in("office")
+    add_store(office, "york", "north")
+    add_store(office, "hull", "south")
+    _ = add_person(office, "mia", manager_of("york"))
+    mia = log_in("mia")
+    for (fault, name) in query_faults {
+      is_unreadable = name == "x" or name == "size"
+      for path in ["/pairings", "/comparison"] {
+        expect mia.get("{path}?{fault}").status() == if is_unreadable { 400 } else { 403 }
+      }
+
+      if name == "region" { continue }
+      for path in ["/stores/hull/pairings", "/stores/none/pairings"] {
+        expect mia.get("{path}?{fault}").status() == if is_unreadable { 400 } else { 404 }
+      }
+    }
+  })
+}
+
+test "an empty margin, family or product counts as left out" {
+  with_server(() => {
+    office = log_in("office")
+    york = open_store(office, "york")
+    for words in ["a b", "hay"] { sell(york, 5, words) }
+    reply = office.get("/pairings?by=family&min_margin=&family=&product=")
+    expect reply.body == office.get("/pairings?by=family").body
+    expect reply.int_at("min_margin") == 3 and summary(reply) == ["a+b 5 tentative"]
+  })
+}
+
+test "a route that isn't a report ignores a name that it doesn't take" {
+  with_server(() => {
+    office = log_in("office")
+    expect open_store(office, "york").post("/receipts", receipt("1", "a b")).status() == 201
+    for path in ["/stores", "/families", "/promotions", "/stores/york/receipts/1"] {
+      reply = office.get("{path}?x=1")
+      expect reply.status() == 200 and reply.body == office.get(path).body
+    }
+  })
+}
+
+test "a pairing survives by its ordinary weeks, though it doesn't beat chance in all weeks" {
+  with_server(() => {
+    office = log_in("office")
+    york = open_store(office, "york")
+    for words in ["a b", "hay"] { sell(york, 5, words) }
+    for words in ["a b", "a"] { sell(york, 20, words, "2027-01-11") }
+    _ = put_promotion(office, "p", "2027-01-11", "2027-01-11", "a")
+    expect finding(office.get("/pairings"), "a b") == "survives: 50 25 22.50 1.11, 10 5 2.50 2.00"
+  })
+}
+
+test "a promotion removes just its own week, at the start of 1970 and at the end of time" {
+  with_server(() => {
+    office = log_in("office")
+    york = open_store(office, "york")
+    for day in ["1969-12-29", "9999-12-31"] { _ = put_promotion(office, day, day, day, "a") }
+    for day in ["1969-12-28", "1970-01-04", "1970-01-05", "9999-12-27"] {
+      for words in ["a b", "hay"] { sell(york, 5, words, day) }
+    }
+
+    expect finding(office.get("/pairings"), "a b") == "survives: 40 20 10.00 2.00, 20 10 5.00 2.00"
+  })
+}
+
+test "a code's limit is in bytes, and a receipt that no path can name is still counted" {
+  with_server(() => {
+    office = log_in("office")
+    york = open_store(office, "york")
+    expect york.post("/receipts", receipt("..", "é".repeat(32))).status() == 201
+    too_long = york.post("/receipts", receipt("2", "é".repeat(33)))
+    expect too_long.status() == 400 and too_long.text_at("field") == "items[0].product"
+    expect office.get("/stores/york/receipts/%2E%2E").status() == 400
+
+    empty = york.post("/receipts/batch", batch([]))
+    expect empty.status() == 200 and empty.body == `{"recorded":0,"repeated":0}`
+    expect office.get("/pairings").int_at("receipts") == 1
+  })
+}
+
+test "an old session is asked for its password before a removal gets 404 or 409" {
+  with_server(() => {
+    office = log_in("office")
+    add_store(office, "york", "north")
+    refusals = [
+      ("/people/nobody", 404, "not_found"),
+      ("/stores/york/registers/nothing", 404, "not_found"),
+      ("/people/{office.get("/people").text_at("people.0.id")}", 409, "own_account"),
+    ]
+
+    for (path, status, code) in refusals {
+      reply = office.delete(path)
+      expect reply.status() == status and reply.text_at("error") == code
+    }
+
+    wait(11m)
+    for (path, status, code) in refusals {
+      reply = office.delete(path)
+      expect reply.status() == 403 and reply.text_at("error") == "bad_password"
+      confirmed = office.call("DELETE", path, `{"your_password":"office password"}`)
+      expect confirmed.status() == status and confirmed.text_at("error") == code
+    }
+  })
+}
+
 // The secret would make the manager's own pair frequent, and comes back in part at their register.
 test "a manager can't tell what another store has sold, or had returned" {
   set_time_limit(5m)

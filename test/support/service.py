@@ -71,6 +71,12 @@ class Service:
         form = {"name": name, "password": f"{name} password"}
         return self.call(200, "POST", "/login", None, form)["token"]
 
+    def post_receipts(self, key, receipts, per_batch=1_000):
+        for first in range(0, len(receipts), per_batch):
+            batch = receipts[first : first + per_batch]
+            posted = self.call(200, "POST", "/receipts/batch", key, {"receipts": batch})
+            assert posted["recorded"] == len(batch)
+
     def sell_slow_receipts(self, key, numbers):
         """Posts receipts that each add about 10 ms to a report: all have the same 447,580 triples."""
         products = [f"p{number}" for number in range(140)]

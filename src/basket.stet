@@ -2,9 +2,9 @@
 import ./calendar { Week }
 import ./receipt { SizeClass }
 
-// A product and its family, as numbers that mean something only within one report. By family, a
-// whole family is mined as one product.
-pub data Product { family: Size, number: Size }
+// Stands for a member, which is a product or a whole family. Two members have the same `family` if
+// they mustn't be paired. Both numbers mean something only within one report.
+pub data MemberId { family: Size, number: Size }
 
 // A report splits its receipts into groups, such as regions, which are judged separately.
 pub type Group = Int
@@ -17,33 +17,33 @@ pub data Stratum { shop: Text, week: Week, size_class: SizeClass }
 pub type Cells = Map<Stratum, Week>
 pub type Cell = Int
 
-// It has no quantities, and no product twice, so it can only count once toward a combination.
+// It has no quantities, and no member twice, so it can only count once toward a combination.
 pub type Basket {
   pub readonly group: Group,
   pub readonly week: Week,  // It stands for its whole period (see calendar.Periods).
   pub readonly cell: Cell,
-  pub readonly products: List<Product>,
+  pub readonly members: List<MemberId>,
 }
-  claim every i in 0..@products.size {
-    every j in 0..i { @products[i] != @products[j] }
+  claim every i in 0..@members.size {
+    every j in 0..i { @members[i] != @members[j] }
   }
 
-pub fn Basket.new(group: Group, week: Week, cell: Cell, products: [Product]) -> Basket {
+pub fn Basket.new(group: Group, week: Week, cell: Cell, members: [MemberId]) -> Basket {
   claim result.group == group and result.week == week and result.cell == cell
-  claim every product: Product { result.products.has(product) == products.has(product) }
+  claim every member: MemberId { result.members.has(member) == members.has(member) }
 
-  var distinct = List<Product>()
-  for product in products { distinct.push_unique(product) }
-  Basket { group, week, cell, products: distinct }
+  var distinct = List<MemberId>()
+  for member in members { distinct.push_unique(member) }
+  Basket { group, week, cell, members: distinct }
 }
 
-pub spec fn having(baskets: [Basket], product: Product) -> [Basket] {
+pub spec fn having(baskets: [Basket], member: MemberId) -> [Basket] {
   opaque
 
-  baskets.filter(basket => basket.products.has(product))
+  baskets.filter(basket => basket.members.has(member))
 }
 
-// The baskets that have every product of the combination.
-pub spec fn holding(baskets: [Basket], combination: [Product]) -> [Basket] {
-  baskets.filter(basket => every product in combination { basket.products.has(product) })
+// The baskets that have every member of the combination.
+pub spec fn holding(baskets: [Basket], combination: [MemberId]) -> [Basket] {
+  baskets.filter(basket => every member in combination { basket.members.has(member) })
 }

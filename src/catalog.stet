@@ -1,15 +1,15 @@
 // Numbers the members of one report, so that mining compares numbers and not codes.
-import ./basket { Product }
+import ./basket { MemberId }
 import ./grouping { Grouper, Grouping, Member }
 
-pub type Catalog { pub readonly grouper: Grouper, products: Map<Member, Product> = Map() }
-  claim every member, _ in @products { @grouper.grouping.has_member(member) }
+pub type Catalog { pub readonly grouper: Grouper, ids: Map<Member, MemberId> = Map() }
+  claim every member, _ in @ids { @grouper.grouping.has_member(member) }
   // A member's number is its position.
-  claim every member, product in @products {
-    @products.entry_list().get(product.number) is some(entry)
+  claim every member, id in @ids {
+    @ids.entry_list().get(id.number) is some(entry)
       and entry.key == member
-      and product.family
-        == (@grouper.shared_family(member) else (@grouper.grouping.families.size + product.number))
+      and id.family
+        == (@grouper.shared_family(member) else (@grouper.grouping.families.size + id.number))
   }
 
 pub fn Catalog.new(take grouping: Grouping) -> Catalog {
@@ -20,63 +20,58 @@ pub fn Catalog.new(take grouping: Grouping) -> Catalog {
 
 pub spec fn Catalog.grouping(self) -> Grouping { @grouper.grouping }
 
-pub spec fn Catalog.product_of(self, member: Member) -> Product? { @products.get(member) }
+pub spec fn Catalog.id_of(self, member: Member) -> MemberId? { @ids.get(member) }
 
-// A member that it hasn't seen gets a new number, and a family of its own if it shares none.
-fn Catalog.product(edit self, code: Str) -> Product {
-  spec wanted = (old self).grouping().member_of(code)
-  claim @product_of(wanted) == result and @grouping() == (old self).grouping()
-  claim if (old self).product_of(wanted) is some(known) { result == known }
-  claim every other: Member {
-    other == wanted or @product_of(other) == (old self).product_of(other)
-  }
+// The id of the member that this product counts toward. A member that it hasn't seen gets a new
+// number, and a family of its own if it shares none.
+fn Catalog.assign_id(edit self, product: Str) -> MemberId {
+  spec wanted = (old self).grouping().member_of(product)
+  claim @id_of(wanted) == result and @grouping() == (old self).grouping()
+  claim if (old self).id_of(wanted) is some(known) { result == known }
+  claim every other: Member { other == wanted or @id_of(other) == (old self).id_of(other) }
 
-  member = @grouper.member_of(code)
-  if @products.get(member) is some(known) { return known }
-  number = @products.size
+  member = @grouper.member_of(product)
+  if @ids.get(member) is some(known) { return known }
+  number = @ids.size
   family = @grouper.shared_family(member) else (@grouper.grouping.families.size + number)
-  product = Product { family, number }
-  @products[member] = product
-  product
+  id = MemberId { family, number }
+  @ids[member] = id
+  id
 }
 
-// Numbers the member that each of these products counts toward.
-pub fn Catalog.products_for(edit self, codes: [Text]) -> List<Product> {
-  claim result.size == codes.size and @grouping() == (old self).grouping()
-  claim every at, code in codes { @product_of(@grouping().member_of(code)) == result[at] }
+pub fn Catalog.assign_ids(edit self, products: [Text]) -> List<MemberId> {
+  claim result.size == products.size and @grouping() == (old self).grouping()
+  claim every at, product in products { @id_of(@grouping().member_of(product)) == result[at] }
   claim every member: Member {
-    if (old self).product_of(member) is some(known) { @product_of(member) == known }
+    if (old self).id_of(member) is some(known) { @id_of(member) == known }
   }
 
-  codes.map(code => @product(code))
+  products.map(product => @assign_id(product))
 }
 
-// The members and the products stand for each other, in any order.
-pub spec fn Catalog.names(self, members: [Member], products: [Product]) -> Bool {
-  (every member in members {
-    @product_of(member) is some(product) and products.has(product)
-  })
-    and every product in products {
-      any member in members { @product_of(member) == product }
-    }
+// The members and the ids stand for each other, in any order.
+pub spec fn Catalog.names(self, members: [Member], ids: [MemberId]) -> Bool {
+  (every member in members { @id_of(member) is some(id) and ids.has(id) }) and every id in ids {
+    any member in members { @id_of(member) == id }
+  }
 }
 
 // Each member comes after the one before, so none is repeated.
 pub spec fn is_in_order(members: [Member]) -> Bool { members.strictly_sorted((a, b) => a < b) }
 
-pub fn Catalog.sorted_members(self, products: [Product]) -> List<Member> {
-  claim result.size == products.size and @names(result, products)
-  claim if products.all_distinct(product => product) { is_in_order(result) }
+pub fn Catalog.sorted_members(self, ids: [MemberId]) -> List<Member> {
+  claim result.size == ids.size and @names(result, ids)
+  claim if ids.all_distinct(id => id) { is_in_order(result) }
 
-  products.map(product => copy @member(product)).sorted()
+  ids.map(id => copy @member(id)).sorted()
 }
 
-pub fn Catalog.member(self, product: Product) -> read Member {
-  require @products.value_at(product.number) == product
+pub fn Catalog.member(self, id: MemberId) -> read Member {
+  require @ids.value_at(id.number) == id
 
-  claim @product_of(result) == product
+  claim @id_of(result) == id
 
-  @products.key_at(product.number)
+  @ids.key_at(id.number)
 }
 
 // Two members never share a number, and they share a family's number just if a family includes
@@ -84,7 +79,7 @@ pub fn Catalog.member(self, product: Product) -> read Member {
 pub proof fn tells_apart(catalog: Catalog, first: Member, second: Member) {
   require first != second
 
-  claim if catalog.product_of(first) is some(one) and catalog.product_of(second) is some(other) {
+  claim if catalog.id_of(first) is some(one) and catalog.id_of(second) is some(other) {
     one != other and (one.family == other.family) == catalog.grouping().are_family(first, second)
   }
 }

@@ -14,10 +14,10 @@ pub data Thresholds { min_count: MinCount, min_lift: MinLift, min_margin: MinMar
 
 pub const billion = 1_000_000_000
 
-// What chance gives in one stratum, in billionths of a receipt, rounded down. `product` of
-// its `receipts` have one product of a combination, and `rest` have the others.
-pub spec fn part(product: Int, rest: Int, receipts: Int) -> Int {
-  if receipts == 0 { 0 } else { product * rest * billion / receipts }
+// What chance gives in one stratum, in billionths of a receipt, rounded down. `one` of its
+// `receipts` have one member of a combination, and `rest` have the others.
+pub spec fn part(one: Int, rest: Int, receipts: Int) -> Int {
+  if receipts == 0 { 0 } else { one * rest * billion / receipts }
 }
 
 // What some receipts say about a combination. `by_chance` is how many of them would have it by
@@ -83,7 +83,7 @@ pub type Verdict =
 pub Verdict is Json
 
 // `ordinary` is the evidence with the combination's promotional weeks removed. It's asked first,
-// since a promotion can also hide a real pairing, by putting one of its products in every basket.
+// since a promotion can also hide a real pairing, by putting one of its members in every basket.
 pub fn judge(all: Evidence, ordinary: Evidence, thresholds: Thresholds) -> Verdict {
   spec is_frequent = all.together >= thresholds.min_count
   spec is_still_frequent = ordinary.together >= thresholds.min_count

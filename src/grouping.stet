@@ -13,19 +13,20 @@ pub fn Member.product(take code: Text) -> Member { Member { is_family: false, co
 
 pub fn Member.family(take id: Text) -> Member { Member { is_family: true, code: id } }
 
-pub data Family { id: Text, products: List<Code> }
+// A saved family, together with the id that it's saved under.
+pub data NamedFamily { id: Text, products: List<Code> }
 
-pub spec fn Family.lists(self, product: Text) -> Bool {
+pub spec fn NamedFamily.lists(self, product: Text) -> Bool {
   any code in @products { code == product }
 }
 
 // The member is this family, or one of its products.
-pub spec fn Family.includes(self, member: Member) -> Bool {
+pub spec fn NamedFamily.includes(self, member: Member) -> Bool {
   if member.is_family { member.code == @id } else { @lists(member.code) }
 }
 
 // The family itself and its products, whichever of them a report has as members.
-pub fn Family.members(self) -> Set<Member> {
+pub fn NamedFamily.members(self) -> Set<Member> {
   claim every member: Member { result.has(member) == @includes(member) }
 
   var members = Set.of(@products.map(code => Member.product(code)))
@@ -34,7 +35,7 @@ pub fn Family.members(self) -> Set<Member> {
 }
 
 // By family, the `separate` product is a member by itself, and its family goes by the others.
-pub data Grouping { by: By = :product, families: List<Family> = [], separate: Text? = none }
+pub data Grouping { by: By = :product, families: List<NamedFamily> = [], separate: Text? = none }
 
 pub spec fn Grouping.member_of(self, product: Text) -> Member {
   opaque

@@ -1,7 +1,7 @@
 // From a sample to findings: grows the tree of its baskets, and judges what's in it.
 part proofs/by_chance, proofs/mining
 
-import ./basket { Basket, Cells, Group, Product, Stratum, holding }
+import ./basket { Basket, Cells, Group, MemberId, Stratum, holding }
 import ./calendar { Promotion, Schedule, Week }
 import ./catalog { Catalog, is_in_order }
 import ./chance { Evidence, Thresholds, Verdict }
@@ -82,7 +82,7 @@ pub fn Analysis.receipts(self, group: Group) -> Size {
 }
 
 // A pair or a triple, with its members in order.
-pub type Combination { path: List<Product>, pub readonly members: List<Member> }
+pub type Combination { path: List<MemberId>, pub readonly members: List<Member> }
 
 // What a report is meant to find, in terms of the receipts and the families alone.
 pub spec fn Analysis.should_list(self, members: [Member]) -> Bool {
@@ -98,7 +98,7 @@ pub spec fn Analysis.should_list(self, members: [Member]) -> Bool {
 
 // Those that are frequent in at least one group.
 pub fn Analysis.combinations(self) -> List<Combination> {
-  claim every path: List<Product> {
+  claim every path: List<MemberId> {
     (any combination in result { combination.path == path })
       == (path.size >= 2 and @tree.should_have(path))
   }
@@ -158,28 +158,22 @@ spec fn Analysis.is_named(self, combination: Combination) -> Bool {
 
 pub data Finding { verdict: Verdict, all: Evidence, ordinary: Evidence }
 
-// How many of the group's baskets have all of these products, outside the `removed` weeks.
-pub spec fn support(
-  baskets: [Basket],
-  products: [Product],
-  group: Group,
-  removed: Set<Week>,
-) -> Int {
-  holding(baskets, products).count(basket => basket.group == group and not removed.has(basket.week))
+// How many of the group's baskets have all of these members, outside the `removed` weeks.
+pub spec fn support(baskets: [Basket], path: [MemberId], group: Group, removed: Set<Week>) -> Int {
+  holding(baskets, path).count(basket => basket.group == group and not removed.has(basket.week))
 }
 
 // The evidence has the true counts.
 pub spec fn is_exact(
   evidence: Evidence,
   baskets: [Basket],
-  path: [Product],
+  path: [MemberId],
   group: Group,
   removed: Set<Week>,
 ) -> Bool {
   evidence.receipts == support(baskets, [], group, removed)
     and evidence.together == support(baskets, path, group, removed)
-    and evidence.has_each_member
-      == every product in path { support(baskets, [product], group, removed) > 0 }
+    and evidence.has_each_member == every id in path { support(baskets, [id], group, removed) > 0 }
 }
 
 pub spec fn Analysis.is_right(
@@ -250,8 +244,8 @@ fn Analysis.by_chance(
   by_split = List.filled_by(path.size, at => @split_by_chance(combination, at, group, promotional))
   (all, ordinary) = (by_split.map(sums => sums.all), by_split.map(sums => sums.ordinary))
   largest = ByChance {
-    all: all.max() else panic("a combination has products"),
-    ordinary: ordinary.max() else panic("a combination has products"),
+    all: all.max() else panic("a combination has members"),
+    ordinary: ordinary.max() else panic("a combination has members"),
   }
 
   proof {
@@ -277,7 +271,7 @@ fn Analysis.split_by_chance(
   claim every member in combination.members {
     if @is_named(combination)
         and @are_promotional(promotional.weeks, combination.members)
-        and @catalog.product_of(member) == combination.path[at] {
+        and @catalog.id_of(member) == combination.path[at] {
       result.all == sum_of_parts(@sales, combination.members, member, group)
         and result.ordinary == sum_of_parts(sales_left, combination.members, member, group)
     }
@@ -303,7 +297,7 @@ spec fn Analysis.are_promotional(self, weeks: Set<Week>, members: [Member]) -> B
   }
 }
 
-fn spread_of(tree: Tree, path: [Product]) -> read Spread {
+fn spread_of(tree: Tree, path: [MemberId]) -> read Spread {
   from tree
 
   claim result.baskets == holding(tree.baskets(), path)
@@ -314,7 +308,7 @@ fn spread_of(tree: Tree, path: [Product]) -> read Spread {
 
 fn evidence(
   tree: Tree,
-  path: [Product],
+  path: [MemberId],
   group: Group,
   removed: Set<Week>,
   by_chance: Int,
@@ -325,11 +319,11 @@ fn evidence(
     receipts: count(tree, [], group, removed),
     together: count(tree, path, group, removed),
     by_chance,
-    has_each_member: path.all(product => count(tree, [product], group, removed) > 0),
+    has_each_member: path.all(id => count(tree, [id], group, removed) > 0),
   }
 }
 
-fn count(tree: Tree, path: [Product], group: Group, removed: Set<Week>) -> Size {
+fn count(tree: Tree, path: [MemberId], group: Group, removed: Set<Week>) -> Size {
   claim result == support(tree.baskets(), path, group, removed)
 
   tally = tree.find(path) else panic("each part of a frequent combination is frequent too")
@@ -457,7 +451,7 @@ pub proof fn triple_never_outnumbers_pair(
 ) {
   require analysis.is_right(of_pair, pair, group) and analysis.is_right(of_triple, triple, group)
   require pair.members.size > 0
-  require every product in pair.path { triple.path.has(product) }
+  require every id in pair.path { triple.path.has(id) }
   require every member in pair.members { triple.members.has(member) }
 
   claim of_triple.all.together <= of_pair.all.together
@@ -481,13 +475,13 @@ pub proof fn triple_never_outnumbers_pair(
 
 proof fn support_only_falls(
   baskets: [Basket],
-  fewer: [Product],
-  more: [Product],
+  fewer: [MemberId],
+  more: [MemberId],
   group: Group,
   fewer_weeks: Set<Week>,
   more_weeks: Set<Week>,
 ) {
-  require every product in fewer { more.has(product) }
+  require every id in fewer { more.has(id) }
   require every week: Week {
     if fewer_weeks.has(week) { more_weeks.has(week) }
   }

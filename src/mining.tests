@@ -1,14 +1,14 @@
 import time
-import ./grouping { Family }
+import ./grouping { NamedFamily }
 import ./receipt { Line, Receipt }
 
 const plain_week = time.Date { year: 2027, month: 1, day: 4 }
 const sale_week = time.Date { year: 2027, month: 1, day: 17 }
 const usual = Thresholds { min_count: 5, min_lift: 1.5, min_margin: 0 }
 
-const families: List<Family> = [
-  Family { id: "kibble", products: ["small", "medium", "large"] },
-  Family { id: "spare", products: ["unsold"] },
+const families: List<NamedFamily> = [
+  NamedFamily { id: "kibble", products: ["small", "medium", "large"] },
+  NamedFamily { id: "spare", products: ["unsold"] },
 ]
 
 fn lines(words: Str) -> List<Line> { words.words().map(product => Line { product, quantity: 2 }) }

@@ -1,29 +1,33 @@
-// The prefix tree of frequent products, pairs and triples.
+// The prefix tree of frequent members, pairs and triples.
 //
 // Each node stands for the combination on the path down to it. A node is grown from just the
 // baskets that have its parent's combination, so it can't outnumber its parent, and nothing below a
 // rare combination is ever looked at. A path goes through families in rising order. That gives each
-// combination one place in the tree, and leaves no place for two products of one family.
-import ./basket { Basket, Group, Product, having, holding }
+// combination one place in the tree, and leaves no place for two members of one family.
+import ./basket { Basket, Group, MemberId, having, holding }
 import ./tally { Tally }
 
 pub const largest_combination = 3
 
 // The root stands for the empty combination, so its tally has every basket.
-pub type Tree { tally: Tally, branches: Map<Product, Tree>, pub readonly bounds: ProofOnly<Bounds> }
+pub type Tree {
+  tally: Tally,
+  branches: Map<MemberId, Tree>,
+  pub readonly bounds: ProofOnly<Bounds>,
+}
   claim @bounds.min_count >= 1
-  // A node has a branch for each frequent product that may follow it, and for no other.
-  claim every product: Product {
-    @branches.has(product)
+  // A node has a branch for each frequent member that may follow it, and for no other.
+  claim every member: MemberId {
+    @branches.has(member)
       == (@bounds.depth > 0
-        and product.family > @bounds.last_family
-        and is_frequent(having(@tally.baskets, product), @bounds.min_count))
+        and member.family > @bounds.last_family
+        and is_frequent(having(@tally.baskets, member), @bounds.min_count))
   }
-  claim every product, child in @branches {
-    child.tally.baskets == having(@tally.baskets, product)
+  claim every member, child in @branches {
+    child.tally.baskets == having(@tally.baskets, member)
       and child.bounds.min_count == @bounds.min_count
       and child.bounds.depth == @bounds.depth - 1
-      and child.bounds.last_family == product.family
+      and child.bounds.last_family == member.family
   }
 
 // What a node was grown with.
@@ -31,7 +35,7 @@ pub data Bounds { min_count: Int, depth: Int, last_family: Int }
 
 pub spec fn Tree.baskets(self) -> [Basket] { @tally.baskets }
 
-pub spec fn has_rising_families(path: [Product], last_family: Int) -> Bool {
+pub spec fn has_rising_families(path: [MemberId], last_family: Int) -> Bool {
   (path.size == 0 or last_family < path[0].family) and every i in 0..path.size {
     every j in 0..i { path[j].family < path[i].family }
   }
@@ -43,7 +47,7 @@ pub spec fn is_frequent(holders: [Basket], min_count: Int) -> Bool {
 }
 
 // The combinations that a tree is meant to have.
-pub spec fn Tree.should_have(self, path: [Product]) -> Bool {
+pub spec fn Tree.should_have(self, path: [MemberId]) -> Bool {
   path.size == 0
     or (path.size <= @bounds.depth
       and has_rising_families(path, @bounds.last_family)
@@ -53,7 +57,7 @@ pub spec fn Tree.should_have(self, path: [Product]) -> Bool {
 // The tree would have needed more than `max_nodes`.
 pub data TooManyCombinations {}
 
-// Keeps each combination of up to `depth` products that's in `min_count` of one group's baskets.
+// Keeps each combination of up to `depth` members that's in `min_count` of one group's baskets.
 pub fn Tree.of(baskets: [Basket], min_count: Int, depth: Int, max_nodes: Int) -> Tree {
   require min_count >= 1
 
@@ -82,11 +86,11 @@ fn grow(
   claim terminates
   decreases depth
 
-  var branches = Map<Product, Tree>()
+  var branches = Map<MemberId, Tree>()
   if depth > 0 {
-    candidates = holders_by_product(baskets, last_family)
-    for product, holders in candidates {
-      invariant every other: Product {
+    candidates = holders_by_member(baskets, last_family)
+    for member, holders in candidates {
+      invariant every other: MemberId {
         branches.has(other)
           == (not _rest.has(other)
             and other.family > last_family
@@ -102,8 +106,8 @@ fn grow(
       if room <= 0 { fail TooManyCombinations {} }
       room -= 1
 
-      // allow(deep-input): it goes one level down for each product of a combination.
-      branches[product] = grow(holders, product.family, min_count, depth - 1, edit room)
+      // allow(deep-input): it goes one level down for each member of a combination.
+      branches[member] = grow(holders, member.family, min_count, depth - 1, edit room)
     }
   }
 
@@ -133,20 +137,20 @@ fn has_enough(holders: [read Basket], min_count: Int) -> Bool {
   by_group.any((_, count) => count >= min_count)
 }
 
-// The baskets that have each product whose family comes after `last_family`.
-fn holders_by_product(baskets: [read Basket], last_family: Int) -> Map<Product, List<read Basket>> {
-  claim every product: Product {
-    if result.get(product) is some(holders) {
-      product.family > last_family and holders == having(baskets, product)
+// The baskets that have each member whose family comes after `last_family`.
+fn holders_by_member(baskets: [read Basket], last_family: Int) -> Map<MemberId, List<read Basket>> {
+  claim every member: MemberId {
+    if result.get(member) is some(holders) {
+      member.family > last_family and holders == having(baskets, member)
     } else {
-      product.family <= last_family or having(baskets, product).size == 0
+      member.family <= last_family or having(baskets, member).size == 0
     }
   }
 
-  var holders = Map<Product, List<read Basket>>()
+  var holders = Map<MemberId, List<read Basket>>()
   for basket in baskets {
-    for product in basket.products {
-      if product.family > last_family { holders.get_or_insert(product, []).push(basket) }
+    for member in basket.members {
+      if member.family > last_family { holders.get_or_insert(member, []).push(basket) }
     }
   }
 
@@ -154,7 +158,7 @@ fn holders_by_product(baskets: [read Basket], last_family: Int) -> Map<Product, 
 }
 
 // Returns none if the tree doesn't have this combination.
-pub fn Tree.find(self, path: [Product]) -> read Tally? {
+pub fn Tree.find(self, path: [MemberId]) -> read Tally? {
   from self
 
   claim (result is not none) == @should_have(path)
@@ -166,34 +170,34 @@ pub fn Tree.find(self, path: [Product]) -> read Tally? {
   child.find(path[1..])
 }
 
-// Every combination in the tree, including the single products and the root's empty one.
-pub fn Tree.paths(self) -> List<List<Product>> {
-  claim every path: List<Product> { result.has(path) == @should_have(path) }
+// Every combination in the tree, including the single members and the root's empty one.
+pub fn Tree.paths(self) -> List<List<MemberId>> {
+  claim every path: List<MemberId> { result.has(path) == @should_have(path) }
   claim result.all_distinct(path => path)
   claim terminates
 
-  prove every path: List<Product> {
+  prove every path: List<MemberId> {
     if path.size > 0 and @should_have(path) { @branches.has(path[0]) }
   } by {
-    if path.size > 0 { goes_by_first_product(self, path) }
+    if path.size > 0 { goes_by_first_member(self, path) }
   }
 
-  var found: List<List<Product>> = [[]]
-  for product, child in @branches {
-    invariant every path: List<Product> {
+  var found: List<List<MemberId>> = [[]]
+  for member, child in @branches {
+    invariant every path: List<MemberId> {
       found.has(path) == (path.size == 0 or (@should_have(path) and not _rest.has(path[0])))
     }
 
     invariant found.all_distinct(path => path)
 
-    // allow(deep-input): it goes one level down for each product of a combination.
+    // allow(deep-input): it goes one level down for each member of a combination.
     below = child.paths()
-    longer: List<List<Product>> = below.map(rest => [product] + rest)
-    prove every path: List<Product> {
-      longer.has(path) == (path.size > 0 and path[0] == product and @should_have(path))
+    longer: List<List<MemberId>> = below.map(rest => [member] + rest)
+    prove every path: List<MemberId> {
+      longer.has(path) == (path.size > 0 and path[0] == member and @should_have(path))
     } by {
       if path.size > 0 {
-        goes_by_first_product(self, path)
+        goes_by_first_member(self, path)
         prove path == [path[0]] + path[1..]
         prove below.has(path[1..]) == child.should_have(path[1..])
       }
@@ -205,8 +209,8 @@ pub fn Tree.paths(self) -> List<List<Product>> {
   found
 }
 
-// A tree should have a combination just if the branch for its first product should have the rest.
-proof fn goes_by_first_product(tree: Tree, path: [Product]) {
+// A tree should have a combination just if the branch for its first member should have the rest.
+proof fn goes_by_first_member(tree: Tree, path: [MemberId]) {
   require path.size > 0
 
   claim tree.should_have(path)
@@ -215,7 +219,7 @@ proof fn goes_by_first_product(tree: Tree, path: [Product]) {
   holding_in_two_steps(tree.baskets(), path)
 }
 
-proof fn holding_in_two_steps(baskets: [Basket], path: [Product]) {
+proof fn holding_in_two_steps(baskets: [Basket], path: [MemberId]) {
   require path.size > 0
 
   claim holding(baskets, path) == holding(having(baskets, path[0]), path[1..])

@@ -13,8 +13,8 @@ spec fn basis_in(analysis: Analysis) -> Basis {
   Basis { sales: analysis.sales, grouping: analysis.grouping(), promotions: analysis.promotions }
 }
 
-spec fn saved_families(saved: Families) -> [Family] {
-  saved.entries().map(((id, family)) => Family { id, products: family.products })
+spec fn saved_families(saved: Families) -> [NamedFamily] {
+  saved.entries().map(((id, family)) => NamedFamily { id, products: family.products })
 }
 
 spec fn shop_sales(

@@ -16,7 +16,7 @@ import ./calendar { Promotion }
 import ./catalog { is_in_order }
 import ./chance { Evidence, Hundredths, MinCount, MinLift, MinMargin, Thresholds, Verdict }
 import ./codes { Code }
-import ./grouping { By, Family, Grouper, Grouping, Member }
+import ./grouping { By, NamedFamily, Grouper, Grouping, Member }
 import ./mining { Analysis, Combination, Finding }
 import ./prefix_tree { TooManyCombinations }
 import ./ranking { Filter }
@@ -357,9 +357,9 @@ fn saved_grouping(saved: Families, question: Question) -> Grouping {
     fail error.with_field(error.bad_request("`separate` needs by=family"), "separate")
   }
 
-  var families = List<Family>()
+  var families = List<NamedFamily>()
   for (id, family) in take saved.all().to_list() {
-    families.push(Family { id, products: family.products })
+    families.push(NamedFamily { id, products: family.products })
   }
 
   Grouping { by, families, separate }
@@ -374,7 +374,7 @@ fn filter_for(grouper: Grouper, question: Question) -> Filter {
   }
 }
 
-fn saved_family(grouping: Grouping, id: Str) -> Family {
+fn saved_family(grouping: Grouping, id: Str) -> NamedFamily {
   grouping.families.first_where(family => family.id == id)
     else fail error.with_field(error.bad_request("no such family"), "family")
 }

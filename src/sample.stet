@@ -1,5 +1,5 @@
 // Gathers the receipts of one report, and turns each into a basket.
-import ./basket { Basket, Cells, Group, Product, Stratum }
+import ./basket { Basket, Cells, Group, MemberId, Stratum }
 import ./calendar { Periods, Promotion, Week, have_same_promotions, week_of }
 import ./catalog { Catalog }
 import ./grouping { Grouping, Member }
@@ -39,11 +39,10 @@ pub spec fn is_basket_of(basket: Basket, sale: Sale, catalog: Catalog) -> Bool {
   basket.group == sale.group
     and sale.grouping == catalog.grouping()
     and (every member: Member {
-      sale.has(member)
-        == (catalog.product_of(member) is some(product) and basket.products.has(product))
+      sale.has(member) == (catalog.id_of(member) is some(id) and basket.members.has(id))
     })
-    and every product in basket.products {
-      any member: Member { catalog.product_of(member) == product }
+    and every id in basket.members {
+      any member: Member { catalog.id_of(member) == id }
     }
 }
 
@@ -107,7 +106,7 @@ pub fn Sample.add(edit self, group: Group, shop: Str, receipt: Receipt) {
   @weeks.add(week)
   stratum = Stratum { shop, week: week_of(receipt.day), size_class: class_of_size(kept.size) }
   cell = @cells.position_or_insert(stratum, week)
-  basket = Basket(group, week, cell, @catalog.products_for(kept))
+  basket = Basket(group, week, cell, @catalog.assign_ids(kept))
   proof one_more_basket(@baskets, @sales, old @catalog, basket, sale, @catalog)
   @baskets.push(basket)
   @sales = proof_only(@sales + [sale])
@@ -124,7 +123,7 @@ proof fn one_more_basket(
   require are_baskets_of(baskets, sales, before), is_basket_of(basket, sale, after)
   require after.grouping() == before.grouping()
   require every member: Member {
-    if before.product_of(member) is some(known) { after.product_of(member) == known }
+    if before.id_of(member) is some(known) { after.id_of(member) == known }
   }
 
   claim are_baskets_of(baskets + [basket], sales + [sale], after)

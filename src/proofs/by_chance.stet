@@ -12,9 +12,9 @@ proof fn largest_is_chance(
   require analysis.catalog.names(combination.members, combination.path)
   require sums.size == combination.path.size
   require sums.has(largest), every sum in sums { sum <= largest }
-  require every at, product in combination.path {
+  require every at, id in combination.path {
     every member in combination.members {
-      if analysis.catalog.product_of(member) == product {
+      if analysis.catalog.id_of(member) == id {
         sums[at] == sum_of_parts(sales, combination.members, member, group)
       }
     }
@@ -34,7 +34,7 @@ proof fn split_adds_up(
   sums: ByChance,
 ) {
   require analysis.is_named(combination), 0 <= at < combination.path.size
-  require analysis.catalog.product_of(member) == combination.path[at]
+  require analysis.catalog.id_of(member) == combination.path[at]
   require analysis.are_promotional(promotional, combination.members)
   require sums.adds_up(
     analysis.cells,
@@ -70,7 +70,7 @@ proof fn split_adds_up(
   sum_over_cells(ordinary, cells, members, member, group)
 }
 
-spec fn split_part(baskets: [Basket], path: [Product], at: Int, group: Group, cell: Int) -> Int {
+spec fn split_part(baskets: [Basket], path: [MemberId], at: Int, group: Group, cell: Int) -> Int {
   if not (0 <= at < path.size) { return 0 }
   chance.part(
     in_cell(holding(baskets, [path[at]]), group, cell),
@@ -93,8 +93,7 @@ proof fn parts_agree(
   cell: Int,
 ) {
   require analysis.is_named(combination), 0 <= at < combination.path.size
-  require analysis.catalog.product_of(member) == combination.path[at],
-    0 <= cell < analysis.cells.size
+  require analysis.catalog.id_of(member) == combination.path[at], 0 <= cell < analysis.cells.size
 
   claim split_part(analysis.tree.baskets(), combination.path, at, group, cell)
     == part_of(sales_at(analysis.sales, analysis.cells, cell), combination.members, member, group)
@@ -115,7 +114,7 @@ proof fn cell_agrees(
   catalog: Catalog,
   cells: Cells,
   members: [Member],
-  path: [Product],
+  path: [MemberId],
   group: Group,
   cell: Int,
 ) {
@@ -129,8 +128,7 @@ proof fn cell_agrees(
   if sales.size > 0 {
     last = sales.size - 1
     cell_agrees(baskets[..last], sales[..last], catalog, cells, members, path, group, cell)
-    prove sales[last].has_all(members)
-      == every product in path { baskets[last].products.has(product) }
+    prove sales[last].has_all(members) == every id in path { baskets[last].members.has(id) }
     prove (baskets[last].cell == cell) == (sales[last].stratum() == cells.entry_list()[cell].key)
   }
 }

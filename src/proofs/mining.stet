@@ -8,8 +8,8 @@ proof fn has_one_name(analysis: Analysis, one: Combination, other: Combination) 
   claim (one.members == other.members) == (one.path == other.path)
 
   if one.members == other.members {
-    prove every product in one.path { other.path.has(product) }
-    prove every product in other.path { one.path.has(product) }
+    prove every id in one.path { other.path.has(id) }
+    prove every id in other.path { one.path.has(id) }
     same_members_sorted(one.path, other.path, (a, b) => a.family < b.family)
   }
 
@@ -26,7 +26,7 @@ proof fn counts_agree(
   sales: [Sale],
   catalog: Catalog,
   members: [Member],
-  path: [Product],
+  path: [MemberId],
   group: Group,
 ) {
   require are_baskets_of(baskets, sales, catalog), catalog.names(members, path)
@@ -37,13 +37,12 @@ proof fn counts_agree(
   if sales.size > 0 {
     last = sales.size - 1
     counts_agree(baskets[..last], sales[..last], catalog, members, path, group)
-    prove sales[last].has_all(members)
-      == every product in path { baskets[last].products.has(product) }
+    prove sales[last].has_all(members) == every id in path { baskets[last].members.has(id) }
   }
 }
 
 // That goes for every group, so the tree and the receipts agree on what's frequent.
-proof fn groups_agree(analysis: Analysis, members: [Member], path: [Product]) {
+proof fn groups_agree(analysis: Analysis, members: [Member], path: [MemberId]) {
   require analysis.catalog.names(members, path)
 
   claim every group: Group {
@@ -69,13 +68,13 @@ pub proof fn found_is_wanted(analysis: Analysis, combination: Combination) {
   }
 }
 
-spec fn products_of(catalog: Catalog, members: [Member]) -> [Product] {
-  members.map(member => catalog.product_of(member) else Product { family: 0, number: 0 })
+spec fn ids_of(catalog: Catalog, members: [Member]) -> [MemberId] {
+  members.map(member => catalog.id_of(member) else MemberId { family: 0, number: 0 })
 }
 
 // Where the tree would have these members.
-spec fn path_of(catalog: Catalog, members: [Member]) -> [Product] {
-  products_of(catalog, members).sorted_by(product => product.family)
+spec fn path_of(catalog: Catalog, members: [Member]) -> [MemberId] {
+  ids_of(catalog, members).sorted_by(id => id.family)
 }
 
 // A frequent list of members is on some receipt, so each has a number, and the tree has them.
@@ -85,18 +84,18 @@ proof fn wanted_is_found(analysis: Analysis, members: List<Member>) {
   claim analysis.has_found(Combination { path: path_of(analysis.catalog, members), members })
 
   path = path_of(analysis.catalog, members)
-  products = products_of(analysis.catalog, members)
+  ids = ids_of(analysis.catalog, members)
   prove any sale in analysis.sales { sale.has_all(members) }
-  prove every member in members { analysis.catalog.product_of(member) is not none }
+  prove every member in members { analysis.catalog.id_of(member) is not none }
   prove every i in 0..members.size {
-    every j in 0..i { products[j].family != products[i].family }
+    every j in 0..i { ids[j].family != ids[i].family }
   } by {
     catalog.tells_apart(analysis.catalog, members[j], members[i])
   }
 
-  permutation_distinct(products, path, product => product.family)
+  permutation_distinct(ids, path, id => id.family)
   prove has_rising_families(path, -1)
-  prove analysis.catalog.names(members, products)
+  prove analysis.catalog.names(members, ids)
   prove analysis.catalog.names(members, path)
   groups_agree(analysis, members, path)
 }
@@ -117,20 +116,20 @@ proof fn exact_counts_receipts(
   Combination { path, members } = combination
   counts_agree(baskets, sales, analysis.catalog, [], [], group)
   counts_agree(baskets, sales, analysis.catalog, members, path, group)
-  prove every product in path {
+  prove every id in path {
     every member in members {
-      if analysis.catalog.product_of(member) == product {
-        support(baskets, [product], group, Set()) == receipts_with(sales, [member], group)
+      if analysis.catalog.id_of(member) == id {
+        support(baskets, [id], group, Set()) == receipts_with(sales, [member], group)
       }
     }
   } by {
-    counts_agree(baskets, sales, analysis.catalog, [member], [product], group)
+    counts_agree(baskets, sales, analysis.catalog, [member], [id], group)
   }
 }
 
 proof fn rest_is_named(analysis: Analysis, combination: Combination, at: Int, member: Member) {
   require analysis.is_named(combination), 0 <= at < combination.path.size
-  require analysis.catalog.product_of(member) == combination.path[at]
+  require analysis.catalog.id_of(member) == combination.path[at]
 
   claim analysis.catalog.names(
     others(combination.members, member),
@@ -139,9 +138,7 @@ proof fn rest_is_named(analysis: Analysis, combination: Combination, at: Int, me
 
   Combination { path, members } = combination
   rest = path[..at] + path[at + 1..]
-  prove every product: Product {
-    rest.has(product) == (path.has(product) and product != path[at])
-  }
+  prove every id: MemberId { rest.has(id) == (path.has(id) and id != path[at]) }
 }
 
 proof fn finding_counts(
@@ -187,7 +184,7 @@ spec fn outside(baskets: [Basket], weeks: Set<Week>) -> [Basket] {
 proof fn removal_is_exact(
   evidence: Evidence,
   baskets: [Basket],
-  path: [Product],
+  path: [MemberId],
   group: Group,
   weeks: Set<Week>,
 ) {
@@ -198,7 +195,7 @@ proof fn removal_is_exact(
   support_outside(baskets, [], group, weeks)
 }
 
-proof fn support_outside(baskets: [Basket], path: [Product], group: Group, weeks: Set<Week>) {
+proof fn support_outside(baskets: [Basket], path: [MemberId], group: Group, weeks: Set<Week>) {
   claim support(baskets, path, group, weeks) == support(outside(baskets, weeks), path, group, Set())
 }
 

@@ -1,5 +1,5 @@
 // A receipt, reduced to what mining needs.
-import ./calendar { Week }
+import ./calendar { Period, Week }
 import ./receipt { SizeClass }
 
 // Stands for a member, which is a product or a whole family. Two members have the same `family` if
@@ -12,15 +12,14 @@ pub type Group = Int
 // Chance is worked out for each store, week and class of size.
 pub data Stratum { shop: Text, week: Week, size_class: SizeClass }
 
-// A report's strata, each with the week that stands for its period. A cell is a position among
-// them.
-pub type Cells = Map<Stratum, Week>
+// A report's strata, each with the period that its week is in. A cell is a position among them.
+pub type Cells = Map<Stratum, Period>
 pub type Cell = Int
 
 // It has no quantities, and no member twice, so it can only count once toward a combination.
 pub type Basket {
   pub readonly group: Group,
-  pub readonly week: Week,  // It stands for its whole period (see calendar.Periods).
+  pub readonly period: Period,
   pub readonly cell: Cell,
   pub readonly members: List<MemberId>,
 }
@@ -28,13 +27,13 @@ pub type Basket {
     every j in 0..i { @members[i] != @members[j] }
   }
 
-pub fn Basket.new(group: Group, week: Week, cell: Cell, members: [MemberId]) -> Basket {
-  claim result.group == group and result.week == week and result.cell == cell
+pub fn Basket.new(group: Group, period: Period, cell: Cell, members: [MemberId]) -> Basket {
+  claim result.group == group and result.period == period and result.cell == cell
   claim every member: MemberId { result.members.has(member) == members.has(member) }
 
   var distinct = List<MemberId>()
   for member in members { distinct.push_unique(member) }
-  Basket { group, week, cell, members: distinct }
+  Basket { group, period, cell, members: distinct }
 }
 
 pub spec fn having(baskets: [Basket], member: MemberId) -> [Basket] {

@@ -1,4 +1,4 @@
-// Weeks, and the promotions that run in them.
+// Weeks, the promotions that run in them, and the periods that those cut time into.
 import time
 import ./codes { Code }
 import ./grouping { Grouper, Grouping, Member }
@@ -41,71 +41,81 @@ pub spec fn have_same_promotions(promotions: [Promotion], one: Week, other: Week
 
 // A period is a run of weeks in which no promotion starts or ends. A report takes those weeks out
 // together, so that the cost of doing so doesn't grow with the number of dates that registers send.
-pub type Periods { pub readonly promotions: List<Promotion>, starts: List<Week> }
+// Its number is that of its first week.
+pub type Period = distinct Int
+
+pub fn Period.first_week(self) -> Week { Int(self) }
+
+// Where these promotions cut time into periods.
+pub type Timeline { pub readonly promotions: List<Promotion>, starts: List<Week> }
   claim @starts.is_sorted()
   claim every promotion in @promotions {
     @starts.has(week_of(promotion.first_day)) and @starts.has(week_of(promotion.last_day) + 1)
   }
 
-pub fn Periods.new(take promotions: List<Promotion>) -> Periods {
+pub fn Timeline.new(take promotions: List<Promotion>) -> Timeline {
   claim result.promotions == old promotions
 
   starts = promotions.map(promotion => week_of(promotion.first_day))
     + promotions.map(promotion => week_of(promotion.last_day) + 1)
-  Periods { promotions, starts: starts.sorted() }
+  Timeline { promotions, starts: starts.sorted() }
 }
 
-// The first week of the period that this one is in.
-pub fn Periods.start_of(self, week: Week) -> Week {
-  claim have_same_promotions(@promotions, result, week)
+pub fn Timeline.period_of(self, week: Week) -> Period {
+  claim have_same_promotions(@promotions, result.first_week(), week)
 
   begun = @starts.partition_point(start => start <= week)
-  if begun == 0 { Int.min_value() } else { @starts[begun - 1] }
+  Period(if begun == 0 { Int.min_value() } else { @starts[begun - 1] })
 }
 
-// The promotional weeks of each member.
-pub type Schedule { storewide: Set<Week> = Set(), by_member: Map<Member, Set<Week>> = Map() }
+// The promotional periods of each member.
+pub type Schedule { storewide: Set<Period> = Set(), by_member: Map<Member, Set<Period>> = Map() }
 
-pub spec fn Schedule.promotes(self, member: Member, week: Week) -> Bool {
-  @storewide.has(week) or (@by_member.get(member) is some(own) and own.has(week))
+pub spec fn Schedule.promotes(self, member: Member, period: Period) -> Bool {
+  @storewide.has(period) or (@by_member.get(member) is some(own) and own.has(period))
 }
 
-// It has only the given `weeks`, so a promotion that runs for centuries costs no more than another.
-pub fn Schedule.new(promotions: [Promotion], weeks: [Week], grouper: Grouper) -> Schedule {
+// It has only the given `periods`, so a promotion that runs for centuries costs no more than
+// another.
+pub fn Schedule.new(promotions: [Promotion], periods: [Period], grouper: Grouper) -> Schedule {
   claim every member: Member {
-    every week: Week {
-      result.promotes(member, week)
-        == (weeks.has(week) and any promotion in promotions {
-          promotion.covers(member, grouper.grouping) and promotion.runs_in(week)
+    every period: Period {
+      result.promotes(member, period)
+        == (periods.has(period) and any promotion in promotions {
+          promotion.covers(member, grouper.grouping) and promotion.runs_in(period.first_week())
         })
     }
   }
 
   var schedule = Schedule {}
   for promotion in promotions {
-    schedule.add(promotion, Set.of(weeks.filter(week => promotion.runs_in(week))), grouper)
+    schedule.add(
+      promotion,
+      Set.of(periods.filter(period => promotion.runs_in(period.first_week()))),
+      grouper,
+    )
   }
 
   schedule
 }
 
-fn Schedule.add(edit self, promotion: Promotion, weeks: Set<Week>, grouper: Grouper) {
+fn Schedule.add(edit self, promotion: Promotion, periods: Set<Period>, grouper: Grouper) {
   claim every member: Member {
-    every week: Week {
-      @promotes(member, week)
-        == ((old self).promotes(member, week)
-          or (weeks.has(week) and promotion.covers(member, grouper.grouping)))
+    every period: Period {
+      @promotes(member, period)
+        == ((old self).promotes(member, period)
+          or (periods.has(period) and promotion.covers(member, grouper.grouping)))
     }
   }
 
-  if weeks.is_empty() { return }
-  codes = promotion.products else return @storewide.add_all(weeks)
+  if periods.is_empty() { return }
+  codes = promotion.products else return @storewide.add_all(periods)
   for at, code in codes {
     invariant every member: Member {
-      every week: Week {
-        @promotes(member, week)
-          == ((old self).promotes(member, week)
-            or (weeks.has(week)
+      every period: Period {
+        @promotes(member, period)
+          == ((old self).promotes(member, period)
+            or (periods.has(period)
               and any i in 0..at { grouper.grouping.member_of(codes[i]) == member }))
       }
     }
@@ -113,29 +123,30 @@ fn Schedule.add(edit self, promotion: Promotion, weeks: Set<Week>, grouper: Grou
     // `get_or_insert` would copy the member again.
     promoted = grouper.member_of(code)
     if edit @by_member.get(promoted) is some(own) {
-      own.add_all(weeks)
+      own.add_all(periods)
     } else {
-      @by_member[promoted] = weeks
+      @by_member[promoted] = periods
     }
   }
 }
 
-// The weeks in which any of these members was on promotion.
-pub fn Schedule.promotional_weeks(self, members: [Member]) -> Set<Week> {
+// The periods in which any of these members was on promotion.
+pub fn Schedule.promotional_periods(self, members: [Member]) -> Set<Period> {
   claim if members.size > 0 {
-    every week: Week {
-      result.has(week) == any member in members { @promotes(member, week) }
+    every period: Period {
+      result.has(period) == any member in members { @promotes(member, period) }
     }
   }
 
-  var weeks = copy @storewide
+  var periods = copy @storewide
   for at, member in members {
-    invariant every week: Week {
-      weeks.has(week) == (@storewide.has(week) or any i in 0..at { @promotes(members[i], week) })
+    invariant every period: Period {
+      periods.has(period)
+        == (@storewide.has(period) or any i in 0..at { @promotes(members[i], period) })
     }
 
-    if @by_member.get(member) is some(own) { weeks.add_all(own) }
+    if @by_member.get(member) is some(own) { periods.add_all(own) }
   }
 
-  weeks
+  periods
 }

@@ -25,9 +25,11 @@ test "a combination loses the weeks of its own products' promotions, and of stor
     Promotion { first_day: date("2026-12-26"), last_day: date("2026-12-26"), products: none },
   ]
 
-  week = week_of(date("2027-01-04"))
-  schedule = Schedule(promotions, [week + 1, week, week - 1, week - 2], Grouper(Grouping {}))
-  expect schedule.promotional_weeks(products("lead collar")) == Set.of([week - 2])
-  expect schedule.promotional_weeks(products("lead hay")) == Set.of([week - 2, week])
-  expect schedule.promotional_weeks(products("bowl hay")) == Set.of([week - 2, week, week + 1])
+  period = Period(week_of(date("2027-01-04")))
+  schedule =
+    Schedule(promotions, [period + 1, period, period - 1, period - 2], Grouper(Grouping {}))
+  expect schedule.promotional_periods(products("lead collar")) == Set.of([period - 2])
+  expect schedule.promotional_periods(products("lead hay")) == Set.of([period - 2, period])
+  expect schedule.promotional_periods(products("bowl hay"))
+    == Set.of([period - 2, period, period + 1])
 }

@@ -2,7 +2,7 @@
 part proofs/by_chance, proofs/mining
 
 import ./basket { Basket, Cells, Group, MemberId, Stratum, holding }
-import ./calendar { Promotion, Schedule, Week }
+import ./calendar { Period, Promotion, Schedule, Week }
 import ./catalog { Catalog, is_in_order }
 import ./chance { Evidence, Thresholds, Verdict }
 import ./grouping { By, Grouping, Member }
@@ -12,7 +12,7 @@ import ./sample {
   are_placed_like,
 }
 import ./spread { ByChance, Spread, in_cell, is_removed }
-import ./week_set { WeekSet }
+import ./period_set { PeriodSet }
 
 // This bounds a report's memory.
 pub const max_combinations = 500_000
@@ -28,14 +28,15 @@ pub type Analysis {
 }
   claim every basket in @tree.baskets() {
     every member: Member {
-      @schedule.promotes(member, basket.week) == any promotion in @promotions {
-        promotion.covers(member, @catalog.grouping()) and promotion.runs_in(basket.week)
+      @schedule.promotes(member, basket.period) == any promotion in @promotions {
+        promotion.covers(member, @catalog.grouping())
+          and promotion.runs_in(basket.period.first_week())
       }
     }
   }
-  claim every stratum, week in @cells {
+  claim every stratum, period in @cells {
     every member: Member {
-      @schedule.promotes(member, week) == any promotion in @promotions {
+      @schedule.promotes(member, period) == any promotion in @promotions {
         promotion.covers(member, @catalog.grouping()) and promotion.runs_in(stratum.week)
       }
     }
@@ -61,14 +62,14 @@ pub fn Analysis.new(take sample: Sample, thresholds: Thresholds, depth: Int) -> 
   }
 
   tree = Tree.of(sample.baskets, thresholds.min_count, depth, max_combinations)
-  schedule = Schedule(sample.periods.promotions, sample.weeks.keys(), sample.catalog.grouper)
+  schedule = Schedule(sample.timeline.promotions, sample.periods.keys(), sample.catalog.grouper)
   Analysis {
     tree,
     schedule,
     cells: sample.cells,
     thresholds,
     sales: sample.sales,
-    promotions: proof_only(sample.periods.promotions),
+    promotions: proof_only(sample.timeline.promotions),
     catalog: sample.into_catalog(),
   }
 }
@@ -158,9 +159,14 @@ spec fn Analysis.is_named(self, combination: Combination) -> Bool {
 
 pub data Finding { verdict: Verdict, all: Evidence, ordinary: Evidence }
 
-// How many of the group's baskets have all of these members, outside the `removed` weeks.
-pub spec fn support(baskets: [Basket], path: [MemberId], group: Group, removed: Set<Week>) -> Int {
-  holding(baskets, path).count(basket => basket.group == group and not removed.has(basket.week))
+// How many of the group's baskets have all of these members, outside the `removed` periods.
+pub spec fn support(
+  baskets: [Basket],
+  path: [MemberId],
+  group: Group,
+  removed: Set<Period>,
+) -> Int {
+  holding(baskets, path).count(basket => basket.group == group and not removed.has(basket.period))
 }
 
 // The evidence has the true counts.
@@ -169,7 +175,7 @@ pub spec fn is_exact(
   baskets: [Basket],
   path: [MemberId],
   group: Group,
-  removed: Set<Week>,
+  removed: Set<Period>,
 ) -> Bool {
   evidence.receipts == support(baskets, [], group, removed)
     and evidence.together == support(baskets, path, group, removed)
@@ -182,7 +188,7 @@ pub spec fn Analysis.is_right(
   combination: Combination,
   group: Group,
 ) -> Bool {
-  promotional = @schedule.promotional_weeks(combination.members)
+  promotional = @schedule.promotional_periods(combination.members)
   is_exact(finding.all, @tree.baskets(), combination.path, group, Set())
     and is_exact(finding.ordinary, @tree.baskets(), combination.path, group, promotional)
     and finding.verdict == chance.judge(finding.all, finding.ordinary, @thresholds)
@@ -210,15 +216,15 @@ pub fn Analysis.findings(self, combination: Combination, groups: Size) -> List<F
     chance_never_survives(finding, @sales, @promotions, combination.members, group)
   }
 
-  promotional = WeekSet(@schedule.promotional_weeks(combination.members))
+  promotional = PeriodSet(@schedule.promotional_periods(combination.members))
   List.filled_by(groups, group => {
     by_chance = @by_chance(combination, group, promotional)
     all = evidence(@tree, combination.path, group, Set(), by_chance.all)
-    ordinary = evidence(@tree, combination.path, group, promotional.weeks, by_chance.ordinary)
+    ordinary = evidence(@tree, combination.path, group, promotional.periods, by_chance.ordinary)
     finding = Finding { verdict: chance.judge(all, ordinary, @thresholds), all, ordinary }
     proof {
       if @has_found(combination) {
-        finding_counts(self, combination, finding, group, promotional.weeks)
+        finding_counts(self, combination, finding, group, promotional.periods)
       }
     }
 
@@ -232,10 +238,10 @@ fn Analysis.by_chance(
   self,
   combination: Combination,
   group: Group,
-  promotional: WeekSet,
+  promotional: PeriodSet,
 ) -> ByChance {
   spec sales_left = ordinary_sales(@sales, @promotions, combination.members)
-  claim if @is_named(combination) and @are_promotional(promotional.weeks, combination.members) {
+  claim if @is_named(combination) and @are_promotional(promotional.periods, combination.members) {
     is_chance(result.all, @sales, combination.members, group)
       and is_chance(result.ordinary, sales_left, combination.members, group)
   }
@@ -249,7 +255,7 @@ fn Analysis.by_chance(
   }
 
   proof {
-    if @is_named(combination) and @are_promotional(promotional.weeks, combination.members) {
+    if @is_named(combination) and @are_promotional(promotional.periods, combination.members) {
       largest_is_chance(self, combination, all, largest.all, @sales, group)
       largest_is_chance(self, combination, ordinary, largest.ordinary, sales_left, group)
     }
@@ -263,20 +269,20 @@ fn Analysis.split_by_chance(
   combination: Combination,
   at: Int,
   group: Group,
-  promotional: WeekSet,
+  promotional: PeriodSet,
 ) -> ByChance {
   require 0 <= at < combination.path.size
 
   spec sales_left = ordinary_sales(@sales, @promotions, combination.members)
   claim every member in combination.members {
     if @is_named(combination)
-        and @are_promotional(promotional.weeks, combination.members)
+        and @are_promotional(promotional.periods, combination.members)
         and @catalog.id_of(member) == combination.path[at] {
       result.all == sum_of_parts(@sales, combination.members, member, group)
         and result.ordinary == sum_of_parts(sales_left, combination.members, member, group)
     }
   } by {
-    split_adds_up(self, combination, at, member, group, promotional.weeks, result)
+    split_adds_up(self, combination, at, member, group, promotional.periods, result)
   }
 
   path = combination.path
@@ -285,15 +291,15 @@ fn Analysis.split_by_chance(
   sums = spread_of(@tree, []).by_chance(one, rest, group, @cells, promotional)
   prove sums.adds_up(
     @cells,
-    promotional.weeks,
+    promotional.periods,
     cell => split_part(@tree.baskets(), path, at, group, cell),
   )
   sums
 }
 
-spec fn Analysis.are_promotional(self, weeks: Set<Week>, members: [Member]) -> Bool {
-  every week: Week {
-    weeks.has(week) == any member in members { @schedule.promotes(member, week) }
+spec fn Analysis.are_promotional(self, periods: Set<Period>, members: [Member]) -> Bool {
+  every period: Period {
+    periods.has(period) == any member in members { @schedule.promotes(member, period) }
   }
 }
 
@@ -310,7 +316,7 @@ fn evidence(
   tree: Tree,
   path: [MemberId],
   group: Group,
-  removed: Set<Week>,
+  removed: Set<Period>,
   by_chance: Int,
 ) -> Evidence {
   claim is_exact(result, tree.baskets(), path, group, removed) and result.by_chance == by_chance
@@ -323,7 +329,7 @@ fn evidence(
   }
 }
 
-fn count(tree: Tree, path: [MemberId], group: Group, removed: Set<Week>) -> Size {
+fn count(tree: Tree, path: [MemberId], group: Group, removed: Set<Period>) -> Size {
   claim result == support(tree.baskets(), path, group, removed)
 
   tally = tree.find(path) else panic("each part of a frequent combination is frequent too")
@@ -456,9 +462,9 @@ pub proof fn triple_never_outnumbers_pair(
 
   claim of_triple.all.together <= of_pair.all.together
 
-  // The condition only leaves out a run that has no memory left for the weeks.
-  claim if analysis.schedule.promotional_weeks(pair.members) returns _
-      and analysis.schedule.promotional_weeks(triple.members) returns _ {
+  // The condition only leaves out a run that has no memory left for the periods.
+  claim if analysis.schedule.promotional_periods(pair.members) returns _
+      and analysis.schedule.promotional_periods(triple.members) returns _ {
     of_triple.ordinary.together <= of_pair.ordinary.together
   }
 
@@ -468,8 +474,8 @@ pub proof fn triple_never_outnumbers_pair(
     pair.path,
     triple.path,
     group,
-    analysis.schedule.promotional_weeks(pair.members),
-    analysis.schedule.promotional_weeks(triple.members),
+    analysis.schedule.promotional_periods(pair.members),
+    analysis.schedule.promotional_periods(triple.members),
   )
 }
 
@@ -478,13 +484,13 @@ proof fn support_only_falls(
   fewer: [MemberId],
   more: [MemberId],
   group: Group,
-  fewer_weeks: Set<Week>,
-  more_weeks: Set<Week>,
+  fewer_periods: Set<Period>,
+  more_periods: Set<Period>,
 ) {
   require every id in fewer { more.has(id) }
-  require every week: Week {
-    if fewer_weeks.has(week) { more_weeks.has(week) }
+  require every period: Period {
+    if fewer_periods.has(period) { more_periods.has(period) }
   }
 
-  claim support(baskets, more, group, more_weeks) <= support(baskets, fewer, group, fewer_weeks)
+  claim support(baskets, more, group, more_periods) <= support(baskets, fewer, group, fewer_periods)
 }

@@ -126,15 +126,15 @@ test "a receipt that's all returned isn't counted" {
   expect sample.size() == 0 and verdicts(sample) == []
 }
 
-// These weeks cost time for each pairing, and memory for each promoted product.
-test "only the promotions decide how many weeks are taken out, and not the receipts' dates" (
+// These periods cost time for each pairing, and memory for each promoted product.
+test "only the promotions decide how many periods are taken out, and not the receipts' dates" (
   days: List<time.Date>,
   promotions: List<Promotion>,
 ) {
   var sample = Sample(Grouping {}, promotions)
   for day in days { sample.sell(1, "hay", day) }
   promoted: List<Text> = promotions.flat_map(promotion => promotion.products else [])
-  weeks = Analysis(sample, usual, 3).schedule
-    .promotional_weeks(promoted.map(code => Member.product(code)))
-  expect weeks.size <= 2 * promotions.size
+  periods = Analysis(sample, usual, 3).schedule
+    .promotional_periods(promoted.map(code => Member.product(code)))
+  expect periods.size <= 2 * promotions.size
 }

@@ -1,3 +1,5 @@
+import ./calendar { Period }
+
 const kibble = MemberId { family: 0, number: 0 }
 const large_kibble = MemberId { family: 0, number: 1 }
 const bowl = MemberId { family: 1, number: 2 }
@@ -29,7 +31,7 @@ test "a tree that outgrows its room fails, and is never cut short" {
 
 type Few = Int where 0 <= it <= 2
 type InStock = Int where 0 <= it < 5
-data Sale { group: Few, week: Few, members: List<InStock> }
+data Sale { group: Few, period: Few, members: List<InStock> }
 
 test "the tree agrees with counting every combination directly" (
   sales: List<Sale>,
@@ -37,7 +39,8 @@ test "the tree agrees with counting every combination directly" (
   removed: List<Few>,
 ) {
   min_count = spare + 1
-  baskets = sales.map(sale => Basket(sale.group, sale.week, 0, sale.members.map(at => stock[at])))
+  baskets =
+    sales.map(sale => Basket(sale.group, Period(sale.period), 0, sale.members.map(at => stock[at])))
   tree = Tree.of(baskets, min_count, largest_combination, 100)
   var frequent = 0
   for subset in 0..32 {
@@ -53,8 +56,8 @@ test "the tree agrees with counting every combination directly" (
 
     frequent += 1
     expect tree.combinations().has(path)
-    expect tree.find(path)?.count(1, Set.of(removed.map(week => Int(week))))
-      == holders.count(sale => sale.group == 1 and not removed.has(sale.week))
+    expect tree.find(path)?.count(1, Set.of(removed.map(period => Period(period))))
+      == holders.count(sale => sale.group == 1 and not removed.has(sale.period))
   }
 
   expect tree.combinations().size == frequent

@@ -1,6 +1,6 @@
 // Gathers the receipts of one report, and turns each into a basket.
 import ./basket { Basket, Cells, Group, MemberId, Stratum }
-import ./calendar { Periods, Promotion, Week, have_same_promotions, week_of }
+import ./calendar { Period, Promotion, Timeline, have_same_promotions, week_of }
 import ./catalog { Catalog }
 import ./grouping { Grouping, Member }
 import ./receipt { Receipt, class_of_size }
@@ -51,10 +51,10 @@ pub spec fn are_baskets_of(baskets: [Basket], sales: [Sale], catalog: Catalog) -
     and every at, sale in sales { is_basket_of(baskets[at], sale, catalog) }
 }
 
-// Each basket's week has the same promotions as the week of its sale.
+// Each basket's period has the same promotions as the week of its sale.
 pub spec fn are_dated_like(baskets: [Basket], sales: [Sale], promotions: [Promotion]) -> Bool {
   baskets.size == sales.size and every at, sale in sales {
-    have_same_promotions(promotions, baskets[at].week, week_of(sale.receipt.day))
+    have_same_promotions(promotions, baskets[at].period.first_week(), week_of(sale.receipt.day))
   }
 }
 
@@ -67,30 +67,31 @@ pub spec fn are_placed_like(baskets: [Basket], sales: [Sale], cells: Cells) -> B
 
 pub type Sample {
   pub readonly catalog: Catalog,
-  pub readonly periods: Periods,
+  pub readonly timeline: Timeline,
   pub readonly baskets: List<Basket> = [],
-  pub readonly weeks: Set<Week> = Set(),
+  pub readonly periods: Set<Period> = Set(),
   pub readonly cells: Cells = Map(),
   pub readonly sales: ProofOnly<List<Sale>> = proof_only([]),
 }
   claim are_baskets_of(@baskets, @sales, @catalog)
-  claim are_dated_like(@baskets, @sales, @periods.promotions)
-  claim every basket in @baskets { @weeks.has(basket.week) }
+  claim are_dated_like(@baskets, @sales, @timeline.promotions)
+  claim every basket in @baskets { @periods.has(basket.period) }
   claim are_placed_like(@baskets, @sales, @cells)
-  claim every stratum, week in @cells {
-    @weeks.has(week) and have_same_promotions(@periods.promotions, week, stratum.week)
+  claim every stratum, period in @cells {
+    @periods.has(period)
+      and have_same_promotions(@timeline.promotions, period.first_week(), stratum.week)
   }
 
 pub fn Sample.new(take grouping: Grouping, take promotions: List<Promotion>) -> Sample {
   claim result.grouping() == old grouping and result.sales.is_empty()
   claim result.promotions() == old promotions
 
-  Sample { catalog: Catalog(grouping), periods: Periods(promotions) }
+  Sample { catalog: Catalog(grouping), timeline: Timeline(promotions) }
 }
 
 pub spec fn Sample.grouping(self) -> Grouping { @catalog.grouping() }
 
-pub spec fn Sample.promotions(self) -> [Promotion] { @periods.promotions }
+pub spec fn Sample.promotions(self) -> [Promotion] { @timeline.promotions }
 
 // A receipt whose items have all come back is left out, as if the sale had never happened.
 pub fn Sample.add(edit self, group: Group, shop: Str, receipt: Receipt) {
@@ -102,11 +103,12 @@ pub fn Sample.add(edit self, group: Group, shop: Str, receipt: Receipt) {
   kept = receipt.kept_products()
   if kept.is_empty() { return }
 
-  week = @periods.start_of(week_of(receipt.day))
-  @weeks.add(week)
-  stratum = Stratum { shop, week: week_of(receipt.day), size_class: class_of_size(kept.size) }
-  cell = @cells.position_or_insert(stratum, week)
-  basket = Basket(group, week, cell, @catalog.assign_ids(kept))
+  week = week_of(receipt.day)
+  period = @timeline.period_of(week)
+  @periods.add(period)
+  stratum = Stratum { shop, week, size_class: class_of_size(kept.size) }
+  cell = @cells.position_or_insert(stratum, period)
+  basket = Basket(group, period, cell, @catalog.assign_ids(kept))
   proof one_more_basket(@baskets, @sales, old @catalog, basket, sale, @catalog)
   @baskets.push(basket)
   @sales = proof_only(@sales + [sale])

@@ -12,5 +12,6 @@ test "a basket has each kept product once, in the period of its sale" {
   expect sample.baskets.size == 1
   basket = sample.baskets[0]
   expect basket.members.map(id => sample.catalog.member(id).code) == ["hay", "lead"]
-  expect basket.group == 7 and basket.week == week_of(time.Date { year: 2027, month: 1, day: 4 })
+  expect basket.group == 7
+    and basket.period.first_week() == week_of(time.Date { year: 2027, month: 1, day: 4 })
 }

@@ -1,9 +1,9 @@
 // How some baskets are spread over a report's cells, which decides how often chance has them meet.
 import ./basket { Basket, Cell, Cells, Group }
-import ./calendar { Week }
+import ./calendar { Period }
 import ./chance { billion }
 import ./counts { Counts }
-import ./week_set { WeekSet }
+import ./period_set { PeriodSet }
 
 pub spec fn in_cell(baskets: [Basket], group: Group, cell: Int) -> Int {
   baskets.count(basket => basket.group == group and basket.cell == cell)
@@ -48,11 +48,11 @@ pub fn Spread.of(baskets: [read Basket]) -> Spread {
 // What chance gives, in billionths of a basket, in all weeks and in ordinary ones.
 pub data ByChance { all: Int = 0, ordinary: Int = 0 }
 
-// It has the sum of each cell's part, with and without the `removed` weeks.
+// It has the sum of each cell's part, with and without the `removed` periods.
 pub spec fn ByChance.adds_up(
   self,
   cells: Cells,
-  removed: Set<Week>,
+  removed: Set<Period>,
   part_in: fn(Int) -> Int,
 ) -> Bool {
   numbers = range_list(0, cells.size)
@@ -61,7 +61,7 @@ pub spec fn ByChance.adds_up(
       == numbers.sum(cell => if is_removed(cells, cell, removed) { 0 } else { part_in(cell) })
 }
 
-pub spec fn is_removed(cells: Cells, cell: Int, removed: Set<Week>) -> Bool {
+pub spec fn is_removed(cells: Cells, cell: Int, removed: Set<Period>) -> Bool {
   cells.entry_list().get(cell) is some(entry) and removed.has(entry.value)
 }
 
@@ -72,11 +72,11 @@ pub fn Spread.by_chance(
   other: Spread,
   group: Group,
   cells: Cells,
-  removed: WeekSet,
+  removed: PeriodSet,
 ) -> ByChance {
   claim result.adds_up(
     cells,
-    removed.weeks,
+    removed.periods,
     cell => chance.part(
       in_cell(one.baskets, group, cell),
       in_cell(other.baskets, group, cell),
@@ -102,13 +102,13 @@ fn add_parts(
   others: Counts,
   sizes: Counts,
   cells: Cells,
-  removed: WeekSet,
+  removed: PeriodSet,
 ) -> ByChance {
-  claim result.adds_up(cells, removed.weeks, cell => part_at(ones, others, sizes, cell))
+  claim result.adds_up(cells, removed.periods, cell => part_at(ones, others, sizes, cell))
 
   var sums = ByChance {}
   for cell, one in ones.by_cell {
-    invariant sums.adds_up(cells, removed.weeks, at => if _rest.has(at) {
+    invariant sums.adds_up(cells, removed.periods, at => if _rest.has(at) {
       0
     } else {
       part_at(ones, others, sizes, at)

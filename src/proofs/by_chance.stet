@@ -30,7 +30,7 @@ proof fn split_adds_up(
   at: Int,
   member: Member,
   group: Group,
-  promotional: Set<Week>,
+  promotional: Set<Period>,
   sums: ByChance,
 ) {
   require analysis.is_named(combination), 0 <= at < combination.path.size
@@ -139,7 +139,7 @@ proof fn ordinary_part(
   members: [Member],
   member: Member,
   group: Group,
-  promotional: Set<Week>,
+  promotional: Set<Period>,
   cell: Int,
 ) {
   require analysis.are_promotional(promotional, members), 0 <= cell < analysis.cells.size

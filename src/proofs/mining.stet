@@ -146,7 +146,7 @@ proof fn finding_counts(
   combination: Combination,
   finding: Finding,
   group: Group,
-  promotional: Set<Week>,
+  promotional: Set<Period>,
 ) {
   require analysis.is_named(combination)
   require analysis.are_promotional(promotional, combination.members)
@@ -176,48 +176,54 @@ proof fn finding_counts(
   exact_counts_receipts(analysis, combination, finding.ordinary, group, baskets_left, sales_left)
 }
 
-spec fn outside(baskets: [Basket], weeks: Set<Week>) -> [Basket] {
-  baskets.filter(basket => not weeks.has(basket.week))
+spec fn outside(baskets: [Basket], periods: Set<Period>) -> [Basket] {
+  baskets.filter(basket => not periods.has(basket.period))
 }
 
-// Counting without some weeks is counting the baskets that are outside them.
+// Counting without some periods is counting the baskets that are outside them.
 proof fn removal_is_exact(
   evidence: Evidence,
   baskets: [Basket],
   path: [MemberId],
   group: Group,
-  weeks: Set<Week>,
+  periods: Set<Period>,
 ) {
-  require is_exact(evidence, baskets, path, group, weeks)
+  require is_exact(evidence, baskets, path, group, periods)
 
-  claim is_exact(evidence, outside(baskets, weeks), path, group, Set())
+  claim is_exact(evidence, outside(baskets, periods), path, group, Set())
 
-  support_outside(baskets, [], group, weeks)
+  support_outside(baskets, [], group, periods)
 }
 
-proof fn support_outside(baskets: [Basket], path: [MemberId], group: Group, weeks: Set<Week>) {
-  claim support(baskets, path, group, weeks) == support(outside(baskets, weeks), path, group, Set())
+proof fn support_outside(baskets: [Basket], path: [MemberId], group: Group, periods: Set<Period>) {
+  claim support(baskets, path, group, periods)
+    == support(outside(baskets, periods), path, group, Set())
 }
 
-// Leaving out the promotional weeks' baskets is leaving out the promotional weeks' sales.
+// Leaving out the promotional periods' baskets is leaving out the promotional weeks' sales.
 proof fn removal_agrees(
   baskets: [Basket],
   sales: [Sale],
   catalog: Catalog,
   promotions: [Promotion],
   members: [Member],
-  weeks: Set<Week>,
+  periods: Set<Period>,
 ) {
   require are_baskets_of(baskets, sales, catalog), are_dated_like(baskets, sales, promotions)
   require every basket in baskets {
-    weeks.has(basket.week) == is_promotional(promotions, catalog.grouping(), members, basket.week)
+    periods.has(basket.period)
+      == is_promotional(promotions, catalog.grouping(), members, basket.period.first_week())
   }
 
-  claim are_baskets_of(outside(baskets, weeks), ordinary_sales(sales, promotions, members), catalog)
+  claim are_baskets_of(
+    outside(baskets, periods),
+    ordinary_sales(sales, promotions, members),
+    catalog,
+  )
   decreases sales.size
 
   if sales.size > 0 {
     last = sales.size - 1
-    removal_agrees(baskets[..last], sales[..last], catalog, promotions, members, weeks)
+    removal_agrees(baskets[..last], sales[..last], catalog, promotions, members, periods)
   }
 }

@@ -5,7 +5,7 @@ import ./basket { Basket, Cells, Group, MemberId, Stratum, holding }
 import ./calendar { Period, Promotion, Schedule, Week }
 import ./catalog { Catalog, is_in_order }
 import ./chance { Evidence, Thresholds, Verdict }
-import ./grouping { By, Grouping, Member }
+import ./grouping { By, Grouper, Grouping, Member }
 import ./prefix_tree { Tree, has_rising_families }
 import ./sample {
   Sale, Sample, are_baskets_of, are_dated_like, is_basket_of, receipts_with, sales_in,
@@ -73,6 +73,8 @@ pub fn Analysis.new(take sample: Sample, thresholds: Thresholds, depth: Int) -> 
     catalog: sample.into_catalog(),
   }
 }
+
+pub fn Analysis.grouper(self) -> read Grouper { @catalog.grouper }
 
 pub fn Analysis.by(self) -> By { @catalog.grouper.grouping.by }
 

@@ -6,7 +6,8 @@ import error
 import server/http { SignedIn }
 import ./access
 import ./ledger { Ledger }
-import ./reports { Question, Regions }
+import ./reports
+import ./reports/query { Question, Regions }
 import ./sales
 import ./state { State }
 

@@ -4,61 +4,44 @@ part of reports
 // All that a report is drawn from.
 spec data Basis { sales: List<Sale>, grouping: Grouping, promotions: List<Promotion> }
 
-spec fn basis_of(state: State, grouping: Grouping, sales: [Sale]) -> Basis {
+spec fn basis_of(state: State, question: Question, sales: [Sale]) -> Basis {
   promotions = state.promotions.entries().map(((_, promotion)) => promotion)
-  Basis { sales, grouping, promotions }
+  Basis { sales, grouping: asked_grouping(state.families, question), promotions }
 }
 
 spec fn basis_in(analysis: Analysis) -> Basis {
   Basis { sales: analysis.sales, grouping: analysis.grouping(), promotions: analysis.promotions }
 }
 
-spec fn saved_families(saved: Families) -> [NamedFamily] {
-  saved.entries().map(((id, family)) => NamedFamily { id, products: family.products })
+spec fn asked_grouping(saved: Families, question: Question) -> Grouping {
+  families = saved.entries().map(((id, family)) => NamedFamily { id, products: family.products })
+  Grouping { by: question.by, families, separate: question.separate }
 }
 
-spec fn shop_sales(
-  state: State,
-  grouping: Grouping,
-  group: Group,
-  shop: Text,
-  question: Question,
-) -> [Sale] {
+spec fn shop_sales(state: State, group: Group, shop: Text, question: Question) -> [Sale] {
   receipts = state.ledger.sold(shop, question.from, question.to)
-  sales_of(group, shop, receipts, grouping)
+  sales_of(group, shop, receipts, asked_grouping(state.families, question))
 }
 
 spec fn region_sales(
   state: State,
-  grouping: Grouping,
   group: Group,
   region: RegionAccess,
   question: Question,
 ) -> [Sale] {
-  region.shops.flat_map(permit => shop_sales(state, grouping, group, permit.shop, question))
+  region.shops.flat_map(permit => shop_sales(state, group, permit.shop, question))
 }
 
 // The regions' sales, all in one group.
-spec fn pooled_sales(
-  state: State,
-  grouping: Grouping,
-  regions: [RegionAccess],
-  question: Question,
-) -> [Sale] {
-  regions.flat_map(region => region_sales(state, grouping, 0, region, question))
+spec fn pooled_sales(state: State, regions: [RegionAccess], question: Question) -> [Sale] {
+  regions.flat_map(region => region_sales(state, 0, region, question))
 }
 
 // The regions' sales, each in the group that its position numbers.
-spec fn grouped_sales(
-  state: State,
-  grouping: Grouping,
-  regions: [RegionAccess],
-  question: Question,
-) -> [Sale] {
+spec fn grouped_sales(state: State, regions: [RegionAccess], question: Question) -> [Sale] {
   last = regions.last() else return []
   group = regions.size - 1
-  grouped_sales(state, grouping, regions[..group], question)
-    + region_sales(state, grouping, group, last, question)
+  grouped_sales(state, regions[..group], question) + region_sales(state, group, last, question)
 }
 
 // The thresholds are the question's, or else the default for just these sales.

@@ -1,14 +1,19 @@
 // The routes that report pairings. Each report is mined afresh from the data as it is at one
 // moment, so it always reflects the latest returns, families and promotions.
+//
+// A request with several faults is refused for the first of these, in the function that's named:
+// 1. `query.read_for_shop` or `read_for_regions`: a name that the report doesn't take, and then a
+//    value that its option never allows (400).
+// 2. `queue.read_in_turn`: no turn in time (429), or a session that ended while it waited (401).
+// 3. `Viewer.open_shop` or `open_regions`: a store (404) or regions (403) that the caller may not
+//    see, and then a region that has no store (400).
+// 4. `Question.refuse_misfits`: `separate`, then `family` and then `to` (400).
+// 5. `analyze`: too many frequent combinations (422).
 part proofs/reports, report_claims
 
 import error
-import format
 import json { Json }
-import time
-import url
 import server/http { Later, Request, SignedIn }
-import server/slots
 import server/verbs { Verbs }
 import ./access { RegionAccess }
 import ./basket { Group }
@@ -20,6 +25,8 @@ import ./grouping { By, NamedFamily, Grouper, Grouping, Member }
 import ./mining { Analysis, Combination, Finding }
 import ./prefix_tree { TooManyCombinations }
 import ./ranking { Filter }
+import ./reports/query { Question, Regions }
+import ./reports/queue
 import ./sample { Sale, Sample, sales_of }
 import ./state { database, Families, State }
 
@@ -30,36 +37,6 @@ pub fn add_routes(edit router: http.Router<Text>) {
     group.read("GET /pairings", for_chain)
     group.read("GET /comparison", compare_regions)
   })
-}
-
-type CombinationSize = Int where 2 <= it <= 3
-type PageSize = Int where 1 <= it <= 1_000
-type Offset = Int where it >= 0
-
-pub data Question is http.Query {
-  from: time.Date = time.Date { year: 0, month: 1, day: 1 },
-  to: time.Date = time.Date { year: 9999, month: 12, day: 31 },
-  by: By = :product,
-  separate: Code?,
-  min_count: MinCount?,
-  min_lift: MinLift = 1.5,
-  min_margin: MinMargin?,
-  size: CombinationSize?,
-  product: Code?,
-  family: Code?,
-  verdict: Verdict?,
-  offset: Offset = 0,
-  limit: PageSize = 50,
-}
-
-// With none given, it's every region.
-pub data Regions is http.Query { region: List<Code> = [] }
-
-const shop_options = names_in<Question>()
-const chain_options = shop_options + names_in<Regions>()
-
-fn names_in<T: http.Query>() -> List<Text> {
-  format.names_of<T, http.InQuery>().map(name => "{name}")
 }
 
 data Figures { receipts: Int, together: Int, expected: Hundredths, lift: Hundredths? }
@@ -116,9 +93,8 @@ fn for_shop(
   store: Code,
   asked: Later<Question>,
 ) -> Report {
-  check_names(request, shop_options)
-  question = asked.read()
-  read_in_turn(request, caller, state => shop_report(state, caller, store, question))
+  question = query.read_for_shop(request, asked)
+  queue.read_in_turn(request, caller, state => shop_report(state, caller, store, question))
 }
 
 fn for_chain(
@@ -127,9 +103,8 @@ fn for_chain(
   wanted: Later<Regions>,
   asked: Later<Question>,
 ) -> Report {
-  check_names(request, chain_options)
-  (regions, question) = (wanted.read(), asked.read())
-  read_in_turn(request, caller, state => chain_report(state, caller, regions, question))
+  (regions, question) = query.read_for_regions(request, wanted, asked)
+  queue.read_in_turn(request, caller, state => chain_report(state, caller, regions, question))
 }
 
 fn compare_regions(
@@ -138,48 +113,20 @@ fn compare_regions(
   wanted: Later<Regions>,
   asked: Later<Question>,
 ) -> Comparison {
-  check_names(request, chain_options)
-  (regions, question) = (wanted.read(), asked.read())
-  read_in_turn(request, caller, state => region_comparison(state, caller, regions, question))
-}
-
-// The library ignores a name that it doesn't know, so a misspelled one would give another report.
-fn check_names(request: Request, options: [Text]) {
-  query = request.target().cut('?').1 else return
-  if url.parse_query(query).first_where(param => not options.has(param.name)) is some(unknown) {
-    fail error.with_field(error.bad_request("this report has no such option"), unknown.name)
-  }
-}
-
-// Mining takes a core and much memory, so reports queue for it and leave room for the registers.
-// Each person is a tenant, and gets one turn at a time, so that they can't hold up everyone else.
-fn read_in_turn<R: Copy + Owned>(
-  request: Request,
-  caller: SignedIn<Text>,
-  work: pure fn(State) -> R fails error.Error,
-) -> R {
-  made = slots.run_when_free("reports", () => 2, 60s, max_per_tenant: 1, () => {
-    access.check_still_signed_in(database.members(), caller)
-    database.read(request, work)
-  })
-
-  made else fail error.new(429, "too many reports are waiting", code: "busy")
+  (regions, question) = query.read_for_regions(request, wanted, asked)
+  queue.read_in_turn(request, caller, state => region_comparison(state, caller, regions, question))
 }
 
 // This reads the ledger outside any loop, so that privacy.stet can compare two runs of it.
 pub fn shop_report(state: State, caller: SignedIn<Text>, store: Str, question: Question) -> Report {
-  claim if succeeds and saved_grouping(state.families, question) returns grouping {
-    result.is_true(
-      basis_of(state, grouping, shop_sales(state, grouping, 0, store, question)),
-      question,
-    )
+  claim if succeeds {
+    result.is_true(basis_of(state, question, shop_sales(state, 0, store, question)), question)
   }
 
   permit = access.viewer_for(state, caller).open_shop(state, store)
-  var sample = Sample(saved_grouping(state.families, question), state.promotions.all().values())
-  filter = filter_for(sample.catalog.grouper, question)
+  var sample = empty_sample(state.families, state.promotions.all().values(), question)
   sample.add_all(0, store, state.ledger.receipts_between(permit, question.from, question.to))
-  report(analyze(sample, question), filter, question)
+  report(analyze(sample, question), question)
 }
 
 pub fn chain_report(
@@ -190,24 +137,19 @@ pub fn chain_report(
 ) -> Report {
   claim if succeeds
       and access.viewer_for(state, caller) returns viewer
-      and viewer.open_regions(state, wanted.region) returns opened
-      and saved_grouping(state.families, question) returns grouping {
-    result.is_true(
-      basis_of(state, grouping, pooled_sales(state, grouping, opened, question)),
-      question,
-    )
+      and viewer.open_regions(state, wanted.region) returns opened {
+    result.is_true(basis_of(state, question, pooled_sales(state, opened, question)), question)
   }
 
   regions = access.viewer_for(state, caller).open_regions(state, wanted.region)
-  var sample = Sample(saved_grouping(state.families, question), state.promotions.all().values())
-  filter = filter_for(sample.catalog.grouper, question)
+  var sample = empty_sample(state.families, state.promotions.all().values(), question)
   for at, region in regions {
-    invariant sample.sales == pooled_sales(state, sample.grouping(), regions[..at], question)
+    invariant sample.sales == pooled_sales(state, regions[..at], question)
 
     add_region(edit sample, 0, state, region, question)
   }
 
-  report(analyze(sample, question), filter, question)
+  report(analyze(sample, question), question)
 }
 
 pub fn region_comparison(
@@ -218,33 +160,31 @@ pub fn region_comparison(
 ) -> Comparison {
   claim if succeeds
       and access.viewer_for(state, caller) returns viewer
-      and viewer.open_regions(state, wanted.region) returns opened
-      and saved_grouping(state.families, question) returns grouping {
+      and viewer.open_regions(state, wanted.region) returns opened {
     result.is_true(
-      basis_of(state, grouping, grouped_sales(state, grouping, opened, question)),
+      basis_of(state, question, grouped_sales(state, opened, question)),
       opened,
       question,
     )
   }
 
   regions = access.viewer_for(state, caller).open_regions(state, wanted.region)
-  var sample = Sample(saved_grouping(state.families, question), state.promotions.all().values())
-  filter = filter_for(sample.catalog.grouper, question)
+  var sample = empty_sample(state.families, state.promotions.all().values(), question)
   for group, region in regions {
-    invariant sample.sales == grouped_sales(state, sample.grouping(), regions[..group], question)
+    invariant sample.sales == grouped_sales(state, regions[..group], question)
 
     add_region(edit sample, group, state, region, question)
   }
 
-  comparison(analyze(sample, question), regions, filter, question)
+  comparison(analyze(sample, question), regions, question)
 }
 
-fn report(analysis: Analysis, filter: Filter, question: Question) -> Report {
+fn report(analysis: Analysis, question: Question) -> Report {
   claim if is_asked(analysis.thresholds, analysis.sales, question) {
     result.is_true(basis_in(analysis), question)
   }
 
-  (total, page) = select(analysis, 1, filter, question)
+  (total, page) = select(analysis, 1, question)
   pairings = page.map(combination => to_pairing(analysis, combination))
   Thresholds { min_count, min_lift, min_margin } = analysis.thresholds
   Report {
@@ -316,17 +256,12 @@ fn to_compared(analysis: Analysis, combination: Combination, regions: [RegionAcc
   Compared { families, products, regions: by_region }
 }
 
-fn comparison(
-  analysis: Analysis,
-  regions: [RegionAccess],
-  filter: Filter,
-  question: Question,
-) -> Comparison {
+fn comparison(analysis: Analysis, regions: [RegionAccess], question: Question) -> Comparison {
   claim if is_asked(analysis.thresholds, analysis.sales, question) {
     result.is_true(basis_in(analysis), regions, question)
   }
 
-  (total, page) = select(analysis, regions.size, filter, question)
+  (total, page) = select(analysis, regions.size, question)
   pairings = page.map(combination => to_compared(analysis, combination, regions))
   sizes = List.filled_by(regions.size, group => RegionSize {
     region: regions[group].name,
@@ -344,17 +279,13 @@ fn comparison(
   }
 }
 
-fn saved_grouping(saved: Families, question: Question) -> Grouping {
-  claim fails == (question.separate is not none and question.by is not :family)
+// A sample for this question, which has no receipts yet. It isn't given the whole state, so that
+// privacy.stet can see that it doesn't depend on the ledger.
+fn empty_sample(saved: Families, take promotions: List<Promotion>, question: Question) -> Sample {
   claim if succeeds {
-    result.by == question.by
-      and result.families == saved_families(saved)
-      and result.separate == question.separate
-  }
-
-  Question { by, separate, .. } = question
-  if separate is not none and by is not :family {
-    fail error.with_field(error.bad_request("`separate` needs by=family"), "separate")
+    result.grouping() == asked_grouping(saved, question)
+      and result.promotions() == old promotions
+      and result.sales.is_empty()
   }
 
   var families = List<NamedFamily>()
@@ -362,21 +293,8 @@ fn saved_grouping(saved: Families, question: Question) -> Grouping {
     families.push(NamedFamily { id, products: family.products })
   }
 
-  Grouping { by, families, separate }
-}
-
-fn filter_for(grouper: Grouper, question: Question) -> Filter {
-  Filter {
-    size: question.size,
-    member: question.product.map(code => grouper.member_of(code)),
-    family: question.family.map(id => saved_family(grouper.grouping, id).members()),
-    verdict: question.verdict,
-  }
-}
-
-fn saved_family(grouping: Grouping, id: Str) -> NamedFamily {
-  grouping.families.first_where(family => family.id == id)
-    else fail error.with_field(error.bad_request("no such family"), "family")
+  question.refuse_misfits(families)
+  Sample(Grouping { by: question.by, families, separate: question.separate }, promotions)
 }
 
 fn add_region(
@@ -386,8 +304,10 @@ fn add_region(
   region: RegionAccess,
   question: Question,
 ) {
-  claim sample.sales
-    == (old sample).sales + region_sales(state, sample.grouping(), group, region, question)
+  claim if (old sample).grouping() == asked_grouping(state.families, question) {
+    sample.sales == (old sample).sales + region_sales(state, group, region, question)
+  }
+
   claim sample.grouping() == (old sample).grouping()
   claim sample.promotions() == (old sample).promotions()
 
@@ -406,15 +326,8 @@ fn analyze(take sample: Sample, question: Question) -> Analysis {
       and is_asked(result.thresholds, result.sales, question)
   }
 
-  if question.to < question.from {
-    fail error.with_field(error.bad_request("`to` is before `from`"), "to")
-  }
-
-  min_count = question.min_count else default_min_count(sample.size())
-  min_margin = question.min_margin else default_min_margin(question.by)
-  thresholds = Thresholds { min_count, min_lift: question.min_lift, min_margin }
-  depth = question.size else prefix_tree.largest_combination
-  Analysis(sample, thresholds, depth) catch TooManyCombinations(_) {
+  thresholds = question.thresholds(sample.size())
+  Analysis(sample, thresholds, question.depth()) catch TooManyCombinations(_) {
     fail error.new(
       422,
       "too many combinations are frequent, so raise min_count or ask for size=2",
@@ -423,25 +336,12 @@ fn analyze(take sample: Sample, question: Question) -> Analysis {
   }
 }
 
-// One receipt in 10,000, and never fewer than 5.
-fn default_min_count(receipts: Size) -> MinCount { max(5, receipts.ceil_div(10_000)) }
-
-table default_min_margin(by: By) -> MinMargin {
-  :product => 0
-  :family  => 3
-}
-
 // Returns how many combinations pass the question's filters, and the page of them that it wants.
-fn select(
-  analysis: Analysis,
-  groups: Size,
-  filter: Filter,
-  question: Question,
-) -> (Int, List<Combination>) {
+fn select(analysis: Analysis, groups: Size, question: Question) -> (Int, List<Combination>) {
   claim every combination in result.1 { analysis.has_found(combination) }
   claim result.1.all_distinct(combination => combination.members)
 
   Question { offset, limit, .. } = question
-  all = ranking.ranked(analysis, groups, filter)
+  all = ranking.ranked(analysis, groups, question.filter(analysis.grouper()))
   (all.size, copy all[min(offset, all.size)..].first_items(limit))
 }

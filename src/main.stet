@@ -18,6 +18,7 @@ import ./privacy
 import ./promotions
 import ./registers
 import ./reports
+import ./reports/gathering
 import ./sales
 import ./shops
 import ./state { database }
@@ -26,9 +27,9 @@ import ./state { database }
 claim never uses ledger.Ledger.receipt except [sales.receipt_reply]
 
 claim never uses ledger.Ledger.receipts_between except [
-  reports.shop_report,
-  reports.chain_report,
-  reports.region_comparison,
+  gathering.shop_report,
+  gathering.chain_report,
+  gathering.region_comparison,
 ]
 
 // A session that's over ten minutes old can't add or remove a person or a register's key without

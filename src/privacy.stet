@@ -6,7 +6,7 @@ import error
 import server/http { SignedIn }
 import ./access
 import ./ledger { Ledger }
-import ./reports
+import ./reports/gathering
 import ./reports/query { Question, Regions }
 import ./sales
 import ./state { State }
@@ -69,7 +69,7 @@ pub fn shop_report_is_private(
     }
   }
 
-  is_private(state, other, caller, now => reports.shop_report(now, caller, store, question))
+  is_private(state, other, caller, now => gathering.shop_report(now, caller, store, question))
 }
 
 pub fn chain_report_is_private(
@@ -81,7 +81,7 @@ pub fn chain_report_is_private(
 ) -> ProofOnly<Bool> fails nothing {
   claim result
 
-  is_private(state, other, caller, now => reports.chain_report(now, caller, wanted, question))
+  is_private(state, other, caller, now => gathering.chain_report(now, caller, wanted, question))
 }
 
 pub fn comparison_is_private(
@@ -93,5 +93,10 @@ pub fn comparison_is_private(
 ) -> ProofOnly<Bool> fails nothing {
   claim result
 
-  is_private(state, other, caller, now => reports.region_comparison(now, caller, wanted, question))
+  is_private(
+    state,
+    other,
+    caller,
+    now => gathering.region_comparison(now, caller, wanted, question),
+  )
 }

@@ -1,7 +1,8 @@
 // A lemma on how a reply shows a pairing's members.
-part of reports
+import ../catalog { is_in_order }
+import ../grouping { Member }
 
-proof fn products_come_first(members: [Member]) {
+pub proof fn products_come_first(members: [Member]) {
   require is_in_order(members)
 
   spec products = members.filter(member => not member.is_family).map(member => member.code)

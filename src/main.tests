@@ -78,9 +78,20 @@ fn put_promotion(
   office.put("/promotions/{id}", form.finish())
 }
 
-// Posts receipts with these items. Their ids are the date, the items and a number from 0.
-fn sell(register: TestClient, times: Int, words: Str, date: Str = "2027-01-04") {
-  receipts = List.filled_by(times, i => receipt("{date} {words} {i}", words, date))
+// The products that bring the `i`th receipt of these items up to `size`. They're on no other.
+fn fillers(words: Str, i: Int, size: Int) -> List<Text> {
+  name = words.replace(" ", "").replace(":", "")
+  List.filled_by(max(size - words.words().count(), 0), n => "{name}-{i}-{n}")
+}
+
+// Posts receipts with these items, and two of each filler that it takes to reach `size` products.
+// Their ids are the date, the items and a number from 0.
+fn sell(register: TestClient, times: Int, words: Str, date: Str = "2027-01-04", size: Int = 0) {
+  receipts = List.filled_by(times, i => {
+    filling = fillers(words, i, size).map(product => " {product}:2").join("")
+    receipt("{date} {words} {i}", "{words}{filling}", date)
+  })
+
   expect register.post("/receipts/batch", batch(receipts)).int_at("recorded") == times
 }
 
@@ -152,7 +163,8 @@ test "a manager needs a store that exists, and nobody else has one" {
   })
 }
 
-// The test of every route, below, can't try this, since it's the route that makes its people.
+// The test of every route, in main.tests, can't try this, since it's the route that makes its
+// people.
 test "only head office adds people" {
   with_server(() => {
     office = log_in("office")
@@ -615,25 +627,11 @@ test "chance is worked out for each week, from Monday to Sunday" {
   })
 }
 
-// Posts receipts that are brought up to `size` products, two of each, with fillers that are on no
-// other receipt. Their ids are the words, the size and a number from 0. Returns the fillers.
-fn sell_filled(register: TestClient, times: Int, words: Str, size: Int) -> List<Text> {
-  var receipts = List<Text>(), all_fillers = List<Text>()
-  named: List<Text> = words.words().map(word => "{word}")
-  for i in 0..times {
-    fillers = List.filled_by(size - named.size, n => "{named.join("")}-{size}-{i}-{n}")
-    lines = (named + fillers).map(product => "{product}:2")
-    receipts.push(receipt("{words} {size} {i}", lines.join(" ")))
-    all_fillers.append(fillers)
-  }
-
-  expect register.post("/receipts/batch", batch(receipts)).int_at("recorded") == times
-  all_fillers
-}
+const unrelated: List<Text> = ["a:2 b:2", "a:2", "b:2", "c:2"]
 
 // On these 20 receipts of one size, a and b meet just as often as chance gives.
-fn sell_unrelated(register: TestClient, size: Int) -> List<Text> {
-  ["a b", "a", "b", "c"].flat_map(words => sell_filled(register, 5, words, size))
+fn sell_unrelated(register: TestClient, size: Int) {
+  for words in unrelated { sell(register, 5, words, size: size) }
 }
 
 const sizes_apart = "popularity: 40 5 5.00 1.00, 40 5 5.00 1.00"
@@ -643,7 +641,7 @@ test "products that meet by chance on the larger receipts don't survive, in any 
   with_server(() => {
     office = log_in("office")
     york = open_store(office, "york")
-    _ = sell_unrelated(york, 5)
+    sell_unrelated(york, 5)
     sell(york, 20, "hay:2")
     expect finding(office.get("/pairings"), "a b") == sizes_apart
     expect finding(office.get("/stores/york/pairings"), "a b") == sizes_apart
@@ -663,8 +661,8 @@ test "a receipt is small with 1 to 4 products, medium with 5 to 9, and large wit
   with_server(() => {
     office = log_in("office")
     york = open_store(office, "york")
-    _ = sell_unrelated(york, size)
-    _ = sell_filled(york, 20, "hay", hay_size)
+    sell_unrelated(york, size)
+    sell(york, 20, "hay:2", size: hay_size)
     expect finding(office.get("/pairings"), "a b") == answer
   })
 }
@@ -673,11 +671,12 @@ test "a receipt's size goes by the products that it still has" {
   with_server(() => {
     office = log_in("office")
     york = open_store(office, "york")
-    _ = sell_unrelated(york, 5)
+    sell_unrelated(york, 5)
     sell(york, 20, "hay:2")
     for unit, answer in [sizes_apart, "popularity: 40 5 6.67 0.75, 40 5 6.67 0.75"] {
       for i in 0..5 {
-        expect york.post("/returns", return_of("r{unit}-{i}", "c 5 {i}", "c")).status() == 201
+        expect york.post("/returns", return_of("r{unit}-{i}", "2027-01-04 c:2 {i}", "c")).status()
+          == 201
       }
 
       expect finding(office.get("/pairings"), "a b") == answer
@@ -689,10 +688,11 @@ test "by family, a receipt's size still counts its products" {
   with_server(() => {
     office = log_in("office")
     york = open_store(office, "york")
-    fillers = sell_unrelated(york, 5)
+    sell_unrelated(york, 5)
     sell(york, 20, "hay:2")
-    expect put_family(office, "misc", fillers.join(" ")).status() == 200
-    for path in [by_family, "{by_family}&separate={fillers[0]}"] {
+    all = unrelated.flat_map(words => [0, 1, 2, 3, 4].flat_map(i => fillers(words, i, 5)))
+    expect put_family(office, "misc", all.join(" ")).status() == 200
+    for path in [by_family, "{by_family}&separate={all[0]}"] {
       expect finding(office.get(path), "a b") == sizes_apart
     }
   })
@@ -703,8 +703,8 @@ test "a pair that beats chance in each class of size survives, though pooling wo
     office = log_in("office")
     york = open_store(office, "york")
     for (times, words) in [(3, "a b"), (17, "a"), (20, "hay")] { sell(york, times, words) }
-    for (times, words) in [(3, "a b"), (17, "b"), (20, "hay")] {
-      _ = sell_filled(york, times, words, 5)
+    for (times, words) in [(3, "a:2 b:2"), (17, "b:2"), (20, "hay:2")] {
+      sell(york, times, words, size: 5)
     }
 
     expect finding(office.get("/pairings"), "a b") == "survives: 80 6 3.00 2.00, 80 6 3.00 2.00"
@@ -863,12 +863,6 @@ test "a report is ranked, and can be filtered and paged" {
     expect summary(office.get("/pairings?size=3&product=tank")) == ["bag+pump+tank 10 popularity"]
     expect summary(office.get("/pairings?size=2&min_count=11")) == ["bag+hay 15 popularity"]
     expect office.get("/pairings?from=2027-01-05&to=2027-01-05").int_at("receipts") == 15
-    for bad in [
-      "min_count=0", "min_lift=1", "size=4", "verdict=good", "offset=-1", "region=mars",
-      "from=2027-01-05&to=2027-01-04",
-    ] {
-      expect office.get("/pairings?{bad}").status() == 400
-    }
   })
 }
 
@@ -948,31 +942,28 @@ test "a comparison judges a pairing in each region, by that region's receipts" {
 }
 
 test "a margin sets a pairing apart as tentative, by each region's own figures" {
-  with_server(() => {
-    office = log_in("office")
-    (york, hull) = (open_store(office, "york"), open_store(office, "hull", "south"))
+  with_families((office, york, hull) => {
     for words in ["f1 b1", "hay"] {
       sell(york, 36, words)
       sell(hull, 35, words)
     }
 
     (plain, wary) = (office.get("/comparison"), office.get("/comparison?min_margin=3"))
-    for reply in [plain, wary] {
-      expect finding(reply, "b1 f1", region: 0) == "survives: 72 36 18.00 2.00, 72 36 18.00 2.00"
+    for (reply, name, in_south) in [
+      (plain, "b1 f1", "survives"),
+      (wary, "b1 f1", "tentative"),
+      (office.get("/comparison?by=family"), "[bowls] [food]", "tentative"),
+    ] {
+      expect finding(reply, name, region: 0) == "survives: 72 36 18.00 2.00, 72 36 18.00 2.00"
+      expect finding(reply, name, region: 1) == "{in_south}: 70 35 17.50 2.00, 70 35 17.50 2.00"
     }
 
-    expect finding(plain, "b1 f1", region: 1) == "survives: 70 35 17.50 2.00, 70 35 17.50 2.00"
-    expect finding(wary, "b1 f1", region: 1) == "tentative: 70 35 17.50 2.00, 70 35 17.50 2.00"
     expect wary.body.contains(`"min_lift":1.50,"min_margin":3,`)
       and not plain.contains("min_margin")
     expect office.get("/comparison?min_margin=0").body == plain.body
     expect summary(office.get("/stores/hull/pairings?min_margin=3&verdict=tentative"))
       == ["b1+f1 35 tentative"]
     expect summary(office.get("/pairings?min_margin=10")) == ["b1+f1 71 tentative"]
-    for bad in ["11", "-1", "1.5", "some"] {
-      reply = office.get("/pairings?min_margin={bad}")
-      expect reply.status() == 400 and reply.text_at("field") == "min_margin"
-    }
   })
 }
 
@@ -989,6 +980,8 @@ test "a comparison isn't refused for combinations that are frequent in no region
     expect reply.status() == 200 and reply.int_at("total") == 0
   })
 }
+
+const report_paths: List<Text> = ["/stores/york/pairings", "/pairings", "/comparison"]
 
 const by_family = "/pairings?by=family&min_margin=0"
 
@@ -1159,21 +1152,6 @@ test "a family keeps the pairings that have it, or one of its products" {
   })
 }
 
-test "a comparison by family gives each region the margin of its own figures" {
-  with_families((office, york, hull) => {
-    for words in ["f1 b1", "hay"] {
-      sell(york, 36, words)
-      sell(hull, 35, words)
-    }
-
-    reply = office.get("/comparison?by=family")
-    expect finding(reply, "[bowls] [food]", region: 0)
-      == "survives: 72 36 18.00 2.00, 72 36 18.00 2.00"
-    expect finding(reply, "[bowls] [food]", region: 1)
-      == "tentative: 70 35 17.50 2.00, 70 35 17.50 2.00"
-  })
-}
-
 test "a tentative pairing comes after those that survive, even with more receipts beyond chance" {
   with_families((office, york, hull) => {
     for words in ["f1 b1", "hay"] { sell(york, 35, words) }
@@ -1205,12 +1183,38 @@ test "popularity can explain families whose products survive, in a manager's own
   })
 }
 
-test "each report names the option that it refuses" {
-  with_families((office, _, _) => {
-    for path in ["/stores/york/pairings", "/pairings", "/comparison"] {
-      for bad in ["by=brand", "by=", "min_margin=11", "family=mat", "family=f1&by=family"] {
-        reply = office.get("{path}?{bad}")
-        expect reply.status() == 400 and reply.text_at("field") == bad.cut('=').0
+// Queries that are refused, under the name that's given in `field`.
+const bad_values: List<(Text, List<Text>)> = [
+  ("by", ["by=brand", "by="]),
+  ("to", ["from=2027-01-05&to=2027-01-04"]),
+  ("region", ["region=mars"]),
+  ("min_count", ["min_count=0"]),
+  ("min_lift", ["min_lift=1"]),
+  ("min_margin", ["min_margin=11", "min_margin=-1", "min_margin=1.5", "min_margin=some"]),
+  ("size", ["size=4"]),
+  ("family", ["family=mat", "family=f1&by=family"]),
+  ("verdict", ["verdict=good"]),
+  ("offset", ["offset=-1"]),
+
+  // Only a report by family takes a separate product, and only one.
+  (
+    "separate",
+    [
+      "separate=f1", "by=product&separate=f1", "by=family&separate=f1&separate=b1",
+      "by=family&separate=f1&separate=f1", "by=family&separate=&separate=f1",
+    ],
+  ),
+]
+
+test "each report refuses a bad value, and names its option" {
+  with_families((office, york, _) => {
+    for words in ["f1 b1", "hay"] { sell(york, 5, words) }
+    for path in report_paths {
+      for (name, queries) in bad_values {
+        for query in queries {
+          reply = office.get("{path}?{query}")
+          expect reply.status() == 400 and reply.text_at("field") == name
+        }
       }
     }
   })
@@ -1248,7 +1252,7 @@ test "each report takes its own options, and no other name" (drawn: Text, positi
   with_families((office, _, _) => {
     known = report_options[position % report_options.size].cut('=').0
     names: List<Text> = [drawn, "{known}{drawn}", known[1..], known.upper_ascii(), "region"]
-    for path in ["/stores/york/pairings", "/pairings", "/comparison"] {
+    for path in report_paths {
       own = report_options.filter(option => option != "region=north" or not path.contains("york"))
       expect office.get("{path}?{own.join("&")}").status() == 200
       expect office.get("{path}?=north").status() == 400
@@ -1356,7 +1360,7 @@ test "a separate product is asked for by its own code, or by its family" {
 test "no report pairs a separate product with its own family" {
   with_families((office, york, _) => {
     for words in ["f1 f2 b1", "hay"] { sell(york, 5, words) }
-    for path in ["/stores/york/pairings", "/pairings", "/comparison"] {
+    for path in report_paths {
       reply = office.get("{path}?by=family&separate=f1")
       expect reply.int_at("total") == 2
       expect members_at(reply, 0) == ["[bowls]", "f1"]
@@ -1385,20 +1389,6 @@ test "a comparison and a manager's own report can count a product separately" {
   })
 }
 
-test "only a report by family takes a separate product, and only one" {
-  with_families((office, _, _) => {
-    for path in ["/stores/york/pairings", "/pairings", "/comparison"] {
-      for bad in [
-        "separate=f1", "by=product&separate=f1", "by=family&separate=f1&separate=b1",
-        "by=family&separate=f1&separate=f1", "by=family&separate=&separate=f1",
-      ] {
-        reply = office.get("{path}?{bad}")
-        expect reply.status() == 400 and reply.text_at("field") == "separate"
-      }
-    }
-  })
-}
-
 // Six faults of a query, each with the name that its refusal gives, in the order of those refusals.
 const query_faults: List<(Text, Text)> = [
   ("x=1", "x"),
@@ -1413,7 +1403,7 @@ test "a query with several faults is refused for the same one, in whatever order
   with_server(() => {
     office = log_in("office")
     add_store(office, "york", "north")
-    for path in ["/stores/york/pairings", "/pairings", "/comparison"] {
+    for path in report_paths {
       faults = query_faults.filter(((_, name)) => name != "region" or not path.contains("york"))
       for at, (fault, name) in faults {
         left = faults[at..].map(((query, _)) => query).join("&")

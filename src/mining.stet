@@ -1,16 +1,19 @@
 // From a sample to findings: grows the tree of its baskets, and judges what's in it.
-part proofs/by_chance, proofs/mining
+// claims/findings.stet defines the words that its claims use.
+part claims/baskets, proofs/by_chance, proofs/mining
 
 import ./basket { Basket, Cells, Group, MemberId, Stratum, holding }
 import ./calendar { Period, Promotion, Schedule, Week }
 import ./catalog { Catalog, is_in_order }
 import ./chance { Evidence, Thresholds, Verdict }
+import ./claims/findings {
+  evidence_matches_receipts, finding_matches_receipts, is_chance, is_promotional, meet_by_chance,
+  meets_rest_by_chance, ordinary_sales, others, part_of, should_list, strata, sum_of_parts,
+}
+import ./claims/sales { Sale, receipts_with, sales_in }
 import ./grouping { By, Grouper, Grouping, Member }
 import ./prefix_tree { Tree, has_rising_families }
-import ./sample {
-  Sale, Sample, are_baskets_of, are_dated_like, is_basket_of, receipts_with, sales_in,
-  are_placed_like,
-}
+import ./sample { Sample, are_baskets_of, are_dated_like, are_placed_like }
 import ./spread { ByChance, Spread, in_cell, is_removed }
 import ./period_set { PeriodSet }
 
@@ -87,18 +90,6 @@ pub fn Analysis.receipts(self, group: Group) -> Size {
 // A pair or a triple, with its members in order.
 pub type Combination { path: List<MemberId>, pub readonly members: List<Member> }
 
-// What a report is meant to find, in terms of the receipts and the families alone.
-pub spec fn Analysis.should_list(self, members: [Member]) -> Bool {
-  2 <= members.size <= @depth()
-    and is_in_order(members)
-    and (every i in 0..members.size {
-      every j in 0..i { not @grouping().are_family(members[j], members[i]) }
-    })
-    and any group: Group {
-      receipts_with(@sales, members, group) >= @thresholds.min_count
-    }
-}
-
 // Those that are frequent in at least one group.
 pub fn Analysis.combinations(self) -> List<Combination> {
   claim every path: List<MemberId> {
@@ -108,13 +99,13 @@ pub fn Analysis.combinations(self) -> List<Combination> {
 
   claim every combination in result { @has_found(combination) }
   claim every members: List<Member> {
-    (any combination in result { combination.members == members }) == @should_list(members)
+    (any combination in result { combination.members == members }) == should_list(self, members)
   } by {
     if result.first_where(combination => combination.members == members) is some(combination) {
       found_is_wanted(self, combination)
     }
 
-    if @should_list(members) {
+    if should_list(self, members) {
       wanted_is_found(self, members)
       spec wanted = Combination { path: path_of(@catalog, members), members }
       if result.first_where(combination => combination.path == wanted.path) is some(combination) {
@@ -146,63 +137,15 @@ pub fn Analysis.combinations(self) -> List<Combination> {
   found
 }
 
-pub spec fn Analysis.has_found(self, combination: Combination) -> Bool {
-  combination.path.size >= 2 and @tree.should_have(combination.path) and @is_named(combination)
-}
-
-// The combination's members are those of its path, in order.
-spec fn Analysis.is_named(self, combination: Combination) -> Bool {
-  Combination { path, members } = combination
-  has_rising_families(path, -1)
-    and is_in_order(members)
-    and members.size == path.size
-    and @catalog.names(members, path)
-}
-
 pub data Finding { verdict: Verdict, all: Evidence, ordinary: Evidence }
-
-// How many of the group's baskets have all of these members, outside the `removed` periods.
-pub spec fn support(
-  baskets: [Basket],
-  path: [MemberId],
-  group: Group,
-  removed: Set<Period>,
-) -> Int {
-  holding(baskets, path).count(basket => basket.group == group and not removed.has(basket.period))
-}
-
-// The evidence has the true counts.
-pub spec fn is_exact(
-  evidence: Evidence,
-  baskets: [Basket],
-  path: [MemberId],
-  group: Group,
-  removed: Set<Period>,
-) -> Bool {
-  evidence.receipts == support(baskets, [], group, removed)
-    and evidence.together == support(baskets, path, group, removed)
-    and evidence.has_each_member == every id in path { support(baskets, [id], group, removed) > 0 }
-}
-
-pub spec fn Analysis.is_right(
-  self,
-  finding: Finding,
-  combination: Combination,
-  group: Group,
-) -> Bool {
-  promotional = @schedule.promotional_periods(combination.members)
-  is_exact(finding.all, @tree.baskets(), combination.path, group, Set())
-    and is_exact(finding.ordinary, @tree.baskets(), combination.path, group, promotional)
-    and finding.verdict == chance.judge(finding.all, finding.ordinary, @thresholds)
-}
 
 // What each of the first `groups` groups says about the combination.
 pub fn Analysis.findings(self, combination: Combination, groups: Size) -> List<Finding> {
   claim result.size == groups
-  claim every group, finding in result { @is_right(finding, combination, group) }
+  claim every group, finding in result { @finding_matches_baskets(finding, combination, group) }
   claim if @has_found(combination) {
     every group, finding in result {
-      finding.counts(@sales, @promotions, combination.members, group)
+      finding_matches_receipts(finding, @sales, @promotions, combination.members, group)
     }
   }
 
@@ -226,7 +169,7 @@ pub fn Analysis.findings(self, combination: Combination, groups: Size) -> List<F
     finding = Finding { verdict: chance.judge(all, ordinary, @thresholds), all, ordinary }
     proof {
       if @has_found(combination) {
-        finding_counts(self, combination, finding, group, promotional.periods)
+        finding_carries_over(self, combination, finding, group, promotional.periods)
       }
     }
 
@@ -299,12 +242,6 @@ fn Analysis.split_by_chance(
   sums
 }
 
-spec fn Analysis.are_promotional(self, periods: Set<Period>, members: [Member]) -> Bool {
-  every period: Period {
-    periods.has(period) == any member in members { @schedule.promotes(member, period) }
-  }
-}
-
 fn spread_of(tree: Tree, path: [MemberId]) -> read Spread {
   from tree
 
@@ -321,7 +258,8 @@ fn evidence(
   removed: Set<Period>,
   by_chance: Int,
 ) -> Evidence {
-  claim is_exact(result, tree.baskets(), path, group, removed) and result.by_chance == by_chance
+  claim evidence_matches_baskets(result, tree.baskets(), path, group, removed)
+    and result.by_chance == by_chance
 
   Evidence {
     receipts: count(tree, [], group, removed),
@@ -336,163 +274,4 @@ fn count(tree: Tree, path: [MemberId], group: Group, removed: Set<Period>) -> Si
 
   tally = tree.find(path) else panic("each part of a frequent combination is frequent too")
   tally.count(group, removed)
-}
-
-// What `is_exact` says of baskets, said of the receipts and their members.
-pub spec fn counts_receipts(
-  evidence: Evidence,
-  sales: [Sale],
-  members: [Member],
-  group: Group,
-) -> Bool {
-  evidence.receipts == receipts_with(sales, [], group)
-    and evidence.together == receipts_with(sales, members, group)
-    and evidence.has_each_member
-      == every member in members { receipts_with(sales, [member], group) > 0 }
-}
-
-// What chance gives a combination is the largest of its splits' sums.
-pub spec fn is_chance(billionths: Int, sales: [Sale], members: [Member], group: Group) -> Bool {
-  (any member in members { billionths == sum_of_parts(sales, members, member, group) })
-    and every member in members { sum_of_parts(sales, members, member, group) <= billionths }
-}
-
-// The sum for the split into `member` and the rest, which has one part for each stratum.
-spec fn sum_of_parts(sales: [Sale], members: [Member], member: Member, group: Group) -> Int {
-  opaque
-
-  strata(sales).sum(stratum => part_of(sales_in(sales, stratum), members, member, group))
-}
-
-spec fn part_of(there: [Sale], members: [Member], member: Member, group: Group) -> Int {
-  opaque
-
-  chance.part(
-    receipts_with(there, [member], group),
-    receipts_with(there, others(members, member), group),
-    receipts_with(there, [], group),
-  )
-}
-
-// Each stratum that has any of these sales, once.
-spec fn strata(sales: [Sale]) -> [Stratum] {
-  claim result.all_distinct(stratum => stratum)
-  claim every stratum: Stratum { result.has(stratum) == (sales_in(sales, stratum).size > 0) }
-
-  last = sales.last() else return []
-  earlier = strata(sales[..sales.size - 1])
-  if earlier.has(last.stratum()) { earlier } else { earlier + [last.stratum()] }
-}
-
-spec fn others(members: [Member], member: Member) -> [Member] {
-  members.filter(other => other != member)
-}
-
-// In no store, week and class of size does one of the members meet the rest more often than chance
-// gives there.
-pub spec fn meet_by_chance(sales: [Sale], members: [Member], group: Group) -> Bool {
-  opaque
-
-  any member in members { meets_rest_by_chance(sales, members, member, group) }
-}
-
-spec fn meets_rest_by_chance(
-  sales: [Sale],
-  members: [Member],
-  member: Member,
-  group: Group,
-) -> Bool {
-  every stratum: Stratum {
-    there = sales_in(sales, stratum)
-    receipts_with(there, members, group) * receipts_with(there, [], group)
-      <= receipts_with(there, [member], group)
-        * receipts_with(there, others(members, member), group)
-  }
-}
-
-// The sales that are left once the weeks in which any of these members was promoted are removed.
-pub spec fn ordinary_sales(sales: [Sale], promotions: [Promotion], members: [Member]) -> [Sale] {
-  sales.filter(sale => {
-    not is_promotional(promotions, sale.grouping, members, calendar.week_of(sale.receipt.day))
-  })
-}
-
-spec fn is_promotional(
-  promotions: [Promotion],
-  grouping: Grouping,
-  members: [Member],
-  week: Week,
-) -> Bool {
-  any member in members {
-    any promotion in promotions {
-      promotion.covers(member, grouping) and promotion.runs_in(week)
-    }
-  }
-}
-
-// Each of its counts is a count of receipts that still have those members, and chance is worked
-// out from the same receipts.
-pub spec fn Finding.counts(
-  self,
-  sales: [Sale],
-  promotions: [Promotion],
-  members: [Member],
-  group: Group,
-) -> Bool {
-  opaque
-
-  ordinary = ordinary_sales(sales, promotions, members)
-  counts_receipts(@all, sales, members, group)
-    and is_chance(@all.by_chance, sales, members, group)
-    and counts_receipts(@ordinary, ordinary, members, group)
-    and is_chance(@ordinary.by_chance, ordinary, members, group)
-}
-
-// A triple never outnumbers a pair inside it, with or without the promotional weeks.
-pub proof fn triple_never_outnumbers_pair(
-  analysis: Analysis,
-  pair: Combination,
-  triple: Combination,
-  group: Group,
-  of_pair: Finding,
-  of_triple: Finding,
-) {
-  require analysis.is_right(of_pair, pair, group) and analysis.is_right(of_triple, triple, group)
-  require pair.members.size > 0
-  require every id in pair.path { triple.path.has(id) }
-  require every member in pair.members { triple.members.has(member) }
-
-  claim of_triple.all.together <= of_pair.all.together
-
-  // The condition only leaves out a run that has no memory left for the periods.
-  claim if analysis.schedule.promotional_periods(pair.members) returns _
-      and analysis.schedule.promotional_periods(triple.members) returns _ {
-    of_triple.ordinary.together <= of_pair.ordinary.together
-  }
-
-  support_only_falls(analysis.tree.baskets(), pair.path, triple.path, group, Set(), Set())
-  support_only_falls(
-    analysis.tree.baskets(),
-    pair.path,
-    triple.path,
-    group,
-    analysis.schedule.promotional_periods(pair.members),
-    analysis.schedule.promotional_periods(triple.members),
-  )
-}
-
-proof fn support_only_falls(
-  baskets: [Basket],
-  fewer: [MemberId],
-  more: [MemberId],
-  group: Group,
-  fewer_periods: Set<Period>,
-  more_periods: Set<Period>,
-) {
-  require every id in fewer { more.has(id) }
-  require every period: Period {
-    if fewer_periods.has(period) { more_periods.has(period) }
-  }
-
-  claim support(baskets, more, group, more_periods) <= support(baskets, fewer, group, fewer_periods)
 }

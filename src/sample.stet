@@ -2,37 +2,9 @@
 import ./basket { Basket, Cells, Group, MemberId, Stratum }
 import ./calendar { Period, Promotion, Timeline, have_same_promotions, week_of }
 import ./catalog { Catalog }
+import ./claims/sales { Sale, sales_of }
 import ./grouping { Grouping, Member }
 import ./receipt { Receipt, class_of_size }
-
-// A receipt that a report counts. Only claims use this.
-pub data Sale { group: Group, shop: Text, receipt: Receipt, grouping: Grouping }
-
-pub spec fn Sale.stratum(self) -> Stratum {
-  Stratum { shop: @shop, week: week_of(@receipt.day), size_class: @receipt.size_class() }
-}
-
-pub spec fn sales_in(sales: [Sale], stratum: Stratum) -> [Sale] {
-  sales.filter(sale => sale.stratum() == stratum)
-}
-
-// A receipt has a family while it keeps any product of it.
-pub spec fn Sale.has(self, member: Member) -> Bool {
-  opaque
-
-  any product: Text {
-    @receipt.keeps(product) and @grouping.member_of(product) == member
-  }
-}
-
-pub spec fn Sale.has_all(self, members: [Member]) -> Bool {
-  every member in members { @has(member) }
-}
-
-// How many of the group's receipts still have all of these members.
-pub spec fn receipts_with(sales: [Sale], members: [Member], group: Group) -> Int {
-  sales.count(sale => sale.has_all(members) and sale.group == group)
-}
 
 // The basket is in the sale's group, and has just the members that the customer kept.
 pub spec fn is_basket_of(basket: Basket, sale: Sale, catalog: Catalog) -> Bool {
@@ -131,12 +103,6 @@ proof fn one_more_basket(
   claim are_baskets_of(baskets + [basket], sales + [sale], after)
 
   prove every at, earlier in sales { is_basket_of(baskets[at], earlier, after) }
-}
-
-pub spec fn sales_of(group: Group, shop: Text, receipts: [Receipt], grouping: Grouping) -> [Sale] {
-  receipts
-    .filter(receipt => receipt.keeps_any())
-    .map(receipt => Sale { group, shop, receipt, grouping })
 }
 
 pub fn Sample.add_all(edit self, group: Group, shop: Str, receipts: [Receipt]) {

@@ -8,8 +8,9 @@ import ../grouping { Grouping, Member, NamedFamily }
 import ../mining { Analysis, Finding }
 import ../reports/query { Question }
 import ../reports/replies { Codes, Comparison, Figures, Heading, Judgment, Report }
-import ../sample { Sale, sales_of }
 import ../state { Families, State }
+import ./findings { finding_matches_receipts, meet_by_chance, ordinary_sales }
+import ./sales { Sale, receipts_with, sales_of }
 
 // All that a report is drawn from.
 pub spec data Basis { sales: List<Sale>, grouping: Grouping, promotions: List<Promotion> }
@@ -75,7 +76,7 @@ spec fn Basis.allows(self, members: [Member]) -> Bool {
 
 spec fn Basis.is_frequent(self, members: [Member], thresholds: Thresholds) -> Bool {
   any group: Group {
-    sample.receipts_with(@sales, members, group) >= thresholds.min_count
+    receipts_with(@sales, members, group) >= thresholds.min_count
   }
 }
 
@@ -115,13 +116,11 @@ pub spec fn Basis.supports(
   opaque
 
   Judgment { verdict, all_weeks, ordinary_weeks } = judgment
-  ordinary = mining.ordinary_sales(@sales, @promotions, members)
-  if verdict is :survives | :tentative and mining.meet_by_chance(ordinary, members, group) {
-    return false
-  }
+  ordinary = ordinary_sales(@sales, @promotions, members)
+  if verdict is :survives | :tentative and meet_by_chance(ordinary, members, group) { return false }
 
   any finding: Finding {
-    finding.counts(@sales, @promotions, members, group)
+    finding_matches_receipts(finding, @sales, @promotions, members, group)
       and verdict == chance.judge(finding.all, finding.ordinary, thresholds)
       and shows(all_weeks, finding.all)
       and shows(ordinary_weeks, finding.ordinary)

@@ -107,6 +107,20 @@ proof fn parts_agree(
   cell_agrees(baskets, sales, analysis.catalog, cells, others(members, member), rest, group, cell)
 }
 
+proof fn rest_is_named(analysis: Analysis, combination: Combination, at: Int, member: Member) {
+  require analysis.is_named(combination), 0 <= at < combination.path.size
+  require analysis.catalog.id_of(member) == combination.path[at]
+
+  claim analysis.catalog.names(
+    others(combination.members, member),
+    combination.path[..at] + combination.path[at + 1..],
+  )
+
+  Combination { path, members } = combination
+  rest = path[..at] + path[at + 1..]
+  prove every id: MemberId { rest.has(id) == (path.has(id) and id != path[at]) }
+}
+
 // What `counts_agree` says of a whole group, said of one cell.
 proof fn cell_agrees(
   baskets: [Basket],
@@ -222,7 +236,7 @@ proof fn chance_never_survives(
   members: [Member],
   group: Group,
 ) {
-  require finding.counts(sales, promotions, members, group)
+  require finding_matches_receipts(finding, sales, promotions, members, group)
 
   spec ordinary = ordinary_sales(sales, promotions, members)
   claim if meet_by_chance(ordinary, members, group) {

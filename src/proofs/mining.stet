@@ -1,6 +1,25 @@
 // Lemmas that carry what's proved of baskets and paths over to receipts and members.
 part of mining
 
+pub spec fn Analysis.has_found(self, combination: Combination) -> Bool {
+  combination.path.size >= 2 and @tree.should_have(combination.path) and @is_named(combination)
+}
+
+// The combination's members are those of its path, in order.
+spec fn Analysis.is_named(self, combination: Combination) -> Bool {
+  Combination { path, members } = combination
+  has_rising_families(path, -1)
+    and is_in_order(members)
+    and members.size == path.size
+    and @catalog.names(members, path)
+}
+
+spec fn Analysis.are_promotional(self, periods: Set<Period>, members: [Member]) -> Bool {
+  every period: Period {
+    periods.has(period) == any member in members { @schedule.promotes(member, period) }
+  }
+}
+
 // A path has one list of members, and a list of members has one path.
 proof fn has_one_name(analysis: Analysis, one: Combination, other: Combination) {
   require analysis.is_named(one), analysis.is_named(other)
@@ -56,7 +75,7 @@ proof fn groups_agree(analysis: Analysis, members: [Member], path: [MemberId]) {
 pub proof fn found_is_wanted(analysis: Analysis, combination: Combination) {
   require analysis.has_found(combination)
 
-  claim analysis.should_list(combination.members)
+  claim should_list(analysis, combination.members)
   claim every member in combination.members { analysis.grouping().has_member(member) }
 
   Combination { path, members } = combination
@@ -79,7 +98,7 @@ spec fn path_of(catalog: Catalog, members: [Member]) -> [MemberId] {
 
 // A frequent list of members is on some receipt, so each has a number, and the tree has them.
 proof fn wanted_is_found(analysis: Analysis, members: List<Member>) {
-  require analysis.should_list(members)
+  require should_list(analysis, members)
 
   claim analysis.has_found(Combination { path: path_of(analysis.catalog, members), members })
 
@@ -100,7 +119,7 @@ proof fn wanted_is_found(analysis: Analysis, members: List<Member>) {
   groups_agree(analysis, members, path)
 }
 
-proof fn exact_counts_receipts(
+proof fn evidence_carries_over(
   analysis: Analysis,
   combination: Combination,
   evidence: Evidence,
@@ -109,9 +128,9 @@ proof fn exact_counts_receipts(
   sales: [Sale],
 ) {
   require analysis.is_named(combination), are_baskets_of(baskets, sales, analysis.catalog)
-  require is_exact(evidence, baskets, combination.path, group, Set())
+  require evidence_matches_baskets(evidence, baskets, combination.path, group, Set())
 
-  claim counts_receipts(evidence, sales, combination.members, group)
+  claim evidence_matches_receipts(evidence, sales, combination.members, group)
 
   Combination { path, members } = combination
   counts_agree(baskets, sales, analysis.catalog, [], [], group)
@@ -127,21 +146,7 @@ proof fn exact_counts_receipts(
   }
 }
 
-proof fn rest_is_named(analysis: Analysis, combination: Combination, at: Int, member: Member) {
-  require analysis.is_named(combination), 0 <= at < combination.path.size
-  require analysis.catalog.id_of(member) == combination.path[at]
-
-  claim analysis.catalog.names(
-    others(combination.members, member),
-    combination.path[..at] + combination.path[at + 1..],
-  )
-
-  Combination { path, members } = combination
-  rest = path[..at] + path[at + 1..]
-  prove every id: MemberId { rest.has(id) == (path.has(id) and id != path[at]) }
-}
-
-proof fn finding_counts(
+proof fn finding_carries_over(
   analysis: Analysis,
   combination: Combination,
   finding: Finding,
@@ -157,23 +162,37 @@ proof fn finding_counts(
     combination.members,
     group,
   )
-  require is_exact(finding.all, analysis.tree.baskets(), combination.path, group, Set())
-  require is_exact(finding.ordinary, analysis.tree.baskets(), combination.path, group, promotional)
+  require evidence_matches_baskets(
+    finding.all,
+    analysis.tree.baskets(),
+    combination.path,
+    group,
+    Set(),
+  )
+  require evidence_matches_baskets(
+    finding.ordinary,
+    analysis.tree.baskets(),
+    combination.path,
+    group,
+    promotional,
+  )
 
-  claim finding.counts(analysis.sales, analysis.promotions, combination.members, group)
+  claim finding_matches_receipts(
+    finding, analysis.sales, analysis.promotions, combination.members, group,
+  )
 
   baskets = analysis.tree.baskets()
-  exact_counts_receipts(analysis, combination, finding.all, group, baskets, analysis.sales)
+  evidence_carries_over(analysis, combination, finding.all, group, baskets, analysis.sales)
 
   // The same goes for the baskets and the sales that are left without the promotional weeks.
   Combination { path, members } = combination
   removal_agrees(
     baskets, analysis.sales, analysis.catalog, analysis.promotions, members, promotional,
   )
-  removal_is_exact(finding.ordinary, baskets, path, group, promotional)
+  removal_matches_baskets(finding.ordinary, baskets, path, group, promotional)
   sales_left = ordinary_sales(analysis.sales, analysis.promotions, members)
   baskets_left = outside(baskets, promotional)
-  exact_counts_receipts(analysis, combination, finding.ordinary, group, baskets_left, sales_left)
+  evidence_carries_over(analysis, combination, finding.ordinary, group, baskets_left, sales_left)
 }
 
 spec fn outside(baskets: [Basket], periods: Set<Period>) -> [Basket] {
@@ -181,16 +200,16 @@ spec fn outside(baskets: [Basket], periods: Set<Period>) -> [Basket] {
 }
 
 // Counting without some periods is counting the baskets that are outside them.
-proof fn removal_is_exact(
+proof fn removal_matches_baskets(
   evidence: Evidence,
   baskets: [Basket],
   path: [MemberId],
   group: Group,
   periods: Set<Period>,
 ) {
-  require is_exact(evidence, baskets, path, group, periods)
+  require evidence_matches_baskets(evidence, baskets, path, group, periods)
 
-  claim is_exact(evidence, outside(baskets, periods), path, group, Set())
+  claim evidence_matches_baskets(evidence, outside(baskets, periods), path, group, Set())
 
   support_outside(baskets, [], group, periods)
 }
@@ -226,4 +245,20 @@ proof fn removal_agrees(
     last = sales.size - 1
     removal_agrees(baskets[..last], sales[..last], catalog, promotions, members, periods)
   }
+}
+
+proof fn support_only_falls(
+  baskets: [Basket],
+  fewer: [MemberId],
+  more: [MemberId],
+  group: Group,
+  fewer_periods: Set<Period>,
+  more_periods: Set<Period>,
+) {
+  require every id in fewer { more.has(id) }
+  require every period: Period {
+    if fewer_periods.has(period) { more_periods.has(period) }
+  }
+
+  claim support(baskets, more, group, more_periods) <= support(baskets, fewer, group, fewer_periods)
 }

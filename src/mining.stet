@@ -12,10 +12,10 @@ import ./claims/findings {
 }
 import ./claims/sales { Sale, receipts_with, sales_in }
 import ./grouping { By, Grouper, Grouping, Member }
+import ./lookups { PeriodSet }
 import ./prefix_tree { Tree, has_rising_families }
 import ./sample { Sample, are_baskets_of, are_dated_like, are_placed_like }
 import ./spread { ByChance, Spread, in_cell, is_removed }
-import ./period_set { PeriodSet }
 
 // This bounds a report's memory.
 pub const max_combinations = 500_000

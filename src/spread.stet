@@ -2,8 +2,7 @@
 import ./basket { Basket, Cell, Cells, Group }
 import ./calendar { Period }
 import ./chance { billion }
-import ./counts { Counts }
-import ./period_set { PeriodSet }
+import ./lookups { Counts, PeriodSet }
 
 pub spec fn in_cell(baskets: [Basket], group: Group, cell: Int) -> Int {
   baskets.count(basket => basket.group == group and basket.cell == cell)

@@ -71,9 +71,9 @@ class Service:
         form = {"name": name, "password": f"{name} password"}
         return self.call(200, "POST", "/login", None, form)["token"]
 
-    def post_receipts(self, key, receipts, per_batch=1_000):
-        for first in range(0, len(receipts), per_batch):
-            batch = receipts[first : first + per_batch]
+    def post_receipts(self, key, receipts):
+        for first in range(0, len(receipts), 1_000):
+            batch = receipts[first : first + 1_000]
             posted = self.call(200, "POST", "/receipts/batch", key, {"receipts": batch})
             assert posted["recorded"] == len(batch)
 
@@ -82,7 +82,7 @@ class Service:
         products = [f"p{number}" for number in range(140)]
         for first in range(0, len(numbers), 200):
             batch = [receipt(number, "2027-01-04", products) for number in numbers[first:][:200]]
-            self.call(200, "POST", "/receipts/batch", key, {"receipts": batch})
+            self.post_receipts(key, batch)
 
 
 def connect():

@@ -124,10 +124,10 @@ class Model:
             verdict = "survives" if has_margin else "tentative"
         elif not beats:
             verdict = "popularity"
-        else:
-            verdict = "inconclusive" if still_beats or not ordinary["receipts"] else "promotion"
-        if verdict == "promotion" and any(count(left, [one]) == 0 for one in combination):
+        elif still_beats or any(count(left, [one]) == 0 for one in combination):
             verdict = "inconclusive"
+        else:
+            verdict = "promotion"
         return {"verdict": verdict, "all_weeks": every, "ordinary_weeks": ordinary}
 
     def rows(self, groups, grouping, *thresholds):

@@ -12,8 +12,9 @@ import ./state { database, Role, State }
 pub fn add_routes(edit router: http.Router<Text>) {
   router.read("GET /people", list)
 
-  // These hash a password, and a request that holds one mustn't be kept for a repeat.
-  router.with(http.Options { ..members.slow, sensitive: true }, group => {
+  // These may hold a password. `members.slow` gives them time to hash it, and marks them as
+  // sensitive, so that they aren't kept for a repeat.
+  router.with(members.slow, group => {
     group.write("POST /people", add)
     group.write("DELETE /people/:id", remove)
   })

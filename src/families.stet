@@ -3,24 +3,27 @@ import error
 import json { Json }
 import server/http { Request, Response, SignedIn, Staff }
 import server/verbs { Verbs }
-import ./codes { Code, ProductList }
+import ./codes { Code, ProductList, max_product_list_body }
+import ./paging { PageQuery, page_size }
 import ./state { database, Family }
 
 pub fn add_routes(edit router: http.Router<Text>) {
   router.read("GET /families", list)
   router.write("DELETE /families/:id", remove)
-  router.with(http.Options { max_body: 1_000_000 }, group => group.write("PUT /families/:id", save))
+  router.with(
+    http.Options { max_body: max_product_list_body },
+    group => group.write("PUT /families/:id", save),
+  )
 }
 
 data FamilyForm is Json { products: ProductList }
 data FamilyReply is Json { id: Text, products: List<Code> }
 data FamiliesReply is Json { families: List<FamilyReply>, next: Text? }
-data Wanted is http.Query { cursor: Text = "" }
 
-fn list(_: SignedIn<Text>, request: Request, wanted: Wanted) -> FamiliesReply {
+fn list(_: SignedIn<Text>, request: Request, query: PageQuery) -> FamiliesReply {
   database.read(request, state => {
     page = state.families.all()
-      .page(wanted.cursor, 200, (id, family) => FamilyReply { id, products: family.products })
+      .page(query.cursor, page_size, (id, family) => FamilyReply { id, products: family.products })
     FamiliesReply { families: page.items, next: page.next }
   })
 }

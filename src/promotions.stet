@@ -5,14 +5,15 @@ import time
 import server/http { Request, Response, SignedIn, Staff }
 import server/verbs { Verbs }
 import ./calendar { Promotion }
-import ./codes { Code, ProductList }
+import ./codes { Code, ProductList, max_product_list_body }
+import ./paging { PageQuery, page_size }
 import ./state { database }
 
 pub fn add_routes(edit router: http.Router<Text>) {
   router.read("GET /promotions", list)
   router.write("DELETE /promotions/:id", remove)
   router.with(
-    http.Options { max_body: 1_000_000 },
+    http.Options { max_body: max_product_list_body },
     group => group.write("PUT /promotions/:id", save),
   )
 }
@@ -27,17 +28,16 @@ data PromotionReply is Json {
 }
 
 data PromotionsReply is Json { promotions: List<PromotionReply>, next: Text? }
-data Wanted is http.Query { cursor: Text = "" }
 
 fn describe(id: Str, promotion: Promotion) -> PromotionReply {
   Promotion { first_day, last_day, products } = promotion
   PromotionReply { id, first_day, last_day, products }
 }
 
-fn list(_: SignedIn<Text>, request: Request, wanted: Wanted) -> PromotionsReply {
+fn list(_: SignedIn<Text>, request: Request, query: PageQuery) -> PromotionsReply {
   database.read(request, state => {
-    page =
-      state.promotions.all().page(wanted.cursor, 200, (id, promotion) => describe(id, promotion))
+    page = state.promotions.all()
+      .page(query.cursor, page_size, (id, promotion) => describe(id, promotion))
     PromotionsReply { promotions: page.items, next: page.next }
   })
 }

@@ -1,5 +1,4 @@
-// Which receipts a report counts, and what it means for one to have a member. Only claims use
-// these.
+// Which receipts a report counts, and which members each has. Only claims use these.
 import ../basket { Group, Stratum }
 import ../calendar { week_of }
 import ../grouping { Grouping, Member }

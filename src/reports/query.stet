@@ -1,5 +1,4 @@
-// What a report may be asked, what it's refused for, and what it takes for an option that's left
-// out.
+// A report's query: its options, their defaults, and the refusals of a bad one.
 import error
 import format
 import time

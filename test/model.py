@@ -7,7 +7,7 @@ import itertools
 import math
 import random
 import sys
-from collections import Counter, defaultdict, namedtuple
+from collections import Counter, namedtuple
 from datetime import date, timedelta
 from decimal import Decimal
 from fractions import Fraction
@@ -21,7 +21,7 @@ PRODUCTS = ["bag", "ball", "chew", "collar", "hay", "large", "lead", "net", "pum
 DAYS = [date(2026, 12, 19) + timedelta(n) for n in range(45)]
 VERDICTS = ["survives", "tentative", "inconclusive", "promotion", "popularity", "rare"]
 
-Basket = namedtuple("Basket", "store week size kept")
+Basket = namedtuple("Basket", "stratum week kept")  # A stratum is a store, week and size class.
 Member = namedtuple("Member", "shown_in code")  # It's shown in "families" or in "products".
 Grouping = namedtuple("Grouping", "by separate")
 
@@ -39,18 +39,17 @@ def count(baskets, members):
     return sum(wanted <= basket.kept for basket in baskets)
 
 
-def by_chance(baskets, one, rest):
-    """Adds up a part for each store, week and class of size, each rounded down to nine places."""
-    billionths, by_place = 0, defaultdict(list)
-    for basket in baskets:
-        by_place[basket.store, basket.week, basket.size].append(basket)
-    for there in by_place.values():
-        billionths += count(there, [one]) * count(there, rest) * 10**9 // len(there)
-    return Fraction(billionths, 10**9)
+def by_chance(baskets, everyone, one, rest):
+    """Adds up a part for each stratum, each rounded down to nine places."""
+    with_one = Counter(basket.stratum for basket in baskets if one in basket.kept)
+    with_rest = Counter(basket.stratum for basket in baskets if rest <= basket.kept)
+    parts = (with_one[at] * with_rest[at] * 10**9 // everyone[at] for at in with_rest)
+    return Fraction(sum(parts), 10**9)
 
 
 def figures(baskets, combination):
-    expected = max(by_chance(baskets, one, set(combination) - {one}) for one in combination)
+    everyone = Counter(basket.stratum for basket in baskets)
+    expected = max(by_chance(baskets, everyone, one, set(combination) - {one}) for one in combination)
     together = count(baskets, combination)
     return {
         "receipts": len(baskets),
@@ -99,7 +98,11 @@ class Model:
 
     def baskets(self, stores, first, last, grouping):
         return [
-            Basket(store, monday(day), size_class(kept), {self.member_of(p, grouping) for p in kept})
+            Basket(
+                stratum=(store, monday(day), size_class(kept)),
+                week=monday(day),
+                kept={self.member_of(product, grouping) for product in kept},
+            )
             for (store, _), (day, units) in self.receipts.items()
             if store in stores and first <= day <= last and (kept := +units)
         ]
